@@ -1,0 +1,21 @@
+// What's saved about each person who has an account.
+
+// A form shows the message that follows a `where`.
+pub type Name = Text
+  where not it.is_blank() and it.char_count() <= 40, "Enter a name of up to 40 characters."
+
+pub type Standing =
+  | invited  // They're in once they've chosen a password.
+  | waiting  // They've asked to join.
+  | active
+  | on_break
+  | removed
+
+// `joined` is when they were let in, or until then, when their account was made.
+pub data Person { name: Name, standing: Standing, joined: Moment }
+
+pub fn Standing.is_in_circle(self) -> Bool { self is :active | :on_break }
+
+pub fn Person.with_break(self, is_on_break: Bool) -> Person {
+  Person { ..self, standing: if is_on_break { :on_break } else { :active } }
+}
