@@ -16,6 +16,7 @@ h2 { font-size: 1.3rem }
 .logo { flex: none; width: 1.75rem; fill: var(--primary-text) }
 .own-name { max-width: 9rem; overflow: hidden; text-overflow: ellipsis }
 .person { display: inline-flex; align-items: center; gap: 0.5rem }
+.tags { display: flex; flex-wrap: wrap; gap: 0.375rem; padding: 0; list-style: none }
 
 .inline-form { display: flex; flex-wrap: wrap; align-items: end; gap: 0.75rem }
 .inline-form > div { flex: 1 1 14rem }

@@ -2,8 +2,10 @@
 // functions, and doesn't test the user itself.
 import calls
 import server/backend { User }
+import server/private_rows { Private }
 import ./roles
 import ./state { State }
+import ./theme { Theme }
 
 // A caller who is in the circle. Only `member` can make one.
 pub check Member { pub readonly id: Text, pub readonly is_host: Bool }
@@ -17,4 +19,18 @@ pub fn member(db: State, user: User) -> Member {
   }
 
   Member { id: user.id, is_host: roles.is_host(user.role) }
+}
+
+// Returns none if the row is someone else's.
+pub fn own<T>(member: Member, stored: Private<T>) -> read T? {
+  from stored
+
+  claim (result is not none) == (stored.owner == member.id)
+
+  stored.read(private_rows.read_as(member.id))
+}
+
+pub fn own_themes(db: State, member: Member) -> List<Theme> {
+  stored = db.avoided.get(member.id) else return []
+  own(member, stored)?.themes else panic("a list is saved under its owner's id")
 }

@@ -4,6 +4,7 @@ import server/two_worlds
 import ./account { joined, newcomer, signed_in }
 import ./main { play }
 import ./people { id_of }
+import ./themes
 
 // This fails if a member can see or change what's another's, or use what's only for hosts, or if a
 // newcomer can use anything. It finds each export by itself.
@@ -27,6 +28,16 @@ test "only a host can tell what a member's email address is" with scenarios {
       () => host.post_call(Server.people.invite("Ann", "ann@example.com")),
       () => host.post_call(Server.people.invite("Ann", "amy@example.com")),
     )
+  })
+}
+
+test "not even a host can tell what's on a member's list of themes" with scenarios {
+  set_time_limit(5m)
+  two_worlds.run(play, worlds => {
+    (host, ann, bo) = (signed_in("host"), joined("ann"), joined("bo"))
+    _ = worlds.secretly(owner: ann, outsiders: [host, bo], () => {
+      ann.post_call(Server.themes.add("spiders"))
+    })
   })
 }
 

@@ -1,14 +1,19 @@
 // What the server saves. Rows are held in memory, and each change is synced to a log on disk before
 // the reply is sent.
 import server/members
+import server/private_rows { Private }
 import server/saved_state { Tx }
 import server/store
 import ./person { Person, Standing }
 import ./roles { Role }
 import ./rules
+import ./theme { Theme }
+
+pub data ThemeList { themes: List<Theme> }
 
 pub type State {
-  pub people: store.Table<Text, Person> = store.Table(),  // by account id
+  pub people: store.Table<Text, Person> = store.Table(),               // by account id
+  pub avoided: store.Table<Text, Private<ThemeList>> = store.Table(),  // by account id
 }
 
 pub State is store.Tables
@@ -33,7 +38,7 @@ pub State is saved_state.Stored {
   // nothing is saved.
   fn rules(before: State, after: State, edit tx: Tx) {
     // A new table won't compile until it's listed here.
-    State { people } = after
+    State { people, avoided } = after
 
     only_self = people.all_changes(before.people, (id, was, now) => {
       id == tx.user_id and rules.may_change_own_standing(was?.standing, now?.standing)
@@ -43,6 +48,12 @@ pub State is saved_state.Stored {
       "only a host lets someone in, removes them or changes their details",
       only_self or roles.is_host(tx.role),
     )
+
+    only_own_themes = avoided.all_changes(before.avoided, (id, _, list) => {
+      id == tx.user_id and list?.owner == id
+    })
+
+    tx.guard_rule("only its owner changes a list of themes", only_own_themes)
   }
 }
 

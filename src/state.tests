@@ -32,3 +32,13 @@ test "only a host lets someone in, removes them or changes their details" {
   expect not is_allowed(circle(), "ann", db => set_standing(edit db, "bo", :on_break))
   expect not is_allowed(circle(), "ann", db => db.people.remove("bo"))
 }
+
+fn avoid(edit db: State, id: Str, owner: Str, avoided: Theme) {
+  db.avoided.put(id, Private(owner, ThemeList { themes: [avoided] }))
+}
+
+test "only its owner changes a list of themes" {
+  expect is_allowed(circle(), "ann", db => avoid(edit db, "ann", "ann", "gore"))
+  expect not is_allowed(circle(), "di", db => avoid(edit db, "ann", each("ann", "di"), "gore"))
+  expect not is_allowed(circle(), "ann", db => avoid(edit db, "ann", "di", "gore"))
+}

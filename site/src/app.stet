@@ -6,6 +6,7 @@ import ./account_screen
 import ./home_screen
 import ./people_screen
 import ./reset_screens
+import ./themes_screen
 import ./welcome { Waiting, Welcome }
 
 const config = site.Config {}

@@ -1,0 +1,103 @@
+// A member's own list of the themes that they won't write.
+import icons { Icon }
+import text_search
+import widgets/combobox
+import widgets/toasts
+import ../../share/common_themes { often_avoided, tropes }
+import ../../src/theme { Theme }
+import ../../src/themes
+import ./layout { Shell }
+
+view ThemesScreen() at "/themes" in Shell {
+  live mine = await Server.themes.mine()
+
+  <title>"Themes I won't write"</title>
+  <hgroup>
+    <h1>"Themes I won't write"</h1>
+    <p>"Nobody can offer a prompt that's tagged with one of these. You don't have to say why."</p>
+  </hgroup>
+  <div class="columns">
+    <div class="wide card stack">
+      <AddForm offered={unlisted(often_avoided + tropes, @mine)}/>
+      if @mine.is_empty() {
+        <p class="empty">"Your list is empty, so anything goes."</p>
+      }
+      <ul class="list" aria-label="Your themes" tabindex="-1">
+        for avoided in @mine key avoided { <ThemeRow avoided={avoided}/> }
+      </ul>
+    </div>
+    <aside class="stack">
+      <h2>"Only you see this list"</h2>
+      <p class="muted">
+        "When a round begins, everyone's lists are merged into one, with no names on it. Not even a host can tell whose a theme is."
+      </p>
+      <p class="muted">"A change counts from the next round, and not in one that's under way."</p>
+      <QuickAdd offered={unlisted(often_avoided, @mine)}/>
+    </aside>
+  </div>
+}
+
+fn unlisted(common: [Text], mine: [Theme]) -> List<Theme> {
+  common.filter_map(it => Theme.of(it)).filter(it => not mine.has(it))
+}
+
+view AddForm(offered: List<Theme>) {
+  var typed = ""
+
+  // allow(unchecked-edit): it only adds, and its field never shows a saved theme.
+  <form
+    class="inline-form"
+    on.submit={
+      await Server.themes.add(form)
+      @typed = ""
+    }
+  >
+    <div>
+      <combobox.Combobox
+        name="typed"
+        aria-label="Theme"
+        placeholder="A theme, such as “zombies”"
+        no_options=""
+        required
+        text={@typed}
+        options={offered.filter(it => text_search.contains(it, @typed))}
+        on.input={@typed = value}
+        on.pick={@typed = value}
+      >
+        view row(option) { "{option}" }
+      </combobox.Combobox>
+    </div>
+    <button class="primary">"Add"</button>
+  </form>
+}
+
+view ThemeRow(avoided: Theme) {
+  <li>
+    <Icon name={icons.ban} class="muted"/>
+    <div>{avoided}</div>
+    <button class="ghost small" aria-label="Remove {avoided}" on.click={remove(avoided)}>
+      "Remove"
+    </button>
+  </li>
+}
+
+action remove(avoided: Theme) {
+  overlap if running
+
+  await Server.themes.remove(avoided)
+  if await toasts.show_with_button("Removed “{avoided}”.", "Undo") {
+    await Server.themes.add(avoided)
+  }
+}
+
+view QuickAdd(offered: List<Theme>) {
+  if not offered.is_empty() { <h2>"Often avoided"</h2> }
+  <div class="tags">
+    for common in offered key common {
+      <button class="small" aria-label="Add {common}" on.click={await Server.themes.add(common)}>
+        <Icon name={icons.plus}/>
+        {common}
+      </button>
+    }
+  </div>
+}

@@ -1,0 +1,31 @@
+test "themes match whatever their capitals, accents, spaces and punctuation" {
+  expect is_same("non-con", each("Non-Con", "noncon", " non  con ", "non–con", "ＮＯＮＣＯＮ"))
+  expect is_same("non-con", each("non\u{a0}con", "non\u{200b}con"))
+  expect is_same("café au", each("CAFE AU", "cafe\u{301} au"))
+  expect is_same("hurt/comfort", "Hurt & Comfort")
+  expect is_same("СМЕРТЬ", "смерть")
+}
+
+test "different themes don't match, even if one is part of the other or has no letters" {
+  expect not is_same("war", each("warmth", "star wars", "wa"))
+  expect not is_same("🕷", "🐍") and is_same("🕷", "🕷\u{fe0f} ")
+  expect not is_same("死", "愛")
+}
+
+test "a theme is saved in lower case, with single spaces" {
+  expect tidy("  Major   Character Death ") == "major character death"
+}
+
+test "any theme can be tidied, and is still the same theme" (typed: Theme) {
+  expect is_same(tidy(typed), typed)
+}
+
+test "a merged list is the same whoever's themes come first" {
+  expect merged(["zombies", "non con", "gore", "non-con", "gore"]) == ["gore", "non con", "zombies"]
+  expect merged(["non-con", "gore", "zombies", "non con"]) == ["gore", "non con", "zombies"]
+}
+
+test "merging loses no theme, and makes none up" (themes: List<Theme>) {
+  kept = merged(themes)
+  expect themes.all(theme => is_among(theme, kept)) and kept.all(theme => themes.has(theme))
+}

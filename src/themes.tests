@@ -1,0 +1,38 @@
+import test_tabs { css }
+import server/scenarios
+import ./account { joined, signed_in }
+import ./main { play }
+
+test "a member adds themes, removes one and takes that back" with scenarios, test_tabs {
+  play(() => {
+    tab = joined("ann").open_tab("/themes")
+    expect tab.is_visible("Your list is empty, so anything goes.")
+    for typed in ["Spiders ", "Non Con"] {
+      tab.type("Theme", typed)
+      tab.click("Add")
+    }
+
+    tab.click("Add infidelity")
+    tab.click("Add non-con")
+    expect tab.texts(css(".list li div")) == ["infidelity", "non con", "spiders"]
+    expect tab.value("Theme") == ""
+
+    tab.click("Remove non con")
+    expect tab.texts(css(".list li div")) == ["infidelity", "spiders"]
+    tab.click("Undo")
+    expect tab.texts(css(".list li div")) == ["infidelity", "non con", "spiders"]
+  })
+}
+
+test "each member has a list of their own, of up to 50 themes" with scenarios {
+  play(() => {
+    ann = joined("ann")
+    for number in 1..=50 { ann.send(Server.themes.add("theme {number}")) }
+    expect ann.send(Server.themes.add("one more")) fails e and e.message.contains("50 themes")
+
+    host = signed_in("host")
+    host.send(Server.themes.remove("theme 1"))
+    expect host.send(Server.themes.mine()).is_empty()
+    expect ann.send(Server.themes.mine()).size == 50
+  })
+}
