@@ -18,6 +18,35 @@ h2 { font-size: 1.3rem }
 .person { display: inline-flex; align-items: center; gap: 0.5rem }
 .tags { display: flex; flex-wrap: wrap; gap: 0.375rem; padding: 0; list-style: none }
 
+/* A prompt is an index card, with a red rule along its top. */
+.prompt {
+  position: relative;
+  display: grid;
+  align-content: space-between;
+  gap: 0.625rem;
+  padding: 0.875rem 1rem 0.75rem;
+  border: 1px solid var(--border);
+  border-top: 2px solid color-mix(in oklab, var(--primary-text) 45%, var(--card));
+  border-radius: 3px 3px var(--radius) var(--radius);
+  background: var(--card);
+  box-shadow: 0 1px 3px rgb(60 30 20 / 7%);
+}
+
+.prompt > p { font: 1.125rem/1.35 var(--font-heading); overflow-wrap: anywhere }
+.prompt > footer { display: flex; align-items: end; gap: 0.125rem }
+.prompt > footer > .tags { flex: 1; min-width: 0 }
+
+.prompt-grid {
+  display: grid;
+  grid-template-columns: repeat(auto-fill, minmax(min(18rem, 100%), 1fr));
+  gap: 1rem;
+  padding: 0;
+  list-style: none;
+}
+
+.prompt-editor { width: 34rem }
+.prompt-editor textarea { min-height: 6rem; font: 1.125rem/1.35 var(--font-heading) }
+
 .inline-form { display: flex; flex-wrap: wrap; align-items: end; gap: 0.75rem }
 .inline-form > div { flex: 1 1 14rem }
 

@@ -3,6 +3,7 @@
 import calls
 import server/backend { User }
 import server/private_rows { Private }
+import ./prompt { Prompt }
 import ./roles
 import ./state { State }
 import ./theme { Theme }
@@ -33,4 +34,9 @@ pub fn own<T>(member: Member, stored: Private<T>) -> read T? {
 pub fn own_themes(db: State, member: Member) -> List<Theme> {
   stored = db.avoided.get(member.id) else return []
   own(member, stored)?.themes else panic("a list is saved under its owner's id")
+}
+
+pub fn own_idea(db: State, member: Member, id: Str) -> Prompt? {
+  stored = try db.ideas.get((member.id, id))
+  copy try own(member, stored)
 }

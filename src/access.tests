@@ -3,6 +3,7 @@ import server/scenarios { anonymous }
 import server/two_worlds
 import ./account { joined, newcomer, signed_in }
 import ./main { play }
+import ./notebook { tagged }
 import ./people { id_of }
 import ./themes
 
@@ -31,11 +32,12 @@ test "only a host can tell what a member's email address is" with scenarios {
   })
 }
 
-test "not even a host can tell what's on a member's list of themes" with scenarios {
+test "not even a host can tell what's in a member's notebook or list of themes" with scenarios {
   set_time_limit(5m)
   two_worlds.run(play, worlds => {
     (host, ann, bo) = (signed_in("host"), joined("ann"), joined("bo"))
     _ = worlds.secretly(owner: ann, outsiders: [host, bo], () => {
+      ann.send(Server.notebook.add(tagged("Snowed in")))
       ann.post_call(Server.themes.add("spiders"))
     })
   })

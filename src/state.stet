@@ -5,6 +5,7 @@ import server/private_rows { Private }
 import server/saved_state { Tx }
 import server/store
 import ./person { Person, Standing }
+import ./prompt { Prompt }
 import ./roles { Role }
 import ./rules
 import ./theme { Theme }
@@ -12,8 +13,9 @@ import ./theme { Theme }
 pub data ThemeList { themes: List<Theme> }
 
 pub type State {
-  pub people: store.Table<Text, Person> = store.Table(),               // by account id
-  pub avoided: store.Table<Text, Private<ThemeList>> = store.Table(),  // by account id
+  pub people: store.Table<Text, Person> = store.Table(),                  // by account id
+  pub avoided: store.Table<Text, Private<ThemeList>> = store.Table(),     // by account id
+  pub ideas: store.Table<(Text, Text), Private<Prompt>> = store.Table(),  // by account id, then id
 }
 
 pub State is store.Tables
@@ -38,7 +40,7 @@ pub State is saved_state.Stored {
   // nothing is saved.
   fn rules(before: State, after: State, edit tx: Tx) {
     // A new table won't compile until it's listed here.
-    State { people, avoided } = after
+    State { people, avoided, ideas } = after
 
     only_self = people.all_changes(before.people, (id, was, now) => {
       id == tx.user_id and rules.may_change_own_standing(was?.standing, now?.standing)
@@ -54,6 +56,12 @@ pub State is saved_state.Stored {
     })
 
     tx.guard_rule("only its owner changes a list of themes", only_own_themes)
+
+    only_own_ideas = ideas.all_changes(before.ideas, ((id, _), _, idea) => {
+      id == tx.user_id and (idea is none or idea?.owner == id)
+    })
+
+    tx.guard_rule("only its owner changes a notebook", only_own_ideas)
   }
 }
 

@@ -42,3 +42,12 @@ test "only its owner changes a list of themes" {
   expect not is_allowed(circle(), "di", db => avoid(edit db, "ann", each("ann", "di"), "gore"))
   expect not is_allowed(circle(), "ann", db => avoid(edit db, "ann", "di", "gore"))
 }
+
+test "only its owner changes a notebook" {
+  idea = Private("ann", Prompt { text: "Snowed in", themes: ["fluff"] })
+  var before = circle()
+  before.ideas.insert(("ann", "1"), idea)
+  expect is_allowed(before, "ann", db => db.ideas.put(("ann", "2"), idea))
+  expect not is_allowed(before, "di", db => db.ideas.put((each("ann", "di"), "2"), idea))
+  expect not is_allowed(before, "di", db => db.ideas.remove(("ann", "1")))
+}

@@ -37,6 +37,9 @@ pub view Shell(children: view()) in Layout {
       <a class="brand" href="/"><Logo/>"Five, Three, Then One"</a>
       <nav>
         <a href="/" aria-current={current_if("")}><Icon name={icons.feather}/>"Prompt"</a>
+        <a href="/notebook" aria-current={current_if("notebook")}>
+          <Icon name={icons.notebook_pen}/>"Notebook"
+        </a>
         <a href="/themes" aria-current={current_if("themes")}>
           <Icon name={icons.ban}/>"Won't write"
         </a>

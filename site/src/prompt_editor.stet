@@ -1,0 +1,88 @@
+// The dialog in which a member writes a prompt for their notebook, or edits one.
+import editing { Draft }
+import text_search
+import widgets/combobox { Option }
+import widgets/dialog
+import ../../share/common_themes { often_avoided, tropes }
+import ../../src/notebook { Idea }
+import ../../src/prompt { Card }
+
+pub view NewPromptDialog(on.close) {
+  var draft = Draft<Card>.blank()
+
+  <dialog.AlertDialog class="prompt-editor" aria-label="New prompt" on.close={on.close()}>
+    <h2>"New prompt"</h2>
+    <form
+      edits={edit @draft}
+      key={1}
+      on.submit={
+        await Server.notebook.add(form)
+        on.close()
+      }
+    >
+      <PromptFields card={edit @draft} on.cancel={on.close()}/>
+    </form>
+  </dialog.AlertDialog>
+}
+
+pub view EditPromptDialog(idea: Idea, on.close) {
+  var draft = Draft.of(idea.card)
+
+  <dialog.AlertDialog class="prompt-editor" aria-label="Edit prompt" on.close={on.close()}>
+    <h2>"Edit prompt"</h2>
+    <form
+      edits={edit @draft}
+      key={idea.id}
+      on.submit={
+        await Server.notebook.update(idea.id, form)
+        on.close()
+      }
+    >
+      <PromptFields card={edit @draft} on.cancel={on.close()}/>
+    </form>
+  </dialog.AlertDialog>
+}
+
+view PromptFields(edit card: Draft<Card>, on.cancel) {
+  var search = ""
+  live tags = @card.themes.map(tag => as_option(tag.text()))
+  live suggested = (tropes + often_avoided).filter(it => text_search.contains(it, @search))
+
+  fn set_tags(chosen: [Option]) {
+    @card.themes.clear()
+    for option in chosen { editing.enter(edit @card.themes.add(), option.value) }
+  }
+
+  <div>
+    <label>
+      "Prompt"
+      <textarea
+        value={edit @card.text}
+        placeholder="Two rivals are snowed in at a lighthouse, and only one of them can cook."
+        required
+        autofocus
+      ></textarea>
+    </label>
+  </div>
+  <div class="stack" style.--gap="0.375rem" form-part={edit @card.themes}>
+    <label for="tags">"Themes"</label>
+    <combobox.MultiSelect
+      id="tags"
+      allows_custom={true}
+      no_options=""
+      chosen={@tags}
+      options={@suggested.map(as_option)}
+      on.search={@search = value}
+      on.change={set_tags(value)}
+    />
+    <small class="muted">
+      "Tag all that a writer couldn't avoid, since the tags are what keep it from someone who can't write it. Press Enter after each."
+    </small>
+  </div>
+  <footer>
+    <button class="primary">"Save"</button>
+    <button type="button" on.click={on.cancel()}>"Cancel"</button>
+  </footer>
+}
+
+fn as_option(tag: Str) -> Option { Option { value: tag, label: tag } }

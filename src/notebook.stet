@@ -1,0 +1,55 @@
+// A member's own prompts, which they collect for when it's their turn to offer.
+import calls { Edit, Seen }
+import server/backend { Tx, User }
+import server/private_rows { Private }
+import ./access { Member }
+import ./prompt { Card, Prompt }
+import ./state { State }
+
+const max_ideas = 100
+
+pub data Idea { key id: Text, card: Card }
+
+// The newest comes first.
+export query list(user: User, db: State) -> List<Idea> {
+  ideas_of(db, access.member(db, user)).reversed()
+}
+
+export mutation add(user: User, edit db: State, edit tx: Tx, card: Card) {
+  (ideas, prompt) = (ideas_of(db, access.member(db, user)), card.tidied())
+  check_is_new(ideas, prompt)
+  if ideas.size >= max_ideas {
+    fail calls.invalid("A notebook can have {max_ideas} prompts. Delete one to make room.")
+  }
+
+  db.ideas.insert((user.id, tx.new_id()), Private(user.id, prompt))
+}
+
+export mutation update(user: User, edit db: State, id: Text, change: Edit<Card>) -> Card {
+  member = access.member(db, user)
+  saved = access.own_idea(db, member, id)
+    else fail calls.not_found("That prompt is no longer in your notebook.")
+  prompt = change.over(saved.card()).tidied()
+  check_is_new(ideas_of(db, member).filter(idea => idea.id != id), prompt)
+  db.ideas.put((user.id, id), Private(user.id, prompt))
+  prompt.card()
+}
+
+export mutation delete(user: User, edit db: State, seen: Seen<Idea>) {
+  id = seen.value.id
+  prompt = access.own_idea(db, access.member(db, user), id) else return
+  seen.check_unchanged(Idea { id, card: prompt.card() })
+  db.ideas.remove((user.id, id))
+}
+
+fn ideas_of(db: State, member: Member) -> List<Idea> {
+  db.ideas.all().under(member.id).keys().filter_map(((_, id)) => {
+    Idea { id, card: (try access.own_idea(db, member, id)).card() }
+  })
+}
+
+fn check_is_new(ideas: [Idea], prompt: Prompt) {
+  if ideas.any(idea => idea.card.tidied().is_same(prompt)) {
+    fail calls.invalid("That prompt is already in your notebook.")
+  }
+}

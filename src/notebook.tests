@@ -1,0 +1,80 @@
+import test_tabs { BrowserTab, css }
+import server/scenarios
+import ./account { joined, signed_in }
+import ./main { play }
+import ./prompt { PromptText, Tags }
+import ./theme { Theme }
+
+pub fn tagged(text: Str, tag: Theme = "fluff") -> Card {
+  Card { text: PromptText(text), themes: Tags([tag]) }
+}
+
+// Fills in the dialog that's open, and saves it.
+pub fn write_prompt(tab: BrowserTab, text: Str, tags: [Str]) {
+  tab.type("Prompt", text)
+  for tag in tags {
+    tab.type("Themes", tag)
+    tab.press_in("Themes", "enter")
+  }
+
+  tab.click("Save")
+}
+
+test "a member writes, edits and deletes a prompt" with scenarios, test_tabs {
+  play(() => {
+    tab = joined("ann").open_tab("/notebook")
+    tab.click("New prompt")
+    write_prompt(tab, "Snowed in", ["Slow Burn", "cooking", "slow-burn"])
+    expect tab.texts(css(".prompt .badge")) == ["cooking", "slow burn"]
+
+    tab.click("Edit Snowed in")
+    write_prompt(tab, "Snowed in again", ["angst"])
+    expect tab.texts(css(".prompt > p")) == ["Snowed in again"]
+    expect tab.texts(css(".prompt .badge")) == ["angst", "cooking", "slow burn"]
+
+    tab.click("Delete Snowed in again")
+    tab.click("Delete")
+    expect tab.count(css(".prompt")) == 0
+  })
+}
+
+test "a prompt's mistakes are explained, and what was typed stays" with scenarios, test_tabs {
+  play(() => {
+    tab = joined("ann").open_tab("/notebook")
+    tab.click("New prompt")
+    write_prompt(tab, "Snowed in", [])
+    expect tab.is_visible("Tag it with one to six themes.") and tab.value("Prompt") == "Snowed in"
+    write_prompt(tab, "Snowed in", ["x".repeat(41)])
+    expect tab.has_text(css("dialog"), "Enter a theme of up to 40 characters.")
+  })
+}
+
+test "a notebook has up to 100 prompts, and none twice" with scenarios {
+  play(() => {
+    ann = joined("ann")
+    for number in 1..=100 { ann.send(Server.notebook.add(tagged("Idea {number}"))) }
+    expect ann.send(Server.notebook.add(tagged("More"))) fails e and e.message.contains("100")
+
+    newest = copy ann.send(Server.notebook.list())[0]
+    expect newest.card.text == "Idea 100"
+    change = Edit.of(newest.card, tagged(" idea 7", "angst"))
+    expect ann.send(Server.notebook.update(newest.id, change)) fails e
+      and e.message == "That prompt is already in your notebook."
+  })
+}
+
+test "a prompt isn't changed from a screen that's out of date, or by a host" with scenarios {
+  play(() => {
+    (ann, host) = (joined("ann"), signed_in("host"))
+    ann.send(Server.notebook.add(tagged("First")))
+    seen = copy ann.send(Server.notebook.list())[0]
+    change = Edit.of(seen.card, tagged("Second"))
+    expect host.send(Server.notebook.update(seen.id, change)) fails e and e.kind is :not_found
+    host.send(Server.notebook.delete(Seen.of(seen)))
+
+    _ = ann.send(Server.notebook.update(seen.id, change))
+    expect ann.send(Server.notebook.update(seen.id, Edit.of(seen.card, tagged("Third")))) fails _
+    expect ann.send(Server.notebook.delete(Seen.of(seen))) fails e and e.code == "changed_elsewhere"
+    expect ann.send(Server.notebook.list()).map(idea => idea.card) == [tagged("Second")]
+  })
+}

@@ -1,0 +1,27 @@
+// A prompt, as it's kept in a notebook and offered in a round.
+import unicode
+import ./theme { Theme }
+
+pub type PromptText = Text
+  where not it.is_blank() and it.char_count() <= 280, "Write a prompt of up to 280 characters."
+
+// A prompt with no tags could never be ruled out, so it needs at least one.
+pub type Tags = List<Theme> where 1 <= it.size <= 6, "Tag it with one to six themes."
+
+pub data Prompt { text: PromptText, themes: Tags }
+
+// A prompt as the page shows it and sends it.
+pub data Card { text: PromptText, themes: Tags }
+
+pub fn Prompt.card(self) -> Card { Card { text: @text, themes: @themes } }
+
+pub fn Card.tidied(self) -> Prompt {
+  text = PromptText.of(unicode.trim(@text)) else panic("trimming leaves the words")
+  themes = Tags.of(theme.merged(@themes.map(theme.tidy))) else panic("merging leaves one to six")
+  Prompt { text, themes }
+}
+
+// Two prompts are the same if their words are, whatever their tags.
+pub fn Prompt.is_same(self, other: Prompt) -> Bool {
+  unicode.name_key(@text) == unicode.name_key(other.text)
+}
