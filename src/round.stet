@@ -1,0 +1,91 @@
+// One round, and how its prompts narrow. access.stet says who may take each step.
+import calls
+import time { YearMonth }
+import ../share/step { Step }
+import ./prompt { Prompt }
+import ./rotation { Cast }
+import ./theme { Theme }
+
+// A few words to the circle from whoever took a step. It may be empty.
+pub type Note = Text where it.char_count() <= 500, "Keep the note to 500 characters."
+
+// A prompt's place among the five that were offered.
+pub type Position = Int where 0 <= it < 5
+
+pub data Offer { prompts: List<Prompt>, note: Note, at: Moment } where prompts.size == 5
+
+pub data Cut { kept: List<Position>, note: Note, at: Moment }
+  where kept.size == 3 and kept[0] != kept[1] and kept[0] != kept[2] and kept[1] != kept[2]
+
+pub data Pick { winner: Position, note: Note, at: Moment }
+
+// `ruled_out` has the themes that were on the members' lists when the round began.
+pub data Round {
+  month: YearMonth,
+  began: Moment,
+  ruled_out: List<Theme>,
+  cast: Cast,
+  offer: Offer? = none,
+  cut: Cut? = none,
+  pick: Pick? = none,
+}
+  where cut is none or offer is not none,
+    pick is not some(picked) or (cut is some(shortlist) and shortlist.kept.has(picked.winner))
+
+pub fn Round.is_taken(self, step: Step) -> Bool {
+  match step {
+    :offer => @offer is not none
+    :cut => @cut is not none
+    :pick => @pick is not none
+  }
+}
+
+// The step that the round is waiting for, or none if it's over.
+pub fn Round.due(self) -> Step? {
+  if @offer is none {
+    :offer
+  } else if @cut is none {
+    :cut
+  } else if @pick is none {
+    :pick
+  } else {
+    none
+  }
+}
+
+pub fn Round.is_open(self) -> Bool { @due() is not none }
+
+pub fn Round.winner(self) -> Prompt? { (try @offer).prompts[(try @pick).winner] }
+
+// Returns the prompt's tags that rule it out of this round.
+pub fn Round.clashes(self, prompt: Prompt) -> List<Theme> {
+  prompt.themes.filter(tag => theme.is_among(tag, @ruled_out))
+}
+
+pub fn Round.with_offer(self, prompts: List<Prompt>, note: Note, at: Moment) -> Round {
+  if prompts.size != 5 { fail calls.invalid("Offer exactly five prompts.") }
+  if has_repeats(prompts) { fail calls.invalid("Offer five different prompts.") }
+  if prompts.first_where(prompt => not @clashes(prompt).is_empty()) is some(barred) {
+    tags = @clashes(barred).join(", ")
+    fail calls.invalid("“{barred.text}” has a theme that someone won't write: {tags}.")
+  }
+
+  Round { ..self, offer: Offer { prompts, note, at } }
+}
+
+pub fn has_repeats(prompts: [Prompt]) -> Bool {
+  prompts.any(prompt => prompts.count(other => other.is_same(prompt)) > 1)
+}
+
+pub fn Round.with_cut(self, kept: List<Position>, note: Note, at: Moment) -> Round {
+  require @offer is not none and @pick is none
+
+  [a, b, c] = kept else fail calls.invalid("Keep exactly three prompts.")
+  if a == b or a == c or b == c { fail calls.invalid("Keep three different prompts.") }
+  Round { ..self, cut: Cut { kept, note, at } }
+}
+
+pub fn Round.with_pick(self, winner: Position, note: Note, at: Moment) -> Round {
+  if @cut?.kept.has(winner) != true { fail calls.invalid("Pick one of the three that were kept.") }
+  Round { ..self, pick: Pick { winner, note, at } }
+}

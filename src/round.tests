@@ -1,0 +1,56 @@
+import ./prompt { PromptText, Tags }
+
+pub fn five_prompts(last_tag: Theme = "fluff") -> List<Prompt> {
+  var prompts = ["A", "B", "C", "D"].map(text => Prompt { text: PromptText(text), themes: ["au"] })
+  prompts.push(Prompt { text: "E", themes: Tags(["au", last_tag]) })
+  prompts
+}
+
+// Ann offers, Bo cuts and Cy picks, and nobody writes non-con.
+pub fn march() -> Round {
+  Round {
+    month: YearMonth { year: 2027, month: 3 },
+    began: Moment.epoch(),
+    ruled_out: ["non-con"],
+    cast: Cast { offer: "ann", cut: "bo", pick: "cy" },
+  }
+}
+
+pub fn offered() -> Round { march().with_offer(five_prompts(), "", Moment.epoch()) }
+
+pub fn shortlisted() -> Round { offered().with_cut([4, 1, 2], "", Moment.epoch()) }
+
+pub fn finished() -> Round { shortlisted().with_pick(4, "", Moment.epoch()) }
+
+test "a round narrows from five to three to one" {
+  rounds = [march(), offered(), shortlisted(), finished()]
+  expect rounds.map(round => round.due()) == [some(:offer), some(:cut), some(:pick), none]
+  expect shortlisted().winner() is none and finished().winner()?.text == "E"
+}
+
+test "an offer has five different prompts" {
+  var prompts = five_prompts()
+  expect march().with_offer(prompts[..each(0, 4)], "", Moment.epoch()) fails _
+  expect march()
+      .with_offer(prompts + [Prompt { text: "F", themes: ["au"] }], "", Moment.epoch()) fails e
+    and e.message == "Offer exactly five prompts."
+
+  prompts[3] = Prompt { text: "b", themes: ["angst"] }
+  expect march().with_offer(prompts, "", Moment.epoch()) fails e
+    and e.message == "Offer five different prompts."
+}
+
+test "one ruled-out tag on one prompt stops an offer, however it's spelled" {
+  expect march().with_offer(five_prompts("noncon"), "", Moment.epoch()) fails e
+    and e.message == "“E” has a theme that someone won't write: noncon."
+}
+
+test "a cut keeps three different prompts" (kept: List<Position>) {
+  is_refused = offered().with_cut(kept, "", Moment.epoch()) fails _
+  expect is_refused == (kept.size != 3 or Set.of(kept).size != 3)
+}
+
+test "a prompt that was cut can't win" {
+  expect shortlisted().with_pick(each(0, 3), "", Moment.epoch()) fails e
+    and e.message == "Pick one of the three that were kept."
+}
