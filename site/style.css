@@ -11,7 +11,7 @@
 }
 
 h1 { font-size: 2rem }
-h2 { font-size: 1.3rem }
+h2 { font: 600 1.3rem/1.3 var(--font-heading) }
 .brand { font: 600 1.125rem var(--font-heading) }
 .logo { flex: none; width: 1.75rem; fill: var(--primary-text) }
 .own-name { max-width: 9rem; overflow: hidden; text-overflow: ellipsis }
@@ -46,6 +46,8 @@ h2 { font-size: 1.3rem }
 
 .prompt-editor { width: 34rem }
 .prompt-editor textarea { min-height: 6rem; font: 1.125rem/1.35 var(--font-heading) }
+
+.ruled-out { display: flex; flex-wrap: wrap; align-items: center; gap: 0.375rem; color: var(--muted-foreground) }
 
 .inline-form { display: flex; flex-wrap: wrap; align-items: end; gap: 0.75rem }
 .inline-form > div { flex: 1 1 14rem }

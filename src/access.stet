@@ -15,7 +15,7 @@ pub fn member(db: State, user: User) -> Member {
   claim succeeds == (db.people.row(user.id)?.standing is some(:active | :on_break))
   claim if succeeds { result.id == user.id }
 
-  if db.standing_of(user.id)?.is_in_circle() != true {
+  if not db.is_in_circle(user.id) {
     fail calls.forbidden("A host hasn't let you in yet.").with_code("waiting")
   }
 
@@ -39,4 +39,12 @@ pub fn own_themes(db: State, member: Member) -> List<Theme> {
 pub fn own_idea(db: State, member: Member, id: Str) -> Prompt? {
   stored = try db.ideas.get((member.id, id))
   copy try own(member, stored)
+}
+
+// Returns the themes on the lists of everyone in the circle, whether or not they're on a break.
+// Only starting a round may call this, since to watch it change would show who had added what.
+pub fn everyones_themes(db: State) -> List<Theme> {
+  lists = db.avoided.all().values().filter(list => db.is_in_circle(list.owner))
+  themes = lists.flat_map(list => list.read(private_rows.read_as(list.owner))?.themes else [])
+  Set.of(themes).into_list().sorted()
 }

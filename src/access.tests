@@ -14,6 +14,7 @@ test "each route keeps users apart" with scenarios {
   access_test.run(play, set_up_users, [
     :shared("/_calls/account/join"),
     :shared("/_calls/reset/*"),
+    :shared("/_calls/rounds/*"),
   ])
 }
 
@@ -32,15 +33,37 @@ test "only a host can tell what a member's email address is" with scenarios {
   })
 }
 
-test "not even a host can tell what's in a member's notebook or list of themes" with scenarios {
+test "not even a host can tell what's in a member's notebook, or whose a theme is" with scenarios {
   set_time_limit(5m)
   two_worlds.run(play, worlds => {
-    (host, ann, bo) = (signed_in("host"), joined("ann"), joined("bo"))
-    _ = worlds.secretly(owner: ann, outsiders: [host, bo], () => {
-      ann.send(Server.notebook.add(tagged("Snowed in")))
-      ann.post_call(Server.themes.add("spiders"))
-    })
+    (host, ann, bo, cy) = (signed_in("host"), joined("ann"), joined("bo"), joined("cy"))
+    _ = worlds.secretly_either(
+      owner: ann,
+      outsiders: [host, cy],
+      () => {
+        ann.send(Server.notebook.add(tagged("Snowed in")))
+        ann.post_call(Server.themes.add("spiders"))
+      },
+      () => {
+        bo.send(Server.notebook.add(tagged("Locked out")))
+        bo.post_call(Server.themes.add("Spiders"))
+      },
+    )
   })
+}
+
+test "nobody can tell that a theme has been listed until a round begins" with scenarios {
+  set_time_limit(5m)
+  two_worlds.run(
+    play,
+    worlds => {
+      (host, ann, bo) = (signed_in("host"), joined("ann"), joined("bo"))
+      _ = worlds.secretly(owner: ann, outsiders: [host, bo], () => {
+        ann.post_call(Server.themes.add("spiders"))
+      })
+    },
+    except: ["POST /_calls/hosting/start"],
+  )
 }
 
 // What a newcomer may use comes after `except`, so that a route that's added later is refused too.
@@ -57,7 +80,7 @@ fn set_up_users(name: Str) -> Customer {
   Customer {
     people: [member],
     staff: [copy host],
-    staff_only: ["/_calls/people/*"],
+    staff_only: ["/_calls/people/*", "/_calls/hosting/*"],
     refused: [(signed_out, "/_calls/account/me"), (newcomer("new-{name}"), only_for_members)],
     leavers: [(leaver, host.new_call(Server.people.remove(leaver_id)))],
   }

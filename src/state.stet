@@ -4,9 +4,10 @@ import server/members
 import server/private_rows { Private }
 import server/saved_state { Tx }
 import server/store
-import ./person { Person, Standing }
+import ./person { Person }
 import ./prompt { Prompt }
 import ./roles { Role }
+import ./round { Round }
 import ./rules
 import ./theme { Theme }
 
@@ -16,6 +17,7 @@ pub type State {
   pub people: store.Table<Text, Person> = store.Table(),                  // by account id
   pub avoided: store.Table<Text, Private<ThemeList>> = store.Table(),     // by account id
   pub ideas: store.Table<(Text, Text), Private<Prompt>> = store.Table(),  // by account id, then id
+  pub rounds: store.Table<Int, Round> = store.Table(),                    // by number
 }
 
 pub State is store.Tables
@@ -40,7 +42,7 @@ pub State is saved_state.Stored {
   // nothing is saved.
   fn rules(before: State, after: State, edit tx: Tx) {
     // A new table won't compile until it's listed here.
-    State { people, avoided, ideas } = after
+    State { people, avoided, ideas, rounds } = after
 
     only_self = people.all_changes(before.people, (id, was, now) => {
       id == tx.user_id and rules.may_change_own_standing(was?.standing, now?.standing)
@@ -62,10 +64,22 @@ pub State is saved_state.Stored {
     })
 
     tx.guard_rule("only its owner changes a notebook", only_own_ideas)
+
+    begun_properly = rounds.all_changes(before.rounds, (number, was, now) => {
+      round = now else return true
+      was is not none or (roles.is_host(tx.role) and rules.may_begin(before, number, round, tx.now))
+    })
+
+    tx.guard_rule(
+      "a host begins one round at a time, with the fair cast and everyone's themes",
+      begun_properly,
+    )
   }
 }
 
-pub fn State.standing_of(self, id: Str) -> Standing? { @people.get(id)?.standing }
+pub fn State.is_in_circle(self, id: Str) -> Bool {
+  @people.get(id)?.standing.is_in_circle() else false
+}
 
 pub fn State.name_of(self, id: Str) -> Text {
   @people.get(id)?.name else panic("every account has a name")

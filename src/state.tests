@@ -1,5 +1,9 @@
 // These tests break each rule in `State.rules` on purpose. The mutations never do, so nothing else
 // would notice if a rule were weakened or removed.
+import time { YearMonth }
+import ./person { Standing }
+import ./rotation { Cast }
+import ./round { finished, march, offered }
 
 // Ann, Bo, Cy and Di are members, who joined in that order, and Mal is waiting to be let in.
 fn circle() -> State {
@@ -13,10 +17,12 @@ fn set_standing(edit db: State, id: Str, standing: Standing) {
   db.people.put(id, Person { name: "Someone", standing, joined: Moment.epoch() })
 }
 
+fn first_of_march() -> Moment { march().month.first_day().start_of_day() }
+
 // Returns whether the rules let `user_id` make this edit. Di is the host.
 fn is_allowed(before: State, user_id: Str, make_edit: fn(edit State)) -> Bool {
   role = if user_id == "di" { Role.host } else { Role.member }
-  var after = copy before, tx = saved_state.fake_tx(user_id, Moment.epoch(), role.rank())
+  var after = copy before, tx = saved_state.fake_tx(user_id, first_of_march(), role.rank())
   make_edit(edit after)
   saved_state.run_rules(before, after, edit tx)
   tx.broken_rule is none
@@ -50,4 +56,35 @@ test "only its owner changes a notebook" {
   expect is_allowed(before, "ann", db => db.ideas.put(("ann", "2"), idea))
   expect not is_allowed(before, "di", db => db.ideas.put((each("ann", "di"), "2"), idea))
   expect not is_allowed(before, "di", db => db.ideas.remove(("ann", "1")))
+}
+
+// Someone in it won't write non-con.
+fn circle_with(rounds: [Round]) -> State {
+  var db = circle()
+  avoid(edit db, "bo", "bo", "non-con")
+  for i, round in rounds { db.rounds.put(i + 1, round) }
+  db
+}
+
+test "a host begins one round at a time, with the fair cast and everyone's themes" {
+  expect is_allowed(circle_with([]), "di", db => db.rounds.put(1, march()))
+  expect not is_allowed(circle_with([]), "ann", db => db.rounds.put(1, march()))
+  expect not is_allowed(circle_with([]), "di", db => db.rounds.put(2, march()))
+  expect not is_allowed(circle_with([march()]), "di", db => db.rounds.put(2, march()))
+
+  improper = each(
+    Round { ..march(), cast: Cast { offer: "ann", cut: "bo", pick: "di" } },
+    Round { ..march(), ruled_out: [] },
+    Round { ..march(), month: YearMonth { year: 2027, month: 2 } },
+    offered(),
+  )
+
+  expect not is_allowed(circle_with([]), "di", db => db.rounds.put(1, improper))
+}
+
+test "a month gets one winning prompt" {
+  again = Round { ..march(), cast: Cast { offer: "di", cut: "cy", pick: "bo" } }
+  april = Round { ..again, month: YearMonth { year: 2027, month: 4 } }
+  expect not is_allowed(circle_with([finished()]), "di", db => db.rounds.put(2, again))
+  expect is_allowed(circle_with([finished()]), "di", db => db.rounds.put(2, april))
 }

@@ -10,6 +10,7 @@
 }
 
 .welcome > .stack { max-width: 28rem }
+.welcome > :global(.sign-in) { margin-inline: 0 }
 .welcome :global(.logo) { width: 5rem }
 h1 { font-size: clamp(2rem, 6vw, 2.75rem); line-height: 1.1 }
 p { font-size: 1.125rem }

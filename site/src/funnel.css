@@ -1,0 +1,38 @@
+.funnel { display: grid; grid-template: auto 1fr / repeat(3, minmax(0, 1fr)); gap: 1rem 2rem }
+section { display: grid; grid-row: span 2; grid-template-rows: subgrid; min-width: 0 }
+
+header {
+  display: flex;
+  align-items: center;
+  gap: 0.75rem;
+  padding-bottom: 0.625rem;
+  border-bottom: 2px solid var(--border);
+}
+
+[aria-current] > header { border-color: var(--primary-text) }
+header > div { flex: 1; min-width: 0 }
+header > b { color: var(--primary-text); font: 2.75rem/1 var(--font-heading) }
+header.to-come > b, header.to-come h2 { color: var(--muted-foreground) }
+h2 { font: 600 1rem/1.3 var(--font-sans); overflow-wrap: anywhere }
+
+/* Each column's cards are centered, which is what makes the three a funnel. */
+.cards { display: grid; align-content: center; gap: 0.875rem }
+ul { display: grid; gap: 0.625rem; padding: 0; list-style: none }
+.slot { height: 4.25rem; border: 1.5px dashed var(--accent); border-radius: var(--radius) }
+[aria-current] .slot { border-color: color-mix(in oklab, var(--primary-text) 40%, transparent) }
+.stage-pick .slot { height: 8rem }
+
+.dropped { border-top-color: var(--border); background: none; box-shadow: none }
+.dropped > :global(p) { color: var(--muted-foreground); text-decoration: line-through 1px }
+
+.stage-pick :global(.prompt) { padding: 1.25rem; border-color: var(--primary-text); background: var(--selected) }
+.stage-pick :global(.prompt > p) { font-size: 1.375rem }
+
+blockquote { margin: 0; font: italic 1rem/1.4 var(--font-heading); overflow-wrap: anywhere; white-space: pre-line }
+cite { display: block; color: var(--muted-foreground); font: 0.8125rem/1.8 var(--font-sans) }
+
+@media (width < 56rem) {
+  .funnel { grid-template: none / minmax(0, 1fr); gap: 1.75rem }
+  section { grid-row: auto; grid-template-rows: none; gap: 0.75rem }
+  .cards:has(.slot):not(:has(:global(.prompt), form)) { display: none }
+}

@@ -1,0 +1,34 @@
+// Who is next in line between rounds, with the host's buttons to begin.
+import avatar { Avatar }
+import ../../share/step { Step }
+import ../../src/hosting
+import ../../src/rounds { NextRound }
+import ./words { month_name }
+
+pub view NextRoundCard(next: NextRound) {
+  <div class="card stack next-round">
+    <h2>"Next round"</h2>
+    if next.names.is_empty() {
+      <p class="muted">"A round needs three members who aren't on a break."</p>
+    }
+    <ul class="list">
+      for i, name in next.names key i {
+        <li>
+          <Avatar name={name}/>
+          <div>{name} <small>"is next to {Step.all[i].task}"</small></div>
+        </li>
+      }
+    </ul>
+    if next.may_start {
+      <div class="row">
+        for i, month in next.months key month {
+          <button class.primary={i == 0} on.click={await Server.hosting.start(month)}>
+            "Start {month_name(month)}'s round"
+          </button>
+        }
+      </div>
+    } else if not next.names.is_empty() {
+      <p class="muted">"It begins when a host starts it."</p>
+    }
+  </div>
+}

@@ -1,0 +1,64 @@
+// What follows from the rounds so far. There are only a dozen a year, so nothing here is cached.
+import time { YearMonth }
+import ../share/step { Step }
+import ./rotation { Writer }
+import ./round { Round }
+import ./state { State }
+
+// Rounds are numbered from 1 with no gaps, so this is 0 before the first.
+pub fn latest_number(db: State) -> Size { db.rounds.size() }
+
+pub fn open_round(db: State) -> Round? {
+  latest = try db.rounds.get(latest_number(db))
+  if latest.is_open() { latest } else { none }
+}
+
+// The members who are taking turns, in the order that they joined.
+pub fn writers(db: State) -> List<Writer> {
+  rounds = db.rounds.all().values()
+  active = db.people.all().to_list().filter(((_, person)) => person.standing is :active)
+  active.sorted_by(((_, person)) => person.joined).map(((id, _)) => writer(rounds, id))
+}
+
+pub fn writer(rounds: [Round], id: Str) -> Writer {
+  Writer {
+    id,
+    offered: last_taken(rounds, id, :offer),
+    cut: last_taken(rounds, id, :cut),
+    picked: last_taken(rounds, id, :pick),
+  }
+}
+
+// Returns the number of the last round in which they took the step, or 0 if they never have.
+fn last_taken(rounds: [Round], id: Str, step: Step) -> Size {
+  claim result <= rounds.size
+  claim result == 0 or took(rounds[result - 1], id, step)
+  claim every later in result..rounds.size { not took(rounds[later], id, step) }
+
+  at = rounds.find_last_where(round => round.is_taken(step) and round.cast.holder(step) == id)
+    else return 0
+  at + 1
+}
+
+spec fn took(round: Round, id: Str, step: Step) -> Bool {
+  match step {
+    :offer => round.offer is not none and round.cast.offer == id
+    :cut => round.cut is not none and round.cast.cut == id
+    :pick => round.pick is not none and round.cast.pick == id
+  }
+}
+
+// The months that the next round may be for. There's always at least one.
+pub fn free_months(db: State, now: Moment) -> List<YearMonth> {
+  this_month = time.date(now).year_month()
+  won = db.rounds.all().values().filter(round => round.pick is not none)
+  if won.map(round => round.month).max() is some(latest) and latest >= this_month {
+    return [months_after(latest, 1)]
+  }
+
+  [this_month, months_after(this_month, 1)]
+}
+
+pub fn months_after(month: YearMonth, count: Int) -> YearMonth {
+  month.plus_months(count) else panic("the calendar goes on for thousands of years")
+}

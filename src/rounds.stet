@@ -1,0 +1,73 @@
+// What every member sees of the rounds.
+import time { YearMonth }
+import server/backend { Now, User }
+import ../share/step { Step }
+import ./access { Member }
+import ./history
+import ./prompt { Card }
+import ./rotation
+import ./round { Position, Round }
+import ./state { State }
+import ./theme { Theme }
+
+// Who has one step of a round. `taken` and `note` are there once they've acted.
+pub data Turn { key step: Step, name: Text, is_mine: Bool, taken: Moment?, note: Text }
+
+// A round, as far as it has got. `turns` has the three steps in order.
+pub data Board {
+  number: Int,
+  month: YearMonth,
+  began: Moment,
+  due: Step?,
+  turns: List<Turn>,
+  ruled_out: List<Theme>,
+  offered: List<Card>,
+  kept: List<Position>,
+  winner: Position?,
+}
+
+// `names` has who would get each step if it began now, and is empty if there are too few members.
+pub data NextRound { months: List<YearMonth>, names: List<Text>, may_start: Bool }
+
+export query latest(user: User, db: State) -> Board? {
+  member = access.member(db, user)
+  number = history.latest_number(db)
+  board(db, member, number, try db.rounds.get(number))
+}
+
+// This is none while a round is open.
+export query next(user: User, db: State, now: Now) -> NextRound? {
+  member = access.member(db, user)
+  if history.open_round(db) is not none { return none }
+  cast = rotation.assign(history.writers(db))
+  NextRound {
+    months: history.free_months(db, now),
+    names: Step.all.filter_map(step => db.name_of((try cast).holder(step))),
+    may_start: member.is_host and cast is not none,
+  }
+}
+
+fn board(db: State, member: Member, number: Int, round: Round) -> Board {
+  Board {
+    number,
+    month: round.month,
+    began: round.began,
+    due: round.due(),
+    turns: Step.all.map(step => turn(db, member, round, step)),
+    ruled_out: theme.merged(round.ruled_out),
+    offered: round.offer?.prompts.map(prompt => prompt.card()) else [],
+    kept: round.cut?.kept.sorted() else [],
+    winner: round.pick?.winner,
+  }
+}
+
+fn turn(db: State, member: Member, round: Round, step: Step) -> Turn {
+  holder = round.cast.holder(step)
+  (taken, note) = match step {
+    :offer => (round.offer?.at, round.offer?.note)
+    :cut => (round.cut?.at, round.cut?.note)
+    :pick => (round.pick?.at, round.pick?.note)
+  }
+
+  Turn { step, name: db.name_of(holder), is_mine: holder == member.id, taken, note: note else "" }
+}

@@ -1,0 +1,35 @@
+// The circle that most scenes begin with.
+import time { YearMonth }
+import server/scenarios { TestClient }
+import ./account { joined, signed_in }
+import ./hosting
+import ./rounds { Board }
+
+// The host joined first and is on a break, so the first round's steps go to Ann, Bo and Cy.
+pub data Circle {
+  host: TestClient,
+  ann: TestClient,
+  bo: TestClient,
+  cy: TestClient,
+  di: TestClient,
+}
+
+pub fn circle() -> Circle {
+  host = signed_in("host")
+  host.send(Server.account.set_break(true))
+  Circle { host, ann: joined("ann"), bo: joined("bo"), cy: joined("cy"), di: joined("di") }
+}
+
+// Scenes begin on 1 March 2027.
+pub fn month(number: Int) -> YearMonth {
+  YearMonth { year: 2027, month: 1 }.plus_months(number - 1) else never
+}
+
+pub fn Circle.start(self, month_number: Int = 3) {
+  @host.send(Server.hosting.start(month(month_number)))
+}
+
+pub fn Circle.board(self) -> Board { @host.send(Server.rounds.latest()) else panic("no round") }
+
+// Who has each step of the latest round.
+pub fn Circle.cast(self) -> List<Text> { @board().turns.map(turn => turn.name) }
