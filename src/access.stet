@@ -3,8 +3,10 @@
 import calls
 import server/backend { User }
 import server/private_rows { Private }
+import ../share/step { Step }
 import ./prompt { Prompt }
 import ./roles
+import ./round { Round }
 import ./state { State }
 import ./theme { Theme }
 
@@ -21,6 +23,34 @@ pub fn member(db: State, user: User) -> Member {
 
   Member { id: user.id, is_host: roles.is_host(user.role) }
 }
+
+// ## Rounds
+
+// Every member may see every round.
+pub fn round(db: State, _member: Member, number: Int) -> Round {
+  db.rounds.get(number) else fail calls.not_found("There's no such round.")
+}
+
+// Returns the round if it's waiting for this member to take this step.
+pub fn own_turn(db: State, member: Member, number: Int, step: Step) -> Round {
+  saved = round(db, member, number)
+  holder = saved.cast.holder(step)
+  if holder != member.id {
+    fail calls.forbidden("It's up to {db.name_of(holder)} to {step.task}.")
+  }
+
+  if saved.is_taken(step) {
+    fail calls.invalid("You've already taken that step, and it can't be changed.")
+  }
+
+  if saved.due() != step {
+    fail calls.invalid("The step before yours hasn't been taken yet.")
+  }
+
+  saved
+}
+
+// ## Private rows
 
 // Returns none if the row is someone else's.
 pub fn own<T>(member: Member, stored: Private<T>) -> read T? {

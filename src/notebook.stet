@@ -42,6 +42,14 @@ export mutation delete(user: User, edit db: State, seen: Seen<Idea>) {
   db.ideas.remove((user.id, id))
 }
 
+// Removes those of the prompts that are in the notebook, once they've been offered.
+pub fn take_out(edit db: State, member: Member, offered: [Prompt]) {
+  for idea in ideas_of(db, member) {
+    kept = idea.card.tidied()
+    if offered.any(prompt => prompt.is_same(kept)) { db.ideas.remove((member.id, idea.id)) }
+  }
+}
+
 fn ideas_of(db: State, member: Member) -> List<Idea> {
   db.ideas.all().under(member.id).keys().filter_map(((_, id)) => {
     Idea { id, card: (try access.own_idea(db, member, id)).card() }

@@ -9,6 +9,7 @@ import ./people
 import ./reset
 import ./rounds
 import ./state { database }
+import ./steps
 import ./themes
 
 // To keep one user from filling the server, add `calls_per_tenant` (`stet doc OVERLOAD`).
@@ -26,6 +27,7 @@ pub fn add(edit router: backend.Router) {
   people.add_routes(edit router)
   reset.add_routes(edit router)
   rounds.add_routes(edit router)
+  steps.add_routes(edit router)
   themes.add_routes(edit router)
   backend.add_sign_out(edit router, database)
   router.background(() => account_mail.send_codes(database))

@@ -3,6 +3,8 @@ import time { YearMonth }
 import server/scenarios { TestClient }
 import ./account { joined, signed_in }
 import ./hosting
+import ./notebook { tagged }
+import ./prompt { Card }
 import ./rounds { Board }
 
 // The host joined first and is on a break, so the first round's steps go to Ann, Bo and Cy.
@@ -33,3 +35,7 @@ pub fn Circle.board(self) -> Board { @host.send(Server.rounds.latest()) else pan
 
 // Who has each step of the latest round.
 pub fn Circle.cast(self) -> List<Text> { @board().turns.map(turn => turn.name) }
+
+pub fn five_cards() -> List<Card> {
+  ["Snowed in", "Locked out", "Left behind", "Found out", "Sworn in"].map(text => tagged(text))
+}

@@ -4,6 +4,7 @@ import server/members
 import server/private_rows { Private }
 import server/saved_state { Tx }
 import server/store
+import ../share/step { Step }
 import ./person { Person }
 import ./prompt { Prompt }
 import ./roles { Role }
@@ -74,6 +75,33 @@ pub State is saved_state.Stored {
       "a host begins one round at a time, with the fair cast and everyone's themes",
       begun_properly,
     )
+
+    nothing_rewritten = rounds.all_changes(before.rounds, (_, was, now) => {
+      was is not some(earlier) or (now is some(later) and rules.keeps_the_past(earlier, later))
+    })
+
+    tx.guard_rule(
+      "a round is never erased, and what has happened in it never changes",
+      nothing_rewritten,
+    )
+
+    only_holders = rounds.all_changes(before.rounds, (_, was, now) => {
+      (some(earlier), some(later)) = (was, now) else return true
+      Step.all.all(step => rules.is_taken_by_holder(earlier, later, step, tx.user_id))
+    })
+
+    tx.guard_rule("only the member whose step it is can take it", only_holders)
+
+    same_cast =
+      rounds.all_changes(before.rounds, (_, was, now) => was is none or was?.cast == now?.cast)
+    tx.guard_rule("a step stays with the member who was given it", same_cast)
+
+    fair_offers = rounds.all_changes(before.rounds, (_, was, now) => {
+      round = now else return true
+      was?.offer == round.offer or rules.has_fair_offer(round)
+    })
+
+    tx.guard_rule("an offer has no repeats, and no theme that was ruled out", fair_offers)
   }
 }
 

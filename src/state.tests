@@ -3,7 +3,7 @@
 import time { YearMonth }
 import ./person { Standing }
 import ./rotation { Cast }
-import ./round { finished, march, offered }
+import ./round { Offer, finished, five_prompts, march, offered, shortlisted }
 
 // Ann, Bo, Cy and Di are members, who joined in that order, and Mal is waiting to be let in.
 fn circle() -> State {
@@ -87,4 +87,43 @@ test "a month gets one winning prompt" {
   april = Round { ..again, month: YearMonth { year: 2027, month: 4 } }
   expect not is_allowed(circle_with([finished()]), "di", db => db.rounds.put(2, again))
   expect is_allowed(circle_with([finished()]), "di", db => db.rounds.put(2, april))
+}
+
+fn may_change(user_id: Str, was: Round, now: Round) -> Bool {
+  is_allowed(circle_with([was]), user_id, db => db.rounds.put(1, now))
+}
+
+test "only the member whose step it is can take it" {
+  stages = [march(), offered(), shortlisted(), finished()]
+  for step, holder in ["ann", "bo", "cy"] {
+    for id in ["ann", "bo", "cy", "di", ""] {
+      expect may_change(id, stages[step], stages[step + 1]) == (id == holder)
+    }
+  }
+
+  expect not may_change(each("ann", "bo"), march(), shortlisted())
+}
+
+test "a round is never erased, and what has happened in it never changes" {
+  expect not is_allowed(circle_with([march()]), "di", db => db.rounds.remove(1))
+  expect not may_change("di", march(), Round { ..march(), ruled_out: [] })
+  expect not may_change(
+    "ann",
+    offered(),
+    march().with_offer(five_prompts("war"), "", Moment.epoch()),
+  )
+  expect not may_change("bo", shortlisted(), offered().with_cut([0, 1, 2], "", Moment.epoch()))
+  expect not may_change("cy", finished(), shortlisted().with_pick(1, "", Moment.epoch()))
+}
+
+test "an offer has no repeats, and no theme that was ruled out" {
+  var repeated = five_prompts()
+  repeated[0] = repeated[1]
+  offer = Offer { prompts: each(repeated, five_prompts("noncon")), note: "", at: Moment.epoch() }
+  expect not may_change("ann", march(), Round { ..march(), offer })
+}
+
+test "a step stays with the member who was given it" {
+  seized = Round { ..march(), cast: Cast { offer: "di", cut: "bo", pick: "cy" } }
+  expect not may_change("di", march(), seized)
 }
