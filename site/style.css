@@ -33,8 +33,35 @@ h2 { font: 600 1.3rem/1.3 var(--font-heading) }
 }
 
 .prompt > p { font: 1.125rem/1.35 var(--font-heading); overflow-wrap: anywhere }
-.prompt > footer { display: flex; align-items: end; gap: 0.125rem }
+.prompt > footer { display: flex; flex-wrap: wrap; align-items: end; gap: 0.125rem }
 .prompt > footer > .tags { flex: 1; min-width: 0 }
+
+.prompt > footer > small { flex-basis: 100%; margin-top: 0.375rem }
+.prompt > footer > button { position: relative; z-index: 1 }
+.prompt.barred { border-top-color: var(--border); background: none; box-shadow: none }
+.prompt.barred > p { color: var(--muted-foreground) }
+.prompt:has(.card-tick):hover { border-color: var(--primary-text) }
+.prompt:has(.card-tick :checked) { border-color: var(--primary-text); outline: 1px solid var(--primary-text) }
+.card-tick { position: static; padding: 0.25rem }
+.card-tick::after { content: ""; position: absolute; inset: 0; cursor: pointer }
+
+.desk { padding: 1.25rem; border-radius: calc(var(--radius) * 1.5); background: var(--selected) }
+.step-form { max-width: 34rem }
+
+.winner {
+  display: grid;
+  justify-items: center;
+  gap: 0.875rem;
+  padding: clamp(1.5rem, 5vw, 3rem);
+  border-radius: calc(var(--radius) * 1.5);
+  background: var(--selected);
+  text-align: center;
+}
+
+.winner > h1 { color: var(--primary-text); font: 600 0.8125rem var(--font-sans); letter-spacing: 0.1em; text-transform: uppercase }
+.winner > p { max-width: 46rem; font: clamp(1.5rem, 4vw, 2.375rem)/1.2 var(--font-heading); overflow-wrap: anywhere; text-wrap: balance }
+.winner > .tags { justify-content: center }
+.winner .badge { background: var(--card) }
 
 .prompt-grid {
   display: grid;

@@ -41,11 +41,11 @@ test "not even a host can tell what's in a member's notebook, or whose a theme i
       owner: ann,
       outsiders: [host, cy],
       () => {
-        ann.send(Server.notebook.add(tagged("Snowed in")))
+        _ = ann.send(Server.notebook.add(tagged("Snowed in")))
         ann.post_call(Server.themes.add("spiders"))
       },
       () => {
-        bo.send(Server.notebook.add(tagged("Locked out")))
+        _ = bo.send(Server.notebook.add(tagged("Locked out")))
         bo.post_call(Server.themes.add("Spiders"))
       },
     )

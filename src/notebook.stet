@@ -3,26 +3,35 @@ import calls { Edit, Seen }
 import server/backend { Tx, User }
 import server/private_rows { Private }
 import ./access { Member }
+import ./history
 import ./prompt { Card, Prompt }
 import ./state { State }
+import ./theme { Theme }
 
 const max_ideas = 100
 
 pub data Idea { key id: Text, card: Card }
 
+// `clashes` has the tags that rule it out of the round that's open, if one is.
+pub data ListedIdea { idea: Idea, clashes: List<Theme> }
+
 // The newest comes first.
-export query list(user: User, db: State) -> List<Idea> {
-  ideas_of(db, access.member(db, user)).reversed()
+export query list(user: User, db: State) -> List<ListedIdea> {
+  newest_first = ideas_of(db, access.member(db, user)).reversed()
+  round = history.open_round(db)
+  newest_first.map(idea => ListedIdea { idea, clashes: round?.clashes(idea.card.tidied()) else [] })
 }
 
-export mutation add(user: User, edit db: State, edit tx: Tx, card: Card) {
+export mutation add(user: User, edit db: State, edit tx: Tx, card: Card) -> Text {
   (ideas, prompt) = (ideas_of(db, access.member(db, user)), card.tidied())
   check_is_new(ideas, prompt)
   if ideas.size >= max_ideas {
     fail calls.invalid("A notebook can have {max_ideas} prompts. Delete one to make room.")
   }
 
-  db.ideas.insert((user.id, tx.new_id()), Private(user.id, prompt))
+  id = tx.new_id()
+  db.ideas.insert((user.id, id), Private(user.id, prompt))
+  id
 }
 
 export mutation update(user: User, edit db: State, id: Text, change: Edit<Card>) -> Card {

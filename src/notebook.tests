@@ -52,10 +52,10 @@ test "a prompt's mistakes are explained, and what was typed stays" with scenario
 test "a notebook has up to 100 prompts, and none twice" with scenarios {
   play(() => {
     ann = joined("ann")
-    for number in 1..=100 { ann.send(Server.notebook.add(tagged("Idea {number}"))) }
+    for number in 1..=100 { _ = ann.send(Server.notebook.add(tagged("Idea {number}"))) }
     expect ann.send(Server.notebook.add(tagged("More"))) fails e and e.message.contains("100")
 
-    newest = copy ann.send(Server.notebook.list())[0]
+    newest = copy ann.send(Server.notebook.list())[0].idea
     expect newest.card.text == "Idea 100"
     change = Edit.of(newest.card, tagged(" idea 7", "angst"))
     expect ann.send(Server.notebook.update(newest.id, change)) fails e
@@ -66,8 +66,8 @@ test "a notebook has up to 100 prompts, and none twice" with scenarios {
 test "a prompt isn't changed from a screen that's out of date, or by a host" with scenarios {
   play(() => {
     (ann, host) = (joined("ann"), signed_in("host"))
-    ann.send(Server.notebook.add(tagged("First")))
-    seen = copy ann.send(Server.notebook.list())[0]
+    _ = ann.send(Server.notebook.add(tagged("First")))
+    seen = copy ann.send(Server.notebook.list())[0].idea
     change = Edit.of(seen.card, tagged("Second"))
     expect host.send(Server.notebook.update(seen.id, change)) fails e and e.kind is :not_found
     host.send(Server.notebook.delete(Seen.of(seen)))
@@ -75,6 +75,6 @@ test "a prompt isn't changed from a screen that's out of date, or by a host" wit
     _ = ann.send(Server.notebook.update(seen.id, change))
     expect ann.send(Server.notebook.update(seen.id, Edit.of(seen.card, tagged("Third")))) fails _
     expect ann.send(Server.notebook.delete(Seen.of(seen))) fails e and e.code == "changed_elsewhere"
-    expect ann.send(Server.notebook.list()).map(idea => idea.card) == [tagged("Second")]
+    expect ann.send(Server.notebook.list()).map(it => it.idea.card) == [tagged("Second")]
   })
 }

@@ -19,6 +19,7 @@ pub data Board {
   month: YearMonth,
   began: Moment,
   due: Step?,
+  is_my_turn: Bool,
   turns: List<Turn>,
   ruled_out: List<Theme>,
   offered: List<Card>,
@@ -53,6 +54,7 @@ fn board(db: State, member: Member, number: Int, round: Round) -> Board {
     month: round.month,
     began: round.began,
     due: round.due(),
+    is_my_turn: round.due() is some(step) and round.cast.holder(step) == member.id,
     turns: Step.all.map(step => turn(db, member, round, step)),
     ruled_out: theme.merged(round.ruled_out),
     offered: round.offer?.prompts.map(prompt => prompt.card()) else [],

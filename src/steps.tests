@@ -86,11 +86,11 @@ test "prompts leave the notebook once they're offered, and not if the offer is r
     c = circle()
     c.start()
     cards = five_cards()
-    for card in cards + [tagged("For later")] { c.ann.send(Server.notebook.add(card)) }
+    for card in cards + [tagged("For later")] { _ = c.ann.send(Server.notebook.add(card)) }
     expect c.ann.send(Server.steps.offer(1, cards[..4], "")) fails _
     expect c.ann.send(Server.notebook.list()).size == 6
     c.ann.send(Server.steps.offer(1, cards, ""))
-    expect c.ann.send(Server.notebook.list()).map(idea => idea.card) == [tagged("For later")]
+    expect c.ann.send(Server.notebook.list()).map(it => it.idea.card) == [tagged("For later")]
   })
 }
 

@@ -2,23 +2,63 @@
 import avatar { Avatar }
 import widgets/relative_time { RelativeTime }
 import ../../share/step { Step }
-import ../../src/round { Position }
+import ../../src/round { Note, Position }
 import ../../src/rounds { Board, Turn }
+import ../../src/steps
+import ./choosing { CardTick, StepForm }
 import ./prompt_card { PromptCard }
 
+// Whoever is cutting or picking ticks cards in one column, and sees them appear in the next.
 pub view Funnel(board: Board) {
+  var chosen: List<Position> = []
+  live choosing = if board.is_my_turn and board.due != :offer { board.due } else { none }
+
+  fn choose(position: Position, is_chosen: Bool) {
+    @chosen.retain(other => other != position and @choosing != :pick)
+    if is_chosen { @chosen.push(position) }
+  }
+
   <div class="funnel">
     for turn in board.turns {
+      is_mine_now = @choosing == turn.step
       <section
         class="stage-{turn.step.name}"
         aria-label={turn.step.title}
         aria-current={if board.due == turn.step { "step" }}
       >
         <TurnHeader turn={turn} is_due={board.due == turn.step}/>
-        <Cards board={board} turn={turn}/>
+        <div class="cards">
+          <Cards
+            board={board}
+            step={turn.step}
+            positions={if is_mine_now { @chosen.sorted() } else { left_after(board, turn.step) }}
+            ticked={
+              if @choosing is some(step) and following(turn.step) == step { @chosen } else { none }
+            }
+            on.tick={choose(value.0, value.1)}
+          />
+          if is_mine_now {
+            <StepForm
+              step={turn.step}
+              count={@chosen.size}
+              on.confirm={await send(board, @chosen, value)}
+            />
+          }
+          if not turn.note.is_blank() {
+            <blockquote>{turn.note} <cite>{turn.name}</cite></blockquote>
+          }
+        </div>
       </section>
     }
   </div>
+}
+
+fn send(board: Board, chosen: List<Position>, note: Note) {
+  if board.due == :pick and chosen is [winner] {
+    await Server.steps.pick(board.number, winner, note)
+  } else {
+    await Server.steps.cut(board.number, chosen, note)
+  }
 }
 
 view TurnHeader(turn: Turn, is_due: Bool) {
@@ -54,26 +94,34 @@ table verbs(step: Step) -> (Str, Str, Str) {
   :pick  => ("pick one", "picking one", "picked one")
 }
 
-view Cards(board: Board, turn: Turn) {
-  live positions = left_after(board, turn.step)
-
-  <div class="cards">
-    <ul>
-      for position in @positions key position {
-        <PromptCard
-          card={board.offered[position]}
-          class.dropped={is_dropped(board, turn.step, position)}
-        >
-          if is_dropped(board, turn.step, position) { <span class="sr-only">"Left behind"</span> }
-        </PromptCard>
-      }
-      for slot in @positions.size..turn.step.leaves { <li class="slot" aria-hidden="true"></li> }
-    </ul>
-    if not turn.note.is_blank() {
-      <blockquote>{turn.note} <cite>{turn.name}</cite></blockquote>
+// The cards have tick boxes if `ticked` is given.
+view Cards(
+  board: Board,
+  step: Step,
+  positions: List<Position>,
+  ticked: List<Position>?,
+  on.tick: (Position, Bool),
+) {
+  <ul>
+    for position in positions key position {
+      card = board.offered[position]
+      is_left_behind = is_dropped(board, step, position)
+      <PromptCard card={card} class.dropped={is_left_behind}>
+        if is_left_behind { <span class="sr-only">"Left behind"</span> }
+        if ticked is some(so_far) {
+          <CardTick
+            aria-label="Choose {card.text}"
+            checked={so_far.has(position)}
+            on.change={on.tick((position, checked))}
+          />
+        }
+      </PromptCard>
     }
-  </div>
+    for slot in positions.size..step.leaves { <li class="slot" aria-hidden="true"></li> }
+  </ul>
 }
+
+fn following(step: Step) -> Step? { Step.all.get(Int(step) + 1) }
 
 // The prompts that a step left, which are none until it's taken.
 fn left_after(board: Board, step: Step) -> List<Position> {
@@ -86,7 +134,6 @@ fn left_after(board: Board, step: Step) -> List<Position> {
 
 // Whether the step after `step` has been taken, and left this prompt behind.
 fn is_dropped(board: Board, step: Step, position: Position) -> Bool {
-  following = Step.all.get(Int(step) + 1) else return false
-  left = left_after(board, following)
+  left = left_after(board, following(step) else return false)
   not left.is_empty() and not left.has(position)
 }

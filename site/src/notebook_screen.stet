@@ -26,7 +26,7 @@ view NotebookScreen() at "/notebook" in Shell {
     <p class="empty">"Nothing here yet. Jot down the next “what if” that keeps you up."</p>
   }
   <ul class="prompt-grid" tabindex="-1">
-    for idea in @ideas { <IdeaCard idea={idea}/> }
+    for listed in @ideas key listed.idea.id { <IdeaCard idea={listed.idea}/> }
   </ul>
   if @is_adding { <NewPromptDialog on.close={@is_adding = false}/> }
 }

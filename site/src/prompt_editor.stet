@@ -7,7 +7,8 @@ import ../../share/common_themes { often_avoided, tropes }
 import ../../src/notebook { Idea }
 import ../../src/prompt { Card }
 
-pub view NewPromptDialog(on.close) {
+// `on.add` is given the new prompt's id.
+pub view NewPromptDialog(on.add: Text, on.close) {
   var draft = Draft<Card>.blank()
 
   <dialog.AlertDialog class="prompt-editor" aria-label="New prompt" on.close={on.close()}>
@@ -16,7 +17,7 @@ pub view NewPromptDialog(on.close) {
       edits={edit @draft}
       key={1}
       on.submit={
-        await Server.notebook.add(form)
+        on.add(await Server.notebook.add(form))
         on.close()
       }
     >

@@ -1,0 +1,86 @@
+// Where the member who is offering chooses five prompts from their notebook.
+import icons { Icon }
+import locale
+import ../../src/notebook { ListedIdea }
+import ../../src/steps
+import ./choosing { CardTick, StepForm }
+import ./prompt_card { PromptCard }
+import ./prompt_editor { EditPromptDialog, NewPromptDialog }
+
+pub view OfferDesk(number: Int, ideas: List<ListedIdea>) {
+  var ticked: List<Text> = []
+  var is_adding = false
+
+  // A prompt may be deleted, or be given a ruled-out tag, after it's ticked.
+  live allowed = ideas.filter(it => it.clashes.is_empty()).map(it => it.idea)
+  live chosen = @ticked.filter_map(id => @allowed.first_where(idea => idea.id == id))
+
+  fn set_ticked(id: Str, is_ticked: Bool) {
+    @ticked.retain(other => other != id)
+    if is_ticked { @ticked.push(id) }
+  }
+
+  <div class="desk stack">
+    <div class="row">
+      <hgroup>
+        <h2>"It's your turn to offer five prompts"</h2>
+        <p>"Choose from your notebook, or write new ones. Nobody sees them until you offer."</p>
+      </hgroup>
+      <button class="end" on.click={@is_adding = true}>
+        <Icon name={icons.plus}/>"New prompt"
+      </button>
+    </div>
+    if ideas.is_empty() {
+      <p class="empty">"Your notebook is empty, so begin with a new prompt."</p>
+    }
+    <ul class="prompt-grid">
+      for listed in ideas key listed.idea.id {
+        <Choice
+          listed={listed}
+          is_chosen={@chosen.has(listed.idea)}
+          on.choose={set_ticked(listed.idea.id, value)}
+        />
+      }
+    </ul>
+    <StepForm
+      step={:offer}
+      count={@chosen.size}
+      on.confirm={await Server.steps.offer(number, @chosen.map(it => it.card), value)}
+    />
+  </div>
+  if @is_adding {
+    <NewPromptDialog
+      on.add={if @chosen.size < 5 { set_ticked(value, true) }}
+      on.close={@is_adding = false}
+    />
+  }
+}
+
+view Choice(listed: ListedIdea, is_chosen: Bool, on.choose: Bool) {
+  live idea = listed.idea
+  var is_editing = false
+
+  <PromptCard card={@idea.card} class.barred={not listed.clashes.is_empty()}>
+    <button
+      class="ghost icon small"
+      aria-label="Edit {@idea.card.text}"
+      on.click={@is_editing = true}
+    >
+      <Icon name={icons.pencil}/>
+    </button>
+    if listed.clashes.is_empty() {
+      <CardTick
+        aria-label="Offer {@idea.card.text}"
+        checked={is_chosen}
+        on.change={on.choose(checked)}
+      />
+    } else {
+      <small class="danger">
+        "Ruled out this round by {locale.list(listed.clashes.map(it => Text(it)))}"
+      </small>
+    }
+    if @is_editing {
+      <EditPromptDialog idea={@idea} on.close={@is_editing = false}/>
+    }
+  </PromptCard>
+}
