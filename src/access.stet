@@ -39,6 +39,7 @@ pub fn own_turn(db: State, member: Member, number: Int, step: Step) -> Round {
     fail calls.forbidden("It's up to {db.name_of(holder)} to {step.task}.")
   }
 
+  if saved.called_off is not none { fail calls.invalid("This round has been called off.") }
   if saved.is_taken(step) {
     fail calls.invalid("You've already taken that step, and it can't be changed.")
   }
@@ -48,6 +49,23 @@ pub fn own_turn(db: State, member: Member, number: Int, step: Step) -> Round {
   }
 
   saved
+}
+
+// How long a round waits for a member before a host may pass for them. Without this, a host could
+// choose who gets a step by passing until it reached them.
+const patience = 72h
+
+// Returns why the member may not pass this step on, or none if they may. The board asks this too,
+// so the page offers only what the server would allow.
+pub fn pass_refusal(db: State, member: Member, saved: Round, step: Step, now: Moment) -> Str? {
+  holder = saved.cast.holder(step)
+  if not saved.is_open() { return "This round is over." }
+  if saved.is_taken(step) { return "That step has already been taken." }
+  if holder == member.id { return none }
+  if not member.is_host { return "That isn't your step." }
+  is_overdue = saved.due() == step and now >= saved.waiting_since() + patience
+  if is_overdue or not db.is_in_circle(holder) { return none }
+  "A host can only pass for someone once the round has waited three days for them."
 }
 
 // ## Private rows

@@ -20,6 +20,11 @@ pub fn writers(db: State) -> List<Writer> {
   active.sorted_by(((_, person)) => person.joined).map(((id, _)) => writer(rounds, id))
 }
 
+// Who would get the step if it were passed on.
+pub fn stand_in(db: State, round: Round, step: Step) -> Text? {
+  rotation.next_up(writers(db), step, round.involved())
+}
+
 pub fn writer(rounds: [Round], id: Str) -> Writer {
   Writer {
     id,

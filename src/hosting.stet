@@ -2,6 +2,7 @@
 import calls
 import time { YearMonth }
 import server/backend { Staff, Tx }
+import ../share/step { Step }
 import ./access
 import ./history
 import ./rotation
@@ -18,4 +19,15 @@ export mutation start(_: Staff, edit db: State, edit tx: Tx, month: YearMonth) {
     else fail calls.invalid("A round needs three members who aren't on a break.")
   round = Round { month, began: tx.now, ruled_out: access.everyones_themes(db), cast }
   db.rounds.insert(history.latest_number(db) + 1, round)
+}
+
+// `due` is the step that the host saw the round waiting for.
+export mutation call_off(_: Staff, edit db: State, edit tx: Tx, number: Int, due: Step) {
+  round = db.rounds.get(number) else fail calls.not_found("There's no such round.")
+  if not round.is_open() { fail calls.invalid("This round is already over.") }
+  if round.due() != due {
+    fail calls.invalid("The round has just moved on, so take another look.")
+  }
+
+  db.rounds.put(number, Round { ..round, called_off: tx.now })
 }

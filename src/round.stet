@@ -19,6 +19,9 @@ pub data Cut { kept: List<Position>, note: Note, at: Moment }
 
 pub data Pick { winner: Position, note: Note, at: Moment }
 
+// `from` gave up the step. `by` is them too, unless a host did it for them.
+pub data Pass { step: Step, from: Text, by: Text, at: Moment }
+
 // `ruled_out` has the themes that were on the members' lists when the round began.
 pub data Round {
   month: YearMonth,
@@ -28,6 +31,8 @@ pub data Round {
   offer: Offer? = none,
   cut: Cut? = none,
   pick: Pick? = none,
+  passes: List<Pass> = [],
+  called_off: Moment? = none,
 }
   where cut is none or offer is not none,
     pick is not some(picked) or (cut is some(shortlist) and shortlist.kept.has(picked.winner))
@@ -42,18 +47,25 @@ pub fn Round.is_taken(self, step: Step) -> Bool {
 
 // The step that the round is waiting for, or none if it's over.
 pub fn Round.due(self) -> Step? {
-  if @offer is none {
-    :offer
-  } else if @cut is none {
-    :cut
-  } else if @pick is none {
-    :pick
-  } else {
-    none
-  }
+  if @called_off is not none { return none }
+  if @offer is none { return :offer }
+  if @cut is none { return :cut }
+  if @pick is none { :pick } else { none }
 }
 
 pub fn Round.is_open(self) -> Bool { @due() is not none }
+
+// When the step that's due came to the member who has it now.
+pub fn Round.waiting_since(self) -> Moment {
+  became_due = @cut?.at else @offer?.at else @began
+  passed = @passes.last_where(pass => @due() == pass.step)?.at else became_due
+  if passed > became_due { passed } else { became_due }
+}
+
+// Everyone who has a step in this round, or who has passed one on.
+pub fn Round.involved(self) -> List<Text> {
+  @passes.map(pass => pass.from) + [@cast.offer, @cast.cut, @cast.pick]
+}
 
 pub fn Round.winner(self) -> Prompt? { (try @offer).prompts[(try @pick).winner] }
 
@@ -88,4 +100,16 @@ pub fn Round.with_cut(self, kept: List<Position>, note: Note, at: Moment) -> Rou
 pub fn Round.with_pick(self, winner: Position, note: Note, at: Moment) -> Round {
   if @cut?.kept.has(winner) != true { fail calls.invalid("Pick one of the three that were kept.") }
   Round { ..self, pick: Pick { winner, note, at } }
+}
+
+pub fn Round.with_pass(self, step: Step, to: Str, by: Str, at: Moment) -> Round {
+  require not @involved().has(to)
+
+  cast = match step {
+    :offer => Cast { ..@cast, offer: to }
+    :cut => Cast { ..@cast, cut: to }
+    :pick => Cast { ..@cast, pick: to }
+  }
+
+  Round { ..self, cast, passes: @passes + [Pass { step, from: @cast.holder(step), by, at }] }
 }

@@ -6,20 +6,33 @@ import ./access { Member }
 import ./history
 import ./prompt { Card }
 import ./rotation
-import ./round { Position, Round }
+import ./round { Pass, Position, Round }
 import ./state { State }
 import ./theme { Theme }
 
 // Who has one step of a round. `taken` and `note` are there once they've acted.
-pub data Turn { key step: Step, name: Text, is_mine: Bool, taken: Moment?, note: Text }
+pub data Turn {
+  key step: Step,
+  holder: Text,
+  name: Text,
+  is_mine: Bool,
+  taken: Moment?,
+  note: Text,
+  passes: List<Passed>,
+  may_pass: Bool,
+}
+
+// `by_host` names the host who passed for them, if one did.
+pub data Passed { name: Text, by_host: Text? }
 
 // A round, as far as it has got. `turns` has the three steps in order.
 pub data Board {
   number: Int,
   month: YearMonth,
-  began: Moment,
   due: Step?,
   is_my_turn: Bool,
+  is_called_off: Bool,
+  may_call_off: Bool,
   turns: List<Turn>,
   ruled_out: List<Theme>,
   offered: List<Card>,
@@ -30,10 +43,10 @@ pub data Board {
 // `names` has who would get each step if it began now, and is empty if there are too few members.
 pub data NextRound { months: List<YearMonth>, names: List<Text>, may_start: Bool }
 
-export query latest(user: User, db: State) -> Board? {
+export query latest(user: User, db: State, now: Now) -> Board? {
   member = access.member(db, user)
   number = history.latest_number(db)
-  board(db, member, number, try db.rounds.get(number))
+  board(db, member, number, try db.rounds.get(number), now)
 }
 
 // This is none while a round is open.
@@ -48,14 +61,15 @@ export query next(user: User, db: State, now: Now) -> NextRound? {
   }
 }
 
-fn board(db: State, member: Member, number: Int, round: Round) -> Board {
+fn board(db: State, member: Member, number: Int, round: Round, now: Moment) -> Board {
   Board {
     number,
     month: round.month,
-    began: round.began,
     due: round.due(),
     is_my_turn: round.due() is some(step) and round.cast.holder(step) == member.id,
-    turns: Step.all.map(step => turn(db, member, round, step)),
+    is_called_off: round.called_off is not none,
+    may_call_off: member.is_host and round.is_open(),
+    turns: Step.all.map(step => turn(db, member, round, step, now)),
     ruled_out: theme.merged(round.ruled_out),
     offered: round.offer?.prompts.map(prompt => prompt.card()) else [],
     kept: round.cut?.kept.sorted() else [],
@@ -63,7 +77,7 @@ fn board(db: State, member: Member, number: Int, round: Round) -> Board {
   }
 }
 
-fn turn(db: State, member: Member, round: Round, step: Step) -> Turn {
+fn turn(db: State, member: Member, round: Round, step: Step, now: Moment) -> Turn {
   holder = round.cast.holder(step)
   (taken, note) = match step {
     :offer => (round.offer?.at, round.offer?.note)
@@ -71,5 +85,19 @@ fn turn(db: State, member: Member, round: Round, step: Step) -> Turn {
     :pick => (round.pick?.at, round.pick?.note)
   }
 
-  Turn { step, name: db.name_of(holder), is_mine: holder == member.id, taken, note: note else "" }
+  Turn {
+    step,
+    holder,
+    name: db.name_of(holder),
+    is_mine: holder == member.id,
+    taken,
+    note: note else "",
+    passes: round.passes.filter(pass => pass.step == step).map(pass => passed(db, pass)),
+    may_pass: access.pass_refusal(db, member, round, step, now) is none,
+  }
+}
+
+fn passed(db: State, pass: Pass) -> Passed {
+  by_host = if pass.by == pass.from { none } else { some(db.name_of(pass.by)) }
+  Passed { name: db.name_of(pass.from), by_host }
 }

@@ -92,9 +92,21 @@ pub State is saved_state.Stored {
 
     tx.guard_rule("only the member whose step it is can take it", only_holders)
 
-    same_cast =
-      rounds.all_changes(before.rounds, (_, was, now) => was is none or was?.cast == now?.cast)
-    tx.guard_rule("a step stays with the member who was given it", same_cast)
+    fair_passes = rounds.all_changes(before.rounds, (_, was, now) => {
+      (some(earlier), some(later)) = (was, now) else return true
+      Step.all.all(step => rules.is_passed_fairly(before, earlier, later, step, tx))
+    })
+
+    tx.guard_rule(
+      "a step is only passed by its holder or a host, openly, to the next in line",
+      fair_passes,
+    )
+
+    only_hosts_call_off = rounds.all_changes(before.rounds, (_, was, now) => {
+      was?.called_off == now?.called_off or (roles.is_host(tx.role) and was?.is_open() == true)
+    })
+
+    tx.guard_rule("only a host calls off a round, and only an open one", only_hosts_call_off)
 
     fair_offers = rounds.all_changes(before.rounds, (_, was, now) => {
       round = now else return true

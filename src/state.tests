@@ -123,7 +123,24 @@ test "an offer has no repeats, and no theme that was ruled out" {
   expect not may_change("ann", march(), Round { ..march(), offer })
 }
 
-test "a step stays with the member who was given it" {
+test "a step is only passed by its holder or a host, openly, to the next in line" {
+  now = first_of_march()
+  expect may_change("bo", march(), march().with_pass(:cut, "di", "bo", now))
+  expect may_change("di", march(), march().with_pass(:cut, "di", "di", now))
+  expect not may_change("ann", march(), march().with_pass(:cut, "di", "ann", now))
+  expect not may_change("di", march(), march().with_pass(:cut, "di", "bo", now))
+  expect not may_change("bo", march(), march().with_pass(:cut, "mal", "bo", now))
+  expect not may_change("ann", offered(), offered().with_pass(:offer, "di", "ann", now))
+
   seized = Round { ..march(), cast: Cast { offer: "di", cut: "bo", pick: "cy" } }
   expect not may_change("di", march(), seized)
+  expect not may_change("di", march().with_pass(:cut, "di", "di", now), march())
+}
+
+test "only a host calls off a round, and only an open one" {
+  called_off = Round { ..march(), called_off: first_of_march() }
+  expect may_change("di", march(), called_off) and not may_change("ann", march(), called_off)
+  expect not may_change("di", called_off, march())
+  expect not may_change("di", finished(), Round { ..finished(), called_off: first_of_march() })
+  expect not may_change("ann", called_off, Round { ..offered(), called_off: first_of_march() })
 }

@@ -1,7 +1,10 @@
-// Offering, cutting and picking. Each names its round, so a screen that's out of date can't act in
-// a later one.
+// Offering, cutting, picking and passing. Each names its round, so a screen that's out of date
+// can't act in a later one.
+import calls
 import server/backend { Tx, User }
+import ../share/step { Step }
 import ./access
+import ./history
 import ./notebook
 import ./prompt { Card }
 import ./round { Note, Position }
@@ -44,4 +47,28 @@ export mutation pick(
 ) {
   round = access.own_turn(db, access.member(db, user), number, :pick)
   db.rounds.put(number, round.with_pick(winner, note, tx.now))
+}
+
+// `holder` is who the caller saw with the step, so that a second press doesn't skip someone else.
+export mutation pass(
+  user: User,
+  edit db: State,
+  edit tx: Tx,
+  number: Int,
+  step: Step,
+  holder: Text,
+) {
+  member = access.member(db, user)
+  round = access.round(db, member, number)
+  if round.cast.holder(step) != holder {
+    fail calls.invalid("That step has already been passed on.")
+  }
+
+  if access.pass_refusal(db, member, round, step, tx.now) is some(reason) {
+    fail calls.forbidden(reason)
+  }
+
+  to = history.stand_in(db, round, step)
+    else fail calls.invalid("Nobody else is free to take that step. A host can call the round off.")
+  db.rounds.put(number, round.with_pass(step, to, member.id, tx.now))
 }

@@ -1,20 +1,6 @@
 .funnel { display: grid; grid-template: auto 1fr / repeat(3, minmax(0, 1fr)); gap: 1rem 2rem }
 section { display: grid; grid-row: span 2; grid-template-rows: subgrid; min-width: 0 }
 
-header {
-  display: flex;
-  align-items: center;
-  gap: 0.75rem;
-  padding-bottom: 0.625rem;
-  border-bottom: 2px solid var(--border);
-}
-
-[aria-current] > header { border-color: var(--primary-text) }
-header > div { flex: 1; min-width: 0 }
-header > b { color: var(--primary-text); font: 2.75rem/1 var(--font-heading) }
-header.to-come > b, header.to-come h2 { color: var(--muted-foreground) }
-h2 { font: 600 1rem/1.3 var(--font-sans); overflow-wrap: anywhere }
-
 /* Each column's cards are centered, which is what makes the three a funnel. */
 .cards { display: grid; align-content: center; gap: 0.875rem }
 ul { display: grid; gap: 0.625rem; padding: 0; list-style: none }

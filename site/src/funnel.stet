@@ -1,12 +1,11 @@
 // The narrowing, drawn as three columns of five cards, three cards and one.
-import avatar { Avatar }
-import widgets/relative_time { RelativeTime }
 import ../../share/step { Step }
 import ../../src/round { Note, Position }
-import ../../src/rounds { Board, Turn }
+import ../../src/rounds { Board }
 import ../../src/steps
 import ./choosing { CardTick, StepForm }
 import ./prompt_card { PromptCard }
+import ./turn_header { TurnHeader }
 
 // Whoever is cutting or picking ticks cards in one column, and sees them appear in the next.
 pub view Funnel(board: Board) {
@@ -26,7 +25,7 @@ pub view Funnel(board: Board) {
         aria-label={turn.step.title}
         aria-current={if board.due == turn.step { "step" }}
       >
-        <TurnHeader turn={turn} is_due={board.due == turn.step}/>
+        <TurnHeader board={board} turn={turn}/>
         <div class="cards">
           <Cards
             board={board}
@@ -59,39 +58,6 @@ fn send(board: Board, chosen: List<Position>, note: Note) {
   } else {
     await Server.steps.cut(board.number, chosen, note)
   }
-}
-
-view TurnHeader(turn: Turn, is_due: Bool) {
-  <header class.to-come={turn.taken is none and not is_due}>
-    <b aria-hidden="true">"{turn.step.leaves}"</b>
-    <div>
-      <h2>{headline(turn, is_due)}</h2>
-      <small class="muted">
-        if turn.taken is some(at) {
-          <RelativeTime at={at} is_past={true}/>
-        } else if is_due {
-          <span class="status primary">"Now"</span>
-        } else {
-          "Still to come"
-        }
-      </small>
-    </div>
-    <Avatar name={turn.name}/>
-  </header>
-}
-
-fn headline(turn: Turn, is_due: Bool) -> Text {
-  who: Str = if turn.is_mine { "You" } else { turn.name }
-  (bare, ongoing, past) = verbs(turn.step)
-  if turn.taken is not none { return "{who} {past}" }
-  if not is_due { return "{who} will {bare}" }
-  if turn.is_mine { "Your turn to {bare}" } else { "{who} is {ongoing}" }
-}
-
-table verbs(step: Step) -> (Str, Str, Str) {
-  :offer => ("offer five", "offering five", "offered five")
-  :cut   => ("keep three", "keeping three", "kept three")
-  :pick  => ("pick one", "picking one", "picked one")
 }
 
 // The cards have tick boxes if `ticked` is given.

@@ -1,5 +1,8 @@
 // One round, as the first screen and the archive both show it.
 import icons { Icon }
+import widgets/dialog
+import ../../share/step { Step }
+import ../../src/hosting
 import ../../src/notebook
 import ../../src/prompt { Card }
 import ../../src/rounds { Board }
@@ -16,9 +19,15 @@ pub view RoundView(board: Board) {
   } else {
     <header>
       <hgroup>
-        <h1>"Choosing for {month_and_year(board.month)}"</h1>
+        <h1>
+          if board.is_called_off { "Called off: " } else { "Choosing for " }
+          {month_and_year(board.month)}
+        </h1>
         <p>{progress(board)}</p>
       </hgroup>
+      if board.may_call_off and board.due is some(due) {
+        <button class="ghost" on.click={call_off(board.number, due)}>"Call off the round"</button>
+      }
     </header>
   }
   <RuledOut board={board}/>
@@ -27,12 +36,27 @@ pub view RoundView(board: Board) {
 }
 
 fn progress(board: Board) -> Text {
-  turn = board.turns.first_where(it => board.due == it.step) else return ""
+  turn = board.turns.first_where(it => board.due == it.step)
+    else return "A host called this round off before it had a winner."
   match (turn.is_mine, turn.step) {
     (true, :offer) => "The circle is waiting for your five."
     (true, :cut) => "It's your turn. Tick the three that you'd keep."
     (true, :pick) => "It's your turn. Tick the one of the three that everyone will write."
     (false, step) => "We're waiting for {turn.name} to {step.task}."
+  }
+}
+
+action call_off(number: Int, due: Step) {
+  skip if running
+
+  detail = "It will have no winner, and you can start another. Whoever hasn't acted yet keeps their place in line."
+  if await dialog.confirm(
+    "Call off this round?",
+    detail,
+    accept: "Call it off",
+    is_destructive: true,
+  ) {
+    await Server.hosting.call_off(number, due)
   }
 }
 
