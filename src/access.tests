@@ -15,6 +15,7 @@ test "each route keeps users apart" with scenarios {
     :shared("/_calls/account/join"),
     :shared("/_calls/reset/*"),
     :shared("/_calls/rounds/*"),
+    :shared("/_calls/turns/*"),
   ])
 }
 

@@ -77,14 +77,18 @@ pub fn forecast(take writers: List<Writer>, latest: Size, count: Size) -> List<C
   var casts = List<Cast>()
   for number in latest + 1..=latest + count {
     cast = assign(writers) else break
-    for edit writer in writers {
-      if writer.id == cast.offer { writer.offered = number }
-      if writer.id == cast.cut { writer.cut = number }
-      if writer.id == cast.pick { writer.picked = number }
-    }
-
+    record(edit writers, cast, number)
     casts.push(cast)
   }
 
   casts
+}
+
+// Notes that the cast took their steps in this round.
+pub fn record(edit writers: List<Writer>, cast: Cast, number: Size) {
+  for edit writer in writers {
+    if writer.id == cast.offer { writer.offered = number }
+    if writer.id == cast.cut { writer.cut = number }
+    if writer.id == cast.pick { writer.picked = number }
+  }
 }

@@ -11,6 +11,7 @@ import ./rounds
 import ./state { database }
 import ./steps
 import ./themes
+import ./turns
 
 // To keep one user from filling the server, add `calls_per_tenant` (`stet doc OVERLOAD`).
 pub fn config() -> http.Config {
@@ -29,6 +30,7 @@ pub fn add(edit router: backend.Router) {
   rounds.add_routes(edit router)
   steps.add_routes(edit router)
   themes.add_routes(edit router)
+  turns.add_routes(edit router)
   backend.add_sign_out(edit router, database)
   router.background(() => account_mail.send_codes(database))
   router.background(() => account_mail.send_links(database))

@@ -5,7 +5,9 @@ import ./account { joined, signed_in }
 import ./hosting
 import ./notebook { tagged }
 import ./prompt { Card }
+import ./round { Position }
 import ./rounds { Board }
+import ./steps
 
 // The host joined first and is on a break, so the first round's steps go to Ann, Bo and Cy.
 pub data Circle {
@@ -35,6 +37,25 @@ pub fn Circle.board(self) -> Board { @host.send(Server.rounds.latest()) else pan
 
 // Who has each step of the latest round.
 pub fn Circle.cast(self) -> List<Text> { @board().turns.map(turn => turn.name) }
+
+// Has the latest round's cast take all three steps.
+pub fn Circle.finish(self, winner: Position = 0) {
+  (number, cast) = (@board().number, @cast())
+  kept = [winner, Position((winner + 1) % 5), Position((winner + 2) % 5)]
+  @named(cast[0]).send(Server.steps.offer(number, five_cards(), ""))
+  @named(cast[1]).send(Server.steps.cut(number, kept, ""))
+  @named(cast[2]).send(Server.steps.pick(number, winner, ""))
+}
+
+fn Circle.named(self, name: Str) -> TestClient {
+  match name {
+    "ann" => @ann
+    "bo" => @bo
+    "cy" => @cy
+    "di" => @di
+    else => @host
+  }
+}
 
 pub fn five_cards() -> List<Card> {
   ["Snowed in", "Locked out", "Left behind", "Found out", "Sworn in"].map(text => tagged(text))

@@ -8,6 +8,7 @@ import ./notebook_screen
 import ./people_screen
 import ./reset_screens
 import ./themes_screen
+import ./turns_screen
 import ./welcome { Waiting, Welcome }
 
 const config = site.Config {}

@@ -1,12 +1,15 @@
 // The first screen has the latest round.
 import ../../src/rounds
+import ../../src/turns
 import ./layout { Shell }
+import ./my_turns { MyTurns }
 import ./next_round { NextRoundCard }
 import ./round_view { RoundView }
 
 view HomeScreen() at "/" in Shell {
   live latest = await Server.rounds.latest()
   live next = await Server.rounds.next()
+  live my_turns = await Server.turns.mine()
 
   if @latest is some(board) {
     <RoundView board={board} key={board.number}/>
@@ -23,4 +26,11 @@ view HomeScreen() at "/" in Shell {
     </hgroup>
   }
   if @next is some(upcoming) { <NextRoundCard next={upcoming}/> }
+  <section>
+    <header>
+      <h2>"When your turn is likely to come"</h2>
+      <a href="/turns">"Everyone's turns"</a>
+    </header>
+    <MyTurns turns={@my_turns}/>
+  </section>
 }

@@ -36,13 +36,10 @@ pub view Shell(children: view()) in Layout {
     <header>
       <a class="brand" href="/"><Logo/>"Five, Three, Then One"</a>
       <nav>
-        <a href="/" aria-current={current_if("")}><Icon name={icons.feather}/>"Prompt"</a>
-        <a href="/notebook" aria-current={current_if("notebook")}>
-          <Icon name={icons.notebook_pen}/>"Notebook"
-        </a>
-        <a href="/themes" aria-current={current_if("themes")}>
-          <Icon name={icons.ban}/>"Won't write"
-        </a>
+        <NavLink to="/" icon={icons.feather}>"Prompt"</NavLink>
+        <NavLink to="/turns" icon={icons.calendar_range}>"Turns"</NavLink>
+        <NavLink to="/notebook" icon={icons.notebook_pen}>"Notebook"</NavLink>
+        <NavLink to="/themes" icon={icons.ban}>"Won't write"</NavLink>
       </nav>
       <div class="row">
         if @me.is_host { <PeopleLink newcomers={@me.newcomers}/> }
@@ -53,8 +50,12 @@ pub view Shell(children: view()) in Layout {
   </div>
 }
 
-fn current_if(section: Str) -> Literal? {
-  if (router.segments().first() else "") == section { "page" } else { none }
+view NavLink(to: Href, icon: icons.Drawing, children: view()) {
+  live section: Text = "/{router.segments().first() else ""}"
+
+  <a href={to} aria-current={if @section == "{to}" { "page" }}>
+    <Icon name={icon}/>children()
+  </a>
 }
 
 view PeopleLink(newcomers: Int) {

@@ -72,6 +72,7 @@ view AccountTable(accounts: List<Account>) {
       }
     }
   </data_table.Table>
+  if @table.page_count > 1 { <data_table.Footer table={@table}/> }
 }
 
 table standing_label(standing: Standing) -> Str {

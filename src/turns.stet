@@ -1,0 +1,94 @@
+// Whose turn is likely to come when.
+import fields
+import time { YearMonth }
+import server/backend { Now, User }
+import ../share/step { Step }
+import ./access
+import ./history
+import ./rotation { Cast }
+import ./round { Round }
+import ./state { State }
+
+// When the member will next have a step. It's `now` if they hold it in the round that's open, and
+// `unknown` if they're on a break or the circle is too small.
+pub type When = now | likely(YearMonth) | unknown
+
+pub data NextTurn { key step: Step, when: When }
+
+// A round that's still to come. `mine` is the step that the member would have in it.
+pub data Coming { month: YearMonth, offer: Text, cut: Text, pick: Text, mine: Step? }
+
+pub Coming is fields.Fields
+
+// The months in which a member last took each step.
+pub data LastTurns {
+  id: Text,
+  name: Text,
+  is_on_break: Bool,
+  offer: YearMonth?,
+  cut: YearMonth?,
+  pick: YearMonth?,
+}
+
+pub LastTurns is fields.Fields
+
+const months_shown = 12
+
+export query mine(user: User, db: State, now: Now) -> List<NextTurn> {
+  member = access.member(db, user)
+  (open, coming) = (history.open_round(db), forecast(db, now))
+  Step.all.map(step => NextTurn { step, when: next_turn(open, coming, member.id, step) })
+}
+
+export query coming(user: User, db: State, now: Now) -> List<Coming> {
+  member = access.member(db, user)
+  var rounds = forecast(db, now)
+  rounds.truncate(months_shown)
+  rounds.map(((month, cast)) => Coming {
+    month,
+    offer: db.name_of(cast.offer),
+    cut: db.name_of(cast.cut),
+    pick: db.name_of(cast.pick),
+    mine: Step.all.first_where(step => cast.holder(step) == member.id),
+  })
+}
+
+export query past(user: User, db: State) -> List<LastTurns> {
+  _ = access.member(db, user)
+  rounds = db.rounds.all().values()
+  db.people.all().to_list().filter_map(((id, person)) => {
+    if not person.standing.is_in_circle() { return none }
+    writer = history.writer(rounds, id)
+    LastTurns {
+      id,
+      name: person.name,
+      is_on_break: person.standing is :on_break,
+      offer: db.rounds.get(writer.offered)?.month,
+      cut: db.rounds.get(writer.cut)?.month,
+      pick: db.rounds.get(writer.picked)?.month,
+    }
+  })
+}
+
+fn next_turn(open: Round?, coming: [(YearMonth, Cast)], id: Str, step: Step) -> When {
+  if open is some(round) and round.cast.holder(step) == id and not round.is_taken(step) {
+    return :now
+  }
+
+  (month, _) = coming.first_where(((_, cast)) => cast.holder(step) == id) else return :unknown
+  :likely(month)
+}
+
+// Supposes that the open round ends as it's cast, and that there's then one round a month. It looks
+// far enough ahead for everyone to have had each step.
+fn forecast(db: State, now: Moment) -> List<(YearMonth, Cast)> {
+  var writers = history.writers(db), first = history.free_months(db, now)[0]
+  latest = history.latest_number(db)
+  if history.open_round(db) is some(round) {
+    rotation.record(edit writers, round.cast, latest)
+    if round.month >= first { first = history.months_after(round.month, 1) }
+  }
+
+  casts = rotation.forecast(writers, latest, max(months_shown, 2 * writers.size))
+  List.filled_by(casts.size, i => (history.months_after(first, i), casts[i]))
+}

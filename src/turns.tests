@@ -1,0 +1,83 @@
+import test_tabs { BrowserTab, css }
+import server/scenarios { wait }
+import ./account { joined, signed_in }
+import ./main { play }
+import ./scene { circle, five_cards }
+import ./steps
+
+with scenarios
+
+fn my_turns(tab: BrowserTab) -> List<Text> { tab.texts(css(".my-turns dt + dd")) }
+
+fn rows(cells: [Text]) -> List<Text> { cells.chunks(4).map(row => row.join(" | ")) }
+
+// With four members, the casts go: ann bo cy, di cy bo, bo ann di, cy di ann, and round again.
+test "a member sees their own turns, the year ahead and everyone's past turns" with test_tabs {
+  play(() => {
+    c = circle()
+    c.start()
+    c.ann.send(Server.steps.offer(1, five_cards(), ""))
+    expect my_turns(c.ann.open_tab("/")) == ["July 2027", "May 2027", "June 2027"]
+    expect my_turns(c.host.open_tab("/")) == ["Not in line", "Not in line", "Not in line"]
+
+    tab = c.bo.open_tab("/turns")
+    expect my_turns(tab) == ["May 2027", "This round", "April 2027"]
+    coming = rows(tab.texts(css(".coming td")))
+    expect coming.size == 12 and coming[11] == "March 2028 | ann | You | cy"
+    expect coming[..3]
+      == ["April 2027 | di | cy | You", "May 2027 | You | ann | di", "June 2027 | cy | di | ann"]
+
+    expect tab.texts(css(".past .name")) == ["ann", "bo", "cy", "di", "Host"]
+    expect tab.texts(css(".past td:nth-child(2)"))
+      == ["March 2027", "Never", "Never", "Never", "Never"]
+    expect tab.texts(css(".past td:nth-child(3)")).all(text => text == "Never")
+  })
+}
+
+test "the forecast comes true, round after round" {
+  play(() => {
+    c = circle()
+    c.host.send(Server.account.set_break(false))
+    forecast = c.di.send(Server.turns.coming())
+    for i, likely in forecast[..7] {
+      c.start(3 + i)
+      expect c.board().month == likely.month and c.cast() == [likely.offer, likely.cut, likely.pick]
+      expect c.di.send(Server.turns.coming())[0] == forecast[i + 1]
+      c.finish()
+    }
+  })
+}
+
+test "a newcomer is first in line, and a break doesn't cost a member their place" {
+  play(() => {
+    c = circle()
+    c.di.send(Server.account.set_break(true))
+    for number in 3..=5 {
+      c.start(number)
+      expect not c.cast().has("di")
+      c.finish()
+    }
+
+    _ = joined("ed")
+    c.di.send(Server.account.set_break(false))
+    c.start(6)
+    expect c.cast() == ["di", "ed", "cy"]
+  })
+}
+
+test "the forecast begins from today if a round has run past its month" {
+  play(() => {
+    circle().start()
+    wait(24h * 70)
+    expect signed_in("di").send(Server.turns.coming())[0].month
+      == YearMonth { year: 2027, month: 5 }
+  })
+}
+
+test "a circle that's too small has no forecast" with test_tabs {
+  play(() => {
+    tab = joined("ann").open_tab("/turns")
+    expect tab.is_visible("A round needs three members who aren't on a break.")
+    expect my_turns(tab) == ["Not in line", "Not in line", "Not in line"]
+  })
+}
