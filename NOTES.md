@@ -45,7 +45,7 @@ Each has an answer for now, which the owner may want to change.
 ### Themes and prompts
 - Themes match whatever their capitals, spaces and punctuation, so "Non-con" rules out "noncon". Different words for the same thing don't match, and the app relies on honest tags.
 - A prompt has up to 280 characters and one to six themes. A list has up to 50 themes, and a notebook up to 100 prompts.
-- Prompts that are offered leave the notebook. Any member can copy an offered prompt into their own.
+- Prompts that are offered leave the notebook. Any member can copy one that lost into their own.
 
 ### People, stories and mail
 - Someone who is invited is in the circle once they've chosen a password. Anyone else waits for a host to let them in.

@@ -48,6 +48,21 @@ h2 { font: 600 1.3rem/1.3 var(--font-heading) }
 .desk { padding: 1.25rem; border-radius: calc(var(--radius) * 1.5); background: var(--selected) }
 .step-form { max-width: 34rem }
 
+.meanwhile {
+  display: flex;
+  flex-wrap: wrap;
+  align-items: baseline;
+  gap: 0.125rem 1rem;
+  padding: 0.75rem 1rem;
+  border-radius: var(--radius);
+  background: var(--selected);
+  color: inherit;
+  text-decoration: none;
+}
+
+.meanwhile > b { color: var(--primary-text); font-size: 0.875rem }
+.meanwhile > q { font: 1.0625rem/1.35 var(--font-heading); overflow-wrap: anywhere }
+
 .winner {
   display: grid;
   justify-items: center;

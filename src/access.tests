@@ -14,6 +14,7 @@ test "each route keeps users apart" with scenarios {
   access_test.run(play, set_up_users, [
     :shared("/_calls/account/join"),
     :shared("/_calls/reset/*"),
+    :shared("/_calls/archive/*"),
     :shared("/_calls/rounds/*"),
     :shared("/_calls/turns/*"),
   ])

@@ -49,6 +49,11 @@ export query latest(user: User, db: State, now: Now) -> Board? {
   board(db, member, number, try db.rounds.get(number), now)
 }
 
+export query one(user: User, db: State, now: Now, number: Int) -> Board {
+  member = access.member(db, user)
+  board(db, member, number, access.round(db, member, number), now)
+}
+
 // This is none while a round is open.
 export query next(user: User, db: State, now: Now) -> NextRound? {
   member = access.member(db, user)

@@ -3,6 +3,7 @@ import server/backend
 import server/http
 import ./account
 import ./account_mail
+import ./archive
 import ./hosting
 import ./notebook
 import ./people
@@ -23,6 +24,7 @@ pub fn config() -> http.Config {
 // A file's add_routes serves its queries and mutations.
 pub fn add(edit router: backend.Router) {
   account.add_routes(edit router)
+  archive.add_routes(edit router)
   hosting.add_routes(edit router)
   notebook.add_routes(edit router)
   people.add_routes(edit router)

@@ -3,6 +3,7 @@ import calls { CallError }
 import site
 import ./layout { Layout }
 import ./account_screen
+import ./archive_screens
 import ./home_screen
 import ./notebook_screen
 import ./people_screen

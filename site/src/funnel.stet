@@ -1,5 +1,9 @@
 // The narrowing, drawn as three columns of five cards, three cards and one.
+import icons { Icon }
+import widgets/toasts
 import ../../share/step { Step }
+import ../../src/notebook
+import ../../src/prompt { Card }
 import ../../src/round { Note, Position }
 import ../../src/rounds { Board }
 import ../../src/steps
@@ -73,7 +77,10 @@ view Cards(
       card = board.offered[position]
       is_left_behind = is_dropped(board, step, position)
       <PromptCard card={card} class.dropped={is_left_behind}>
-        if is_left_behind { <span class="sr-only">"Left behind"</span> }
+        if is_left_behind {
+          <span class="sr-only">"Left behind"</span>
+          <SaveButton card={card}/>
+        }
         if ticked is some(so_far) {
           <CardTick
             aria-label="Choose {card.text}"
@@ -85,6 +92,20 @@ view Cards(
     }
     for slot in positions.size..step.leaves { <li class="slot" aria-hidden="true"></li> }
   </ul>
+}
+
+view SaveButton(card: Card) {
+  <button
+    class="ghost icon small"
+    aria-label="Save {card.text} to my notebook"
+    data-tip="Save to my notebook"
+    on.click={
+      _ = await Server.notebook.add(card)
+      toasts.show("It's in your notebook, for when your turn comes.", kind: :success)
+    }
+  >
+    <Icon name={icons.bookmark_plus}/>
+  </button>
 }
 
 fn following(step: Step) -> Step? { Step.all.get(Int(step) + 1) }

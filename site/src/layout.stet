@@ -5,6 +5,7 @@ import router
 import widgets/dialog
 import widgets/menus
 import widgets/toasts
+import widgets/tooltips
 import ../../src/account { Me }
 import ./sign_in { SignInAgain }
 
@@ -17,6 +18,7 @@ pub view Layout(children: view()) {
   <div class.signed-out={Server.session_ended}>children()</div>
   <dialog.ConfirmDialog/>
   <toasts.ToastList/>
+  <tooltips.Tooltips/>
 
   // The last title wins, and the screen's may be private.
   if Server.session_ended { <title>"Sign in again"</title> }
@@ -38,6 +40,7 @@ pub view Shell(children: view()) in Layout {
       <nav>
         <NavLink to="/" icon={icons.feather}>"Prompt"</NavLink>
         <NavLink to="/turns" icon={icons.calendar_range}>"Turns"</NavLink>
+        <NavLink to="/archive" icon={icons.library}>"Archive"</NavLink>
         <NavLink to="/notebook" icon={icons.notebook_pen}>"Notebook"</NavLink>
         <NavLink to="/themes" icon={icons.ban}>"Won't write"</NavLink>
       </nav>

@@ -1,0 +1,67 @@
+import test_tabs { css }
+import server/scenarios { becomes_true, wait }
+import ./account { signed_in }
+import ./hosting
+import ./main { play }
+import ./notebook
+import ./round { Position }
+import ./scene { circle }
+
+with scenarios, test_tabs
+
+test "the archive lists each round's winner, newest first, and opens any of them" {
+  play(() => {
+    c = circle()
+    tab = c.di.open_tab("/archive")
+    expect tab.is_visible("There are no rounds yet.")
+    for (month, winner) in [(3, 1), (4, 4)] {
+      c.start(month)
+      c.finish(Position(winner))
+    }
+
+    c.start(5)
+    c.host.send(Server.hosting.call_off(3, :offer))
+    c.start(5)
+    tab.reload()
+    expect tab.texts(css(".row-link")) == ["May 2027", "May 2027", "April 2027", "March 2027"]
+    expect tab.texts(css("td span.muted")) == ["Being chosen", "Called off"]
+    expect tab.texts(css("q")) == ["Sworn in", "Locked out"]
+
+    tab.type("Search prompts and themes", "locked")
+    wait(1s)
+    expect tab.texts(css(".row-link")) == ["March 2027"]
+    tab.click("March 2027")
+    expect tab.texts(css(".winner > p")) == ["Locked out"]
+    tab.visit("/archive/9")
+    expect tab.is_visible("There's no such round.")
+  })
+}
+
+test "this month's prompt stays on the first screen while the next is being chosen" {
+  play(() => {
+    c = circle()
+    c.start(3)
+    c.finish(2)
+    tab = c.di.open_tab("/")
+    expect tab.count(css(".meanwhile")) == 0
+    c.start(4)
+    expect becomes_true(15s, () => tab.texts(css(".meanwhile q")) == ["Left behind"])
+
+    // An open tab would go on asking for changes all through the month.
+    tab.close()
+    wait(24h * 31)
+    expect signed_in("di").open_tab("/").count(css(".meanwhile")) == 0
+  })
+}
+
+test "a member saves a prompt that lost, for their own turn" {
+  play(() => {
+    c = circle()
+    c.start()
+    c.finish(0)
+    tab = c.di.open_tab("/")
+    expect not tab.is_visible("Save Snowed in to my notebook")
+    tab.click("Save Sworn in to my notebook")
+    expect c.di.send(Server.notebook.list()).map(it => Text(it.idea.card.text)) == ["Sworn in"]
+  })
+}
