@@ -68,6 +68,12 @@ pub fn pass_refusal(db: State, member: Member, saved: Round, step: Step, now: Mo
   "A host can only pass for someone once the round has waited three days for them."
 }
 
+// ## Stories
+
+pub fn may_remove_story(member: Member, author_id: Str) -> Bool {
+  member.id == author_id or member.is_host
+}
+
 // ## Private rows
 
 // Returns none if the row is someone else's.

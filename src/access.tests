@@ -16,6 +16,7 @@ test "each route keeps users apart" with scenarios {
     :shared("/_calls/reset/*"),
     :shared("/_calls/archive/*"),
     :shared("/_calls/rounds/*"),
+    :shared("/_calls/stories/list"),
     :shared("/_calls/turns/*"),
   ])
 }

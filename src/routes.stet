@@ -11,6 +11,7 @@ import ./reset
 import ./rounds
 import ./state { database }
 import ./steps
+import ./stories
 import ./themes
 import ./turns
 
@@ -31,6 +32,7 @@ pub fn add(edit router: backend.Router) {
   reset.add_routes(edit router)
   rounds.add_routes(edit router)
   steps.add_routes(edit router)
+  stories.add_routes(edit router)
   themes.add_routes(edit router)
   turns.add_routes(edit router)
   backend.add_sign_out(edit router, database)

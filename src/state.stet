@@ -10,6 +10,7 @@ import ./prompt { Prompt }
 import ./roles { Role }
 import ./round { Round }
 import ./rules
+import ./story { Story }
 import ./theme { Theme }
 
 pub data ThemeList { themes: List<Theme> }
@@ -19,6 +20,7 @@ pub type State {
   pub avoided: store.Table<Text, Private<ThemeList>> = store.Table(),     // by account id
   pub ideas: store.Table<(Text, Text), Private<Prompt>> = store.Table(),  // by account id, then id
   pub rounds: store.Table<Int, Round> = store.Table(),                    // by number
+  pub stories: store.Table<(Int, Text), Story> = store.Table(),           // by round, then author
 }
 
 pub State is store.Tables
@@ -43,7 +45,7 @@ pub State is saved_state.Stored {
   // nothing is saved.
   fn rules(before: State, after: State, edit tx: Tx) {
     // A new table won't compile until it's listed here.
-    State { people, avoided, ideas, rounds } = after
+    State { people, avoided, ideas, rounds, stories } = after
 
     only_self = people.all_changes(before.people, (id, was, now) => {
       id == tx.user_id and rules.may_change_own_standing(was?.standing, now?.standing)
@@ -114,6 +116,15 @@ pub State is saved_state.Stored {
     })
 
     tx.guard_rule("an offer has no repeats, and no theme that was ruled out", fair_offers)
+
+    only_own_stories = stories.all_changes(before.stories, ((_, author_id), _, story) => {
+      author_id == tx.user_id or (story is none and roles.is_host(tx.role))
+    })
+
+    tx.guard_rule(
+      "only its author changes a story, though a host may take it down",
+      only_own_stories,
+    )
   }
 }
 

@@ -144,3 +144,12 @@ test "only a host calls off a round, and only an open one" {
   expect not may_change("di", finished(), Round { ..finished(), called_off: first_of_march() })
   expect not may_change("ann", called_off, Round { ..offered(), called_off: first_of_march() })
 }
+
+test "only its author changes a story, though a host may take it down" {
+  story = Story { title: "Thaw", link: "https://example.org/1", shared: Moment.epoch() }
+  var before = circle_with([finished()])
+  before.stories.insert((1, "ann"), story)
+  expect is_allowed(before, each("ann", "di"), db => db.stories.remove((1, "ann")))
+  expect not is_allowed(before, "bo", db => db.stories.remove((1, "ann")))
+  expect not is_allowed(before, "di", db => db.stories.put((1, "bo"), story))
+}

@@ -13,6 +13,7 @@ view ArchiveScreen() at "/archive" in Shell {
     data_table.column("prompt", "Prompt", sortable: false, cell_class: "wrap", also_shows: [
       "themes",
     ]),
+    data_table.column("stories", "Stories"),
   ]
   live table = data_table.table(@entries, entry => "{entry.number}", @columns)
 
@@ -28,6 +29,8 @@ view ArchiveScreen() at "/archive" in Shell {
     view cell(entry, field) {
       if field == "month" {
         <a class="row-link" href="/archive/{entry.number}">{month_and_year(entry.month)}</a>
+      } else if field == "stories" {
+        "{entry.stories}"
       } else if entry.prompt.is_empty() {
         <span class="muted">
           if entry.is_called_off { "Called off" } else { "Being chosen" }

@@ -21,7 +21,9 @@ view HomeScreen() at "/" in Shell {
     </a>
   }
   if @latest is some(board) {
-    <RoundView board={board} key={board.number}/>
+    <RoundView board={board} key={board.number}>
+      if @next is some(upcoming) { <NextRoundCard next={upcoming}/> }
+    </RoundView>
   } else {
     <hgroup>
       <h1>"No prompt yet"</h1>
@@ -34,7 +36,7 @@ view HomeScreen() at "/" in Shell {
       </p>
     </hgroup>
   }
-  if @next is some(upcoming) { <NextRoundCard next={upcoming}/> }
+  if @next is some(upcoming) and @latest?.winner is none { <NextRoundCard next={upcoming}/> }
   <section>
     <header>
       <h2>"When your turn is likely to come"</h2>

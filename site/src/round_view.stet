@@ -10,11 +10,17 @@ import ./funnel { Funnel }
 import ./layout { Logo }
 import ./offer_desk { OfferDesk }
 import ./prompt_card { Tags }
+import ./story_list { StoryList }
 import ./words { month_and_year }
 
-pub view RoundView(board: Board) {
+// `children` go beside the stories, once there's a winner.
+pub view RoundView(board: Board, children: view()) {
   if board.winner is some(winner) {
     <Winner board={board} card={board.offered[winner]}/>
+    <div class="columns">
+      <StoryList number={board.number}/>
+      children()
+    </div>
     <h2>"How it was chosen"</h2>
   } else {
     <header>
