@@ -8,7 +8,7 @@ import ./person { Name, Person }
 import ./state { database, State }
 
 // `newcomers` is how many people are waiting to be let in, and is 0 for all but hosts.
-pub data Me { name: Name, is_host: Bool, is_on_break: Bool, newcomers: Int }
+pub data Me { name: Name, is_host: Bool, is_on_break: Bool, wants_mail: Bool, newcomers: Int }
 
 export query me(user: User, db: State) -> Me {
   member = access.member(db, user)
@@ -18,6 +18,7 @@ export query me(user: User, db: State) -> Me {
     name: saved.name,
     is_host: member.is_host,
     is_on_break: saved.standing is :on_break,
+    wants_mail: saved.wants_mail,
     newcomers: if member.is_host { waiting } else { 0 },
   }
 }
@@ -31,6 +32,10 @@ export mutation rename(user: User, edit db: State, name: Edit<Name>) -> Name {
 
 export mutation set_break(user: User, edit db: State, is_on_break: Bool) {
   db.people.put(user.id, own_row(db, access.member(db, user)).with_break(is_on_break))
+}
+
+export mutation set_wants_mail(user: User, edit db: State, wants_mail: Bool) {
+  db.people.put(user.id, Person { ..own_row(db, access.member(db, user)), wants_mail })
 }
 
 fn own_row(db: State, member: access.Member) -> Person {

@@ -5,6 +5,7 @@ import server/backend { Staff, Tx }
 import ../share/step { Step }
 import ./access
 import ./history
+import ./notices
 import ./rotation
 import ./round { Round }
 import ./state { State }
@@ -18,7 +19,9 @@ export mutation start(_: Staff, edit db: State, edit tx: Tx, month: YearMonth) {
   cast = rotation.assign(history.writers(db))
     else fail calls.invalid("A round needs three members who aren't on a break.")
   round = Round { month, began: tx.now, ruled_out: access.everyones_themes(db), cast }
-  db.rounds.insert(history.latest_number(db) + 1, round)
+  number = history.latest_number(db) + 1
+  notices.add_turn(edit tx, number, round)
+  db.rounds.insert(number, round)
 }
 
 // `due` is the step that the host saw the round waiting for.

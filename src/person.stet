@@ -12,7 +12,7 @@ pub type Standing =
   | removed
 
 // `joined` is when they were let in, or until then, when their account was made.
-pub data Person { name: Name, standing: Standing, joined: Moment }
+pub data Person { name: Name, standing: Standing, joined: Moment, wants_mail: Bool = true }
 
 pub fn Standing.is_in_circle(self) -> Bool { self is :active | :on_break }
 

@@ -6,6 +6,7 @@ import ./account_mail
 import ./archive
 import ./hosting
 import ./notebook
+import ./notices
 import ./people
 import ./reset
 import ./rounds
@@ -38,6 +39,7 @@ pub fn add(edit router: backend.Router) {
   backend.add_sign_out(edit router, database)
   router.background(() => account_mail.send_codes(database))
   router.background(() => account_mail.send_links(database))
+  router.background(() => notices.send_all())
 }
 
 // Says who sent each request.

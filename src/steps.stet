@@ -6,6 +6,7 @@ import ../share/step { Step }
 import ./access
 import ./history
 import ./notebook
+import ./notices
 import ./prompt { Card }
 import ./round { Note, Position }
 import ./state { State }
@@ -22,6 +23,7 @@ export mutation offer(
   prompts = cards.map(card => card.tidied())
   round = access.own_turn(db, member, number, :offer).with_offer(prompts, note, tx.now)
   notebook.take_out(edit db, member, prompts)
+  notices.add_turn(edit tx, number, round)
   db.rounds.put(number, round)
 }
 
@@ -33,8 +35,10 @@ export mutation cut(
   kept: List<Position>,
   note: Note,
 ) {
-  round = access.own_turn(db, access.member(db, user), number, :cut)
-  db.rounds.put(number, round.with_cut(kept, note, tx.now))
+  member = access.member(db, user)
+  round = access.own_turn(db, member, number, :cut).with_cut(kept, note, tx.now)
+  notices.add_turn(edit tx, number, round)
+  db.rounds.put(number, round)
 }
 
 export mutation pick(
@@ -45,8 +49,10 @@ export mutation pick(
   winner: Position,
   note: Note,
 ) {
-  round = access.own_turn(db, access.member(db, user), number, :pick)
-  db.rounds.put(number, round.with_pick(winner, note, tx.now))
+  member = access.member(db, user)
+  round = access.own_turn(db, member, number, :pick).with_pick(winner, note, tx.now)
+  notices.add_winner(db, edit tx, number)
+  db.rounds.put(number, round)
 }
 
 // `holder` is who the caller saw with the step, so that a second press doesn't skip someone else.
@@ -70,5 +76,7 @@ export mutation pass(
 
   to = history.stand_in(db, round, step)
     else fail calls.invalid("Nobody else is free to take that step. A host can call the round off.")
-  db.rounds.put(number, round.with_pass(step, to, member.id, tx.now))
+  passed = round.with_pass(step, to, member.id, tx.now)
+  if passed.due() == step { notices.add_turn(edit tx, number, passed) }
+  db.rounds.put(number, passed)
 }

@@ -37,20 +37,30 @@ view NameForm(me: Me) {
 
 view Switches(me: Me) {
   live is_on_break = Server.account.set_break.pending.last()?.args.is_on_break else me.is_on_break
+  live wants_mail = Server.account.set_wants_mail.pending.last()?.args.wants_mail else me.wants_mail
 
   <div class="card stack">
-    <label>
-      <input
-        type="checkbox"
-        role="switch"
-        checked={@is_on_break}
-        on.change={Server.account.set_break(checked)}
-      />
-      "Take a break from turns"
-    </label>
-    <small class="muted">
+    <Switch
+      label="Take a break from turns"
+      checked={@is_on_break}
+      on.change={Server.account.set_break(checked)}
+    >
       "You won't be given new steps. You keep any step that you already hold, and your place in line. The themes that you won't write are still ruled out."
-    </small>
+    </Switch>
+    <Switch
+      label="Email me about rounds"
+      checked={@wants_mail}
+      on.change={Server.account.set_wants_mail(checked)}
+    >
+      "You'll hear when a step is waiting for you, and when a winner is picked."
+    </Switch>
+  </div>
+}
+
+view Switch(label: Str, children: view(), ...input) {
+  <div class="stack" style.--gap="0.25rem">
+    <label><input type="checkbox" role="switch" .../> {label}</label>
+    <small class="muted">children()</small>
   </div>
 }
 

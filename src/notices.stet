@@ -1,0 +1,75 @@
+// The mail that tells a member that it's their turn, or that there's a winner. A job holds only
+// ids, and its words are written when it's sent, so one that's no longer true is dropped.
+import error
+import json { Json }
+import smtp
+import server/jobs
+import server/mail
+import server/saved_state { Tx }
+import ./mail_settings { Mailer }
+import ./round { Round }
+import ./state { database, State }
+
+type Kind = your_turn | winner
+
+data Notice { kind: Kind, number: Int, to: Text }
+
+Kind is Json { is_saved = true }
+Notice is Json { is_saved = true }
+
+data Notices {}
+
+Notices is jobs.Queue {
+  name = "notices"
+  Value = Notice
+}
+
+// Tells whoever the round is now waiting for.
+pub fn add_turn(edit tx: Tx, number: Int, round: Round) {
+  to = round.cast.holder(round.due() else return)
+  Notices {}.add(edit tx, to, Notice { kind: :your_turn, number, to })
+}
+
+pub fn add_winner(db: State, edit tx: Tx, number: Int) {
+  for to in db.people.all().keys() {
+    if db.is_in_circle(to) {
+      Notices {}.add(edit tx, to, Notice { kind: :winner, number, to })
+    }
+  }
+}
+
+// Sends them until the server stops. account_mail.stet logs what's wrong with the settings.
+pub fn send_all() {
+  (mailer, site_url) = (mail_settings.mailer(), mail_settings.site_url()) catch _ { return }
+  Notices {}.run_calls(database, :one_peer, job => send(mailer, site_url, job.value))
+}
+
+fn send(mailer: Mailer, site_url: Href, notice: Notice) {
+  (subject, news) = words(database.state(), notice) else return
+  account = database.members().get(notice.to) else return
+  address = smtp.Address.parse_international(account.name)
+    else fail jobs.give_up(error.other("bad address"))
+  link: Href = "{site_url}/archive/{notice.number}"
+  message = smtp.Mail {
+    sender: smtp.Mailbox { name: "Five, Three, Then One", address: mailer.sender },
+    to: [smtp.Mailbox { name: "", address }],
+    subject,
+    text: "{news}\n\n{link}\n\nYou can turn these emails off in your settings.\n",
+  }
+
+  with mail.Transport = mailer.relay { jobs.require_sent(mail.try_send("", message)) }
+}
+
+// Returns the subject and the news, or none if the mail isn't wanted any more.
+fn words(db: State, notice: Notice) -> (Text, Text)? {
+  (person, round) = (try db.people.get(notice.to), try db.rounds.get(notice.number))
+  if not person.standing.is_in_circle() or not person.wants_mail { return none }
+  if notice.kind is :winner {
+    picker = db.name_of(round.cast.pick)
+    return ("The circle has its prompt", "{picker} picked this one:\n\n{(try round.winner()).text}")
+  }
+
+  step = try round.due()
+  if round.cast.holder(step) != notice.to { return none }
+  ("It's your turn", "The circle is waiting for you to {step.task}. If you can't, you can pass.")
+}

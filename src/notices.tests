@@ -1,0 +1,64 @@
+import test_tabs
+import server/scenarios { Checkpoint, checkpoint, last_as_reply, wait }
+import ./main { play }
+import ./people { id_of }
+import ./scene { circle, five_cards }
+import ./steps
+
+with scenarios
+
+// Returns who has been mailed, with a name for each mail.
+fn mailed(since: Checkpoint) -> List<Text> {
+  wait(1m)
+  everyone: List<Text> = ["host", "ann", "bo", "cy", "di"]
+  everyone.flat_map(name => since.outgoing_calls("MAIL {name}@example.com").map(_ => name))
+}
+
+fn newest_mail(since: Checkpoint, name: Str) -> Text {
+  copy last_as_reply(since.outgoing_calls("MAIL {name}@example.com")).body
+}
+
+test "each member is mailed when their step is due, and not before" {
+  play(() => {
+    c = circle()
+    since = checkpoint()
+    c.start()
+    expect mailed(since) == ["ann"]
+    expect newest_mail(since, "ann").contains("waiting for you to offer five prompts")
+    expect newest_mail(since, "ann").contains("https://app.example/archive/1")
+
+    c.cy.send(Server.steps.pass(1, :pick, id_of(c.host, "cy")))
+    expect mailed(since) == ["ann"]
+    c.ann.send(Server.steps.offer(1, five_cards(), ""))
+    expect mailed(since) == ["ann", "bo"]
+    c.bo.send(Server.steps.cut(1, [0, 1, 2], ""))
+    expect mailed(since) == ["ann", "bo", "di"]
+  })
+}
+
+test "whoever is passed the step that's due is mailed" {
+  play(() => {
+    c = circle()
+    c.start()
+    wait(1m)
+    since = checkpoint()
+    c.ann.send(Server.steps.pass(1, :offer, id_of(c.host, "ann")))
+    expect mailed(since) == ["di"]
+  })
+}
+
+test "the winner is mailed to all but those who have left or have turned mail off" with test_tabs {
+  play(() => {
+    c = circle()
+    c.ann.open_tab("/account").click("Email me about rounds")
+    c.host.send(Server.people.remove(id_of(c.host, "di")))
+    c.start()
+    c.ann.send(Server.steps.offer(1, five_cards(), ""))
+    c.bo.send(Server.steps.cut(1, [0, 1, 2], ""))
+    wait(1m)
+    since = checkpoint()
+    c.cy.send(Server.steps.pick(1, 1, ""))
+    expect mailed(since) == ["host", "bo", "cy"]
+    expect newest_mail(since, "bo").starts_with("cy picked this one:\n\nLocked out\n")
+  })
+}
