@@ -22,6 +22,7 @@ pub fn add_first_host() {
     database,
     Role.host.rank(),
     (draft, host) => {
+      if not roles.is_host(draft.tx.role) { panic("the new host makes this change") }
       first = Person { name: "Host", standing: :active, joined: draft.tx.now }
       draft.state.people.insert(host.id, first)
     },

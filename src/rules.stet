@@ -1,5 +1,5 @@
-// What `State.rules` asks of each row that has changed. A row is none before it's added, and after
-// it's removed.
+// The tests that `State.rules` makes of each change, which is where their wording is. A row is none
+// before it's added, and after it's removed.
 import server/saved_state { Tx }
 import ../share/step { Step }
 import ./access
@@ -10,52 +10,125 @@ import ./rotation
 import ./round { Pass, Round }
 import ./state { State }
 
-pub table may_change_own_standing(was: Standing?, now: Standing?) -> Bool {
-  none                             | some(:waiting)                   => true
-  some(:invited)                   | some(:active)                    => true
-  some(:active) or some(:on_break) | some(:active) or some(:on_break) => true
-  _                                | _                                => was == now
+// ## People, and what's theirs
+
+pub fn only_hosts_admit(before: State, after: State, tx: Tx) -> Bool {
+  roles.is_host(tx.role) or after.people.all_changes(before.people, (id, was, now) => {
+    id == tx.user_id and may_change_own_standing(was?.standing, now?.standing)
+  })
 }
 
-pub fn may_begin(db: State, number: Int, round: Round, now: Moment) -> Bool {
-  number == history.latest_number(db) + 1
-    and history.open_round(db) is none
-    and history.free_months(db, now).has(round.month)
-    and round.due() == :offer
-    and round.passes.is_empty()
-    and rotation.assign(history.writers(db)) == round.cast
-    and access.everyones_themes(db) == round.ruled_out
+table may_change_own_standing(was: Standing?, now: Standing?) -> Bool {
+  none            | some(:waiting)  => true
+  some(:invited)  | some(:active)   => true
+  some(:active)   | some(:on_break) => true
+  some(:on_break) | some(:active)   => true
+  _               | _               => was == now
 }
 
-pub fn keeps_the_past(was: Round, now: Round) -> Bool {
-  (now.month, now.began) == (was.month, was.began)
-    and now.ruled_out == was.ruled_out
-    and (was.offer is none or now.offer == was.offer)
-    and (was.cut is none or now.cut == was.cut)
-    and (was.pick is none or now.pick == was.pick)
-    and (was.called_off is none or now.called_off == was.called_off)
-    and now.passes.size >= was.passes.size
-    and now.passes[..was.passes.size] == was.passes
+pub fn only_own_private_rows(before: State, after: State, tx: Tx) -> Bool {
+  own_themes = after.avoided.all_changes(before.avoided, (id, _, list) => {
+    id == tx.user_id and list?.owner == id
+  })
+
+  own_themes and after.ideas.all_changes(before.ideas, ((id, _), _, idea) => {
+    id == tx.user_id and (idea is none or idea?.owner == id)
+  })
 }
 
-pub fn is_taken_by_holder(was: Round, now: Round, step: Step, user_id: Str) -> Bool {
-  was.is_taken(step) == now.is_taken(step)
-    or (was.due() == step and was.cast.holder(step) == user_id)
+pub fn only_own_stories(before: State, after: State, tx: Tx) -> Bool {
+  after.stories.all_changes(before.stories, ((_, author_id), _, story) => {
+    author_id == tx.user_id or (story is none and roles.is_host(tx.role))
+  })
 }
 
-pub fn has_fair_offer(offered: Round) -> Bool {
-  offer = offered.offer else return true
-  not round.has_repeats(offer.prompts)
-    and offer.prompts.all(prompt => offered.clashes(prompt).is_empty())
+// ## A round that begins
+
+fn all_new_rounds(before: State, after: State, holds: fn(Int, Round) -> Bool) -> Bool {
+  after.rounds.all_changes(before.rounds, (number, was, now) => {
+    (none, some(added)) = (was, now) else return true
+    holds(number, added)
+  })
+}
+
+pub fn hosts_begin_in_order(before: State, after: State, tx: Tx) -> Bool {
+  all_new_rounds(before, after, (number, added) => {
+    roles.is_host(tx.role)
+      and number == history.latest_number(before) + 1
+      and history.open_round(before) is none
+      and added.due() == :offer
+      and added.passes.is_empty()
+  })
+}
+
+pub fn month_is_free(before: State, after: State, tx: Tx) -> Bool {
+  all_new_rounds(before, after, (_, added) => history.free_months(before, tx.now).has(added.month))
+}
+
+pub fn cast_is_fair(before: State, after: State) -> Bool {
+  all_new_rounds(
+    before,
+    after,
+    (_, added) => rotation.assign(history.writers(before)) == added.cast,
+  )
+}
+
+pub fn has_everyones_themes(before: State, after: State) -> Bool {
+  all_new_rounds(before, after, (_, added) => access.everyones_themes(before) == added.ruled_out)
+}
+
+// ## A round that goes on
+
+fn all_edited_rounds(before: State, after: State, holds: fn(Round, Round) -> Bool) -> Bool {
+  after.rounds.all_changes(before.rounds, (_, was, now) => {
+    earlier = was else return true
+    now is some(later) and holds(earlier, later)
+  })
+}
+
+pub fn past_is_kept(before: State, after: State) -> Bool {
+  all_edited_rounds(before, after, (was, now) => {
+    (now.month, now.began) == (was.month, was.began)
+      and now.ruled_out == was.ruled_out
+      and (was.offer is none or now.offer == was.offer)
+      and (was.cut is none or now.cut == was.cut)
+      and (was.pick is none or now.pick == was.pick)
+      and (was.called_off is none or now.called_off == was.called_off)
+      and now.passes.size >= was.passes.size
+      and now.passes[..was.passes.size] == was.passes
+  })
+}
+
+pub fn only_holders_act(before: State, after: State, tx: Tx) -> Bool {
+  all_edited_rounds(before, after, (was, now) => Step.all.all(step => {
+    was.is_taken(step) == now.is_taken(step)
+      or (was.due() == step and was.cast.holder(step) == tx.user_id)
+  }))
+}
+
+pub fn offers_are_fair(before: State, after: State) -> Bool {
+  all_edited_rounds(before, after, (was, now) => {
+    (none, some(offer)) = (was.offer, now.offer) else return true
+    not round.has_repeats(offer.prompts)
+      and offer.prompts.all(prompt => was.clashes(prompt).is_empty())
+  })
 }
 
 // access.stet says how long a host has to wait first.
-pub fn is_passed_fairly(db: State, was: Round, now: Round, step: Step, tx: Tx) -> Bool {
-  (from, to) = (was.cast.holder(step), now.cast.holder(step))
-  if from == to { return true }
-  was.is_open()
-    and not was.is_taken(step)
-    and (from == tx.user_id or roles.is_host(tx.role))
-    and history.stand_in(db, was, step) == to
-    and now.passes.last() == Pass { step, from, by: tx.user_id, at: tx.now }
+pub fn passes_are_fair(before: State, after: State, tx: Tx) -> Bool {
+  all_edited_rounds(before, after, (was, now) => Step.all.all(step => {
+    (from, to) = (was.cast.holder(step), now.cast.holder(step))
+    if from == to { return true }
+    was.is_open()
+      and not was.is_taken(step)
+      and (from == tx.user_id or roles.is_host(tx.role))
+      and history.stand_in(before, was, step) == to
+      and now.passes.last() == Pass { step, from, by: tx.user_id, at: tx.now }
+  }))
+}
+
+pub fn only_hosts_call_off(before: State, after: State, tx: Tx) -> Bool {
+  all_edited_rounds(before, after, (was, now) => {
+    was.called_off == now.called_off or (roles.is_host(tx.role) and was.is_open())
+  })
 }

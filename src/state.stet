@@ -4,7 +4,6 @@ import server/members
 import server/private_rows { Private }
 import server/saved_state { Tx }
 import server/store
-import ../share/step { Step }
 import ./person { Person }
 import ./prompt { Prompt }
 import ./roles { Role }
@@ -42,89 +41,80 @@ pub State is saved_state.Stored {
   staff_role = Role.host.rank()
 
   // This runs after every change, whichever mutation, job or sign-up made it. If a rule is broken,
-  // nothing is saved.
+  // nothing is saved. Each `proved require` has `stet prove` show that no change breaks that one.
   fn rules(before: State, after: State, edit tx: Tx) {
-    // A new table won't compile until it's listed here.
-    State { people, avoided, ideas, rounds, stories } = after
+    // A new table won't compile until it's listed here, so give it a rule too.
+    State { people: _, avoided: _, ideas: _, rounds: _, stories: _ } = after
 
-    only_self = people.all_changes(before.people, (id, was, now) => {
-      id == tx.user_id and rules.may_change_own_standing(was?.standing, now?.standing)
-    })
-
-    tx.guard_rule(
+    kept_admission = tx.keeps_rule(
       "only a host lets someone in, removes them or changes their details",
-      only_self or roles.is_host(tx.role),
+      rules.only_hosts_admit(before, after, tx),
     )
+    proved require kept_admission
 
-    only_own_themes = avoided.all_changes(before.avoided, (id, _, list) => {
-      id == tx.user_id and list?.owner == id
-    })
-
-    tx.guard_rule("only its owner changes a list of themes", only_own_themes)
-
-    only_own_ideas = ideas.all_changes(before.ideas, ((id, _), _, idea) => {
-      id == tx.user_id and (idea is none or idea?.owner == id)
-    })
-
-    tx.guard_rule("only its owner changes a notebook", only_own_ideas)
-
-    begun_properly = rounds.all_changes(before.rounds, (number, was, now) => {
-      round = now else return true
-      was is not none or (roles.is_host(tx.role) and rules.may_begin(before, number, round, tx.now))
-    })
-
-    tx.guard_rule(
-      "a host begins one round at a time, with the fair cast and everyone's themes",
-      begun_properly,
+    kept_privacy = tx.keeps_rule(
+      "only its owner changes a notebook or a list of themes",
+      rules.only_own_private_rows(before, after, tx),
     )
+    proved require kept_privacy
 
-    nothing_rewritten = rounds.all_changes(before.rounds, (_, was, now) => {
-      was is not some(earlier) or (now is some(later) and rules.keeps_the_past(earlier, later))
-    })
-
-    tx.guard_rule(
-      "a round is never erased, and what has happened in it never changes",
-      nothing_rewritten,
-    )
-
-    only_holders = rounds.all_changes(before.rounds, (_, was, now) => {
-      (some(earlier), some(later)) = (was, now) else return true
-      Step.all.all(step => rules.is_taken_by_holder(earlier, later, step, tx.user_id))
-    })
-
-    tx.guard_rule("only the member whose step it is can take it", only_holders)
-
-    fair_passes = rounds.all_changes(before.rounds, (_, was, now) => {
-      (some(earlier), some(later)) = (was, now) else return true
-      Step.all.all(step => rules.is_passed_fairly(before, earlier, later, step, tx))
-    })
-
-    tx.guard_rule(
-      "a step is only passed by its holder or a host, openly, to the next in line",
-      fair_passes,
-    )
-
-    only_hosts_call_off = rounds.all_changes(before.rounds, (_, was, now) => {
-      was?.called_off == now?.called_off or (roles.is_host(tx.role) and was?.is_open() == true)
-    })
-
-    tx.guard_rule("only a host calls off a round, and only an open one", only_hosts_call_off)
-
-    fair_offers = rounds.all_changes(before.rounds, (_, was, now) => {
-      round = now else return true
-      was?.offer == round.offer or rules.has_fair_offer(round)
-    })
-
-    tx.guard_rule("an offer has no repeats, and no theme that was ruled out", fair_offers)
-
-    only_own_stories = stories.all_changes(before.stories, ((_, author_id), _, story) => {
-      author_id == tx.user_id or (story is none and roles.is_host(tx.role))
-    })
-
-    tx.guard_rule(
+    kept_stories = tx.keeps_rule(
       "only its author changes a story, though a host may take it down",
-      only_own_stories,
+      rules.only_own_stories(before, after, tx),
     )
+    proved require kept_stories
+
+    kept_order = tx.keeps_rule(
+      "only a host begins a round, and only one is open at a time",
+      rules.hosts_begin_in_order(before, after, tx),
+    )
+    proved require kept_order
+
+    kept_month =
+      tx.keeps_rule("a round is for a month that's free", rules.month_is_free(before, after, tx))
+    proved require kept_month
+
+    kept_cast = tx.keeps_rule(
+      "each step goes to whoever has gone longest without it",
+      rules.cast_is_fair(before, after),
+    )
+    proved require kept_cast
+
+    kept_themes = tx.keeps_rule(
+      "a round rules out every member's themes",
+      rules.has_everyones_themes(before, after),
+    )
+    proved require kept_themes
+
+    kept_past = tx.keeps_rule(
+      "a round is never erased, and what has happened in it never changes",
+      rules.past_is_kept(before, after),
+    )
+    proved require kept_past
+
+    kept_holders = tx.keeps_rule(
+      "only the member whose step it is can take it",
+      rules.only_holders_act(before, after, tx),
+    )
+    proved require kept_holders
+
+    kept_offers = tx.keeps_rule(
+      "an offer has no repeats, and no theme that was ruled out",
+      rules.offers_are_fair(before, after),
+    )
+    proved require kept_offers
+
+    kept_passes = tx.keeps_rule(
+      "a step is only passed by its holder or a host, openly, to the next in line",
+      rules.passes_are_fair(before, after, tx),
+    )
+    proved require kept_passes
+
+    kept_calling_off = tx.keeps_rule(
+      "only a host calls off a round, and only an open one",
+      rules.only_hosts_call_off(before, after, tx),
+    )
+    proved require kept_calling_off
   }
 }
 
