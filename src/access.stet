@@ -33,6 +33,14 @@ pub fn round(db: State, _member: Member, number: Int) -> Round {
 
 // Returns the round if it's waiting for this member to take this step.
 pub fn own_turn(db: State, member: Member, number: Int, step: Step) -> Round {
+  // The rules would all hold if every step were refused, so this says just when one is allowed.
+  claim succeeds
+    == (db.rounds.row(number) is some(open) and open.called_off is none and match step {
+      :offer => open.cast.offer == member.id and open.offer is none
+      :cut => open.cast.cut == member.id and open.offer is not none and open.cut is none
+      :pick => open.cast.pick == member.id and open.cut is not none and open.pick is none
+    })
+
   saved = round(db, member, number)
   holder = saved.cast.holder(step)
   if holder != member.id {
@@ -58,6 +66,13 @@ const patience = 72h
 // Returns why the member may not pass this step on, or none if they may. The board asks this too,
 // so the page offers only what the server would allow.
 pub fn pass_refusal(db: State, member: Member, saved: Round, step: Step, now: Moment) -> Str? {
+  // Nobody who is still in the circle loses a step against their will in its first three days.
+  claim if result is none
+      and saved.cast.holder(step) != member.id
+      and db.is_in_circle(saved.cast.holder(step)) {
+    member.is_host and now >= saved.waiting_since() + 72h
+  }
+
   holder = saved.cast.holder(step)
   if not saved.is_open() { return "This round is over." }
   if saved.is_taken(step) { return "That step has already been taken." }
@@ -98,7 +113,27 @@ pub fn own_idea(db: State, member: Member, id: Str) -> Prompt? {
 // Returns the themes on the lists of everyone in the circle, whether or not they're on a break.
 // Only starting a round may call this, since to watch it change would show who had added what.
 pub fn everyones_themes(db: State) -> List<Theme> {
+  claim every (_, list) in db.avoided.entries() {
+    if db.people.row(list.owner)?.standing is some(:active | :on_break)
+        and list.read(private_rows.read_as(list.owner)) is some(kept) {
+      every avoided in kept.themes { result.has(avoided) }
+    }
+  }
+
   lists = db.avoided.all().values().filter(list => db.is_in_circle(list.owner))
   themes = lists.flat_map(list => list.read(private_rows.read_as(list.owner))?.themes else [])
-  Set.of(themes).into_list().sorted()
+  prove every (_, list) in db.avoided.entries() {
+    if db.is_in_circle(list.owner) { lists.has(list) }
+  }
+
+  prove every list in lists {
+    if list.read(private_rows.read_as(list.owner)) is some(kept) {
+      every avoided in kept.themes { themes.has(avoided) }
+    }
+  }
+
+  once_each = Set.of(themes).into_list()
+  prove every avoided in themes { once_each.has(avoided) }
+  prove every avoided in themes { once_each.sorted().has(avoided) }
+  once_each.sorted()
 }

@@ -15,6 +15,13 @@ pub fn open_round(db: State) -> Round? {
 
 // The members who are taking turns, in the order that they joined.
 pub fn writers(db: State) -> List<Writer> {
+  claim every listed in result { db.people.row(listed.id)?.standing == some(:active) }
+  claim every (id, person) in db.people.entries() {
+    if person.standing is :active {
+      any listed in result { listed.id == id }
+    }
+  }
+
   rounds = db.rounds.all().values()
   active = db.people.all().to_list().filter(((_, person)) => person.standing is :active)
   active.sorted_by(((_, person)) => person.joined).map(((id, _)) => writer(rounds, id))
@@ -26,6 +33,9 @@ pub fn stand_in(db: State, round: Round, step: Step) -> Text? {
 }
 
 pub fn writer(rounds: [Round], id: Str) -> Writer {
+  claim result.id == id
+  claim every step: Step { is_last_taken(rounds, id, step, result.last(step)) }
+
   Writer {
     id,
     offered: last_taken(rounds, id, :offer),
@@ -36,13 +46,17 @@ pub fn writer(rounds: [Round], id: Str) -> Writer {
 
 // Returns the number of the last round in which they took the step, or 0 if they never have.
 fn last_taken(rounds: [Round], id: Str, step: Step) -> Size {
-  claim result <= rounds.size
-  claim result == 0 or took(rounds[result - 1], id, step)
-  claim every later in result..rounds.size { not took(rounds[later], id, step) }
+  claim is_last_taken(rounds, id, step, result)
 
   at = rounds.find_last_where(round => round.is_taken(step) and round.cast.holder(step) == id)
     else return 0
   at + 1
+}
+
+spec fn is_last_taken(rounds: [Round], id: Str, step: Step, number: Size) -> Bool {
+  number <= rounds.size
+    and (number == 0 or took(rounds[number - 1], id, step))
+    and every later in number..rounds.size { not took(rounds[later], id, step) }
 }
 
 spec fn took(round: Round, id: Str, step: Step) -> Bool {
@@ -55,6 +69,11 @@ spec fn took(round: Round, id: Str, step: Step) -> Bool {
 
 // The months that the next round may be for. There's always at least one.
 pub fn free_months(db: State, now: Moment) -> List<YearMonth> {
+  claim not result.is_empty()
+  claim every (_, earlier) in db.rounds.entries() {
+    earlier.pick is none or not result.has(earlier.month)
+  }
+
   this_month = time.date(now).year_month()
   won = db.rounds.all().values().filter(round => round.pick is not none)
   if won.map(round => round.month).max() is some(latest) and latest >= this_month {

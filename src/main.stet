@@ -13,12 +13,17 @@ import server/http
 import server/private_rows
 import server/saved_state
 import ./access
+import ./hosting
 import ./people
 import ./routes
+import ./rules
 import ./state { database }
 
 // Nothing else can look inside a private row.
 claim never uses private_rows.read_as except [access.own, access.everyones_themes]
+
+// The merged themes are only read as a round begins.
+claim never uses access.everyones_themes except [hosting.start, rules.has_everyones_themes]
 
 fn main() {
   system.private_file_modes()  // so that this machine's other users can't read what it saves

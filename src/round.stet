@@ -75,6 +75,13 @@ pub fn Round.clashes(self, prompt: Prompt) -> List<Theme> {
 }
 
 pub fn Round.with_offer(self, prompts: List<Prompt>, note: Note, at: Moment) -> Round {
+  // This doesn't rest on `clashes`, which the rule about offers shares.
+  claim if succeeds {
+    every prompt in prompts {
+      every tag in prompt.themes { not @ruled_out.has(tag) }
+    }
+  }
+
   if prompts.size != 5 { fail calls.invalid("Offer exactly five prompts.") }
   if has_repeats(prompts) { fail calls.invalid("Offer five different prompts.") }
   if prompts.first_where(prompt => not @clashes(prompt).is_empty()) is some(barred) {
