@@ -1,11 +1,18 @@
+import calls { Edit }
 import server/access_test { Customer }
-import server/scenarios { anonymous }
+import server/scenarios { TestClient, anonymous }
 import server/two_worlds
 import ./account { joined, newcomer, signed_in }
 import ./main { play }
 import ./notebook { tagged }
 import ./people { id_of }
+import ./scene { five_cards }
+import ./stories { Details }
+import ./story { Title }
 import ./themes
+import ./hosting
+import ./rounds
+import ./steps
 
 // This fails if a member can see or change what's another's, or use what's only for hosts, or if a
 // newcomer can use anything. It finds each export by itself.
@@ -18,6 +25,7 @@ test "each route keeps users apart" with scenarios {
     :shared("/_calls/rounds/*"),
     :shared("/_calls/stories/list"),
     :shared("/_calls/turns/*"),
+    :shared_input("/_calls/steps/* /_calls/stories/*", "number"),
   ])
 }
 
@@ -78,13 +86,38 @@ const only_for_members = """
 // This is called for each of two members, on one server.
 fn set_up_users(name: Str) -> Customer {
   (member, signed_out, host) = (joined(name), joined("old-{name}"), signed_in("host"))
-  expect signed_out.post("/_calls/sign_out", "").status() == 204
+  waiting = newcomer("new-{name}")
   (leaver, leaver_id) = (joined("left-{name}"), id_of(host, "left-{name}"))
+
+  // The winner's mail tells the whole circle who picked, so that name isn't marked as a customer's.
+  (passer, picker) = (joined("passes-{name}"), joined("picks-{name.first_bytes(2)}"))
+  for resting in [copy signed_out, copy host] { resting.send(Server.account.set_break(true)) }
+  expect signed_out.post("/_calls/sign_out", "").status() == 204
+  play_round(name, host, [copy member, copy leaver, copy passer, copy picker])
   Customer {
-    people: [member],
+    people: [member, passer, picker],
     staff: [copy host],
     staff_only: ["/_calls/people/*", "/_calls/hosting/*"],
-    refused: [(signed_out, "/_calls/account/me"), (newcomer("new-{name}"), only_for_members)],
+    refused: [(signed_out, "/_calls/account/me"), (waiting, only_for_members)],
     leavers: [(leaver, host.new_call(Server.people.remove(leaver_id)))],
   }
+}
+
+// This shows the test a request that works for each step. The four are the only ones taking turns,
+// and afterward they take a break, so that the next round goes to the other customer's.
+fn play_round(name: Str, host: TestClient, four: [TestClient]) {
+  [offerer, cutter, passer, picker] = four else never
+  host.send(Server.hosting.start((host.send(Server.rounds.next()) else never).months[0]))
+  board = host.send(Server.rounds.latest()) else never
+  offerer.send(Server.steps.offer(board.number, five_cards(), ""))
+  passer.send(Server.steps.pass(board.number, :pick, board.turns[2].holder))
+  cutter.send(Server.steps.cut(board.number, [0, 1, 2], ""))
+  picker.send(Server.steps.pick(board.number, 0, ""))
+
+  details = Details { title: Title("By {name}"), link: "https://example.org/1" }
+  offerer.send(Server.stories.add(board.number, "Untitled", details.link))
+  _ = offerer.send(
+    Server.stories.update(board.number, Edit.of(Details { ..details, title: "Untitled" }, details))
+  )
+  for member in four { member.send(Server.account.set_break(true)) }
 }
