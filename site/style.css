@@ -8,17 +8,17 @@
   --font-size: 15px;
   --radius: 10px;
   --background: light-dark(#fbf8f3, #191517);
+  --wash: light-dark(#f4e7e6, #2b1e25);
 }
 
 h1 { font-size: 2rem }
 h2 { font: 600 1.3rem/1.3 var(--font-heading) }
-.brand { font: 600 1.125rem var(--font-heading) }
-.logo { flex: none; width: 1.75rem; fill: var(--primary-text) }
-.own-name { max-width: 9rem; overflow: hidden; text-overflow: ellipsis }
+main.flow > section { border-top: 1px solid var(--border) }
+.person .avatar { width: 1.75rem; height: 1.75rem }
 .person { display: inline-flex; align-items: center; gap: 0.5rem }
 .tags { display: flex; flex-wrap: wrap; gap: 0.375rem; padding: 0; list-style: none }
 
-/* A prompt is an index card, with a red rule along its top. */
+/* A prompt is an index card, with a colored rule along its top. */
 .prompt {
   position: relative;
   display: grid;
@@ -32,51 +32,15 @@ h2 { font: 600 1.3rem/1.3 var(--font-heading) }
   box-shadow: 0 1px 3px rgb(60 30 20 / 7%);
 }
 
-.prompt > p { font: 1.125rem/1.35 var(--font-heading); overflow-wrap: anywhere }
+.prompt > p { margin: 0; font: 1.125rem/1.35 var(--font-heading); overflow-wrap: anywhere }
 .prompt > footer { display: flex; flex-wrap: wrap; align-items: end; gap: 0.125rem }
 .prompt > footer > .tags { flex: 1; min-width: 0 }
-
 .prompt > footer > small { flex-basis: 100%; margin-top: 0.375rem }
 .prompt > footer > button { position: relative; z-index: 1 }
 .prompt.barred { border-top-color: var(--border); background: none; box-shadow: none }
 .prompt.barred > p { color: var(--muted-foreground) }
 .prompt:has(.card-tick):hover { border-color: var(--primary-text) }
 .prompt:has(.card-tick :checked) { border-color: var(--primary-text); outline: 1px solid var(--primary-text) }
-.card-tick { position: static; padding: 0.25rem }
-.card-tick::after { content: ""; position: absolute; inset: 0; cursor: pointer }
-
-.desk { padding: 1.25rem; border-radius: calc(var(--radius) * 1.5); background: var(--selected) }
-.step-form { max-width: 34rem }
-
-.meanwhile {
-  display: flex;
-  flex-wrap: wrap;
-  align-items: baseline;
-  gap: 0.125rem 1rem;
-  padding: 0.75rem 1rem;
-  border-radius: var(--radius);
-  background: var(--selected);
-  color: inherit;
-  text-decoration: none;
-}
-
-.meanwhile > b { color: var(--primary-text); font-size: 0.875rem }
-.meanwhile > q { font: 1.0625rem/1.35 var(--font-heading); overflow-wrap: anywhere }
-
-.winner {
-  display: grid;
-  justify-items: center;
-  gap: 0.875rem;
-  padding: clamp(1.5rem, 5vw, 3rem);
-  border-radius: calc(var(--radius) * 1.5);
-  background: var(--selected);
-  text-align: center;
-}
-
-.winner > h1 { color: var(--primary-text); font: 600 0.8125rem var(--font-sans); letter-spacing: 0.1em; text-transform: uppercase }
-.winner > p { max-width: 46rem; font: clamp(1.5rem, 4vw, 2.375rem)/1.2 var(--font-heading); overflow-wrap: anywhere; text-wrap: balance }
-.winner > .tags { justify-content: center }
-.winner .badge { background: var(--card) }
 
 .prompt-grid {
   display: grid;
@@ -86,13 +50,9 @@ h2 { font: 600 1.3rem/1.3 var(--font-heading) }
   list-style: none;
 }
 
-.prompt-editor { width: 34rem }
-.prompt-editor textarea { min-height: 6rem; font: 1.125rem/1.35 var(--font-heading) }
-
-.ruled-out { display: flex; flex-wrap: wrap; align-items: center; gap: 0.375rem; color: var(--muted-foreground) }
-
-.inline-form { display: flex; flex-wrap: wrap; align-items: end; gap: 0.75rem }
-.inline-form > div { flex: 1 1 14rem }
+.inline-form { display: flex; max-width: 46rem; flex-wrap: wrap; align-items: end; gap: 0.75rem }
+.inline-form > div { flex: 1 1 12rem }
+.inline-form > button { align-self: end }
 
 .sign-in { width: 100%; max-width: 24rem; margin-inline: auto }
 .signed-out { visibility: hidden }

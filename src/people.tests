@@ -31,7 +31,7 @@ test "a newcomer waits until a host lets them in" with scenarios, test_tabs {
     office.click("People, 1 waiting")
     office.click("Let ann in")
     expect becomes_true(15s, () => tab.is_visible("Your account"))
-    expect office.is_visible("People") and not tab.is_visible("People")
+    expect office.is_visible("People") and tab.count(css("a[href='/people']")) == 0
   })
 }
 

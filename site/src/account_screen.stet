@@ -14,7 +14,7 @@ view AccountScreen() at "/account" in Shell {
       <NameForm me={@me}/>
       <Switches me={@me}/>
     </div>
-    <PasswordForm/>
+    <div><PasswordForm/></div>
   </div>
 }
 

@@ -30,7 +30,7 @@ view ArchiveScreen() at "/archive" in Shell {
       if field == "month" {
         <a class="row-link" href="/archive/{entry.number}">{month_and_year(entry.month)}</a>
       } else if field == "stories" {
-        "{entry.stories}"
+        if not entry.prompt.is_empty() { "{entry.stories}" }
       } else if entry.prompt.is_empty() {
         <span class="muted">
           if entry.is_called_off { "Called off" } else { "Being chosen" }

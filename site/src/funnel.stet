@@ -21,7 +21,7 @@ pub view Funnel(board: Board) {
     if is_chosen { @chosen.push(position) }
   }
 
-  <div class="funnel">
+  <div class="funnel" class.picking={@choosing == :pick}>
     for turn in board.turns {
       is_mine_now = @choosing == turn.step
       <section
@@ -30,7 +30,7 @@ pub view Funnel(board: Board) {
         aria-current={if board.due == turn.step { "step" }}
       >
         <TurnHeader board={board} turn={turn}/>
-        <div class="cards">
+        <div class="cards" class.unstarted={turn.taken is none and not is_mine_now}>
           <Cards
             board={board}
             step={turn.step}

@@ -36,7 +36,9 @@ pub view Shell(children: view()) in Layout {
 
   <div class="shell">
     <header>
-      <a class="brand" href="/"><Logo/>"Five, Three, Then One"</a>
+      <a class="brand" href="/" aria-label="Five, Three, Then One">
+        <Logo/><span class="brand-name">"Five, Three, Then One"</span>
+      </a>
       <nav>
         <NavLink to="/" icon={icons.feather}>"Prompt"</NavLink>
         <NavLink to="/turns" icon={icons.calendar_range}>"Turns"</NavLink>
@@ -68,7 +70,7 @@ view PeopleLink(newcomers: Int) {
     aria-label={if newcomers > 0 { "People, {newcomers} waiting" } else { "People" }}
   >
     <Icon name={icons.users}/>
-    <span class="wide-only">"People"</span>
+    <span class="roomy">"People"</span>
     if newcomers > 0 { <span class="badge primary">"{newcomers}"</span> }
   </a>
 }
@@ -77,7 +79,7 @@ view AccountMenu(me: Me) {
   <menus.Menu class="ghost" aria-label="Your account">
     view label() {
       <Avatar name={me.name}/>
-      <span class="wide-only own-name">{me.name}</span>
+      <span class="roomy own-name">{me.name}</span>
     }
     <menus.MenuLink href="/account">"Settings"</menus.MenuLink>
     <menus.MenuItem on.click={Server.sign_out("/")}>"Sign out"</menus.MenuItem>

@@ -9,13 +9,15 @@ pub view NextRoundCard(next: NextRound) {
   <div class="card stack next-round">
     <h2>"Next round"</h2>
     if next.names.is_empty() {
-      <p class="muted">"A round needs three members who aren't on a break."</p>
+      <p class="muted">
+        "A round needs three members who aren't on a break. Hosts add them under People."
+      </p>
     }
-    <ul class="list">
+    <ul>
       for i, name in next.names key i {
         <li>
           <Avatar name={name}/>
-          <div>{name} <small>"is next to {Step.all[i].task}"</small></div>
+          <div>{name} <small class="muted">"is next to {Step.all[i].task}"</small></div>
         </li>
       }
     </ul>

@@ -34,16 +34,18 @@ view NewcomerRow(account: Account) {
   <li>
     <Avatar name={account.name}/>
     <div>{account.name} <small>{account.email}</small></div>
-    <button
-      class="ghost"
-      aria-label="Turn {account.name} away"
-      on.click={await Server.people.remove(account.id)}
-    >
-      "Turn away"
-    </button>
-    <button aria-label="Let {account.name} in" on.click={await Server.people.let_in(account.id)}>
-      "Let in"
-    </button>
+    <span class="row">
+      <button
+        class="ghost"
+        aria-label="Turn {account.name} away"
+        on.click={await Server.people.remove(account.id)}
+      >
+        "Turn away"
+      </button>
+      <button aria-label="Let {account.name} in" on.click={await Server.people.let_in(account.id)}>
+        "Let in"
+      </button>
+    </span>
   </li>
 }
 

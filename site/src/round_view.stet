@@ -47,7 +47,8 @@ fn progress(board: Board) -> Text {
   match (turn.is_mine, turn.step) {
     (true, :offer) => "The circle is waiting for your five."
     (true, :cut) => "It's your turn. Tick the three that you'd keep."
-    (true, :pick) => "It's your turn. Tick the one of the three that everyone will write."
+    (true, :pick) =>
+      "It's your turn. Of the three that are left, tick the one that we'll all write."
     (false, step) => "We're waiting for {turn.name} to {step.task}."
   }
 }

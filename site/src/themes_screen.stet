@@ -16,8 +16,8 @@ view ThemesScreen() at "/themes" in Shell {
     <h1>"Themes I won't write"</h1>
     <p>"Nobody can offer a prompt that's tagged with one of these. You don't have to say why."</p>
   </hgroup>
-  <div class="columns">
-    <div class="wide card stack">
+  <div class="columns" style.--gap="2rem" style.align-items="start">
+    <div class="wide card stack" style.--gap="1rem">
       <AddForm offered={unlisted(often_avoided + tropes, @mine)}/>
       if @mine.is_empty() {
         <p class="empty">"Your list is empty, so anything goes."</p>
@@ -26,7 +26,7 @@ view ThemesScreen() at "/themes" in Shell {
         for avoided in @mine key avoided { <ThemeRow avoided={avoided}/> }
       </ul>
     </div>
-    <aside class="stack">
+    <aside class="stack" style.--gap="0.75rem">
       <h2>"Only you see this list"</h2>
       <p class="muted">
         "When a round begins, everyone's lists are merged into one, with no names on it. Not even a host can tell whose a theme is."
