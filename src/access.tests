@@ -24,6 +24,7 @@ test "each route keeps users apart" with scenarios {
     :shared("/_calls/archive/*"),
     :shared("/_calls/rounds/*"),
     :shared("/_calls/stories/list"),
+    :shared("/_calls/themes/known"),
     :shared("/_calls/turns/*"),
     :shared_input("/_calls/steps/* /_calls/stories/*", "number"),
   ])

@@ -2,6 +2,7 @@
 import calls
 import server/backend { User }
 import server/private_rows { Private }
+import ../share/common_themes
 import ./access
 import ./state { State, ThemeList }
 import ./theme { Theme }
@@ -10,6 +11,19 @@ const max_themes = 50
 
 export query mine(user: User, db: State) -> List<Theme> {
   access.own_themes(db, access.member(db, user)).sorted()
+}
+
+// The words to suggest for a list or a tag. A theme only rules out a prompt if both use the same
+// word, so these have all that the rounds have shown, but nothing that's still private.
+export query known(user: User, db: State) -> List<Theme> {
+  _ = access.member(db, user)
+  var themes = Set.of(common_themes.often_avoided + common_themes.tropes)
+  for round in db.rounds.all().values() {
+    tags = round.offer?.prompts.flat_map(prompt => prompt.themes) else []
+    for shown in round.ruled_out + tags { themes.add(shown) }
+  }
+
+  theme.merged(themes.into_list().filter_map(it => Theme.of(it)))
 }
 
 // Each call adds or removes one theme, so a screen that's out of date can't undo another's change.

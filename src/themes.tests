@@ -2,6 +2,9 @@ import test_tabs { css }
 import server/scenarios
 import ./account { joined, signed_in }
 import ./main { play }
+import ./notebook { tagged }
+import ./scene { circle, five_cards }
+import ./steps
 
 test "a member adds themes, removes one and takes that back" with scenarios, test_tabs {
   play(() => {
@@ -34,5 +37,25 @@ test "each member has a list of their own, of up to 50 themes" with scenarios {
     host.send(Server.themes.remove("theme 1"))
     expect host.send(Server.themes.mine()).is_empty()
     expect ann.send(Server.themes.mine()).size == 50
+  })
+}
+
+test "the themes that rounds have shown are suggested, and private ones aren't"
+    with scenarios, test_tabs {
+  play(() => {
+    c = circle()
+    c.di.send(Server.themes.add("sea monsters"))
+    c.start()
+    c.di.send(Server.themes.add("seagulls"))
+    _ = c.di.send(Server.notebook.add(tagged("Adrift", "seasickness")))
+    c.ann.send(Server.steps.offer(1, five_cards()[..4] + [tagged("Low tide", "seaside")], ""))
+
+    tab = c.bo.open_tab("/themes")
+    tab.type("Theme", "sea")
+    expect tab.texts(css("[role=option]")) == ["sea monsters", "seaside"]
+    tab.visit("/notebook")
+    tab.click("New prompt")
+    tab.type("Themes", "sea")
+    expect tab.texts(css("[role=option]")) == ["sea monsters", "seaside"]
   })
 }

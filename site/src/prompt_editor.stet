@@ -1,11 +1,11 @@
 // The dialog in which a member writes a prompt for their notebook, or edits one.
 import editing { Draft }
-import text_search
 import widgets/combobox { Option }
 import widgets/dialog
-import ../../share/common_themes { often_avoided, tropes }
 import ../../src/notebook { Idea }
 import ../../src/prompt { Card }
+import ../../src/themes
+import ./words { suggestions }
 
 // `on.add` is given the new prompt's id.
 pub view NewPromptDialog(on.add: Text, on.close) {
@@ -47,7 +47,7 @@ pub view EditPromptDialog(idea: Idea, on.close) {
 view PromptFields(edit card: Draft<Card>, on.cancel) {
   var search = ""
   live tags = @card.themes.map(tag => as_option(tag.text()))
-  live suggested = (tropes + often_avoided).filter(it => text_search.contains(it, @search))
+  live known = Server.themes.known()
 
   fn set_tags(chosen: [Option]) {
     @card.themes.clear()
@@ -72,12 +72,12 @@ view PromptFields(edit card: Draft<Card>, on.cancel) {
       allows_custom={true}
       no_options=""
       chosen={@tags}
-      options={@suggested.map(as_option)}
+      options={suggestions(@known else [], @search).map(it => as_option(it))}
       on.search={@search = value}
       on.change={set_tags(value)}
     />
     <small class="muted">
-      "Tag all that a writer couldn't avoid, since the tags are what keep it from someone who can't write it. Press Enter after each."
+      "Press Enter after each. Tag everything that the prompt calls for, so that nobody is handed a theme that they won't write."
     </small>
   </div>
   <footer>

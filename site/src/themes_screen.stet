@@ -1,15 +1,16 @@
 // A member's own list of the themes that they won't write.
 import icons { Icon }
-import text_search
 import widgets/combobox
 import widgets/toasts
-import ../../share/common_themes { often_avoided, tropes }
+import ../../share/common_themes { often_avoided }
 import ../../src/theme { Theme }
 import ../../src/themes
 import ./layout { Shell }
+import ./words { suggestions }
 
 view ThemesScreen() at "/themes" in Shell {
   live mine = await Server.themes.mine()
+  live known = await Server.themes.known()
 
   <title>"Themes I won't write"</title>
   <hgroup>
@@ -18,7 +19,7 @@ view ThemesScreen() at "/themes" in Shell {
   </hgroup>
   <div class="columns" style.--gap="2rem" style.align-items="start">
     <div class="wide card stack" style.--gap="1rem">
-      <AddForm offered={unlisted(often_avoided + tropes, @mine)}/>
+      <AddForm offered={@known.filter(it => not @mine.has(it))}/>
       if @mine.is_empty() {
         <p class="empty">"Your list is empty, so anything goes."</p>
       }
@@ -32,13 +33,11 @@ view ThemesScreen() at "/themes" in Shell {
         "When a round begins, everyone's lists are merged into one, with no names on it. Not even a host can tell whose a theme is."
       </p>
       <p class="muted">"A change counts from the next round, and not in one that's under way."</p>
-      <QuickAdd offered={unlisted(often_avoided, @mine)}/>
+      <QuickAdd
+        offered={often_avoided.filter_map(it => Theme.of(it)).filter(it => not @mine.has(it))}
+      />
     </aside>
   </div>
-}
-
-fn unlisted(common: [Text], mine: [Theme]) -> List<Theme> {
-  common.filter_map(it => Theme.of(it)).filter(it => not mine.has(it))
 }
 
 view AddForm(offered: List<Theme>) {
@@ -60,7 +59,7 @@ view AddForm(offered: List<Theme>) {
         no_options=""
         required
         text={@typed}
-        options={offered.filter(it => text_search.contains(it, @typed))}
+        options={suggestions(offered, @typed)}
         on.input={@typed = value}
         on.pick={@typed = value}
       >
