@@ -92,14 +92,21 @@ export mutation let_in(host: Staff, edit db: State, edit tx: Tx, id: Text) {
   db.people.put(id, Person { ..saved, standing: :active, joined: tx.now })
 }
 
-// They're signed out and can't sign in, and their rows stay. This also turns a newcomer away.
-export mutation remove(host: Staff, edit db: State, edit tx: Tx, id: Text) {
+// The page doesn't ask before this, so it mustn't remove someone whom another host has just let in.
+export mutation turn_away(host: Staff, edit db: State, edit tx: Tx, id: Text) {
   saved = find(db, id)
+  if saved.standing is not :waiting { fail calls.invalid("{saved.name} is no longer waiting.") }
+  members.disable(edit tx, id, members.as_staff(host), database)
+  db.people.put(id, Person { ..saved, standing: :removed })
+}
+
+// They're signed out and can't sign in, and their rows stay.
+export mutation remove(host: Staff, edit db: State, edit tx: Tx, id: Text) {
+  saved = find_member(db, id)
   if id == host.id {
     fail calls.forbidden("You can't remove yourself. Ask another host.")
   }
 
-  if saved.standing is :invited { fail calls.invalid("Withdraw their invitation instead.") }
   members.set_role(edit tx, id, Role.member.rank(), members.as_staff(host), database)
   members.disable(edit tx, id, members.as_staff(host), database)
   db.people.put(id, Person { ..saved, standing: :removed })

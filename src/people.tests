@@ -105,3 +105,18 @@ test "a host can remove another, even the first, but not themselves" with scenar
     expect not account_of(ann, "host").is_host
   })
 }
+
+test "a host turns a newcomer away, unless they've just been let in" with scenarios, test_tabs {
+  play(() => {
+    (host, ann, mal) = (signed_in("host"), newcomer("ann"), newcomer("mal"))
+    office = host.open_tab("/people")
+    office.click("Turn mal away")
+    expect mal.send(Server.account.me()) fails e and e.kind is :signed_out
+
+    office.set_network(:late_request(2s))
+    office.click("Turn ann away")
+    host.send(Server.people.let_in(id_of(host, "ann")))
+    expect becomes_true(10s, () => office.has_text(css("body"), "ann is no longer waiting."))
+    expect ann.send(Server.account.me()).name == "ann"
+  })
+}

@@ -38,7 +38,7 @@ view NewcomerRow(account: Account) {
       <button
         class="ghost"
         aria-label="Turn {account.name} away"
-        on.click={await Server.people.remove(account.id)}
+        on.click={await Server.people.turn_away(account.id)}
       >
         "Turn away"
       </button>
