@@ -1,4 +1,5 @@
 // Scenes run the real main on a simulated network, disk and clock.
+import test_tabs { open_tab }
 import server/scenarios
 
 // Starts the server and runs a scene.
@@ -12,4 +13,9 @@ pub fn play(scene: fn()) {
   ]
 
   scenarios.run(main, settings: settings, scene)
+}
+
+test "the server starts with no settings and no data, and offers a sign-in"
+    with scenarios, test_tabs {
+  scenarios.run(main, settings: [], () => { expect open_tab("/").is_visible("Sign in") })
 }
