@@ -9,6 +9,11 @@ import ./state { State }
 pub fn latest_number(db: State) -> Size { db.rounds.size() }
 
 pub fn open_round(db: State) -> Round? {
+  claim (result is not none)
+    == (db.rounds.row(latest_number(db)) is some(last)
+      and last.pick is none
+      and last.called_off is none)
+
   latest = try db.rounds.get(latest_number(db))
   if latest.is_open() { latest } else { none }
 }
@@ -16,6 +21,12 @@ pub fn open_round(db: State) -> Round? {
 // The members who are taking turns, in the order that they joined.
 pub fn writers(db: State) -> List<Writer> {
   claim every listed in result { db.people.row(listed.id)?.standing == some(:active) }
+  claim every listed in result {
+    every step: Step {
+      is_last_taken(db.rounds.entries().map(row => row.1), listed.id, step, listed.last(step))
+    }
+  }
+
   claim every (id, person) in db.people.entries() {
     if person.standing is :active {
       any listed in result { listed.id == id }
