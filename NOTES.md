@@ -5,7 +5,7 @@ Each has an answer for now, which the owner may want to change.
 
 1. **Has a newcomer "gone longest without" a step?** For now, yes. Never having had a step counts as longer than any wait, so a newcomer is soon given a turn.
 2. **What if one member has gone longest without two steps?** They get the earlier one: the offer is given out first, then the cut, then the pick. They stay at the front of the line for the other.
-3. **What if the member whose step it is never acts?** The brief would leave the round stuck. For now they can pass, and after three days a host can pass for them. The step then goes to the next in line, and nobody ever acts in another's place.
+3. **What if the member whose step it is never acts?** The brief would leave the round stuck. For now they can pass, and after three days a host can pass for them. The step then goes to the next in line, and nobody ever acts in another's place. A host can still sway the turns by starting someone's break or calling a round off, which everyone can see.
 4. **Who may read a member's list of themes?** Only that member, since such a list can be very personal. The circle sees all the lists merged, with no names or counts. In a small circle, people may still guess.
 
 ## Rules that always hold
@@ -39,7 +39,7 @@ Each has an answer for now, which the owner may want to change.
 - The likely turns assume one round a month, with nobody joining, passing or taking a break.
 
 ### Months
-- A round is for this month or the next, by the calendar in UTC. If one of those already has its prompt, it's for the month after the latest that has one.
+- A round is for this month or the next, by the calendar in UTC. If this month or a later one already has its prompt, it's for the month after the latest that has one.
 - A round that's called off leaves its month free.
 
 ### Themes and prompts
