@@ -17,6 +17,7 @@ test "a host starts a round, and everyone sees who has each step" with scenarios
       "is next to cut them to three",
       "is next to pick the winner",
     ]
+    expect bo.texts(css(".next-round .name")) == ["ann", "bo", "cy"]
     expect bo.count(css(".next-round button")) == 0
     expect office.texts(css(".next-round button")) == ["Start March's round", "Start April's round"]
 

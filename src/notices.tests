@@ -2,6 +2,8 @@ import test_tabs
 import server/scenarios { Checkpoint, checkpoint, last_as_reply, wait }
 import ./main { play }
 import ./people { id_of }
+import ./person { Person }
+import ./round { march, offered }
 import ./scene { circle, five_cards }
 import ./steps
 
@@ -61,4 +63,14 @@ test "the winner is mailed to all but those who have left or have turned mail of
     expect mailed(since) == ["host", "bo", "cy"]
     expect newest_mail(since, "bo").starts_with("cy picked this one:\n\nLocked out\n")
   })
+}
+
+test "a mail that has been held up is dropped if the turn has moved on" {
+  var db = State {}
+  db.people.put("ann", Person { name: "Ann", standing: :active, joined: Moment.epoch() })
+  notice = Notice { kind: :your_turn, number: 1, to: "ann" }
+  db.rounds.put(1, march())
+  expect words(db, notice) is not none
+  db.rounds.put(1, each(offered(), Round { ..march(), called_off: Moment.epoch() }))
+  expect words(db, notice) is none
 }

@@ -54,3 +54,13 @@ test "a prompt that was cut can't win" {
   expect shortlisted().with_pick(each(0, 3), "", Moment.epoch()) fails e
     and e.message == "Pick one of the three that were kept."
 }
+
+test "a wait begins at the step before, or at a later pass of the step that's due" {
+  start = Moment.epoch()
+  early_pass = march().with_pass(:pick, "di", "cy", start + 1h)
+  expect early_pass.waiting_since() == start
+
+  cut = early_pass.with_offer(five_prompts(), "", start + 2h).with_cut([0, 1, 2], "", start + 3h)
+  expect cut.waiting_since() == start + 3h
+  expect cut.with_pass(:pick, "ed", "di", start + 4h).waiting_since() == start + 4h
+}

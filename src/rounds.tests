@@ -71,6 +71,7 @@ test "everyone watches five become three, and three become one" {
     for text in ["Sworn in", "Snowed in", "Locked out", "Found out"] { bo.click("Choose {text}") }
     expect bo.is_visible("4 of 3 chosen") and bo.is_disabled("Keep these three")
     bo.click("Choose Snowed in")
+    expect column(bo, :cut) == ["Locked out", "Found out", "Sworn in"]
     expect cy.count(css("main input")) == 0 and column(cy, :cut).is_empty()
     confirm(bo, "Keep these three")
 

@@ -1,7 +1,8 @@
 import test_tabs { BrowserTab, css }
 import server/scenarios { wait }
-import ./account { joined, signed_in }
+import ./account { joined, newcomer, signed_in }
 import ./main { play }
+import ./people { id_of }
 import ./scene { circle, five_cards }
 import ./steps
 
@@ -79,5 +80,35 @@ test "a circle that's too small has no forecast" with test_tabs {
     tab = joined("ann").open_tab("/turns")
     expect tab.is_visible("A round needs three members who aren't on a break.")
     expect my_turns(tab) == ["Not in line", "Not in line", "Not in line"]
+  })
+}
+
+test "each member's last turns are in the right columns, and only members are listed"
+    with test_tabs {
+  play(() => {
+    (c, _) = (circle(), newcomer("mal"))
+    for number in 3..=5 {
+      c.start(number)
+      c.finish()
+    }
+
+    c.host.send(Server.people.remove(id_of(c.host, "cy")))
+    tab = c.ann.open_tab("/turns")
+    expect tab.texts(css(".past .name")) == ["ann", "bo", "di", "Host"]
+    expect tab.texts(css(".past td:not(:first-child)")).chunks(3).map(row => row.join(" | ")) == [
+      "March 2027 | May 2027 | Never",
+      "May 2027 | March 2027 | April 2027",
+      "April 2027 | Never | May 2027",
+      "Never | Never | Never",
+    ]
+  })
+}
+
+test "in a large circle, everyone is told of their turns, even past the year that's listed" {
+  play(() => {
+    members = List.filled_by(14, i => joined("writer{i}"))
+    for member in members {
+      expect member.send(Server.turns.mine()).all(turn => turn.when is :likely(_))
+    }
   })
 }

@@ -17,7 +17,11 @@ pub view NextRoundCard(next: NextRound) {
       for i, name in next.names key i {
         <li>
           <Avatar name={name}/>
-          <div>{name} <small class="muted">"is next to {Step.all[i].task}"</small></div>
+          <div>
+            <span class="name">{name}</span> <small class="muted">
+              "is next to {Step.all[i].task}"
+            </small>
+          </div>
         </li>
       }
     </ul>
