@@ -78,3 +78,13 @@ test "a prompt isn't changed from a screen that's out of date, or by a host" wit
     expect ann.send(Server.notebook.list()).map(it => it.idea.card) == [tagged("Second")]
   })
 }
+
+test "Enter adds the tag that was typed, and not a longer one that's suggested"
+    with scenarios, test_tabs {
+  play(() => {
+    tab = joined("ann").open_tab("/notebook")
+    tab.click("New prompt")
+    write_prompt(tab, "The last letter", ["death"])
+    expect tab.texts(css(".prompt .badge")) == ["death"]
+  })
+}

@@ -56,6 +56,6 @@ test "the themes that rounds have shown are suggested, and private ones aren't"
     tab.visit("/notebook")
     tab.click("New prompt")
     tab.type("Themes", "sea")
-    expect tab.texts(css("[role=option]")) == ["sea monsters", "seaside"]
+    expect tab.texts(css("[role=option]")) == ["sea", "sea monsters", "seaside"]
   })
 }

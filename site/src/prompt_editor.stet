@@ -4,6 +4,7 @@ import widgets/combobox { Option }
 import widgets/dialog
 import ../../src/notebook { Idea }
 import ../../src/prompt { Card }
+import ../../src/theme { Theme }
 import ../../src/themes
 import ./words { suggestions }
 
@@ -72,7 +73,7 @@ view PromptFields(edit card: Draft<Card>, on.cancel) {
       allows_custom={true}
       no_options=""
       chosen={@tags}
-      options={suggestions(@known else [], @search).map(it => as_option(it))}
+      options={tag_options(@known else [], @search.trim())}
       on.search={@search = value}
       on.change={set_tags(value)}
     />
@@ -84,6 +85,13 @@ view PromptFields(edit card: Draft<Card>, on.cancel) {
     <button class="primary">"Save"</button>
     <button type="button" on.click={on.cancel()}>"Cancel"</button>
   </footer>
+}
+
+// Enter takes the first option, so that has to be what was typed. Otherwise "death" would turn into
+// "major character death".
+fn tag_options(known: [Theme], typed: Str) -> List<Option> {
+  others = suggestions(known, typed).filter(it => it != typed).map(it => as_option(it))
+  if typed.is_empty() { others } else { [as_option(typed)] + others }
 }
 
 fn as_option(tag: Str) -> Option { Option { value: tag, label: tag } }
