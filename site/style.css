@@ -50,7 +50,7 @@ main.flow > section { border-top: 1px solid var(--border) }
   list-style: none;
 }
 
-.inline-form { display: flex; max-width: 46rem; flex-wrap: wrap; align-items: end; gap: 0.75rem }
+.inline-form { display: flex; max-width: 52rem; flex-wrap: wrap; align-items: end; gap: 0.75rem }
 .inline-form > div { flex: 1 1 12rem }
 .inline-form > button { align-self: end }
 

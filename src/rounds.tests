@@ -28,7 +28,7 @@ test "the offerer chooses five from their notebook, but not one that's ruled out
 
     c.start()
     (ann, di) = (c.ann.open_tab("/"), c.di.open_tab("/"))
-    expect ann.texts(css(".barred small")) == ["Ruled out this round by zombies"]
+    expect ann.texts(css(".barred small")) == ["Ruled out this round: zombies"]
     expect not ann.is_visible("Offer Braaains") and di.count(css("main input")) == 0
     for text in ["Found out", "Snowed in", "Locked out", "Left behind"] {
       ann.click("Offer {text}")
@@ -58,7 +58,7 @@ test "a ticked prompt stops counting when it's given a ruled-out tag" {
     expect ann.is_visible("1 of 5 chosen")
     ann.click("Edit Letters home")
     write_prompt(ann, "Letters home", ["War"])
-    expect ann.is_visible("0 of 5 chosen") and ann.is_visible("Ruled out this round by war")
+    expect ann.is_visible("0 of 5 chosen") and ann.is_visible("Ruled out this round: war")
   })
 }
 

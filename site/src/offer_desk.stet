@@ -76,7 +76,7 @@ view Choice(listed: ListedIdea, is_chosen: Bool, on.choose: Bool) {
       />
     } else {
       <small class="danger">
-        "Ruled out this round by {locale.list(listed.clashes.map(it => Text(it)))}"
+        "Ruled out this round: {locale.list(listed.clashes.map(it => Text(it)))}"
       </small>
     }
     if @is_editing {

@@ -32,7 +32,7 @@ pub view RoundView(board: Board, children: view()) {
         <p>{progress(board)}</p>
       </hgroup>
       if board.may_call_off and board.due is some(due) {
-        <button class="ghost" on.click={call_off(board.number, due)}>"Call off the round"</button>
+        <button class="small" on.click={call_off(board.number, due)}>"Call off the round"</button>
       }
     </header>
   }
