@@ -14,7 +14,8 @@ pub fn tidy(typed: Theme) -> Theme {
 
 // Themes are compared by their keys, so "Non-con", "non con" and "noncon" are all the same.
 fn key(theme: Str) -> Text {
-  folded = text_search.fold(unicode.nfkc(theme))
+  // The search's folding drops accents, but doesn't know every alphabet's capitals.
+  folded = text_search.fold(unicode.fold_full(unicode.nfkc(theme)))
   visible = without(folded, c => c.is_space() or unicode.is_default_ignorable(c))
   letters = without(visible, unicode.is_punctuation_or_symbol)
   if letters.is_empty() { visible } else { letters }  // A theme may be just an emoji.

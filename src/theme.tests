@@ -3,7 +3,7 @@ test "themes match whatever their capitals, accents, spaces and punctuation" {
   expect is_same("non-con", each("non\u{a0}con", "non\u{200b}con"))
   expect is_same("café au", each("CAFE AU", "cafe\u{301} au"))
   expect is_same("hurt/comfort", "Hurt & Comfort")
-  expect is_same("СМЕРТЬ", "смерть")
+  expect is_same("СМЕРТЬ", "смерть") and is_same("Ϩ", "ϩ")
 }
 
 test "different themes don't match, even if one is part of the other or has no letters" {
@@ -28,4 +28,11 @@ test "a merged list is the same whoever's themes come first" {
 test "merging loses no theme, and makes none up" (themes: List<Theme>) {
   kept = merged(themes)
   expect themes.all(theme => is_among(theme, kept)) and kept.all(theme => themes.has(theme))
+}
+
+test "every capital letter matches its small one" {
+  for c in List.filled_by(0x20000, code => code).filter_map(code => Char.of(u32(code))) {
+    small = unicode.lower_char(c)
+    if small != c { expect is_same("{c}", "{small}") }
+  }
 }
