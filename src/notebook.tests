@@ -88,3 +88,14 @@ test "Enter adds the tag that was typed, and not a longer one that's suggested"
     expect tab.texts(css(".prompt .badge")) == ["death"]
   })
 }
+
+test "every kind of comma separates a prompt's themes, even between quotes"
+    with scenarios, test_tabs {
+  play(() => {
+    tab = joined("ann").open_tab("/notebook")
+    tab.click("New prompt")
+    write_prompt(tab, "Snowed in", ["angst，non-con、war،fluff", `"gore, ghosts"`])
+    expect tab.texts(css(".prompt .badge"))
+      == [`"gore`, "angst", "fluff", `ghosts"`, "non-con", "war"]
+  })
+}

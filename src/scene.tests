@@ -8,6 +8,7 @@ import ./prompt { Card }
 import ./round { Position }
 import ./rounds { Board }
 import ./steps
+import ./theme { Theme }
 
 // The host joined first and is on a break, so the first round's steps go to Ann, Bo and Cy.
 pub data Circle {
@@ -60,3 +61,6 @@ fn Circle.named(self, name: Str) -> TestClient {
 pub fn five_cards() -> List<Card> {
   ["Snowed in", "Locked out", "Left behind", "Found out", "Sworn in"].map(text => tagged(text))
 }
+
+// The last of the five has this tag, and the others have "fluff".
+pub fn five_with(tag: Theme) -> List<Card> { five_cards()[..4] + [tagged("Low tide", tag)] }

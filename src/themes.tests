@@ -1,10 +1,17 @@
-import test_tabs { css }
+import test_tabs { BrowserTab, css }
 import server/scenarios
 import ./account { joined, signed_in }
 import ./main { play }
 import ./notebook { tagged }
-import ./scene { circle, five_cards }
+import ./scene { circle, five_cards, five_with }
 import ./steps
+
+fn add_line(tab: BrowserTab, line: Str) {
+  tab.type("Theme", line)
+  tab.click("Add")
+}
+
+fn rows(tab: BrowserTab) -> List<Text> { tab.texts(css(".list li div")) }
 
 test "a member adds themes, removes one and takes that back" with scenarios, test_tabs {
   play(() => {
@@ -57,5 +64,21 @@ test "the themes that rounds have shown are suggested, and private ones aren't"
     tab.click("New prompt")
     tab.type("Themes", "sea")
     expect tab.texts(css("[role=option]")) == ["sea", "sea monsters", "seaside"]
+  })
+}
+
+test "each theme on a line rules out the prompts that are tagged with it"
+    with scenarios, test_tabs {
+  play(() => {
+    c = circle()
+    tab = c.di.open_tab("/themes")
+    add_line(tab, "Spiders, non-con")
+    c.start()
+    expect c.ann.send(Server.steps.offer(1, five_with("spiders"), "")) fails e
+      and e.message.ends_with("won't write: spiders.")
+    expect c.ann.send(Server.steps.offer(1, five_with("Non Con"), "")) fails e
+      and e.message.ends_with("won't write: non con.")
+    c.ann.send(Server.steps.offer(1, five_cards(), ""))
+    expect rows(tab) == ["non-con", "spiders"]
   })
 }
