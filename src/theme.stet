@@ -1,9 +1,12 @@
 // A theme is a few words that tag a prompt, or that a member won't write.
 import text_search
 import unicode
+import ../share/commas
 
+// A theme has no comma, since two themes that were saved as one would match neither.
 pub type Theme = Text
-  where not it.is_blank() and it.char_count() <= 40, "Enter a theme of up to 40 characters."
+  where not it.is_blank() and it.char_count() <= 40 and commas.split(it).size == 1,
+    "Enter a theme of up to 40 characters."
 
 // Themes are saved in lower case, as tags usually are. That also keeps someone's way of typing from
 // giving them away in the circle's merged list.

@@ -82,3 +82,45 @@ test "each theme on a line rules out the prompts that are tagged with it"
     expect rows(tab) == ["non-con", "spiders"]
   })
 }
+
+// There are few of these, so that a line often has a repeat, or another spelling of a theme.
+table Part    | typed: Str {
+  spiders     | "spiders"
+  shouted     | " SPIDERS "
+  hyphenated  | "non-con"
+  spaced      | "Non  Con"
+  slashed     | "hurt/comfort"
+  other_marks | `a;b.c|d&e "f`
+  longest     | " the forty characters of a very long name "
+  emoji       | "🕷"
+  empty       | ""
+  wide_space  | "\u{3000}"
+}
+
+table Comma   | typed: Str {
+  plain       | ","
+  wide        | "，"
+  ideographic | "、"
+  arabic      | "،"
+}
+
+type Line = List<(Comma, Part)> where it.size <= 6
+
+test "a line leaves a list as adding its themes one at a time would" (
+  listed: Part,
+  first: Part,
+  rest: Line,
+) with scenarios, test_tabs {
+  set_time_limit(5m)
+  play(() => {
+    (ann, bo) = (joined("ann"), joined("bo"))
+    for part in [listed, first] + rest.map(it => it.1) {
+      if Theme.of(part.typed.trim()) is some(one) { bo.send(Server.themes.add(one)) }
+    }
+
+    tab = ann.open_tab("/themes")
+    add_line(tab, listed.typed)
+    add_line(tab, first.typed + rest.map(((comma, part)) => "{comma.typed}{part.typed}").join(""))
+    expect ann.send(Server.themes.mine()) == bo.send(Server.themes.mine())
+  })
+}

@@ -1,0 +1,7 @@
+// A comma separates themes wherever they're entered, and no other mark does.
+import unicode
+
+// Keeps empty parts, so there's always at least one.
+pub fn split(line: Str) -> List<Str> {
+  unicode.split_where(line, c => c is ',' | '，' | '、' | '،')
+}
