@@ -27,6 +27,10 @@ Each has an answer for now, which the owner may want to change.
 - A prompt can't be offered if it's tagged with a theme that was on any member's list when the round began. Later changes to a list count from the next round.
 - A step that has been taken is never changed, and a round is never erased.
 
+### Themes
+- Typing several themes on one line protects a member exactly as adding them one at a time would.
+- A line that's refused leaves the list as it was.
+
 ## Other rules that a user would notice
 
 ### Turns
@@ -44,6 +48,9 @@ Each has an answer for now, which the owner may want to change.
 
 ### Themes and prompts
 - Themes match whatever their capitals, spaces and punctuation, so "Non-con" rules out "noncon". Different words for the same thing don't match, and the app relies on honest tags.
+- A comma separates themes wherever they're entered, and no other mark does. README.md lists the commas. Empty parts, repeats and parts that are already on the list are dropped quietly, and the first spelling on a list stays.
+- A line with no theme in it is refused. In a direct call, each of a prompt's tags is such a line.
+- A theme has up to 40 characters, once it's tidied. The limits count the themes that are left after the dropping. If one would be broken, nothing is saved, the message names it, and what was typed stays.
 - A prompt has up to 280 characters and one to six themes. A list has up to 50 themes, and a notebook up to 100 prompts.
 - Prompts that are offered leave the notebook. Any member can copy one that lost into their own.
 

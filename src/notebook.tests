@@ -2,11 +2,10 @@ import test_tabs { BrowserTab, css }
 import server/scenarios
 import ./account { joined, signed_in }
 import ./main { play }
-import ./prompt { PromptText, Tags }
-import ./theme { Theme }
+import ./prompt { PromptText }
 
-pub fn tagged(text: Str, tag: Theme = "fluff") -> Card {
-  Card { text: PromptText(text), themes: Tags([tag]) }
+pub fn tagged(text: Str, tag: Str = "fluff") -> Card {
+  Card { text: PromptText(text), themes: [tag] }
 }
 
 // Fills in the dialog that's open, and saves it.
@@ -46,6 +45,30 @@ test "a prompt's mistakes are explained, and what was typed stays" with scenario
     expect tab.is_visible("Tag it with one to six themes.") and tab.value("Prompt") == "Snowed in"
     write_prompt(tab, "Snowed in", ["x".repeat(41)])
     expect tab.has_text(css("dialog"), "Enter a theme of up to 40 characters.")
+  })
+}
+
+test "a prompt's limits apply to the themes between its commas" with scenarios {
+  play(() => {
+    ann = joined("ann")
+    _ = ann.send(Server.notebook.add(tagged("Six", "major character death, b, c,, d, e, f, F, B,")))
+    seen = copy ann.send(Server.notebook.list())[0].idea
+    expect seen.card.themes == ["b", "c", "d", "e", "f", "major character death"]
+
+    refusals: List<(List<Text>, Text)> = [
+      (["a,b,c,d,e,f,g"], "Tag it with one to six themes."),
+      (["a,b,c", "d,e,f,g"], "Tag it with one to six themes."),
+      (["war, " + "x".repeat(41)], "Enter a theme of up to 40 characters."),
+      (["war", " , ,"], "Enter at least one theme."),
+    ]
+    for (themes, message) in refusals {
+      card = Card { text: "Refused", themes }
+      expect ann.send(Server.notebook.add(card)) fails e and e.message == message
+      expect ann.send(Server.notebook.update(seen.id, Edit.of(seen.card, card))) fails e
+        and e.message == message
+    }
+
+    expect ann.send(Server.notebook.list()).map(it => it.idea) == [seen]
   })
 }
 

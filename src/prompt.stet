@@ -1,4 +1,5 @@
 // A prompt, as it's kept in a notebook and offered in a round.
+import calls
 import unicode
 import ./theme { Theme }
 
@@ -10,14 +11,16 @@ pub type Tags = List<Theme> where 1 <= it.size <= 6, "Tag it with one to six the
 
 pub data Prompt { text: PromptText, themes: Tags }
 
-// A prompt as the page shows it and sends it.
-pub data Card { text: PromptText, themes: Tags }
+// A prompt as the page shows it and sends it. In one that's sent, each tag may be several themes
+// with commas between them, so the limits wait until it's tidied.
+pub data Card { text: PromptText, themes: List<Text> }
 
-pub fn Prompt.card(self) -> Card { Card { text: @text, themes: @themes } }
+pub fn Prompt.card(self) -> Card { Card { text: @text, themes: @themes.map(it => Text(it)) } }
 
 pub fn Card.tidied(self) -> Prompt {
   text = PromptText.of(unicode.trim(@text)) else panic("trimming leaves the words")
-  themes = Tags.of(theme.merged(@themes.map(theme.tidy))) else panic("merging leaves one to six")
+  themes = Tags.of(theme.merged(@themes.flat_map(line => theme.parse(line))))
+    else fail calls.invalid("Tag it with one to six themes.", field: "themes")
   Prompt { text, themes }
 }
 

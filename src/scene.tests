@@ -8,7 +8,6 @@ import ./prompt { Card }
 import ./round { Position }
 import ./rounds { Board }
 import ./steps
-import ./theme { Theme }
 
 // The host joined first and is on a break, so the first round's steps go to Ann, Bo and Cy.
 pub data Circle {
@@ -63,4 +62,4 @@ pub fn five_cards() -> List<Card> {
 }
 
 // The last of the five has this tag, and the others have "fluff".
-pub fn five_with(tag: Theme) -> List<Card> { five_cards()[..4] + [tagged("Low tide", tag)] }
+pub fn five_with(tag: Str) -> List<Card> { five_cards()[..4] + [tagged("Low tide", tag)] }

@@ -3,7 +3,7 @@ import server/scenarios { anonymous, kill, start }
 import ./account { newcomer }
 import ./main { play }
 import ./notebook { tagged }
-import ./scene { circle, five_cards }
+import ./scene { circle, five_cards, five_with }
 import ./themes
 
 with scenarios
@@ -78,6 +78,18 @@ test "an offer goes by the lists as they were when the round began" {
 
     cards[2] = tagged("One last job", "heist")
     c.ann.send(Server.steps.offer(1, cards, ""))
+  })
+}
+
+test "a tag that's sent with commas is offered as several, and each can rule it out" {
+  play(() => {
+    c = circle()
+    c.di.send(Server.themes.add("non-con"))
+    c.start()
+    expect c.ann.send(Server.steps.offer(1, five_with("angst, non-con"), "")) fails e
+      and e.message == "“Low tide” has a theme that someone won't write: non-con."
+    c.ann.send(Server.steps.offer(1, five_with("angst, fluff"), ""))
+    expect c.board().offered[4].themes == ["angst", "fluff"]
   })
 }
 

@@ -16,8 +16,20 @@ test "a theme is saved in lower case, with single spaces" {
   expect tidy("  Major   Character Death ") == "major character death"
 }
 
+test "each of the four commas separates themes, and no other mark does" {
+  expect parse("spiders，🕷") == ["spiders", "🕷"]
+  for c in List.filled_by(0x20000, code => code).filter_map(code => Char.of(u32(code))) {
+    expect parse("a{c}b").size == if ",，、،".contains("{c}") { 2 } else { 1 }
+  }
+}
+
+test "a theme's 40 characters are counted once it's tidied" {
+  expect parse("war,  {"é".repeat(40)} \u{3000}").size == 2
+  expect parse("é".repeat(41)) fails e and e.message.contains("40 characters")
+}
+
 test "any theme can be tidied, and is still the same theme" (typed: Theme) {
-  expect is_same(tidy(typed), typed)
+  expect parse(typed) is [tidied] and is_same(tidied, typed)
 }
 
 test "a merged list is the same whoever's themes come first" {

@@ -26,16 +26,15 @@ export query known(user: User, db: State) -> List<Theme> {
   theme.merged(themes.into_list().filter_map(it => Theme.of(it)))
 }
 
-// Each call adds or removes one theme, so a screen that's out of date can't undo another's change.
-export mutation add(user: User, edit db: State, typed: Theme) {
-  var themes = access.own_themes(db, access.member(db, user))
-  added = theme.tidy(typed)
-  if theme.is_among(added, themes) { return }
-  if themes.size >= max_themes {
-    fail calls.invalid("A list can have {max_themes} themes. Remove one to make room.")
+// A call names only the themes to add or remove, so a screen that's out of date can't undo
+// another's change.
+export mutation add(user: User, edit db: State, typed: Text) {
+  listed = access.own_themes(db, access.member(db, user))
+  themes = theme.without_repeats(listed + theme.parse(typed))
+  if themes.size > max_themes {
+    fail calls.invalid("A list can have {max_themes} themes. Remove some to make room.")
   }
 
-  themes.push(added)
   db.avoided.put(user.id, Private(user.id, ThemeList { themes }))
 }
 

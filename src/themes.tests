@@ -1,6 +1,8 @@
+import tasks
 import test_tabs { BrowserTab, css }
 import server/scenarios
 import ./account { joined, signed_in }
+import ./hosting
 import ./main { play }
 import ./notebook { tagged }
 import ./scene { circle, five_cards, five_with }
@@ -83,6 +85,84 @@ test "each theme on a line rules out the prompts that are tagged with it"
   })
 }
 
+test "a line may be longer than a theme, and each of its themes is removed alone"
+    with scenarios, test_tabs {
+  play(() => {
+    tab = joined("di").open_tab("/themes")
+    expect tab.is_visible("Commas separate themes.")
+    add_line(tab, "major character death, non-con, self-harm")
+    expect rows(tab) == ["major character death", "non-con", "self-harm"]
+    tab.click("Remove non-con")
+    expect rows(tab) == ["major character death", "self-harm"]
+  })
+}
+
+test "empty parts and repeats are dropped, and a line with no theme is refused"
+    with scenarios, test_tabs {
+  play(() => {
+    tab = joined("di").open_tab("/themes")
+    add_line(tab, "spiders")
+    add_line(tab, ", SPIDERS,, war，hurt/comfort, War ,")
+    expect rows(tab) == ["hurt/comfort", "spiders", "war"]
+    add_line(tab, " , ,")
+    expect tab.is_visible("Enter at least one theme.")
+    expect rows(tab) == ["hurt/comfort", "spiders", "war"]
+  })
+}
+
+test "a line that would take a list past 50 adds nothing, and stays in the field"
+    with scenarios, test_tabs {
+  play(() => {
+    di = joined("di")
+    di.send(Server.themes.add(List.filled_by(48, i => "theme {i}").join(",") + ",spiders"))
+    tab = di.open_tab("/themes")
+    add_line(tab, "war, ghosts")
+    expect tab.has_text(css("form"), "50 themes") and tab.value("Theme") == "war, ghosts"
+    expect di.send(Server.themes.mine()).size == 49
+    add_line(tab, "spiders, war")
+    expect rows(tab).size == 50 and rows(tab).has("war")
+    di.send(Server.themes.add("War, spiders"))  // A full list still takes what it already has.
+  })
+}
+
+test "a line with one theme that's too long adds nothing, and stays in the field"
+    with scenarios, test_tabs {
+  play(() => {
+    di = joined("di")
+    (tab, line) = (di.open_tab("/themes"), "war, " + "x".repeat(41))
+    add_line(tab, line)
+    expect tab.has_text(css("form"), "40 characters") and tab.value("Theme") == line
+    expect di.send(Server.themes.mine()).is_empty()
+  })
+}
+
+test "a line that's added during a round counts from the next" with scenarios {
+  play(() => {
+    c = circle()
+    c.start()
+    c.di.send(Server.themes.add("war, ghosts"))
+    c.ann.send(Server.steps.offer(1, five_with("war"), ""))
+    c.host.send(Server.hosting.call_off(1, :cut))
+    c.start()
+    expect c.bo.send(Server.steps.offer(2, five_with("war"), "")) fails e
+      and e.message.ends_with("won't write: war.")
+  })
+}
+
+test "of two lines that are sent at once and don't both fit, one is added whole" with scenarios {
+  play(() => {
+    di = joined("di")
+    di.send(Server.themes.add(List.filled_by(47, i => "theme {i}").join(",")))
+    simulate(only: [], () => {
+      replies = tasks.map_index(2, i => di.post_call(Server.themes.add(["a, b", "c, d"][i])))
+      saved = replies.find_where(reply => reply.status() == 200) else panic("neither was saved")
+      listed = di.send(Server.themes.mine())
+      expect listed.size == 49 and listed[..2].join(", ") == ["a, b", "c, d"][saved]
+      expect replies[1 - saved].contains("50 themes")
+    })
+  })
+}
+
 // There are few of these, so that a line often has a repeat, or another spelling of a theme.
 table Part    | typed: Str {
   spiders     | "spiders"
@@ -104,23 +184,27 @@ table Comma   | typed: Str {
   arabic      | "،"
 }
 
-type Line = List<(Comma, Part)> where it.size <= 6
+data Line { first: Part, rest: List<(Comma, Part)> } where rest.size <= 5
 
-test "a line leaves a list as adding its themes one at a time would" (
-  listed: Part,
-  first: Part,
-  rest: Line,
-) with scenarios, test_tabs {
+fn Line.typed(self) -> Text {
+  @first.typed + @rest.map(((comma, part)) => "{comma.typed}{part.typed}").join("")
+}
+
+// The parts that aren't blank.
+fn Line.themes(self) -> List<Text> {
+  ([@first] + @rest.map(it => it.1)).map(part => Text(part.typed)).filter(it => not it.is_blank())
+}
+
+test "a line leaves a list as adding its themes one at a time would" (earlier: Line, later: Line)
+    with scenarios {
   set_time_limit(5m)
   play(() => {
     (ann, bo) = (joined("ann"), joined("bo"))
-    for part in [listed, first] + rest.map(it => it.1) {
-      if Theme.of(part.typed.trim()) is some(one) { bo.send(Server.themes.add(one)) }
+    for line in [copy earlier, copy later] {
+      is_refused = ann.send(Server.themes.add(line.typed())) fails _
+      for one in line.themes() { bo.send(Server.themes.add(one)) }
+      expect is_refused == line.themes().is_empty()
+      expect ann.send(Server.themes.mine()) == bo.send(Server.themes.mine())
     }
-
-    tab = ann.open_tab("/themes")
-    add_line(tab, listed.typed)
-    add_line(tab, first.typed + rest.map(((comma, part)) => "{comma.typed}{part.typed}").join(""))
-    expect ann.send(Server.themes.mine()) == bo.send(Server.themes.mine())
   })
 }

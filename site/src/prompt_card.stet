@@ -1,6 +1,5 @@
 // A prompt, drawn as an index card.
 import ../../src/prompt { Card }
-import ../../src/theme { Theme }
 
 // `children` go in the card's corner, beside its tags.
 pub view PromptCard(card: Card, children: view(), ...li) {
@@ -13,7 +12,7 @@ pub view PromptCard(card: Card, children: view(), ...li) {
   </li>
 }
 
-pub view Tags(themes: List<Theme>) {
+pub view Tags(themes: List<Text>) {
   <span class="tags">
     for i, tag in themes key i { <span class="badge">{tag}</span> }
   </span>

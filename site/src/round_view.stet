@@ -89,7 +89,7 @@ view RuledOut(board: Board) {
       "No themes were ruled out when this round began."
     } else {
       "Ruled out:"
-      <Tags themes={board.ruled_out}/>
+      <Tags themes={board.ruled_out.map(it => Text(it))}/>
     }
   </p>
 }

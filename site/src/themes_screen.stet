@@ -55,7 +55,8 @@ view AddForm(offered: List<Theme>) {
       <combobox.Combobox
         name="typed"
         aria-label="Theme"
-        placeholder="A theme, such as “zombies”"
+        aria-describedby="commas-hint"
+        placeholder="Such as “spiders, zombies”"
         no_options=""
         required
         text={@typed}
@@ -67,6 +68,7 @@ view AddForm(offered: List<Theme>) {
       </combobox.Combobox>
     </div>
     <button class="primary">"Add"</button>
+    <small id="commas-hint" class="muted" style.width="100%">"Commas separate themes."</small>
   </form>
 }
 
