@@ -4,7 +4,7 @@ import server/scenarios
 import ./account { joined, signed_in }
 import ./hosting
 import ./main { play }
-import ./notebook { tagged }
+import ./notebook { tagged, write_prompt }
 import ./scene { circle, five_cards, five_with }
 import ./steps
 
@@ -206,5 +206,18 @@ test "a line leaves a list as adding its themes one at a time would" (earlier: L
       expect is_refused == line.themes().is_empty()
       expect ann.send(Server.themes.mine()) == bo.send(Server.themes.mine())
     }
+  })
+}
+
+test "a theme with a semicolon rules out a prompt that's tagged with it on the page"
+    with scenarios, test_tabs {
+  play(() => {
+    c = circle()
+    add_line(c.di.open_tab("/themes"), "Steins;Gate")
+    c.start()
+    tab = c.ann.open_tab("/")
+    tab.click("New prompt")
+    write_prompt(tab, "Tuesday again", ["Steins;Gate"])
+    expect tab.is_visible("Ruled out this round: steins;gate")
   })
 }
