@@ -221,3 +221,20 @@ test "a theme with a semicolon rules out a prompt that's tagged with it on the p
     expect tab.is_visible("Ruled out this round: steins;gate")
   })
 }
+
+test "a prompt's field makes the same themes of a line as a list does" (line: Line)
+    with scenarios, test_tabs {
+  set_time_limit(5m)
+  if line.themes().is_empty() { return }
+  play(() => {
+    ann = joined("ann")
+    ann.send(Server.themes.add(line.typed()))
+    listed = ann.send(Server.themes.mine())
+
+    tab = ann.open_tab("/notebook")
+    tab.click("New prompt")
+    write_prompt(tab, "Snowed in", [line.typed()])
+    tags = tab.texts(css(".prompt .badge"))
+    expect tags.size == listed.size and tags.all(tag => theme.is_among(tag, listed))
+  })
+}
