@@ -19,6 +19,8 @@ pub fn write_prompt(tab: BrowserTab, text: Str, tags: [Str]) {
   tab.click("Save")
 }
 
+fn chips(tab: BrowserTab) -> List<Text> { tab.texts(css(".chip > :first-child")) }
+
 test "a member writes, edits and deletes a prompt" with scenarios, test_tabs {
   play(() => {
     tab = joined("ann").open_tab("/notebook")
@@ -120,5 +122,55 @@ test "every kind of comma separates a prompt's themes, even between quotes"
     write_prompt(tab, "Snowed in", ["angst，non-con、war،fluff", `"gore, ghosts"`])
     expect tab.texts(css(".prompt .badge"))
       == [`"gore`, "angst", "fluff", `ghosts"`, "non-con", "war"]
+  })
+}
+
+test "a comma ends a tag, and one that's unfinished is saved too" with scenarios, test_tabs {
+  play(() => {
+    tab = joined("ann").open_tab("/notebook")
+    tab.click("New prompt")
+    tab.type("Prompt", "Snowed in")
+    tab.type("Themes", ",war,, war、")
+    tab.press("enter")
+    expect chips(tab) == ["war"] and tab.value("Themes") == ""
+    tab.paste("Themes", "angst, steins;gate،warmth")
+    expect chips(tab) == ["war", "angst", "steins;gate"] and tab.value("Themes") == "warmth"
+    tab.click("Save")
+    expect tab.texts(css(".prompt .badge")) == ["angst", "steins;gate", "war", "warmth"]
+  })
+}
+
+test "a tag can be picked, corrected and removed, and a refusal leaves the tags as they were"
+    with scenarios, test_tabs {
+  play(() => {
+    tab = joined("ann").open_tab("/notebook")
+    tab.click("New prompt")
+    write_prompt(tab, "Snowed in", ["a,b,c,d,e,f,g"])
+    expect tab.is_visible("Tag it with one to six themes.")
+    expect chips(tab) == ["a", "b", "c", "d", "e", "f", "g"]
+
+    tab.click("Remove a")
+    tab.press("backspace")
+    expect tab.value("Themes") == "g"
+    tab.type("Themes", "gho")
+    tab.click(css("[role=option]", text: "ghosts"))
+    tab.click("Correct c")
+    expect chips(tab) == ["b", "d", "e", "f", "ghosts"] and tab.value("Themes") == "c"
+    tab.type("Themes", "cooking")
+    tab.press("enter")
+    tab.press("enter")
+    expect tab.texts(css(".prompt .badge")) == ["b", "cooking", "d", "e", "f", "ghosts"]
+  })
+}
+
+test "on a phone, Save stays where it is as a long tag's field is left" with scenarios, test_tabs {
+  play(() => {
+    tab = joined("ann").open_tab("/notebook")
+    tab.resize(390, 800)
+    tab.click("New prompt")
+    tab.type("Prompt", "Snowed in")
+    tab.type("Themes", "steins;gate, war, a rather long last tag that wraps around")
+    tab.click("Save")
+    expect tab.count(css(".prompt .badge")) == 3
   })
 }

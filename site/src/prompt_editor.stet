@@ -1,12 +1,10 @@
 // The dialog in which a member writes a prompt for their notebook, or edits one.
 import editing { Draft }
-import widgets/combobox { Option }
 import widgets/dialog
 import ../../src/notebook { Idea }
 import ../../src/prompt { Card }
-import ../../src/theme { Theme }
 import ../../src/themes
-import ./words { suggestions }
+import ./tags_field { TagsField }
 
 // `on.add` is given the new prompt's id.
 pub view NewPromptDialog(on.add: Text, on.close) {
@@ -46,14 +44,7 @@ pub view EditPromptDialog(idea: Idea, on.close) {
 }
 
 view PromptFields(edit card: Draft<Card>, on.cancel) {
-  var search = ""
-  live tags = @card.themes.map(tag => as_option(tag.text()))
   live known = Server.themes.known()
-
-  fn set_tags(chosen: [Option]) {
-    @card.themes.clear()
-    for option in chosen { editing.enter(edit @card.themes.add(), option.value) }
-  }
 
   <div>
     <label>
@@ -67,18 +58,9 @@ view PromptFields(edit card: Draft<Card>, on.cancel) {
     </label>
   </div>
   <div class="stack" style.--gap="0.375rem" form-part={edit @card.themes}>
-    <label for="tags">"Themes"</label>
-    <combobox.MultiSelect
-      id="tags"
-      allows_custom={true}
-      no_options=""
-      chosen={@tags}
-      options={tag_options(@known else [], @search.trim())}
-      on.search={@search = value}
-      on.change={set_tags(value)}
-    />
+    <TagsField tags={edit @card.themes} known={@known else []}/>
     <small class="muted">
-      "Press Enter after each. Tag everything that the prompt calls for, so that nobody is handed a theme that they won't write."
+      "Press Enter or type a comma after each. Tag everything that the prompt calls for, so that nobody is handed a theme that they won't write."
     </small>
   </div>
   <footer>
@@ -86,12 +68,3 @@ view PromptFields(edit card: Draft<Card>, on.cancel) {
     <button type="button" on.click={on.cancel()}>"Cancel"</button>
   </footer>
 }
-
-// Enter takes the first option, so that has to be what was typed. Otherwise "death" would turn into
-// "major character death".
-fn tag_options(known: [Theme], typed: Str) -> List<Option> {
-  others = suggestions(known, typed).filter(it => it != typed).map(it => as_option(it))
-  if typed.is_empty() { others } else { [as_option(typed)] + others }
-}
-
-fn as_option(tag: Str) -> Option { Option { value: tag, label: tag } }
