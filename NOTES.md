@@ -1,13 +1,5 @@
 # Notes
 
-## Open questions about the brief
-Each has an answer for now, which the owner may want to change.
-
-1. **Has a newcomer "gone longest without" a step?** For now, yes. Never having had a step counts as longer than any wait, so a newcomer is soon given a turn.
-2. **What if one member has gone longest without two steps?** They get the earlier one: the offer is given out first, then the cut, then the pick. They stay at the front of the line for the other.
-3. **What if the member whose step it is never acts?** The brief would leave the round stuck. For now they can pass, and after three days a host can pass for them. The step then goes to the next in line, and nobody ever acts in another's place. A host can still sway the turns by starting someone's break or calling a round off, which everyone can see.
-4. **Who may read a member's list of themes?** Only that member, since such a list can be very personal. The circle sees all the lists merged, with no names or counts. In a small circle, people may still guess.
-
 ## Rules that always hold
 
 ### Who may see and do what
@@ -15,14 +7,16 @@ Each has an answer for now, which the owner may want to change.
 - **A newcomer** has an account but hasn't been let in. They see nothing of the circle, and change nothing in it.
 - **A member** sees every round, the stories, who is in the circle and the likely turns. They change only their own name, themes, notebook and stories, and they can take a break.
 - **A host** is a member who also starts and calls off rounds, lets people in, removes them and makes other hosts. Only hosts see email addresses.
-- Nobody else sees my list of themes or my notebook, not even a host.
+- Nobody else sees my list of themes or my notebook, not even a host. The circle sees all the lists merged, with no names or counts, though in a small circle people may still guess.
 
 ### Rounds
 - Only a host starts a round or calls it off.
 - Only one round is open at a time, and a month gets at most one winning prompt.
 - Each step goes to the member who has gone longest without it, of those who have no other step in the round.
-- Nobody takes two steps in one round.
+- Never having had a step counts as longer than any wait, so someone who has just joined is soon given a turn.
+- Nobody takes two steps in one round. The offer is given out first, then the cut, then the pick. So a member who has gone longest without two steps gets the earlier one, and stays at the front of the line for the other.
 - Only the member whose step it is can take it. A host can't take it for them.
+- A member can pass their step, and it goes to the next in line. A host can pass for them once the round has waited three days for them, or at once if they've been removed.
 - Exactly five different prompts are offered, exactly three of those five are kept, and the winner is one of those three.
 - A prompt can't be offered if it's tagged with a theme that was on any member's list when the round began. Later changes to a list count from the next round.
 - A step that has been taken is never changed, and a round is never erased.
@@ -37,7 +31,7 @@ Each has an answer for now, which the owner may want to change.
 - A step counts as had once it's taken. Whoever passes, or is still to act when a round is called off, keeps their place in line.
 - Among members who have never had a step, it goes to whoever has gone longest without any step. If their last was in the same round, the one whose step came later goes first, and after that whoever joined first.
 - Whoever passes sits out the rest of that round. A step can't be passed if nobody else is free.
-- A host can pass for someone once the round has waited three days for them, or at once if they've been removed. Everyone sees who passed, and whether a host did it.
+- Everyone sees who passed, and whether a host did it. A host can still sway the turns by starting someone's break or calling a round off, which everyone sees too.
 - A member on a break is given no new steps, but keeps any that they hold, their place in line and their list of themes. A host can also start or end someone's break.
 - A round needs three members who aren't on a break. Hosts take turns like anyone else.
 - The likely turns assume one round a month, with nobody joining, passing or taking a break.
