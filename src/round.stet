@@ -75,10 +75,12 @@ pub fn Round.clashes(self, prompt: Prompt) -> List<Theme> {
 }
 
 pub fn Round.with_offer(self, prompts: List<Prompt>, note: Note, at: Moment) -> Round {
-  // This doesn't rest on `clashes`, which the rule about offers shares.
+  // The brief's main promise, in words that share no code with `clashes`.
   claim if succeeds {
     every prompt in prompts {
-      every tag in prompt.themes { not @ruled_out.has(tag) }
+      every tag in prompt.themes {
+        every avoided in @ruled_out { tag != avoided and not theme.are_spelled_alike(tag, avoided) }
+      }
     }
   }
 

@@ -9,6 +9,7 @@ import ./roles
 import ./rotation
 import ./round { Pass, Round }
 import ./state { State }
+import ./theme
 
 // ## People, and what's theirs
 
@@ -106,11 +107,13 @@ pub fn only_holders_act(before: State, after: State, tx: Tx) -> Bool {
   }))
 }
 
+// The claims on `theme.is_same` say which spellings this covers.
 pub fn offers_are_fair(before: State, after: State) -> Bool {
   all_edited_rounds(before, after, (was, now) => {
     (none, some(offer)) = (was.offer, now.offer) else return true
-    not round.has_repeats(offer.prompts)
-      and offer.prompts.all(prompt => was.clashes(prompt).is_empty())
+    not round.has_repeats(offer.prompts) and offer.prompts.all(prompt => {
+      prompt.themes.all(tag => was.ruled_out.all(avoided => not theme.is_same(tag, avoided)))
+    })
   })
 }
 

@@ -1,4 +1,6 @@
 // A theme is a few words that tag a prompt, or that a member won't write.
+part proofs/theme
+
 import calls
 import text_search
 import unicode
@@ -21,28 +23,83 @@ pub fn parse(line: Str) -> List<Theme> {
 // Themes are saved in lower case, as tags usually are. That also keeps someone's way of typing from
 // giving them away in the circle's merged list.
 fn tidy(typed: Str) -> Text {
-  unicode.lower_simple(unicode.trim(typed)).words().list().join(" ")
+  claim if is_plain(typed) { is_plain(result) and letters_of(result) == letters_of(typed) }
+
+  // The inner trim changes no answer, but the proof can follow it.
+  trimmed = unicode.trim(typed.trim())
+  prove if is_plain(typed) { trimmed == typed.trim() }
+  lower = unicode.lower_simple(trimmed)
+  proof trimming_keeps_letters(typed)
+  proof lowering_keeps_letters(trimmed)
+  proof splitting_keeps_letters(lower)
+  proof joining_keeps_letters(lower.bytes.word_list())
+  lower.words().list().join(" ")
+}
+
+// What's proved about spelling is for printable ASCII. Other text is only tested.
+pub spec fn is_plain(text: [u8]) -> Bool {
+  every c in text { ' ' <= c <= '~' }
+}
+
+// What's left of plain text without its capitals, spaces and punctuation.
+pub spec fn letters_of(text: [u8]) -> [u8] {
+  text.map(c => c.lower_ascii()).filter(c => c is 'a'..='z' | '0'..='9')
+}
+
+pub spec fn is_plain_word(text: [u8]) -> Bool { is_plain(text) and letters_of(text).size > 0 }
+
+// Such as "Non Con" and "non-con". This calls none of the code that compares themes.
+pub spec fn are_spelled_alike(a: [u8], b: [u8]) -> Bool {
+  is_plain_word(a) and is_plain_word(b) and letters_of(a) == letters_of(b)
 }
 
 // Themes are compared by their keys, so "Non-con", "non con" and "noncon" are all the same.
 fn key(theme: Str) -> Text {
-  // The search's folding drops accents, but doesn't know every alphabet's capitals.
-  folded = text_search.fold(unicode.fold_full(unicode.nfkc(theme)))
-  visible = without(folded, c => c.is_space() or unicode.is_default_ignorable(c))
+  claim if is_plain_word(theme) { result.bytes == letters_of(theme) }
+
+  // Both ways fold ASCII alike, and the proof can only follow the first.
+  folded = if theme.bytes.is_ascii() { theme.lower_ascii() } else { fold(theme) }
+  visible = without(folded, is_unseen)
   letters = without(visible, unicode.is_punctuation_or_symbol)
+  prove if is_plain(theme) { letters.bytes == letters_of(theme) } by {
+    prove visible.bytes.is_ascii()
+    only_letters_are_left(folded.bytes)
+  }
+
   if letters.is_empty() { visible } else { letters }  // A theme may be just an emoji.
 }
 
+// The search's folding drops accents, but doesn't know every alphabet's capitals.
+fn fold(theme: Str) -> Text { text_search.fold(unicode.fold_full(unicode.nfkc(theme))) }
+
+fn is_unseen(c: Char) -> Bool { c.is_space() or unicode.is_default_ignorable(c) }
+
 fn without(text: Str, is_dropped: fn(Char) -> Bool) -> Text {
+  claim if text.bytes.is_ascii() { result.bytes == bytes_without(text, is_dropped) }
+
   var kept = ""
   for c in text.chars {
+    invariant if text.bytes.is_ascii() {
+      _rest.bytes.is_ascii()
+        and kept.bytes + bytes_without(_rest, is_dropped) == bytes_without(text, is_dropped)
+    }
+
     if not is_dropped(c) { kept.push_char(c) }
   }
 
   kept
 }
 
-pub fn is_same(a: Str, b: Str) -> Bool { key(a) == key(b) }
+spec fn bytes_without(text: [u8], is_dropped: fn(Char) -> Bool) -> [u8] {
+  text.filter(byte => not is_dropped(Char(byte)))
+}
+
+pub fn is_same(a: Str, b: Str) -> Bool {
+  claim if a == b { result }
+  claim if is_plain_word(a) and is_plain_word(b) { result == are_spelled_alike(a, b) }
+
+  key(a) == key(b)
+}
 
 pub fn is_among(theme: Str, themes: [Theme]) -> Bool { themes.any(other => is_same(theme, other)) }
 

@@ -1,0 +1,57 @@
+// Lemmas which show that tidying plain text, and making its key, leave its letters as they were.
+part of theme
+
+proof fn trimming_keeps_letters(text: Str) { claim letters_of(text.trim()) == letters_of(text) }
+
+proof fn lowering_keeps_letters(text: Str) {
+  claim if is_plain(text) and unicode.lower_simple(text) returns lower {
+    is_plain(lower) and letters_of(lower) == letters_of(text)
+  }
+}
+
+proof fn splitting_keeps_letters(text: [u8]) {
+  decreases text.size
+
+  claim text.word_list().flat_map(word => letters_of(word)) == letters_of(text)
+  claim if is_plain(text) {
+    every word in text.word_list() { is_plain(word) }
+  }
+
+  start = text.word_start(0)
+  prove letters_of(text[..start]).size == 0
+  if start < text.size {
+    end = text.word_end(start + 1)
+    splitting_keeps_letters(text[end..])
+    prove text == text[..start] + text[start..end] + text[end..]
+    prove letters_of(text) == letters_of(text[start..end]) + letters_of(text[end..])
+  }
+}
+
+proof fn joining_keeps_letters(words: [[u8]]) {
+  decreases words.size
+
+  claim letters_of(words.join(" ")) == words.flat_map(word => letters_of(word))
+  claim if every word in words { is_plain(word) } { is_plain(words.join(" ")) }
+
+  if words.size > 0 { joining_keeps_letters(words[..words.size - 1]) }
+}
+
+proof fn only_letters_are_left(folded: [u8]) {
+  require is_plain(folded), every c in folded { c is not 'A'..='Z' }
+  decreases folded.size
+
+  claim bytes_without(bytes_without(folded, is_unseen), unicode.is_punctuation_or_symbol)
+    == folded.filter(c => c is 'a'..='z' | '0'..='9')
+
+  if folded.last() is some(last) {
+    only_letters_are_left(folded[..folded.size - 1])
+    kinds_of_plain_character(Char(last))
+  }
+}
+
+proof fn kinds_of_plain_character(c: Char) {
+  require ' ' <= c <= '~'
+
+  claim is_unseen(c) == (c == ' ')
+  claim unicode.is_punctuation_or_symbol(c) == (c is '!'..='/' | ':'..='@' | '['..='`' | '\{'..='~')
+}
