@@ -18,10 +18,23 @@ pub data Card { text: PromptText, themes: List<Text> }
 pub fn Prompt.card(self) -> Card { Card { text: @text, themes: @themes.map(it => Text(it)) } }
 
 pub fn Card.tidied(self) -> Prompt {
+  claim if succeeds { result.has_tags_of(self) }
+
   text = PromptText.of(unicode.trim(@text)) else panic("trimming leaves the words")
-  themes = Tags.of(theme.merged(@themes.flat_map(line => theme.parse(line))))
+  sent = @themes.flat_map(line => theme.parse(line))
+  themes = Tags.of(theme.merged(sent))
     else fail calls.invalid("Tag it with one to six themes.", field: "themes")
+  prove every line in @themes { theme.keeps_line(themes, line) } by {
+    prove every tag in theme.parse(line) { sent.has(tag) }
+    prove theme.has_all(themes, theme.parse(line))
+  }
+
   Prompt { text, themes }
+}
+
+// Whether the prompt has every tag that the card was sent with.
+pub spec fn Prompt.has_tags_of(self, card: Card) -> Bool {
+  every line in card.themes { theme.keeps_line(@themes, line) }
 }
 
 // Two prompts are the same if their words are, whatever their tags.

@@ -19,6 +19,13 @@ export mutation offer(
   cards: List<Card>,
   note: Note,
 ) {
+  // Each prompt is saved with every tag that it was sent with.
+  claim if succeeds {
+    db.rounds.row(number)?.offer is some(saved)
+      and cards.size == saved.prompts.size
+      and every i, card in cards { saved.prompts[i].has_tags_of(card) }
+  }
+
   member = access.member(db, user)
   prompts = cards.map(card => card.tidied())
   round = access.own_turn(db, member, number, :offer).with_offer(prompts, note, tx.now)

@@ -13,11 +13,69 @@ pub type Theme = Text
 
 // Returns the themes on a line that someone entered, tidied and in the order that they were typed.
 pub fn parse(line: Str) -> List<Theme> {
-  parts = commas.split(line).filter(part => not part.is_blank())
+  claim if succeeds { has_words_of(result, line) }
+  claim if succeeds {
+    every part in split(line) { part.is_blank() or result.has(tidy(part)) }
+  }
+
+  all_parts = split(line)
+  parts = all_parts.filter(part => not part.is_blank())
   if parts.is_empty() { fail calls.invalid("Enter at least one theme.") }
-  parts.map(
+  themes = parts.map(
     part => Theme.of(tidy(part)) else fail calls.invalid("Enter a theme of up to 40 characters.")
   )
+
+  prove every i, part in parts {
+    if is_plain_word(part) { key_of(themes[i]) == letters_of(part) }
+  }
+
+  prove every part in all_parts {
+    if is_plain_word(part) { has_key(themes, letters_of(part)) }
+  } by {
+    words_are_not_blank(part)
+    prove parts.has(part)
+  }
+
+  themes
+}
+
+fn split(line: Str) -> List<Str> {
+  claim if line.bytes.is_ascii() {
+    every part in line.bytes.parts(',') {
+      any found in result { found.bytes == part }
+    }
+  }
+
+  // Both ways split ASCII alike, and the proof can only follow the first.
+  if line.bytes.is_ascii() { line.split(',').list() } else { commas.split(line) }
+}
+
+// Whether every theme on the line is among the themes, in some spelling.
+pub spec fn keeps_line(themes: [Theme], line: Str) -> Bool {
+  has_words_of(themes, line) and if parse(line) returns parsed { has_all(themes, parsed) }
+}
+
+// Whether each word between the commas of a line of ASCII is among the themes, in some spelling.
+spec fn has_words_of(themes: [Theme], line: [u8]) -> Bool {
+  not line.is_ascii() or every word in line.parts(',') {
+    if is_plain_word(word) { has_key(themes, letters_of(word)) }
+  }
+}
+
+// Whether each of `wanted` is among the themes, in some spelling.
+pub spec fn has_all(themes: [Theme], wanted: [Theme]) -> Bool {
+  every theme in wanted { has_key(themes, key_of(theme)) }
+}
+
+spec fn has_key(themes: [Theme], wanted: [u8]) -> Bool {
+  any theme in themes { key_of(theme) == wanted }
+}
+
+// A theme's key, for claims. It only rests on the code for text that isn't plain.
+pub spec fn key_of(theme: Str) -> [u8] {
+  opaque
+  if is_plain_word(theme) { return letters_of(theme) }
+  key(theme).bytes
 }
 
 // Themes are saved in lower case, as tags usually are. That also keeps someone's way of typing from
@@ -95,7 +153,7 @@ spec fn bytes_without(text: [u8], is_dropped: fn(Char) -> Bool) -> [u8] {
 }
 
 pub fn is_same(a: Str, b: Str) -> Bool {
-  claim if a == b { result }
+  claim result == (key_of(a) == key_of(b))
   claim if is_plain_word(a) and is_plain_word(b) { result == are_spelled_alike(a, b) }
 
   key(a) == key(b)
@@ -106,8 +164,16 @@ pub fn is_among(theme: Str, themes: [Theme]) -> Bool { themes.any(other => is_sa
 // Keeps the first spelling of each theme. A line can have any number, so they aren't compared in
 // pairs.
 pub fn without_repeats(themes: [Theme]) -> List<Theme> {
+  claim has_all(result, themes)
+  claim every theme in result { themes.has(theme) }
+
   var kept = List<Theme>(), keys = Set<Text>()
-  for theme in themes {
+  for at, theme in themes {
+    invariant has_all(kept, themes[..at])
+    invariant every seen in keys {
+      any earlier in kept { key_of(earlier) == seen.bytes }
+    }
+
     if keys.add(key(theme)) { kept.push(theme) }
   }
 
@@ -115,4 +181,9 @@ pub fn without_repeats(themes: [Theme]) -> List<Theme> {
 }
 
 // Returns each theme once. They're sorted, so their order doesn't tell whose they were.
-pub fn merged(themes: [Theme]) -> List<Theme> { without_repeats(themes.sorted()) }
+pub fn merged(themes: [Theme]) -> List<Theme> {
+  claim has_all(result, themes)
+  claim every theme in result { themes.has(theme) }
+
+  without_repeats(themes.sorted())
+}

@@ -13,10 +13,12 @@ test "different themes don't match, even if one is part of the other or has no l
 }
 
 // Without this, a theme in ASCII might not match its own spelling with a curly quote or a dash.
-test "ASCII is folded as all other text is" (codes: List<u8>) {
+test "ASCII is split and folded as all other text is" (codes: List<u8>) {
   drawn = codes.map(code => "{Char(code % 128)}").join("")
-  all = List.filled_by(128, code => "{Char(u8(code))}").join("")
-  expect fold(drawn) == drawn.lower_ascii() and fold(all) == all.lower_ascii()
+  every_character = List.filled_by(128, code => "{Char(u8(code))}").join("")
+  for line in [copy drawn, copy every_character, ",{drawn},,"] {
+    expect fold(line) == line.lower_ascii() and split(line) == commas.split(line)
+  }
 }
 
 test "a theme is saved in lower case, with single spaces" {

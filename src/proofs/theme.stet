@@ -55,3 +55,20 @@ proof fn kinds_of_plain_character(c: Char) {
   claim is_unseen(c) == (c == ' ')
   claim unicode.is_punctuation_or_symbol(c) == (c is '!'..='/' | ':'..='@' | '['..='`' | '\{'..='~')
 }
+
+proof fn words_are_not_blank(text: Str) {
+  require is_plain_word(text)
+
+  claim not text.is_blank()
+
+  ascii_characters(text)
+}
+
+proof fn ascii_characters(text: [u8]) {
+  require text.is_ascii()
+  decreases text.size
+
+  claim utf8_chars(text) == text.map(c => Int(c))
+
+  if text.size > 0 { ascii_characters(text[1..]) }
+}
