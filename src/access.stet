@@ -101,6 +101,8 @@ pub fn own<T>(member: Member, stored: Private<T>) -> read T? {
 }
 
 pub fn own_themes(db: State, member: Member) -> List<Theme> {
+  claim result == db.themes_of(member.id)
+
   stored = db.avoided.get(member.id) else return []
   own(member, stored)?.themes else panic("a list is saved under its owner's id")
 }
@@ -117,6 +119,15 @@ pub fn everyones_themes(db: State) -> List<Theme> {
     if db.people.row(list.owner)?.standing is some(:active | :on_break)
         and list.read(private_rows.read_as(list.owner)) is some(kept) {
       every avoided in kept.themes { result.has(avoided) }
+    }
+  }
+
+  // Nothing else is ruled out, such as a theme of someone who has been removed.
+  claim every avoided in result {
+    any (_, list) in db.avoided.entries() {
+      db.people.row(list.owner)?.standing is some(:active | :on_break)
+        and list.read(private_rows.read_as(list.owner)) is some(kept)
+        and kept.themes.has(avoided)
     }
   }
 

@@ -18,12 +18,19 @@ import ./people
 import ./routes
 import ./rules
 import ./state { database }
+import ./themes
 
 // Nothing else can look inside a private row.
 claim never uses private_rows.read_as except [access.own, access.everyones_themes]
 
 // The merged themes are only read as a round begins.
 claim never uses access.everyones_themes except [hosting.start, rules.has_everyones_themes]
+
+// Nothing else changes a list of themes, so their claims say all that can happen to one.
+claim never uses state.State.save_themes except [themes.add, themes.remove]
+
+// A theme only leaves a list when its owner sends that call.
+claim never uses themes.remove except [themes.add_routes]
 
 fn main() {
   system.private_file_modes()  // so that this machine's other users can't read what it saves

@@ -66,7 +66,7 @@ test "the winner is mailed to all but those who have left or have turned mail of
 }
 
 test "a mail that has been held up is dropped if the turn has moved on" {
-  var db = State {}
+  var db = state.empty_state()
   db.people.put("ann", Person { name: "Ann", standing: :active, joined: Moment.epoch() })
   notice = Notice { kind: :your_turn, number: 1, to: "ann" }
   db.rounds.put(1, march())

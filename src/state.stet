@@ -15,11 +15,11 @@ import ./theme { Theme }
 pub data ThemeList { themes: List<Theme> }
 
 pub type State {
-  pub people: store.Table<Text, Person> = store.Table(),                  // by account id
-  pub avoided: store.Table<Text, Private<ThemeList>> = store.Table(),     // by account id
+  pub people: store.Table<Text, Person> = store.Table(),  // by account id
+  pub readonly avoided: store.Table<Text, Private<ThemeList>> = store.Table(),  // by account id
   pub ideas: store.Table<(Text, Text), Private<Prompt>> = store.Table(),  // by account id, then id
-  pub rounds: store.Table<Int, Round> = store.Table(),                    // by number
-  pub stories: store.Table<(Int, Text), Story> = store.Table(),           // by round, then author
+  pub rounds: store.Table<Int, Round> = store.Table(),  // by number
+  pub stories: store.Table<(Int, Text), Story> = store.Table(),  // by round, then author
 }
 
 pub State is store.Tables
@@ -120,6 +120,17 @@ pub State is saved_state.Stored {
 
 pub fn State.is_in_circle(self, id: Str) -> Bool {
   @people.get(id)?.standing.is_in_circle() else false
+}
+
+// This is the only way to change a list, and main.stet says who may call it.
+pub fn State.save_themes(edit self, owner: Str, themes: List<Theme>) {
+  @avoided.put(owner, Private(owner, ThemeList { themes }))
+}
+
+// What's on someone's list, for claims.
+pub spec fn State.themes_of(self, id: Str) -> [Theme] {
+  stored = @avoided.row(id) else return []
+  stored.read(private_rows.read_as(id))?.themes else []
 }
 
 pub fn State.name_of(self, id: Str) -> Text {

@@ -5,6 +5,8 @@ import ./person { Standing }
 import ./rotation { Cast }
 import ./round { Offer, finished, five_prompts, march, offered, shortlisted }
 
+pub fn empty_state() -> State { State {} }
+
 // Ann, Bo, Cy and Di are members, who joined in that order, and Mal is waiting to be let in.
 fn circle() -> State {
   var db = State {}

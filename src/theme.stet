@@ -166,6 +166,7 @@ pub fn is_among(theme: Str, themes: [Theme]) -> Bool { themes.any(other => is_sa
 pub fn without_repeats(themes: [Theme]) -> List<Theme> {
   claim has_all(result, themes)
   claim every theme in result { themes.has(theme) }
+  claim result.size <= themes.size
 
   var kept = List<Theme>(), keys = Set<Text>()
   for at, theme in themes {

@@ -1,10 +1,9 @@
 // A member's own list of the themes that they won't write.
 import calls
 import server/backend { User }
-import server/private_rows { Private }
 import ../share/common_themes
 import ./access
-import ./state { State, ThemeList }
+import ./state { State }
 import ./theme { Theme }
 
 const max_themes = 50
@@ -29,17 +28,38 @@ export query known(user: User, db: State) -> List<Theme> {
 // A call names only the themes to add or remove, so a screen that's out of date can't undo
 // another's change.
 export mutation add(user: User, edit db: State, typed: Text) {
+  spec before = (old db).themes_of(user.id)
+
+  // The list keeps what it had, and gains every theme on the line and nothing else.
+  claim if succeeds { theme.has_all(db.themes_of(user.id), before) }
+  claim if succeeds { theme.keeps_line(db.themes_of(user.id), typed) }
+  claim if succeeds {
+    every kept in db.themes_of(user.id) { before.has(kept) or theme.parse(typed).has(kept) }
+  }
+
+  // A member's line is accepted if there's room for it.
+  claim if (old db).is_in_circle(user.id) and theme.parse(typed) returns parsed {
+    succeeds or before.size + parsed.size > 50
+  }
+
   listed = access.own_themes(db, access.member(db, user))
   themes = theme.without_repeats(listed + theme.parse(typed))
   if themes.size > max_themes {
     fail calls.invalid("A list can have {max_themes} themes. Remove some to make room.")
   }
 
-  db.avoided.put(user.id, Private(user.id, ThemeList { themes }))
+  db.save_themes(user.id, themes)
 }
 
 export mutation remove(user: User, edit db: State, removed: Theme) {
+  // Just that theme goes.
+  claim if succeeds {
+    every listed in (old db).themes_of(user.id) {
+      db.themes_of(user.id).has(listed) == (theme.key_of(listed) != theme.key_of(removed))
+    }
+  }
+
   var themes = access.own_themes(db, access.member(db, user))
   themes.retain(kept => not theme.is_same(kept, removed))
-  db.avoided.put(user.id, Private(user.id, ThemeList { themes }))
+  db.save_themes(user.id, themes)
 }
