@@ -7,6 +7,7 @@ import ../share/step { Step }
 import ./prompt { Prompt }
 import ./roles
 import ./round { Round }
+import ./rules
 import ./state { State }
 import ./theme { Theme }
 
@@ -71,6 +72,15 @@ pub fn pass_refusal(db: State, member: Member, saved: Round, step: Step, now: Mo
       and saved.cast.holder(step) != member.id
       and db.is_in_circle(saved.cast.holder(step)) {
     member.is_host and now >= saved.waiting_since() + 72h
+  }
+
+  // A round can't be stuck on a member who has left or gone quiet, or who would rather not.
+  claim if saved.is_open() and not saved.is_taken(step) {
+    (result is none)
+      == (saved.cast.holder(step) == member.id
+        or (member.is_host
+          and (not db.is_in_circle(saved.cast.holder(step))
+            or rules.has_waited_three_days(saved, step, now))))
   }
 
   holder = saved.cast.holder(step)

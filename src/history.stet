@@ -23,7 +23,7 @@ pub fn writers(db: State) -> List<Writer> {
   claim every listed in result { db.people.row(listed.id)?.standing == some(:active) }
   claim every listed in result {
     every step: Step {
-      is_last_taken(db.rounds.entries().map(row => row.1), listed.id, step, listed.last(step))
+      is_last_taken(all_rounds(db), listed.id, step, listed.last(step))
     }
   }
 
@@ -40,8 +40,38 @@ pub fn writers(db: State) -> List<Writer> {
 
 // Who would get the step if it were passed on.
 pub fn stand_in(db: State, round: Round, step: Step) -> Text? {
+  claim if result is some(id) {
+    is_free(db, round, id) and every (other, _) in db.people.entries() {
+      if is_free(db, round, other) { has_gone_as_long(all_rounds(db), step, id, other) }
+    }
+  }
+
+  claim if result is none {
+    every (id, _) in db.people.entries() { not is_free(db, round, id) }
+  }
+
   rotation.next_up(writers(db), step, round.involved())
 }
+
+// Whether they're taking turns, and have neither had a step in this round nor passed one on.
+spec fn is_free(db: State, round: Round, id: Text) -> Bool {
+  db.people.row(id)?.standing == some(:active)
+    and round.cast.offer != id
+    and round.cast.cut != id
+    and round.cast.pick != id
+    and every pass in round.passes { pass.from != id }
+}
+
+// Whether `other` has taken the step since `id` last did, if `id` ever has.
+spec fn has_gone_as_long(rounds: [Round], step: Step, id: Text, other: Text) -> Bool {
+  every i, round in rounds {
+    if took(round, id, step) {
+      any later in i..rounds.size { took(rounds[later], other, step) }
+    }
+  }
+}
+
+spec fn all_rounds(db: State) -> [Round] { db.rounds.entries().map(row => row.1) }
 
 pub fn writer(rounds: [Round], id: Str) -> Writer {
   claim result.id == id

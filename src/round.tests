@@ -6,21 +6,25 @@ pub fn five_prompts(last_tag: Theme = "fluff") -> List<Prompt> {
   prompts
 }
 
+pub fn first_of_march() -> Moment {
+  YearMonth { year: 2027, month: 3 }.first_day().start_of_day()
+}
+
 // Ann offers, Bo cuts and Cy picks, and nobody writes non-con.
 pub fn march() -> Round {
   Round {
     month: YearMonth { year: 2027, month: 3 },
-    began: Moment.epoch(),
+    began: first_of_march(),
     ruled_out: ["non-con"],
     cast: Cast { offer: "ann", cut: "bo", pick: "cy" },
   }
 }
 
-pub fn offered() -> Round { march().with_offer(five_prompts(), "", Moment.epoch()) }
+pub fn offered() -> Round { march().with_offer(five_prompts(), "", first_of_march()) }
 
-pub fn shortlisted() -> Round { offered().with_cut([4, 1, 2], "", Moment.epoch()) }
+pub fn shortlisted() -> Round { offered().with_cut([4, 1, 2], "", first_of_march()) }
 
-pub fn finished() -> Round { shortlisted().with_pick(4, "", Moment.epoch()) }
+pub fn finished() -> Round { shortlisted().with_pick(4, "", first_of_march()) }
 
 test "a round narrows from five to three to one" {
   rounds = [march(), offered(), shortlisted(), finished()]
@@ -30,33 +34,33 @@ test "a round narrows from five to three to one" {
 
 test "an offer has five different prompts" {
   var prompts = five_prompts()
-  expect march().with_offer(prompts[..each(0, 4)], "", Moment.epoch()) fails _
+  expect march().with_offer(prompts[..each(0, 4)], "", first_of_march()) fails _
   expect march()
-      .with_offer(prompts + [Prompt { text: "F", themes: ["au"] }], "", Moment.epoch()) fails e
+      .with_offer(prompts + [Prompt { text: "F", themes: ["au"] }], "", first_of_march()) fails e
     and e.message == "Offer exactly five prompts."
 
   prompts[3] = Prompt { text: "b", themes: ["angst"] }
-  expect march().with_offer(prompts, "", Moment.epoch()) fails e
+  expect march().with_offer(prompts, "", first_of_march()) fails e
     and e.message == "Offer five different prompts."
 }
 
 test "one ruled-out tag on one prompt stops an offer, however it's spelled" {
-  expect march().with_offer(five_prompts("noncon"), "", Moment.epoch()) fails e
+  expect march().with_offer(five_prompts("noncon"), "", first_of_march()) fails e
     and e.message == "“E” has a theme that someone won't write: noncon."
 }
 
 test "a cut keeps three different prompts" (kept: List<Position>) {
-  is_refused = offered().with_cut(kept, "", Moment.epoch()) fails _
+  is_refused = offered().with_cut(kept, "", first_of_march()) fails _
   expect is_refused == (kept.size != 3 or Set.of(kept).size != 3)
 }
 
 test "a prompt that was cut can't win" {
-  expect shortlisted().with_pick(each(0, 3), "", Moment.epoch()) fails e
+  expect shortlisted().with_pick(each(0, 3), "", first_of_march()) fails e
     and e.message == "Pick one of the three that were kept."
 }
 
 test "a wait begins at the step before, or at a later pass of the step that's due" {
-  start = Moment.epoch()
+  start = first_of_march()
   early_pass = march().with_pass(:pick, "di", "cy", start + 1h)
   expect early_pass.waiting_since() == start
 

@@ -117,17 +117,52 @@ pub fn offers_are_fair(before: State, after: State) -> Bool {
   })
 }
 
-// access.stet says how long a host has to wait first.
+// The claims on `history.stand_in` say who is next in line.
 pub fn passes_are_fair(before: State, after: State, tx: Tx) -> Bool {
-  all_edited_rounds(before, after, (was, now) => Step.all.all(step => {
-    (from, to) = (was.cast.holder(step), now.cast.holder(step))
-    if from == to { return true }
+  all_edited_rounds(before, after, (was, now) => {
+    if now.cast == was.cast and now.passes == was.passes { return true }
+    step = now.passes.last()?.step else return false
+    from = was.cast.holder(step)
     was.is_open()
-      and not was.is_taken(step)
+      and not now.is_taken(step)
       and (from == tx.user_id or roles.is_host(tx.role))
-      and history.stand_in(before, was, step) == to
-      and now.passes.last() == Pass { step, from, by: tx.user_id, at: tx.now }
+      and history.stand_in(before, was, step) == now.cast.holder(step)
+      and Step.all.all(other => other == step or now.cast.holder(other) == was.cast.holder(other))
+      and now.passes == was.passes + [Pass { step, from, by: tx.user_id, at: tx.now }]
+  })
+}
+
+pub fn hosts_wait_to_pass(before: State, after: State, tx: Tx) -> Bool {
+  all_edited_rounds(before, after, (was, now) => Step.all.all(step => {
+    holder = was.cast.holder(step)
+    now.cast.holder(step) == holder
+      or holder == tx.user_id
+      or not before.is_in_circle(holder)
+      or has_waited_three_days(was, step, tx.now)
   }))
+}
+
+// This is written apart from `access.pass_refusal` and `Round.waiting_since`, which it checks.
+pub fn has_waited_three_days(round: Round, step: Step, now: Moment) -> Bool {
+  step_before = match step {
+    :offer => some(round.began)
+    :cut => round.offer?.at
+    :pick => round.cut?.at
+  }
+
+  became_due = step_before else return false
+  handed_over = round.passes.last_where(pass => pass.step == step)?.at else became_due
+  now >= became_due + 72h and now >= handed_over + 72h
+}
+
+// A step that was dated earlier would cut short the next member's three days.
+pub fn times_are_true(before: State, after: State, tx: Tx) -> Bool {
+  all_new_rounds(before, after, (_, added) => added.began == tx.now)
+    and all_edited_rounds(before, after, (was, now) => {
+      (now.offer == was.offer or now.offer?.at == tx.now)
+        and (now.cut == was.cut or now.cut?.at == tx.now)
+        and (now.pick == was.pick or now.pick?.at == tx.now)
+    })
 }
 
 pub fn only_hosts_call_off(before: State, after: State, tx: Tx) -> Bool {

@@ -110,6 +110,18 @@ pub State is saved_state.Stored {
     )
     proved require kept_passes
 
+    kept_patience = tx.keeps_rule(
+      "a member has three days for their step before anyone else can pass it on",
+      rules.hosts_wait_to_pass(before, after, tx),
+    )
+    proved require kept_patience
+
+    kept_times = tx.keeps_rule(
+      "a round and its steps are dated when they happen",
+      rules.times_are_true(before, after, tx),
+    )
+    proved require kept_times
+
     kept_calling_off = tx.keeps_rule(
       "only a host calls off a round, and only an open one",
       rules.only_hosts_call_off(before, after, tx),

@@ -1,9 +1,10 @@
 // These tests break each rule in `State.rules` on purpose. The mutations never do, so nothing else
 // would notice if a rule were weakened or removed.
 import time { YearMonth }
+import ../share/step { Step }
 import ./person { Standing }
 import ./rotation { Cast }
-import ./round { Offer, finished, five_prompts, march, offered, shortlisted }
+import ./round { Offer, Pass, finished, first_of_march, five_prompts, march, offered, shortlisted }
 
 pub fn empty_state() -> State { State {} }
 
@@ -19,26 +20,33 @@ fn set_standing(edit db: State, id: Str, standing: Standing) {
   db.people.put(id, Person { name: "Someone", standing, joined: Moment.epoch() })
 }
 
-fn first_of_march() -> Moment { march().month.first_day().start_of_day() }
-
-// Returns whether the rules let `user_id` make this edit. Di is the host.
-fn is_allowed(before: State, user_id: Str, make_edit: fn(edit State)) -> Bool {
+// Returns the first rule that's broken when `user_id` makes this edit, if any is. Di is the host.
+fn broken_rule(before: State, user_id: Str, at: Moment, make_edit: fn(edit State)) -> Text? {
   role = if user_id == "di" { Role.host } else { Role.member }
-  var after = copy before, tx = saved_state.fake_tx(user_id, first_of_march(), role.rank())
+  var after = copy before, tx = saved_state.fake_tx(user_id, at, role.rank())
   make_edit(edit after)
   saved_state.run_rules(before, after, edit tx)
-  tx.broken_rule is none
+  Text((try tx.broken_rule).text())
+}
+
+fn is_allowed(before: State, user_id: Str, make_edit: fn(edit State)) -> Bool {
+  broken_rule(before, user_id, first_of_march(), make_edit) is none
+}
+
+// `rule` is some words of its name, so that one rule can't cover for another that's too weak.
+fn breaks(rule: Str, before: State, user_id: Str, make_edit: fn(edit State)) -> Bool {
+  broken_rule(before, user_id, first_of_march(), make_edit)?.contains(rule) == true
 }
 
 test "only a host lets someone in, removes them or changes their details" {
   expect is_allowed(circle(), "di", db => set_standing(edit db, "mal", :active))
   expect is_allowed(circle(), "ann", db => set_standing(edit db, "ann", :on_break))
   expect is_allowed(circle(), "ed", db => set_standing(edit db, "ed", :waiting))
-  expect not is_allowed(circle(), "ed", db => set_standing(edit db, "ed", :active))
-  expect not is_allowed(circle(), "mal", db => set_standing(edit db, "mal", :active))
-  expect not is_allowed(circle(), "ann", db => set_standing(edit db, "mal", :active))
-  expect not is_allowed(circle(), "ann", db => set_standing(edit db, "bo", :on_break))
-  expect not is_allowed(circle(), "ann", db => db.people.remove("bo"))
+  expect breaks("lets someone in", circle(), "ed", db => set_standing(edit db, "ed", :active))
+  expect breaks("lets someone in", circle(), "mal", db => set_standing(edit db, "mal", :active))
+  expect breaks("lets someone in", circle(), "ann", db => set_standing(edit db, "mal", :active))
+  expect breaks("lets someone in", circle(), "ann", db => set_standing(edit db, "bo", :on_break))
+  expect breaks("lets someone in", circle(), "ann", db => db.people.remove("bo"))
 }
 
 fn avoid(edit db: State, id: Str, owner: Str, avoided: Theme) {
@@ -47,8 +55,13 @@ fn avoid(edit db: State, id: Str, owner: Str, avoided: Theme) {
 
 test "only its owner changes a list of themes" {
   expect is_allowed(circle(), "ann", db => avoid(edit db, "ann", "ann", "gore"))
-  expect not is_allowed(circle(), "di", db => avoid(edit db, "ann", each("ann", "di"), "gore"))
-  expect not is_allowed(circle(), "ann", db => avoid(edit db, "ann", "di", "gore"))
+  expect breaks(
+    "only its owner",
+    circle(),
+    "di",
+    db => avoid(edit db, "ann", each("ann", "di"), "gore"),
+  )
+  expect breaks("only its owner", circle(), "ann", db => avoid(edit db, "ann", "di", "gore"))
 }
 
 test "only its owner changes a notebook" {
@@ -56,8 +69,8 @@ test "only its owner changes a notebook" {
   var before = circle()
   before.ideas.insert(("ann", "1"), idea)
   expect is_allowed(before, "ann", db => db.ideas.put(("ann", "2"), idea))
-  expect not is_allowed(before, "di", db => db.ideas.put((each("ann", "di"), "2"), idea))
-  expect not is_allowed(before, "di", db => db.ideas.remove(("ann", "1")))
+  expect breaks("only its owner", before, "di", db => db.ideas.put((each("ann", "di"), "2"), idea))
+  expect breaks("only its owner", before, "di", db => db.ideas.remove(("ann", "1")))
 }
 
 // Someone in it won't write non-con.
@@ -70,29 +83,34 @@ fn circle_with(rounds: [Round]) -> State {
 
 test "a host begins one round at a time, with the fair cast and everyone's themes" {
   expect is_allowed(circle_with([]), "di", db => db.rounds.put(1, march()))
-  expect not is_allowed(circle_with([]), "ann", db => db.rounds.put(1, march()))
-  expect not is_allowed(circle_with([]), "di", db => db.rounds.put(2, march()))
-  expect not is_allowed(circle_with([march()]), "di", db => db.rounds.put(2, march()))
+  expect breaks("begins a round", circle_with([]), "ann", db => db.rounds.put(1, march()))
+  expect breaks("begins a round", circle_with([]), "di", db => db.rounds.put(2, march()))
+  expect breaks("begins a round", circle_with([march()]), "di", db => db.rounds.put(2, march()))
 
-  improper = each(
-    Round { ..march(), cast: Cast { offer: "ann", cut: "bo", pick: "di" } },
-    Round { ..march(), ruled_out: [] },
-    Round { ..march(), month: YearMonth { year: 2027, month: 2 } },
-    offered(),
+  (rule, improper) = each(
+    ("gone longest", Round { ..march(), cast: Cast { offer: "ann", cut: "bo", pick: "di" } }),
+    ("every member's themes", Round { ..march(), ruled_out: [] }),
+    ("month that's free", Round { ..march(), month: YearMonth { year: 2027, month: 2 } }),
+    ("begins a round", offered()),
+    ("are dated", Round { ..march(), began: first_of_march() - 72h }),
   )
 
-  expect not is_allowed(circle_with([]), "di", db => db.rounds.put(1, improper))
+  expect breaks(rule, circle_with([]), "di", db => db.rounds.put(1, improper))
 }
 
 test "a month gets one winning prompt" {
   again = Round { ..march(), cast: Cast { offer: "di", cut: "cy", pick: "bo" } }
   april = Round { ..again, month: YearMonth { year: 2027, month: 4 } }
-  expect not is_allowed(circle_with([finished()]), "di", db => db.rounds.put(2, again))
+  expect breaks("month that's free", circle_with([finished()]), "di", db => db.rounds.put(2, again))
   expect is_allowed(circle_with([finished()]), "di", db => db.rounds.put(2, april))
 }
 
 fn may_change(user_id: Str, was: Round, now: Round) -> Bool {
   is_allowed(circle_with([was]), user_id, db => db.rounds.put(1, now))
+}
+
+fn change_breaks(rule: Str, user_id: Str, was: Round, now: Round) -> Bool {
+  breaks(rule, circle_with([was]), user_id, db => db.rounds.put(1, now))
 }
 
 test "only the member whose step it is can take it" {
@@ -103,48 +121,117 @@ test "only the member whose step it is can take it" {
     }
   }
 
-  expect not may_change(each("ann", "bo"), march(), shortlisted())
+  expect change_breaks("whose step it is", each("ann", "bo"), march(), shortlisted())
 }
 
 test "a round is never erased, and what has happened in it never changes" {
-  expect not is_allowed(circle_with([march()]), "di", db => db.rounds.remove(1))
-  expect not may_change("di", march(), Round { ..march(), ruled_out: [] })
-  expect not may_change(
+  expect breaks("never erased", circle_with([march()]), "di", db => db.rounds.remove(1))
+  expect change_breaks("never erased", "di", march(), Round { ..march(), ruled_out: [] })
+  expect change_breaks(
+    "never erased",
     "ann",
     offered(),
-    march().with_offer(five_prompts("war"), "", Moment.epoch()),
+    march().with_offer(five_prompts("war"), "", first_of_march()),
   )
-  expect not may_change("bo", shortlisted(), offered().with_cut([0, 1, 2], "", Moment.epoch()))
-  expect not may_change("cy", finished(), shortlisted().with_pick(1, "", Moment.epoch()))
+  expect change_breaks(
+    "never erased",
+    "bo",
+    shortlisted(),
+    offered().with_cut([0, 1, 2], "", first_of_march()),
+  )
+  expect change_breaks(
+    "never erased",
+    "cy",
+    finished(),
+    shortlisted().with_pick(1, "", first_of_march()),
+  )
 }
 
 test "an offer has no repeats, and no theme that was ruled out" {
   var repeated = five_prompts()
   repeated[0] = repeated[1]
-  offer = Offer { prompts: each(repeated, five_prompts("noncon")), note: "", at: Moment.epoch() }
-  expect not may_change("ann", march(), Round { ..march(), offer })
+  offer = Offer { prompts: each(repeated, five_prompts("noncon")), note: "", at: first_of_march() }
+  expect change_breaks("an offer has", "ann", march(), Round { ..march(), offer })
 }
 
 test "a step is only passed by its holder or a host, openly, to the next in line" {
   now = first_of_march()
   expect may_change("bo", march(), march().with_pass(:cut, "di", "bo", now))
-  expect may_change("di", march(), march().with_pass(:cut, "di", "di", now))
-  expect not may_change("ann", march(), march().with_pass(:cut, "di", "ann", now))
-  expect not may_change("di", march(), march().with_pass(:cut, "di", "bo", now))
-  expect not may_change("bo", march(), march().with_pass(:cut, "mal", "bo", now))
-  expect not may_change("ann", offered(), offered().with_pass(:offer, "di", "ann", now))
+  expect change_breaks("only passed by", "ann", march(), march().with_pass(:cut, "di", "ann", now))
+  expect change_breaks("only passed by", "di", march(), march().with_pass(:cut, "di", "bo", now))
+  expect change_breaks("only passed by", "bo", march(), march().with_pass(:cut, "mal", "bo", now))
+  expect change_breaks(
+    "only passed by",
+    "ann",
+    offered(),
+    offered().with_pass(:offer, "di", "ann", now),
+  )
 
   seized = Round { ..march(), cast: Cast { offer: "di", cut: "bo", pick: "cy" } }
-  expect not may_change("di", march(), seized)
-  expect not may_change("di", march().with_pass(:cut, "di", "di", now), march())
+  expect change_breaks("only passed by", "di", march(), seized)
+  expect change_breaks("never erased", "di", march().with_pass(:cut, "di", "di", now), march())
+
+  // A pass that never happened would keep Di out of the round.
+  made_up = Round { ..march(), passes: [Pass { step: :cut, from: "di", by: "ann", at: now }] }
+  expect change_breaks("only passed by", "ann", march(), made_up)
+
+  // Ann would be free to take a second step.
+  handed_on = offered().with_pass(:offer, "di", "ann", now)
+  expect change_breaks("only passed by", "ann", march(), handed_on)
+}
+
+fn may_host_pass(before: State, step: Step, waited: Duration) -> Bool {
+  at = first_of_march() + waited
+  passed = (before.rounds.get(1) else never).with_pass(step, "di", "di", at)
+  rule = broken_rule(before, "di", at, db => db.rounds.put(1, passed)) else return true
+  expect rule.contains("three days")
+  false
+}
+
+test "a member has three days for their step, from when it comes to them" {
+  expect may_host_pass(circle_with([march()]), :offer, 72h)
+  expect not may_host_pass(circle_with([march()]), :offer, 72h - 1ms)
+  expect not may_host_pass(circle_with([march()]), each(Step.cut, Step.pick), 1000h)
+
+  next_day = first_of_march() + 24h
+  (round, step) = each(
+    (march().with_offer(five_prompts(), "", next_day), Step.cut),
+    (offered().with_cut([0, 1, 2], "", next_day), Step.pick),
+    (march().with_pass(:offer, "ed", "ann", next_day), Step.offer),
+  )
+
+  var before = circle_with([round])
+  set_standing(edit before, "ed", :on_break)
+  expect may_host_pass(before, step, 96h) and not may_host_pass(before, step, 96h - 1ms)
+}
+
+test "a host needn't wait for someone who has been removed" {
+  var before = circle_with([march()])
+  set_standing(edit before, "cy", :removed)
+  expect may_host_pass(before, :pick, 0s)
+}
+
+test "a step is dated when it's taken" {
+  at = first_of_march() + each(-72h, 72h)
+  expect change_breaks("are dated", "ann", march(), march().with_offer(five_prompts(), "", at))
+  expect change_breaks("are dated", "bo", offered(), offered().with_cut([0, 1, 2], "", at))
+  expect change_breaks("are dated", "cy", shortlisted(), shortlisted().with_pick(1, "", at))
 }
 
 test "only a host calls off a round, and only an open one" {
   called_off = Round { ..march(), called_off: first_of_march() }
-  expect may_change("di", march(), called_off) and not may_change("ann", march(), called_off)
-  expect not may_change("di", called_off, march())
-  expect not may_change("di", finished(), Round { ..finished(), called_off: first_of_march() })
-  expect not may_change("ann", called_off, Round { ..offered(), called_off: first_of_march() })
+  expect may_change("di", march(), called_off)
+    and change_breaks("calls off", "ann", march(), called_off)
+  expect change_breaks("never erased", "di", called_off, march())
+  expect change_breaks("calls off", "di", finished(), Round {
+    ..finished(),
+    called_off: first_of_march(),
+  })
+
+  expect change_breaks("whose step it is", "ann", called_off, Round {
+    ..offered(),
+    called_off: first_of_march(),
+  })
 }
 
 test "only its author changes a story, though a host may take it down" {
@@ -152,6 +239,6 @@ test "only its author changes a story, though a host may take it down" {
   var before = circle_with([finished()])
   before.stories.insert((1, "ann"), story)
   expect is_allowed(before, each("ann", "di"), db => db.stories.remove((1, "ann")))
-  expect not is_allowed(before, "bo", db => db.stories.remove((1, "ann")))
-  expect not is_allowed(before, "di", db => db.stories.put((1, "bo"), story))
+  expect breaks("only its author", before, "bo", db => db.stories.remove((1, "ann")))
+  expect breaks("only its author", before, "di", db => db.stories.put((1, "bo"), story))
 }
