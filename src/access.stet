@@ -1,5 +1,5 @@
-// Who may see and do what. An export that's for hosts takes `Staff`. Every other one asks these
-// functions, and doesn't test the user itself.
+// Who may see and do what. An export that's for hosts takes `Staff` as well. Each asks
+// these functions, and doesn't test the user itself.
 import calls
 import server/backend { User }
 import server/private_rows { Private }
@@ -23,6 +23,13 @@ pub fn member(db: State, user: User) -> Member {
   }
 
   Member { id: user.id, is_host: roles.is_host(user.role) }
+}
+
+// `Staff` only says what role an account has. A host has to be in the circle too.
+pub fn check_host(db: State, id: Str) {
+  claim succeeds == (db.people.row(id)?.standing is some(:active | :on_break))
+
+  if not db.is_in_circle(id) { fail calls.forbidden("You aren't in the circle.") }
 }
 
 // ## Rounds

@@ -11,6 +11,7 @@ import ./round { Round }
 import ./state { State }
 
 export mutation start(_: Staff, edit db: State, edit tx: Tx, month: YearMonth) {
+  access.check_host(db, tx.user_id)
   if history.open_round(db) is not none { fail calls.invalid("A round is already under way.") }
   if not history.free_months(db, tx.now).has(month) {
     fail calls.invalid("That month has passed, already has its prompt, or is too far ahead.")
@@ -26,6 +27,7 @@ export mutation start(_: Staff, edit db: State, edit tx: Tx, month: YearMonth) {
 
 // `due` is the step that the host saw the round waiting for.
 export mutation call_off(_: Staff, edit db: State, edit tx: Tx, number: Int, due: Step) {
+  access.check_host(db, tx.user_id)
   round = db.rounds.get(number) else fail calls.not_found("There's no such round.")
   if not round.is_open() { fail calls.invalid("This round is already over.") }
   if round.due() != due {

@@ -10,6 +10,7 @@ import server/compression
 import server/config
 import server/earlier_pages
 import server/http
+import server/members
 import server/private_rows
 import server/saved_state
 import ./access
@@ -31,6 +32,9 @@ claim never uses state.State.save_themes except [themes.add, themes.remove]
 
 // A theme only leaves a list when its owner sends that call.
 claim never uses themes.remove except [themes.add_routes]
+
+// Apart from the host in ADMIN_EMAIL, nobody gets a role in any other way.
+claim never uses members.set_role except [people.set_role, people.remove]
 
 fn main() {
   system.private_file_modes()  // so that this machine's other users can't read what it saves

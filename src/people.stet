@@ -8,6 +8,7 @@ import fields
 import server/backend { After, Staff, Tx }
 import server/members
 import server/password_reset
+import ./access
 import ./account_mail
 import ./person { Name, Person, Standing }
 import ./roles { Role }
@@ -42,6 +43,7 @@ pub Account is fields.Fields
 
 export query list(host: Staff) -> List<Account> {
   db = database.state()
+  access.check_host(db, host.id)
   database.members().list().items.filter_map(account => {
     saved = try db.people.get(account.id)
     Account {
@@ -67,13 +69,19 @@ data Invitation { name: Name, email: Text }
 
 Invitation is backend.Change {
   fn save(self, host: Staff, edit db: State, edit tx: Tx) {
+    access.check_host(db, tx.user_id)
     invitee = password_reset.invite(edit tx, @email, members.as_staff(host), database)
+    if db.people.get(invitee.id) is some(saved) and saved.standing is not :invited {
+      panic("an address that has joined can't be invited")
+    }
+
     db.people.put(invitee.id, Person { name: @name, standing: :invited, joined: tx.now })
   }
 }
 
 // Erases someone who hasn't accepted, which ends their link and frees their address.
 export mutation withdraw(host: Staff, edit db: State, edit tx: Tx, id: Text) {
+  access.check_host(db, tx.user_id)
   if find(db, id).standing is not :invited { fail calls.invalid("They've already joined.") }
   members.withdraw_invitation(edit tx, id, members.as_staff(host), database)
   db.people.remove(id)
@@ -81,6 +89,7 @@ export mutation withdraw(host: Staff, edit db: State, edit tx: Tx, id: Text) {
 
 // This is for a newcomer, and for someone who was removed.
 export mutation let_in(host: Staff, edit db: State, edit tx: Tx, id: Text) {
+  access.check_host(db, tx.user_id)
   saved = find(db, id)
   match saved.standing {
     :active | :on_break => return
@@ -94,6 +103,7 @@ export mutation let_in(host: Staff, edit db: State, edit tx: Tx, id: Text) {
 
 // The page doesn't ask before this, so it mustn't remove someone whom another host has just let in.
 export mutation turn_away(host: Staff, edit db: State, edit tx: Tx, id: Text) {
+  access.check_host(db, tx.user_id)
   saved = find(db, id)
   if saved.standing is not :waiting { fail calls.invalid("{saved.name} is no longer waiting.") }
   members.disable(edit tx, id, members.as_staff(host), database)
@@ -102,8 +112,11 @@ export mutation turn_away(host: Staff, edit db: State, edit tx: Tx, id: Text) {
 
 // They're signed out and can't sign in, and their rows stay.
 export mutation remove(host: Staff, edit db: State, edit tx: Tx, id: Text) {
+  claim before members.set_role(_, _, rank, _, _) { not roles.is_host(rank) }
+
+  access.check_host(db, tx.user_id)
   saved = find_member(db, id)
-  if id == host.id {
+  if id == tx.user_id {
     fail calls.forbidden("You can't remove yourself. Ask another host.")
   }
 
@@ -113,8 +126,16 @@ export mutation remove(host: Staff, edit db: State, edit tx: Tx, id: Text) {
 }
 
 export mutation set_role(host: Staff, edit db: State, edit tx: Tx, id: Text, role: Role) {
+  // Only a member is given a role, and only by a host who is in the circle and is someone else.
+  claim before members.set_role(_, given_to, _, _, _) {
+    (old db).is_in_circle(given_to)
+      and (old db).is_in_circle(old tx.user_id)
+      and given_to != old tx.user_id
+  }
+
+  access.check_host(db, tx.user_id)
   _ = find_member(db, id)
-  if id == host.id {
+  if id == tx.user_id {
     fail calls.forbidden("You can't change your own role. Ask another host.")
   }
 
@@ -122,7 +143,8 @@ export mutation set_role(host: Staff, edit db: State, edit tx: Tx, id: Text, rol
 }
 
 // This is for a member who has gone quiet, and would otherwise stay at the front of every line.
-export mutation set_break(_: Staff, edit db: State, id: Text, is_on_break: Bool) {
+export mutation set_break(_: Staff, edit db: State, edit tx: Tx, id: Text, is_on_break: Bool) {
+  access.check_host(db, tx.user_id)
   db.people.put(id, find_member(db, id).with_break(is_on_break))
 }
 

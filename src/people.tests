@@ -1,3 +1,4 @@
+import tasks
 import test_tabs { css, open_tab }
 import server/scenarios { TestClient, anonymous, becomes_true, checkpoint }
 import ./account { join_by_form, joined, mailed_code, newcomer, signed_in }
@@ -103,6 +104,41 @@ test "a host can remove another, even the first, but not themselves" with scenar
 
     ann.send(Server.people.let_in(first_id))
     expect not account_of(ann, "host").is_host
+  })
+}
+
+test "of two hosts who remove or demote each other at once, one is still a host" with scenarios {
+  play(() => {
+    hosts = [signed_in("host"), joined("ann")]
+    others = [id_of(hosts[0], "ann"), id_of(hosts[0], "host")]
+    hosts[0].send(Server.people.set_role(others[0], :host))
+    is_removal = each(true, false)
+    simulate(only: [], () => {
+      replies = tasks.map_index(2, i => {
+        if is_removal {
+          hosts[i].post_call(Server.people.remove(others[i]))
+        } else {
+          hosts[i].post_call(Server.people.set_role(others[i], :member))
+        }
+      })
+
+      left = replies.find_where(reply => reply.status() == 200) else panic("neither was saved")
+      expect replies[1 - left].status() is 401 | 403
+      expect hosts[left].send(Server.people.list()).filter(it => it.is_host).map(it => it.is_me)
+        == [true]
+    })
+  })
+}
+
+test "inviting an address that has joined changes nothing" with scenarios {
+  play(() => {
+    (host, _, _, _) = (signed_in("host"), joined("ann"), newcomer("mal"), invited("bo"))
+    before = host.send(Server.people.list())
+    for name in ["ann", "mal", "bo"] {
+      expect host.post_call(Server.people.invite("Someone", "{name}@example.com")).status() == 409
+    }
+
+    expect host.send(Server.people.list()) == before
   })
 }
 

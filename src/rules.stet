@@ -27,6 +27,57 @@ table may_change_own_standing(was: Standing?, now: Standing?) -> Bool {
   _               | _               => was == now
 }
 
+// A caller who isn't in the circle can only be arriving, as a newcomer, a guest or the first host.
+pub fn outsiders_change_nothing(before: State, after: State, tx: Tx) -> Bool {
+  if before.is_in_circle(tx.user_id) { return true }
+  is_only_arriving = after.people.all_changes(before.people, (id, was, now) => {
+    id == tx.user_id and is_arrival(was?.standing, now?.standing, roles.is_host(tx.role))
+  })
+
+  is_only_arriving
+    and after.avoided.all_changes(before.avoided, (_, _, _) => false)
+    and after.ideas.all_changes(before.ideas, (_, _, _) => false)
+    and after.rounds.all_changes(before.rounds, (_, _, _) => false)
+    and after.stories.all_changes(before.stories, (_, _, _) => false)
+}
+
+table is_arrival(was: Standing?, now: Standing?, is_host: Bool) -> Bool {
+  none           | some(:waiting) | _    => true
+  some(:invited) | some(:active)  | _    => true
+  none           | some(:active)  | true => true
+  _              | _              | _    => false
+}
+
+pub fn only_hosts_give_roles(before: State, after: State, tx: Tx) -> Bool {
+  tx.members.new_roles().all(given => {
+    roles.is_host(tx.role)
+      and before.is_in_circle(tx.user_id)
+      and given.id != tx.user_id
+      and (after.is_in_circle(given.id) or not roles.is_host(given.role))
+  })
+}
+
+// Whoever removes someone stays, so the circle is never left without a host.
+pub fn removal_ends_a_role(before: State, after: State, tx: Tx) -> Bool {
+  after.people.all_changes(before.people, (id, _, _) => {
+    if after.is_in_circle(id) or not before.is_in_circle(id) { return true }
+    role = tx.members.new_roles().last_where(given => given.id == id)?.role else return false
+    id != tx.user_id and not roles.is_host(role)
+  })
+}
+
+// An invitation can be corrected or withdrawn. After that, old rounds may name the person.
+pub fn only_own_details(before: State, after: State, tx: Tx) -> Bool {
+  after.people.all_changes(before.people, (id, was, now) => {
+    earlier = was else return true
+    if earlier.standing is :invited { return true }
+    later = now else return false
+    (id == tx.user_id or (later.name == earlier.name and later.wants_mail == earlier.wants_mail))
+      and (later.joined == earlier.joined or not earlier.standing.is_in_circle())
+      and later.standing is not :invited
+  })
+}
+
 pub fn only_own_private_rows(before: State, after: State, tx: Tx) -> Bool {
   own_themes = after.avoided.all_changes(before.avoided, (id, _, list) => {
     id == tx.user_id and list?.owner == id

@@ -52,6 +52,31 @@ pub State is saved_state.Stored {
     )
     proved require kept_admission
 
+    kept_outsiders = tx.keeps_rule(
+      "a newcomer, or someone who was removed, changes nothing",
+      rules.outsiders_change_nothing(before, after, tx),
+    )
+    proved require kept_outsiders
+
+    // A proof doesn't know that a change begins with no roles given, so this one is only guarded.
+    // The claims in main.stet and people.stet prove it of the calls that give a role.
+    tx.guard_rule(
+      "only a host changes a role, never their own, and only a member is made a host",
+      rules.only_hosts_give_roles(before, after, tx),
+    )
+
+    kept_removals = tx.keeps_rule(
+      "someone who is removed is no longer a host, and nobody removes themselves",
+      rules.removal_ends_a_role(before, after, tx),
+    )
+    proved require kept_removals
+
+    kept_details = tx.keeps_rule(
+      "a member's name and mail are their own, their place is fixed, and they're never erased",
+      rules.only_own_details(before, after, tx),
+    )
+    proved require kept_details
+
     kept_privacy = tx.keeps_rule(
       "only its owner changes a notebook or a list of themes",
       rules.only_own_private_rows(before, after, tx),

@@ -49,6 +49,80 @@ test "only a host lets someone in, removes them or changes their details" {
   expect breaks("lets someone in", circle(), "ann", db => db.people.remove("bo"))
 }
 
+test "a newcomer, or someone who was removed, changes nothing" {
+  var before = circle_with([march()])
+  set_standing(edit before, "ann", each(Standing.waiting, Standing.removed, Standing.invited))
+  idea = Private("ann", Prompt { text: "Snowed in", themes: ["fluff"] })
+  story = Story { title: "Thaw", link: "https://example.org/1", shared: Moment.epoch() }
+  expect breaks("changes nothing", before, "ann", db => rename(edit db, "ann"))
+  expect breaks("changes nothing", before, "ann", db => avoid(edit db, "ann", "ann", "gore"))
+  expect breaks("changes nothing", before, "ann", db => db.ideas.put(("ann", "1"), idea))
+  expect breaks("changes nothing", before, "ann", db => db.stories.put((1, "ann"), story))
+  expect breaks("changes nothing", before, "ann", db => db.rounds.put(1, offered()))
+}
+
+test "a host who isn't in the circle can only arrive, as the first host does" {
+  var before = circle()
+  set_standing(edit before, "di", :removed)
+  expect breaks("changes nothing", before, "di", db => set_standing(edit db, "di", :active))
+  expect breaks("changes nothing", before, "di", db => set_standing(edit db, "mal", :active))
+  expect is_allowed(State {}, "di", db => set_standing(edit db, "di", :active))
+}
+
+fn rename(edit db: State, id: Str) {
+  _ = db.people.update(id, it => { it.name = "Inkwell" })
+}
+
+test "a member's name and mail are their own, their place is fixed, and they're never erased" {
+  expect is_allowed(circle(), "ann", db => rename(edit db, "ann"))
+  expect breaks("their own", circle(), "di", db => rename(edit db, "ann"))
+  expect breaks("their own", circle(), "di", db => db.people.remove("mal"))
+  expect breaks("their own", circle(), "di", db => set_standing(edit db, "mal", :invited))
+  expect breaks("their own", circle(), "di", db => {
+    _ = db.people.update("ann", it => { it.wants_mail = false })
+  })
+
+  expect breaks("their own", circle(), "ann", db => {
+    _ = db.people.update("ann", it => { it.joined = it.joined - 1h })
+  })
+}
+
+// One change by a caller of this role. It moves someone between two standings, and gives them a
+// role. They're the caller if `is_own`.
+fn rule_for_role(
+  by: Role,
+  was: Standing,
+  now: Standing,
+  given: Role?,
+  is_own: Bool = false,
+) -> Text {
+  var tx = saved_state.fake_tx("di", first_of_march(), by.rank())
+  id = members.add_account(edit tx, "ed@example.com", members.no_password(), database).id
+  if is_own { saved_state.act_as(edit tx, id) }
+  if given is some(role) {
+    members.set_role(edit tx, id, role.rank(), members.allowed_by_app(), database)
+  }
+
+  var before = circle(), after = circle()
+  set_standing(edit before, id, was)
+  set_standing(edit after, id, now)
+  saved_state.run_rules(before, after, edit tx)
+  tx.broken_rule?.text() else ""
+}
+
+test "only a host changes a role, never their own, and only a member is made a host" {
+  expect rule_for_role(:host, :active, :active, each(Role.host, Role.member)) == ""
+  expect rule_for_role(:member, :active, :active, Role.host).contains("changes a role")
+  expect rule_for_role(:host, :waiting, :waiting, Role.host).contains("changes a role")
+  expect rule_for_role(:host, :active, :active, Role.member, is_own: true)
+    .contains("changes a role")
+}
+
+test "someone who is removed is no longer a host" {
+  expect rule_for_role(:host, :active, :removed, Role.member) == ""
+  expect rule_for_role(:host, :active, :removed, none).contains("no longer a host")
+}
+
 fn avoid(edit db: State, id: Str, owner: Str, avoided: Theme) {
   db.avoided.put(id, Private(owner, ThemeList { themes: [avoided] }))
 }
