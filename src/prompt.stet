@@ -39,5 +39,7 @@ pub spec fn Prompt.has_tags_of(self, card: Card) -> Bool {
 
 // Two prompts are the same if their words are, whatever their tags.
 pub fn Prompt.is_same(self, other: Prompt) -> Bool {
+  claim if @text == other.text { result }
+
   unicode.name_key(@text) == unicode.name_key(other.text)
 }

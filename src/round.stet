@@ -84,6 +84,14 @@ pub fn Round.with_offer(self, prompts: List<Prompt>, note: Note, at: Moment) -> 
     }
   }
 
+  // Code that refused every offer would keep that promise, so this says just when one is accepted.
+  claim succeeds
+    == (prompts.size == 5 and not has_repeats(prompts) and every prompt in prompts {
+      every tag in prompt.themes {
+        every avoided in @ruled_out { theme.key_of(tag) != theme.key_of(avoided) }
+      }
+    })
+
   if prompts.size != 5 { fail calls.invalid("Offer exactly five prompts.") }
   if has_repeats(prompts) { fail calls.invalid("Offer five different prompts.") }
   if prompts.first_where(prompt => not @clashes(prompt).is_empty()) is some(barred) {
@@ -95,11 +103,17 @@ pub fn Round.with_offer(self, prompts: List<Prompt>, note: Note, at: Moment) -> 
 }
 
 pub fn has_repeats(prompts: [Prompt]) -> Bool {
+  claim result == any i, a in prompts {
+    any j, b in prompts { i != j and a.is_same(b) }
+  }
+
   prompts.any(prompt => prompts.count(other => other.is_same(prompt)) > 1)
 }
 
 pub fn Round.with_cut(self, kept: List<Position>, note: Note, at: Moment) -> Round {
   require @offer is not none and @pick is none
+
+  claim succeeds == (kept is [a, b, c] and a != b and a != c and b != c)
 
   [a, b, c] = kept else fail calls.invalid("Keep exactly three prompts.")
   if a == b or a == c or b == c { fail calls.invalid("Keep three different prompts.") }
@@ -107,6 +121,8 @@ pub fn Round.with_cut(self, kept: List<Position>, note: Note, at: Moment) -> Rou
 }
 
 pub fn Round.with_pick(self, winner: Position, note: Note, at: Moment) -> Round {
+  claim succeeds == (@cut is some(shortlist) and shortlist.kept.has(winner))
+
   if @cut?.kept.has(winner) != true { fail calls.invalid("Pick one of the three that were kept.") }
   Round { ..self, pick: Pick { winner, note, at } }
 }

@@ -94,6 +94,12 @@ pub fn only_own_stories(before: State, after: State, tx: Tx) -> Bool {
   })
 }
 
+pub fn stories_have_prompts(before: State, after: State) -> Bool {
+  after.stories.all_changes(before.stories, ((number, _), was, now) => {
+    was is not none or now is none or after.rounds.get(number)?.pick is not none
+  })
+}
+
 // ## A round that begins
 
 fn all_new_rounds(before: State, after: State, holds: fn(Int, Round) -> Bool) -> Bool {
@@ -220,4 +226,21 @@ pub fn only_hosts_call_off(before: State, after: State, tx: Tx) -> Bool {
   all_edited_rounds(before, after, (was, now) => {
     was.called_off == now.called_off or (roles.is_host(tx.role) and was.is_open())
   })
+}
+
+// ## All the rounds together
+
+// Only the latest round can be open, and once a month has a winner it has no later round.
+pub spec fn has_sound_history(db: State) -> Bool {
+  every number: Int {
+    if db.rounds.row(number) is some(round) {
+      1 <= number <= db.rounds.size()
+        and (number == db.rounds.size() or round.pick is not none or round.called_off is not none)
+        and every later: Int {
+          if later > number and round.pick is not none {
+            db.rounds.row(later)?.month != round.month
+          }
+        }
+    }
+  }
 }

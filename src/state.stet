@@ -89,6 +89,12 @@ pub State is saved_state.Stored {
     )
     proved require kept_stories
 
+    kept_prompts = tx.keeps_rule(
+      "a story is for a round that has a winner",
+      rules.stories_have_prompts(before, after),
+    )
+    proved require kept_prompts
+
     kept_order = tx.keeps_rule(
       "only a host begins a round, and only one is open at a time",
       rules.hosts_begin_in_order(before, after, tx),
@@ -152,8 +158,15 @@ pub State is saved_state.Stored {
       rules.only_hosts_call_off(before, after, tx),
     )
     proved require kept_calling_off
+
+    // The rules above each look at one change. This says what they add up to, for all the rounds.
+    if not tx.skips_proof {
+      proved require if rules.has_sound_history(before) { rules.has_sound_history(after) }
+    }
   }
 }
+
+pub proof fn new_history_is_sound() { claim rules.has_sound_history(State {}) }
 
 pub fn State.is_in_circle(self, id: Str) -> Bool {
   @people.get(id)?.standing.is_in_circle() else false

@@ -316,3 +316,10 @@ test "only its author changes a story, though a host may take it down" {
   expect breaks("only its author", before, "bo", db => db.stories.remove((1, "ann")))
   expect breaks("only its author", before, "di", db => db.stories.put((1, "bo"), story))
 }
+
+test "a story is for a round that has a winner" {
+  story = Story { title: "Thaw", link: "https://example.org/1", shared: Moment.epoch() }
+  expect is_allowed(circle_with([finished()]), "ann", db => db.stories.put((1, "ann"), story))
+  before = each(circle(), circle_with([shortlisted()]))
+  expect breaks("has a winner", before, "ann", db => db.stories.put((1, "ann"), story))
+}

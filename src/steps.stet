@@ -42,6 +42,8 @@ export mutation cut(
   kept: List<Position>,
   note: Note,
 ) {
+  claim if succeeds { db.rounds.row(number)?.cut?.kept == kept }
+
   member = access.member(db, user)
   round = access.own_turn(db, member, number, :cut).with_cut(kept, note, tx.now)
   notices.add_turn(edit tx, number, round)
@@ -56,6 +58,8 @@ export mutation pick(
   winner: Position,
   note: Note,
 ) {
+  claim if succeeds { db.rounds.row(number)?.pick?.winner == winner }
+
   member = access.member(db, user)
   round = access.own_turn(db, member, number, :pick).with_pick(winner, note, tx.now)
   notices.add_winner(db, edit tx, number)
