@@ -16,6 +16,7 @@ import server/saved_state
 import ./access
 import ./hosting
 import ./people
+import ./privacy
 import ./routes
 import ./rules
 import ./state { database }
