@@ -1,18 +1,22 @@
 import calls { Edit }
+import json
 import server/access_test { Customer }
-import server/scenarios { TestClient, anonymous }
+import server/scenarios { TestClient, anonymous, checkpoint }
 import server/two_worlds
-import ./account { joined, newcomer, signed_in }
+import ./account { joined, mailed_code, newcomer, signed_in }
 import ./main { play }
 import ./notebook { tagged }
 import ./people { id_of }
-import ./scene { five_cards }
+import ./prompt { Card }
+import ./reset
+import ./scene { Circle, circle, five_cards, five_with }
 import ./stories { Details }
 import ./story { Title }
 import ./themes
 import ./hosting
 import ./rounds
 import ./steps
+import ./archive
 
 // This fails if a member can see or change what's another's, or use what's only for hosts, or if a
 // newcomer can use anything. It finds each export by itself.
@@ -35,32 +39,45 @@ test "each route keeps users apart" with scenarios {
 test "only a host can tell what a member's email address is" with scenarios {
   set_time_limit(5m)
   two_worlds.run(play, worlds => {
-    (host, bo) = (signed_in("host"), joined("bo"))
+    c = circle_with_a_winner()
     _ = worlds.secretly_either(
-      owner: host,
-      outsiders: [bo, anonymous()],
-      () => host.post_call(Server.people.invite("Ann", "ann@example.com")),
-      () => host.post_call(Server.people.invite("Ann", "amy@example.com")),
+      owner: c.host,
+      outsiders: [c.bo, anonymous()],
+      () => c.host.post_call(Server.people.invite("Eve", "eve@example.com")),
+      () => c.host.post_call(Server.people.invite("Eve", "amy@example.com")),
     )
+
+    eve = c.host.send(Server.people.list()).first_where(it => it.name == "Eve")?.id else never
+    for outsider in [copy c.bo, anonymous()] { try_other_writes(outsider, eve, "no idea") }
+    reset_mals_password()
   })
 }
 
 test "not even a host can tell what's in a member's notebook, or whose a theme is" with scenarios {
   set_time_limit(5m)
   two_worlds.run(play, worlds => {
-    (host, ann, bo, cy) = (signed_in("host"), joined("ann"), joined("bo"), joined("cy"))
-    _ = worlds.secretly_either(
-      owner: ann,
-      outsiders: [host, cy],
+    c = circle_with_a_winner()
+    added = worlds.secretly_either(
+      owner: c.ann,
+      outsiders: [c.host, c.cy, anonymous()],
       () => {
-        _ = ann.send(Server.notebook.add(tagged("Snowed in")))
-        ann.post_call(Server.themes.add("spiders"))
+        c.ann.send(Server.themes.add("spiders"))
+        c.ann.post_call(Server.notebook.add(secret_card()))
       },
       () => {
-        _ = bo.send(Server.notebook.add(tagged("Locked out")))
-        bo.post_call(Server.themes.add("Spiders"))
+        c.bo.send(Server.themes.add("Spiders"))
+        c.bo.post_call(Server.notebook.add(tagged("Locked out")))
       },
     )
+
+    for outsider in [copy c.host, copy c.cy] {
+      try_other_writes(outsider, id_of(c.host, "ann"), json.decode<Text>(added.body))
+    }
+
+    c.start(4)
+    c.host.send(Server.hosting.call_off(2, :offer))
+    reset_mals_password()
+    c.host.send(Server.people.turn_away(id_of(c.host, "mal")))
   })
 }
 
@@ -69,13 +86,60 @@ test "nobody can tell that a theme has been listed until a round begins" with sc
   two_worlds.run(
     play,
     worlds => {
-      (host, ann, bo) = (signed_in("host"), joined("ann"), joined("bo"))
-      _ = worlds.secretly(owner: ann, outsiders: [host, bo], () => {
-        ann.post_call(Server.themes.add("spiders"))
+      c = circle_with_a_winner()
+      c.start(4)
+      _ = worlds.secretly(owner: c.ann, outsiders: [c.host, c.di, anonymous()], () => {
+        c.ann.post_call(Server.themes.add("spiders"))
       })
+
+      c.di.send(Server.steps.offer(2, five_with("spiders"), ""))
+      for outsider in [copy c.host, copy c.di] {
+        try_other_writes(outsider, id_of(c.host, "ann"), "no idea")
+      }
+
+      c.host.send(Server.hosting.call_off(2, :cut))
+      reset_mals_password()
+      c.host.send(Server.people.turn_away(id_of(c.host, "mal")))
     },
     except: ["POST /_calls/hosting/start"],
   )
+}
+
+// Everyone has a story, and Mal is waiting to be let in.
+fn circle_with_a_winner() -> Circle {
+  (c, _) = (circle(), newcomer("mal"))
+  c.start()
+  c.finish()
+  for member in [copy c.host, copy c.bo, copy c.cy, copy c.di] {
+    member.send(Server.stories.add(1, "Thaw", "https://example.org/1"))
+  }
+
+  c
+}
+
+fn reset_mals_password() {
+  since = checkpoint()
+  anonymous().send(Server.reset.send_link("mal@example.com"))
+  anonymous().send(Server.reset.set_password(mailed_code("mal", since), "another-password"))
+}
+
+fn secret_card() -> Card { tagged("Up the waterspout", "spiders") }
+
+// Sends the writes that two_worlds can't make up, aimed at the secret. It compares their replies.
+fn try_other_writes(outsider: TestClient, person_id: Text, idea_id: Text) {
+  story = Details { title: "Thaw", link: "https://example.org/1" }
+  _ = outsider.post_call(Server.stories.update(1, Edit.of(story, Details {
+    ..story,
+    title: "Spiders",
+  })))
+
+  _ = outsider.post_call(Server.people.turn_away(person_id))
+  _ = outsider.post_call(Server.account.change_password("a-wrong-one", "another-password"))
+
+  own_card = tagged("Low tide")
+  own_id = outsider.send(Server.notebook.add(own_card)) catch _ { "none" }
+  _ = outsider.post_call(Server.notebook.update(own_id, Edit.of(own_card, secret_card())))
+  _ = outsider.post_call(Server.notebook.update(idea_id, Edit.of(secret_card(), own_card)))
 }
 
 // What a newcomer may use comes after `except`, so that a route that's added later is refused too.
@@ -108,17 +172,20 @@ fn set_up_users(name: Str) -> Customer {
 // and afterward they take a break, so that the next round goes to the other customer's.
 fn play_round(name: Str, host: TestClient, four: [TestClient]) {
   [offerer, cutter, passer, picker] = four else never
+
+  // The test only has someone try the start if no later reply names them, so these come first.
+  passer_id = id_of(host, "passes-{name}")
+  number = host.send(Server.archive.list()).size + 1
   host.send(Server.hosting.start((host.send(Server.rounds.next()) else never).months[0]))
-  board = host.send(Server.rounds.latest()) else never
-  offerer.send(Server.steps.offer(board.number, five_cards(), ""))
-  passer.send(Server.steps.pass(board.number, :pick, board.turns[2].holder))
-  cutter.send(Server.steps.cut(board.number, [0, 1, 2], ""))
-  picker.send(Server.steps.pick(board.number, 0, ""))
+  offerer.send(Server.steps.offer(number, five_cards(), ""))
+  passer.send(Server.steps.pass(number, :pick, passer_id))
+  cutter.send(Server.steps.cut(number, [0, 1, 2], ""))
+  picker.send(Server.steps.pick(number, 0, ""))
 
   details = Details { title: Title("By {name}"), link: "https://example.org/1" }
-  offerer.send(Server.stories.add(board.number, "Untitled", details.link))
+  offerer.send(Server.stories.add(number, "Untitled", details.link))
   _ = offerer.send(
-    Server.stories.update(board.number, Edit.of(Details { ..details, title: "Untitled" }, details))
+    Server.stories.update(number, Edit.of(Details { ..details, title: "Untitled" }, details))
   )
   for member in four { member.send(Server.account.set_break(true)) }
 }
