@@ -1,11 +1,11 @@
-import tasks
 import test_tabs { css }
 import server/scenarios { becomes_true, wait }
 import ./account { joined, newcomer, signed_in }
 import ./main { play }
 import ./people { id_of }
-import ./scene { circle, month }
+import ./scene { circle, five_with, month, race }
 import ./rounds
+import ./steps
 import ./themes
 
 test "a host starts a round, and everyone sees who has each step" with scenarios, test_tabs {
@@ -52,12 +52,32 @@ test "of two hosts who start a round at once, just one does" with scenarios {
   play(() => {
     c = circle()
     c.host.send(Server.people.set_role(id_of(c.host, "di"), :host))
-    simulate(only: [], () => {
-      hosts = [copy c.host, copy c.di]
-      replies = tasks.map_index(2, i => hosts[i].post_call(Server.hosting.start(month(3 + i))))
-      expect replies.count(reply => reply.contains("A round is already under way.")) == 1
-      expect c.board().number == 1
-    })
+    replies = race(
+      c.host.new_call(Server.hosting.start(month(3))),
+      c.di.new_call(Server.hosting.start(month(4))),
+    )
+
+    saved = replies.find_where(reply => reply.status() == 200) else panic("neither was saved")
+    expect replies[1 - saved].contains("A round is already under way.")
+    expect c.board().number == 1 and c.board().month == month(3 + saved)
+  })
+}
+
+test "a theme that's added as a round begins is either ruled out, or waits for the next"
+    with scenarios {
+  play(() => {
+    c = circle()
+    replies = race(
+      c.di.new_call(Server.themes.add("war, ghosts")),
+      c.host.new_call(Server.hosting.start(month(3))),
+    )
+
+    expect replies.all(reply => reply.status() == 200)
+    is_ruled_out = not c.board().ruled_out.is_empty()
+    expect not is_ruled_out or c.board().ruled_out == ["ghosts", "war"]
+    is_refused = c.ann.send(Server.steps.offer(1, five_with("war"), "")) fails _
+    expect is_refused == is_ruled_out
+    expect c.di.send(Server.themes.mine()) == ["ghosts", "war"]
   })
 }
 

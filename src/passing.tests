@@ -1,13 +1,12 @@
 // What happens when a member can't take their step.
-import tasks
 import test_tabs { css }
-import server/scenarios { TestClient, wait }
+import server/scenarios { TestClient, move_clock, wait }
 import ../share/step { Step }
 import ./account { joined }
 import ./hosting
 import ./main { play }
 import ./people { id_of }
-import ./scene { Circle, circle, five_cards }
+import ./scene { Circle, circle, five_cards, race }
 import ./steps
 
 with scenarios
@@ -94,23 +93,29 @@ test "a member's offer races a host's pass, and just one of them happens" {
   play(() => {
     c = circle()
     c.start()
-    wait(72h)
+    move_clock(72h)
     passing = Server.steps.pass(1, :offer, id_of(c.host, "ann"))
-    simulate(only: [], () => {
-      replies = tasks.map_index(2, i => {
-        if i == 0 {
-          c.ann.post_call(Server.steps.offer(1, five_cards(), ""))
-        } else {
-          c.host.post_call(passing)
-        }
-      })
+    replies =
+      race(c.ann.new_call(Server.steps.offer(1, five_cards(), "")), c.host.new_call(passing))
+    has_offered = replies[0].status() == 200
+    expect has_offered != (replies[1].status() == 200)
+    expect (c.board().offered.size, c.cast()[0]) == if has_offered { (5, "ann") } else { (0, "di") }
+    expect c.host.send(passing) fails e and e.message.contains("already been")
+  })
+}
 
-      has_offered = replies[0].status() == 200
-      expect has_offered != (replies[1].status() == 200)
-      expect (c.board().offered.size, c.cast()[0])
-        == if has_offered { (5, "ann") } else { (0, "di") }
-      expect c.host.send(passing) fails e and e.message.contains("already been")
-    })
+test "of two members who pass at once, just one reaches the only member who is free" {
+  play(() => {
+    c = circle()
+    c.start()
+    replies = race(
+      c.bo.new_call(Server.steps.pass(1, :cut, id_of(c.host, "bo"))),
+      c.cy.new_call(Server.steps.pass(1, :pick, id_of(c.host, "cy"))),
+    )
+
+    saved = replies.find_where(reply => reply.status() == 200) else panic("neither was saved")
+    expect replies[1 - saved].contains("Nobody else is free")
+    expect c.cast().join(" ") == ["ann di cy", "ann bo di"][saved]
   })
 }
 

@@ -1,10 +1,10 @@
-import tasks
 import test_tabs { css, open_tab }
 import server/scenarios { TestClient, anonymous, becomes_true, checkpoint }
 import ./account { join_by_form, joined, mailed_code, newcomer, signed_in }
 import ./main { play }
 import ./people
 import ./reset
+import ./scene { race }
 
 // Returns someone whom the host has invited, and who has accepted.
 pub fn invited(name: Str) -> TestClient {
@@ -113,20 +113,17 @@ test "of two hosts who remove or demote each other at once, one is still a host"
     others = [id_of(hosts[0], "ann"), id_of(hosts[0], "host")]
     hosts[0].send(Server.people.set_role(others[0], :host))
     is_removal = each(true, false)
-    simulate(only: [], () => {
-      replies = tasks.map_index(2, i => {
-        if is_removal {
-          hosts[i].post_call(Server.people.remove(others[i]))
-        } else {
-          hosts[i].post_call(Server.people.set_role(others[i], :member))
-        }
-      })
-
-      left = replies.find_where(reply => reply.status() == 200) else panic("neither was saved")
-      expect replies[1 - left].status() is 401 | 403
-      expect hosts[left].send(Server.people.list()).filter(it => it.is_host).map(it => it.is_me)
-        == [true]
+    calls = [0, 1].map(i => if is_removal {
+      hosts[i].new_call(Server.people.remove(others[i]))
+    } else {
+      hosts[i].new_call(Server.people.set_role(others[i], :member))
     })
+
+    replies = race(calls[0], calls[1])
+    left = replies.find_where(reply => reply.status() == 200) else panic("neither was saved")
+    expect replies[1 - left].status() is 401 | 403
+    still_hosts = hosts[left].send(Server.people.list()).filter(it => it.is_host)
+    expect still_hosts.map(it => it.is_me) == [true]
   })
 }
 

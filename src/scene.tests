@@ -1,6 +1,7 @@
 // The circle that most scenes begin with.
+import tasks
 import time { YearMonth }
-import server/scenarios { TestClient }
+import server/scenarios { Call, Reply, TestClient, set_disk_fault, wait }
 import ./account { joined, signed_in }
 import ./hosting
 import ./notebook { tagged }
@@ -63,3 +64,18 @@ pub fn five_cards() -> List<Card> {
 
 // The last of the five has this tag, and the others have "fluff".
 pub fn five_with(tag: Str) -> List<Card> { five_cards()[..4] + [tagged("Low tide", tag)] }
+
+// Sends two calls at about the same time, and returns their replies. A simulation of a whole server
+// tries few orders, so this also has each call arrive while the other is being saved, and after.
+pub fn race(first: Call, second: Call) -> List<Reply> {
+  delays = each([0ms, 0ms], [0ms, 20ms], [20ms, 0ms], [0ms, 500ms], [500ms, 0ms])
+  calls = [copy first, copy second]
+  set_disk_fault(:slow(100ms))
+  replies = simulate(only: [], () => tasks.map_index(2, i => {
+    wait(delays[i])
+    calls[i].send()
+  }))
+
+  set_disk_fault(:ok)
+  replies
+}

@@ -1,9 +1,8 @@
-import tasks
 import server/scenarios { anonymous, kill, start }
 import ./account { newcomer }
 import ./main { play }
 import ./notebook { tagged }
-import ./scene { circle, five_cards, five_with }
+import ./scene { circle, five_cards, five_with, race }
 import ./themes
 
 with scenarios
@@ -112,11 +111,11 @@ test "of two picks that are sent at once, one wins and the other is told" {
     c.start()
     c.ann.send(Server.steps.offer(1, five_cards(), ""))
     c.bo.send(Server.steps.cut(1, [0, 1, 2], ""))
-    simulate(only: [], () => {
-      replies = tasks.map_index(2, i => c.cy.post_call(Server.steps.pick(1, Position(i), "")))
-      saved = c.board().winner else panic("neither was saved")
-      expect replies[saved].status() == 200 and replies[1 - saved].contains("already taken")
-    })
+    replies =
+      race(c.cy.new_call(Server.steps.pick(1, 0, "")), c.cy.new_call(Server.steps.pick(1, 1, "")))
+
+    saved = c.board().winner else panic("neither was saved")
+    expect replies[saved].status() == 200 and replies[1 - saved].contains("already taken")
   })
 }
 

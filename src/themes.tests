@@ -1,11 +1,10 @@
-import tasks
 import test_tabs { BrowserTab, css }
 import server/scenarios
 import ./account { joined, signed_in }
 import ./hosting
 import ./main { play }
 import ./notebook { tagged, write_prompt }
-import ./scene { circle, five_cards, five_with }
+import ./scene { circle, five_cards, five_with, race }
 import ./steps
 
 fn add_line(tab: BrowserTab, line: Str) {
@@ -153,13 +152,11 @@ test "of two lines that are sent at once and don't both fit, one is added whole"
   play(() => {
     di = joined("di")
     di.send(Server.themes.add(List.filled_by(47, i => "theme {i}").join(",")))
-    simulate(only: [], () => {
-      replies = tasks.map_index(2, i => di.post_call(Server.themes.add(["a, b", "c, d"][i])))
-      saved = replies.find_where(reply => reply.status() == 200) else panic("neither was saved")
-      listed = di.send(Server.themes.mine())
-      expect listed.size == 49 and listed[..2].join(", ") == ["a, b", "c, d"][saved]
-      expect replies[1 - saved].contains("50 themes")
-    })
+    replies = race(di.new_call(Server.themes.add("a, b")), di.new_call(Server.themes.add("c, d")))
+    saved = replies.find_where(reply => reply.status() == 200) else panic("neither was saved")
+    listed = di.send(Server.themes.mine())
+    expect listed.size == 49 and listed[..2].join(", ") == ["a, b", "c, d"][saved]
+    expect replies[1 - saved].contains("50 themes")
   })
 }
 
