@@ -1,0 +1,225 @@
+// Plays drawn histories on the server and on a plain model of NOTES.md, and compares the two. The
+// model calls none of the server's code.
+import server/scenarios { TestClient, move_clock }
+import ../share/step { Step }
+import ./account { joined, signed_in }
+import ./hosting
+import ./main { play }
+import ./people { id_of }
+import ./rounds
+import ./scene { five_with }
+import ./steps
+import ./theme
+import ./themes
+
+type Who = ann | bo | cy | di | ed
+
+// Each is listed in one spelling, and tagged and removed in another.
+table Word | listed: Str | tagged: Str {
+  non_con  | "non-con"   | "Non Con"
+  cafe     | "café"      | "CAFE"
+  spiders  | "🕷"         | "🕷\u{fe0f}"
+}
+
+type Days = Int where 1 <= it <= 3
+
+type Action =
+  | move_on(Word)  // Starts a round, or takes the step that's due. An offer has this tag.
+  | play_out       // Moves on until there's a winner, with a tag that nobody minds.
+  | pass(Step)
+  | host_pass(Step)
+  | host_pass_due(after: Days)
+  | call_off
+  | toggle_break(Who)
+  | toggle_removal(Who)
+  | toggle_theme(Who, Word)
+
+data Taken { round: Int, step: Step, who: Who }
+
+// `due` and `days_waited` are about the step that it's waiting for.
+data Open {
+  cast: List<Who>,
+  ruled_out: List<Word>,
+  passed: List<Who> = [],
+  due: Int = 0,
+  days_waited: Int = 0,
+}
+
+data Model {
+  members: List<Who> = [:ann, :bo, :cy, :di, :ed],  // in the order that they were let in
+  resting: Set<Who> = Set(),
+  listed: Set<(Who, Word)> = Set(),
+  taken: List<Taken> = [],
+  rounds: Int = 0,
+  open: Open? = none,
+}
+
+fn Model.next_in_line(self, step: Step, busy: [Who]) -> Who? {
+  free = @members.filter(who => not @resting.has(who) and not busy.has(who))
+  longest_without = free.sorted_by(who => {
+    this_step = @taken.last_where(it => it.who == who and it.step == step)?.round else 0
+    any_step = @taken.last_where(it => it.who == who) else return (0, 0, 0)
+    (this_step, any_step.round, -Int(any_step.step))
+  })
+
+  longest_without.first()
+}
+
+fn Model.start(edit self) -> Bool {
+  var cast = List<Who>()
+  for step in Step.all { cast.push(@next_in_line(step, cast) else return false) }
+  ruled_out = Word.all.filter(word => @members.any(who => @listed.has((who, word))))
+  @open = Open { cast, ruled_out }
+  @rounds += 1
+  true
+}
+
+fn Model.take_step(edit self, tag: Word?) -> Bool {
+  round = copy @open else never
+  who = round.cast[round.due]
+  is_barred = round.due == 0 and tag is some(word) and round.ruled_out.has(word)
+  if is_barred or not @members.has(who) { return false }
+  @taken.push(Taken { round: @rounds, step: Step.all[round.due], who })
+  @open = if round.due == 2 {
+    none
+  } else {
+    some(Open { ..round, due: round.due + 1, days_waited: 0 })
+  }
+
+  true
+}
+
+fn Model.pass(edit self, step: Step, is_by_host: Bool) -> Bool {
+  var round = copy @open else never
+  who = round.cast[Int(step)]
+  is_overdue = Int(step) == round.due and round.days_waited >= 3
+  may_pass = if is_by_host { is_overdue or not @members.has(who) } else { @members.has(who) }
+  if not may_pass or Int(step) < round.due { return false }
+  round.cast[Int(step)] = @next_in_line(step, round.cast + round.passed) else return false
+  round.passed.push(who)
+  if Int(step) == round.due { round.days_waited = 0 }
+  @open = round
+  true
+}
+
+// The host is on a break throughout.
+data Both {
+  model: Model = Model {},
+  host: TestClient,
+  clients: List<TestClient>,
+  ids: List<Text>,
+  days_signed_in: Int = 0,
+}
+
+// A session lasts for 30 days, so everyone signs in again before then.
+fn Both.let_days_pass(edit self, days: Days) {
+  move_clock(24h * days)
+  @days_signed_in += days
+  if @days_signed_in < 25 { return }
+  @days_signed_in = 0
+  @host = signed_in("host")
+  for who in @model.members { @clients[Int(who)] = signed_in(who.name) }
+}
+
+fn Both.move_on(edit self, tag: Word?) -> Bool {
+  number = @model.rounds
+  round = copy @model.open else {
+    month = (@host.send(Server.rounds.next()) else never).months[0]
+    return agree(@host.post_call(Server.hosting.start(month)).status(), @model.start())
+  }
+
+  client = copy @clients[Int(round.cast[round.due])]
+  reply = match round.due {
+    0 => client.post_call(Server.steps.offer(number, five_with(tag?.tagged else "au"), ""))
+    1 => client.post_call(Server.steps.cut(number, [0, 2, 4], ""))
+    else => client.post_call(Server.steps.pick(number, 2, ""))
+  }
+
+  agree(reply.status(), @model.take_step(tag))
+}
+
+fn Both.pass(edit self, step: Step, is_by_host: Bool) {
+  holder = Int((@model.open else return).cast[Int(step)])
+  caller = if is_by_host { copy @host } else { copy @clients[holder] }
+  reply = caller.post_call(Server.steps.pass(@model.rounds, step, @ids[holder]))
+  _ = agree(reply.status(), @model.pass(step, is_by_host))
+}
+
+fn agree(status: Int, is_accepted: Bool) -> Bool {
+  expect if is_accepted { status == 200 } else { status is 400 | 401 | 403 }
+  is_accepted
+}
+
+fn Both.act(edit self, action: Action) {
+  match action {
+    :move_on(word) => _ = @move_on(word)
+    :play_out => while @move_on(none) and @model.open is not none {}
+    :pass(step) => @pass(step, false)
+    :host_pass(step) => @pass(step, true)
+    :host_pass_due(days) => if copy @model.open is some(round) {
+      @let_days_pass(days)
+      @model.open = Open { ..round, days_waited: round.days_waited + days }
+      @pass(Step.all[round.due], true)
+    }
+    :call_off => if @model.open.take() is some(round) {
+      @host.send(Server.hosting.call_off(@model.rounds, Step.all[round.due]))
+    }
+    :toggle_break(who) => if @model.members.has(who) {
+      is_on_break = toggle(edit @model.resting, who)
+      @clients[Int(who)].send(Server.account.set_break(is_on_break))
+    }
+    :toggle_removal(who) => if @model.members.has(who) {
+      @model.members.retain(other => other != who)
+      _ = @model.resting.swap_remove(who)
+      @host.send(Server.people.remove(@ids[Int(who)]))
+    } else {
+      @model.members.push(who)
+      @host.send(Server.people.let_in(@ids[Int(who)]))
+      @clients[Int(who)] = signed_in(who.name)
+    }
+    :toggle_theme(who, word) => if @model.members.has(who) {
+      if toggle(edit @model.listed, (who, word)) {
+        @clients[Int(who)].send(Server.themes.add(word.listed))
+      } else {
+        @clients[Int(who)].send(Server.themes.remove(theme.Theme(word.tagged)))
+      }
+    }
+  }
+}
+
+// Returns whether the item is now in the set.
+fn toggle<T: Key + Copy + Owned>(edit set: Set<T>, item: T) -> Bool {
+  if set.add(item) { return true }
+  _ = set.swap_remove(item)
+  false
+}
+
+fn Both.compare(self) {
+  board = @host.send(Server.rounds.latest())
+  expect (board?.number else 0) == @model.rounds
+  expect board?.due == @model.open.map(round => Step.all[round.due])
+  (some(shown), some(round)) = (board, @model.open) else return
+  expect shown.turns.map(turn => turn.name) == round.cast.map(who => Text(who.name))
+  expect shown.ruled_out.map(it => Text(it))
+    == round.ruled_out.map(word => Text(word.listed)).sorted()
+}
+
+type Actions = List<Action> where it.size <= 40
+
+test "the server agrees with a plain model of the circle" (first: Actions, second: Actions)
+    with scenarios {
+  set_time_limit(5m)
+  play(() => {
+    host = signed_in("host")
+    host.send(Server.account.set_break(true))
+    clients = Who.all.map(who => joined(who.name))
+    var both = Both { ids: Who.all.map(who => id_of(host, who.name)), host, clients }
+
+    // Most actions need an open round, and show their effects as the next one begins.
+    next_round = [Action.play_out, Action.move_on(:cafe)]
+    for action in [Action.move_on(:cafe)] + first + next_round + second + next_round {
+      both.act(action)
+      both.compare()
+    }
+  })
+}
