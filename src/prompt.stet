@@ -25,7 +25,6 @@ pub fn Card.tidied(self) -> Prompt {
   themes = Tags.of(theme.merged(sent))
     else fail calls.invalid("Tag it with one to six themes.", field: "themes")
   prove every line in @themes { theme.keeps_line(themes, line) } by {
-    prove every tag in theme.parse(line) { sent.has(tag) }
     prove theme.has_all(themes, theme.parse(line))
   }
 

@@ -33,7 +33,6 @@ pub fn parse(line: Str) -> List<Theme> {
     if is_plain_word(part) { has_key(themes, letters_of(part)) }
   } by {
     words_are_not_blank(part)
-    prove parts.has(part)
   }
 
   themes
@@ -120,7 +119,6 @@ fn key(theme: Str) -> Text {
   visible = without(folded, is_unseen)
   letters = without(visible, unicode.is_punctuation_or_symbol)
   prove if is_plain(theme) { letters.bytes == letters_of(theme) } by {
-    prove visible.bytes.is_ascii()
     only_letters_are_left(folded.bytes)
   }
 

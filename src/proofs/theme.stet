@@ -18,11 +18,9 @@ proof fn splitting_keeps_letters(text: [u8]) {
   }
 
   start = text.word_start(0)
-  prove letters_of(text[..start]).size == 0
   if start < text.size {
     end = text.word_end(start + 1)
     splitting_keeps_letters(text[end..])
-    prove text == text[..start] + text[start..end] + text[end..]
     prove letters_of(text) == letters_of(text[start..end]) + letters_of(text[end..])
   }
 }
