@@ -9,4 +9,9 @@ pub table Role.rank(self) -> Int {
   :host   => 5
 }
 
-pub fn is_host(rank: Int) -> Bool { rank >= Role.host.rank() }
+pub fn is_host(rank: Int) -> Bool {
+  // The rules share this with the code. Every account starts at 0, and so does a visitor.
+  claim if rank == 0 or rank == Role.member.rank() { not result }
+
+  rank >= Role.host.rank()
+}
