@@ -1,12 +1,15 @@
 # Notes
 
+## Open question
+- Should removing a host end the invitations that they sent? Today those still work, and bring someone in as a member. So a host who invites a second address of their own can come back after being removed, unless another host sees that invitation under People and withdraws it.
+
 ## Rules that always hold
 
 ### Who may see and do what
 - **A visitor** can only sign in, ask to join or reset a password.
 - **A newcomer** has an account but hasn't been let in. They see nothing of the circle, and change nothing in it.
 - **A member** sees every round, the stories, who is in the circle and the likely turns. They change only their own name, themes, notebook and stories, and they can take a break.
-- **A host** is a member who also starts and calls off rounds, lets people in, removes them and makes other hosts. Only hosts see email addresses.
+- **A host** is a member who also starts and calls off rounds, lets people in, removes them and makes other hosts. Only a member can be made a host, a host who is removed is no longer one, and no host can demote or remove themselves. Only hosts see email addresses.
 - Nobody else sees my list of themes or my notebook, not even a host. The circle sees all the lists merged, with no names or counts, though in a small circle people may still guess.
 
 ### Rounds
@@ -24,6 +27,7 @@
 ### Themes
 - Typing several themes on one line protects a member exactly as adding them one at a time would.
 - A line that's refused leaves the list as it was.
+- A theme stays on a member's list until they remove it, and an offered prompt keeps every tag that it was sent with.
 
 ## Other rules that a user would notice
 
@@ -31,7 +35,7 @@
 - A step counts as had once it's taken. Whoever passes, or is still to act when a round is called off, keeps their place in line.
 - Among members who have never had a step, it goes to whoever has gone longest without any step. If their last was in the same round, the one whose step came later goes first, and after that whoever joined first.
 - Whoever passes sits out the rest of that round. A step can't be passed if nobody else is free.
-- Everyone sees who passed, and whether a host did it. A host can still sway the turns by starting someone's break or calling a round off, which everyone sees too.
+- Everyone sees who passed, and whether a host did it. A host can still sway the turns by starting someone's break, removing them or calling a round off, which everyone sees too.
 - A member on a break is given no new steps, but keeps any that they hold, their place in line and their list of themes. A host can also start or end someone's break.
 - A round needs three members who aren't on a break. Hosts take turns like anyone else.
 - The likely turns assume one round a month, with nobody joining, passing or taking a break.

@@ -153,3 +153,16 @@ test "a host turns a newcomer away, unless they've just been let in" with scenar
     expect ann.send(Server.account.me()).name == "ann"
   })
 }
+
+test "an invitation outlasts the host who sent it, and another host sees it" with scenarios {
+  play(() => {
+    (first, ann, since) = (signed_in("host"), joined("ann"), checkpoint())
+    first.send(Server.people.set_role(id_of(first, "ann"), :host))
+    ann.send(Server.people.invite("bo", "bo@example.com"))
+    code = mailed_code("bo", since)
+    first.send(Server.people.remove(id_of(first, "ann")))
+    expect account_of(first, "bo").standing is :invited
+    anonymous().send(Server.reset.set_password(code, "a-password"))
+    expect not signed_in("bo").send(Server.account.me()).is_host
+  })
+}
