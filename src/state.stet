@@ -59,7 +59,7 @@ pub State is saved_state.Stored {
     proved require kept_outsiders
 
     // A proof doesn't know that a change begins with no roles given, so this one is only guarded.
-    // The claims in main.stet and people.stet prove it of the calls that give a role.
+    // main.stet names the calls that give a role, and each has a claim of its own.
     tx.guard_rule(
       "only a host changes a role, never their own, and only a member is made a host",
       rules.only_hosts_give_roles(before, after, tx),
