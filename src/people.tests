@@ -5,6 +5,7 @@ import ./main { play }
 import ./people
 import ./reset
 import ./scene { race }
+import ./rounds
 
 // Returns someone whom the host has invited, and who has accepted.
 pub fn invited(name: Str) -> TestClient {
@@ -154,7 +155,7 @@ test "a host turns a newcomer away, unless they've just been let in" with scenar
   })
 }
 
-test "an invitation outlasts the host who sent it, and another host sees it" with scenarios {
+test "a host who is removed can't come back by an invitation that they sent" with scenarios {
   play(() => {
     (first, ann, since) = (signed_in("host"), joined("ann"), checkpoint())
     first.send(Server.people.set_role(id_of(first, "ann"), :host))
@@ -163,6 +164,10 @@ test "an invitation outlasts the host who sent it, and another host sees it" wit
     first.send(Server.people.remove(id_of(first, "ann")))
     expect account_of(first, "bo").standing is :invited
     anonymous().send(Server.reset.set_password(code, "a-password"))
-    expect not signed_in("bo").send(Server.account.me()).is_host
+    bo = signed_in("bo")
+    expect bo.send(Server.rounds.latest()) fails e and e.code == "waiting"
+
+    first.send(Server.people.let_in(id_of(first, "bo")))
+    expect not bo.send(Server.account.me()).is_host
   })
 }
