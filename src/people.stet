@@ -75,7 +75,8 @@ Invitation is backend.Change {
       panic("an address that has joined can't be invited")
     }
 
-    db.people.put(invitee.id, Person { name: @name, standing: :invited, joined: tx.now })
+    guest = Person { name: @name, standing: :invited, joined: tx.now, invited_by: tx.user_id }
+    db.people.put(invitee.id, guest)
   }
 }
 

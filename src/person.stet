@@ -11,8 +11,13 @@ pub type Standing =
   | on_break
   | removed
 
-// `joined` is when they were let in, or until then, when their account was made.
-pub data Person { name: Name, standing: Standing, joined: Moment, wants_mail: Bool = true }
+pub data Person {
+  name: Name,
+  standing: Standing,
+  joined: Moment,  // when they were let in, or until then, when their account was made
+  wants_mail: Bool = true,
+  invited_by: Text? = none,  // the host who last sent them an invitation
+}
 
 pub fn Standing.is_in_circle(self) -> Bool { self is :active | :on_break }
 

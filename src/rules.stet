@@ -27,6 +27,26 @@ table may_change_own_standing(was: Standing?, now: Standing?) -> Bool {
   _               | _               => was == now
 }
 
+// An invitation is its sender's word, so it's worth no more than that is when it's accepted.
+pub fn hosts_vouch_for_arrivals(before: State, after: State, tx: Tx) -> Bool {
+  after.people.all_changes(before.people, (id, was, _) => {
+    if before.is_in_circle(id) or not after.is_in_circle(id) { return true }
+
+    // The host in ADMIN_EMAIL adds themselves, so theirs is the only word that there is.
+    if roles.is_host(tx.role) and (was is none or before.is_in_circle(tx.user_id)) { return true }
+    sender = was?.invited_by else return false
+    was?.standing == some(:invited)
+      and before.is_in_circle(sender)
+      and roles.is_host(tx.members.get(sender)?.role else 0)
+  })
+}
+
+pub fn invitations_are_signed(before: State, after: State, tx: Tx) -> Bool {
+  after.people.all_changes(before.people, (_, _, now) => {
+    now?.standing != some(:invited) or now?.invited_by == tx.user_id
+  })
+}
+
 // A caller who isn't in the circle can only be arriving, as a newcomer, a guest or the first host.
 pub fn outsiders_change_nothing(before: State, after: State, tx: Tx) -> Bool {
   if before.is_in_circle(tx.user_id) { return true }

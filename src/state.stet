@@ -58,6 +58,12 @@ pub State is saved_state.Stored {
     )
     proved require kept_outsiders
 
+    kept_vouching = tx.keeps_rule(
+      "nobody comes into the circle but on the word of someone who is still a host",
+      rules.hosts_vouch_for_arrivals(before, after, tx),
+    )
+    proved require kept_vouching
+
     // A proof doesn't know that a change begins with no roles given, so this one is only guarded.
     // main.stet names the calls that give a role, and each has a claim of its own.
     tx.guard_rule(
@@ -76,6 +82,12 @@ pub State is saved_state.Stored {
       rules.only_own_details(before, after, tx),
     )
     proved require kept_details
+
+    kept_senders = tx.keeps_rule(
+      "an invitation names whoever sent it",
+      rules.invitations_are_signed(before, after, tx),
+    )
+    proved require kept_senders
 
     kept_privacy = tx.keeps_rule(
       "only its owner changes a notebook or a list of themes",

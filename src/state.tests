@@ -49,6 +49,42 @@ test "only a host lets someone in, removes them or changes their details" {
   expect breaks("lets someone in", circle(), "ann", db => db.people.remove("bo"))
 }
 
+// Eve accepts an invitation from someone who now has this role and standing.
+fn rule_for_accepting(role: Role, standing: Standing) -> Text {
+  var tx = saved_state.fake_tx("eve", first_of_march(), Role.member.rank()), before = circle()
+  sender = members.add_account(edit tx, "ed@example.com", members.no_password(), database).id
+  members.set_role(edit tx, sender, role.rank(), members.allowed_by_app(), database)
+  set_standing(edit before, sender, standing)
+  invite_eve(edit before, sender)
+  var after = copy before
+  set_standing(edit after, "eve", :active)
+  saved_state.run_rules(before, after, edit tx)
+  tx.broken_rule?.text() else ""
+}
+
+fn invite_eve(edit db: State, invited_by: Text?) {
+  db.people.put("eve", Person {
+    name: "Eve",
+    standing: :invited,
+    joined: Moment.epoch(),
+    invited_by,
+  })
+}
+
+test "nobody comes into the circle but on the word of someone who is still a host" {
+  (role, standing) = (each(Role.all), each(Standing.all))
+  is_refused = rule_for_accepting(role, standing).contains("still a host")
+  expect is_refused == (role is :member or standing is :invited | :waiting | :removed)
+}
+
+test "an invitation names whoever sent it, and one that doesn't lets nobody in" {
+  expect is_allowed(circle(), "di", db => invite_eve(edit db, "di"))
+  expect breaks("sent it", circle(), "di", db => invite_eve(edit db, each(some("ann"), none)))
+  var before = circle()
+  invite_eve(edit before, none)
+  expect breaks("still a host", before, "eve", db => set_standing(edit db, "eve", :active))
+}
+
 test "a newcomer, or someone who was removed, changes nothing" {
   var before = circle_with([march()])
   set_standing(edit before, "ann", each(Standing.waiting, Standing.removed, Standing.invited))
