@@ -1,8 +1,5 @@
 # Notes
 
-## Open question
-- Should removing a host end the invitations that they sent? Today those still work, and bring someone in as a member. So a host who invites a second address of their own can come back after being removed, unless another host sees that invitation under People and withdraws it.
-
 ## Rules that always hold
 
 ### Who may see and do what
@@ -10,6 +7,7 @@
 - **A newcomer** has an account but hasn't been let in. They see nothing of the circle, and change nothing in it.
 - **A member** sees every round, the stories, who is in the circle and the likely turns. They change only their own name, themes, notebook and stories, and they can take a break.
 - **A host** is a member who also starts and calls off rounds, lets people in, removes them and makes other hosts. Only a member can be made a host, a host who is removed is no longer one, and no host can demote or remove themselves. Only hosts see email addresses.
+- Nobody comes into the circle but on the word of someone who is a host at that moment.
 - Nobody else sees my list of themes or my notebook, not even a host. The circle sees all the lists merged, with no names or counts, though in a small circle people may still guess.
 
 ### Rounds
@@ -53,7 +51,7 @@
 - Prompts that are offered leave the notebook. Any member can copy one that lost into their own.
 
 ### People, stories and mail
-- Someone who is invited is in the circle once they've chosen a password. Anyone else waits for a host to let them in.
+- Someone who is invited is in the circle once they've chosen a password, if whoever last invited them is still a host. Anyone else waits for a host to let them in.
 - Someone who is removed is signed out, and their list stops counting from the next round. Their past turns and stories stay, and a host can let them back in.
 - Once a round has a winner, each member can link one story to it, at any time. A host can take a link down.
 - Members are mailed when a step is waiting for them, and when a winner is picked, unless they've turned that off.

@@ -1,7 +1,7 @@
 // Who may see and do what. An export that's for hosts takes `Staff` as well. Each asks
 // these functions, and doesn't test the user itself.
 import calls
-import server/backend { User }
+import server/backend { Tx, User }
 import server/private_rows { Private }
 import ../share/step { Step }
 import ./prompt { Prompt }
@@ -30,6 +30,11 @@ pub fn check_host(db: State, id: Str) {
   claim succeeds == (db.people.row(id)?.standing is some(:active | :on_break))
 
   if not db.is_in_circle(id) { fail calls.forbidden("You aren't in the circle.") }
+}
+
+// This is for someone other than the caller.
+pub fn is_host(db: State, tx: Tx, id: Str) -> Bool {
+  db.is_in_circle(id) and tx.members.get(id) is some(account) and roles.is_host(account.role)
 }
 
 // ## Rounds

@@ -157,10 +157,8 @@ test "a host turns a newcomer away, unless they've just been let in" with scenar
 
 test "a host who is removed can't come back by an invitation that they sent" with scenarios {
   play(() => {
-    (first, ann, since) = (signed_in("host"), joined("ann"), checkpoint())
-    first.send(Server.people.set_role(id_of(first, "ann"), :host))
-    ann.send(Server.people.invite("bo", "bo@example.com"))
-    code = mailed_code("bo", since)
+    (first, ann) = (signed_in("host"), joined("ann"))
+    code = ann_invites_bo(first, ann)
     first.send(Server.people.remove(id_of(first, "ann")))
     expect account_of(first, "bo").standing is :invited
     anonymous().send(Server.reset.set_password(code, "a-password"))
@@ -169,5 +167,52 @@ test "a host who is removed can't come back by an invitation that they sent" wit
 
     first.send(Server.people.let_in(id_of(first, "bo")))
     expect not bo.send(Server.account.me()).is_host
+  })
+}
+
+// Ann is a host, and has invited Bo. Returns the code that Bo was mailed.
+fn ann_invites_bo(first: TestClient, ann: TestClient) -> Text {
+  since = checkpoint()
+  first.send(Server.people.set_role(id_of(first, "ann"), :host))
+  ann.send(Server.people.invite("bo", "bo@example.com"))
+  mailed_code("bo", since)
+}
+
+test "an invitation lets someone in just if whoever last sent it is a host" with scenarios {
+  play(() => {
+    (first, ann) = (signed_in("host"), joined("ann"))
+    (ann_id, is_removed, is_sent_again) =
+      (id_of(first, "ann"), each(true, false), each(true, false))
+    var code = ann_invites_bo(first, ann)
+    if is_removed {
+      first.send(Server.people.remove(ann_id))
+      first.send(Server.people.let_in(ann_id))
+    } else {
+      first.send(Server.people.set_role(ann_id, :member))
+    }
+
+    if is_sent_again {
+      since = checkpoint()
+      first.send(Server.people.invite("bo", "bo@example.com"))
+      code = mailed_code("bo", since)
+    }
+
+    anonymous().send(Server.reset.set_password(code, "a-password"))
+    expect account_of(first, "bo").standing == if is_sent_again { :active } else { :waiting }
+  })
+}
+
+test "an invitation is accepted as its sender is removed, and neither call fails" with scenarios {
+  play(() => {
+    (first, ann) = (signed_in("host"), joined("ann"))
+    code = ann_invites_bo(first, ann)
+    replies = race(
+      anonymous().new_call(Server.reset.set_password(code, "a-password")),
+      first.new_call(Server.people.remove(id_of(first, "ann"))),
+    )
+
+    expect replies.all(reply => reply.status() == 200)
+    expect account_of(first, "bo").standing is :active | :waiting
+    expect account_of(first, "ann").standing is :removed
   })
 }

@@ -5,8 +5,8 @@ pub type Name = Text
   where not it.is_blank() and it.char_count() <= 40, "Enter a name of up to 40 characters."
 
 pub type Standing =
-  | invited  // They're in once they've chosen a password.
-  | waiting  // They've asked to join.
+  | invited  // They're in once they've chosen a password, if whoever invited them is still a host.
+  | waiting  // A host has yet to let them in.
   | active
   | on_break
   | removed

@@ -1,8 +1,9 @@
 // Choosing a password by a mailed link, for someone who has forgotten theirs or has been invited.
-import server/backend { Password, Session }
+import server/backend { Password, Session, Tx }
 import server/backend_password_reset
+import ./access
 import ./account_mail
-import ./person { Person }
+import ./person { Person, Standing }
 import ./state { database, State }
 
 // This succeeds whether or not the address has an account, so it can't be used to look for members.
@@ -14,12 +15,15 @@ export mutation send_link(edit session: Session, email: Text) by anyone {
 // A link works once. This signs the member out everywhere, and doesn't sign them in.
 export mutation set_password(edit session: Session, code: Text, password: Password) by anyone {
   backend_password_reset.finish(session, code, password, database, (draft, account) => {
-    accept_invitation(edit draft.state, account.id, draft.tx.now)
+    accept_invitation(edit draft.state, draft.tx, account.id)
   })
 }
 
-fn accept_invitation(edit db: State, id: Str, now: Moment) {
+// If its sender is no longer a host, they wait to be let in like any newcomer.
+fn accept_invitation(edit db: State, tx: Tx, id: Str) {
   if db.people.get(id) is some(saved) and saved.standing is :invited {
-    db.people.put(id, Person { ..saved, standing: :active, joined: now })
+    is_vouched_for = saved.invited_by is some(sender) and access.is_host(db, tx, sender)
+    standing = if is_vouched_for { Standing.active } else { Standing.waiting }
+    db.people.put(id, Person { ..saved, standing, joined: tx.now })
   }
 }

@@ -22,6 +22,7 @@ pub fn only_hosts_admit(before: State, after: State, tx: Tx) -> Bool {
 table may_change_own_standing(was: Standing?, now: Standing?) -> Bool {
   none            | some(:waiting)  => true
   some(:invited)  | some(:active)   => true
+  some(:invited)  | some(:waiting)  => true
   some(:active)   | some(:on_break) => true
   some(:on_break) | some(:active)   => true
   _               | _               => was == now
@@ -64,6 +65,7 @@ pub fn outsiders_change_nothing(before: State, after: State, tx: Tx) -> Bool {
 table is_arrival(was: Standing?, now: Standing?, is_host: Bool) -> Bool {
   none           | some(:waiting) | _    => true
   some(:invited) | some(:active)  | _    => true
+  some(:invited) | some(:waiting) | _    => true
   none           | some(:active)  | true => true
   _              | _              | _    => false
 }
