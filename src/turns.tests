@@ -112,3 +112,18 @@ test "in a large circle, everyone is told of their turns, even past the year tha
     }
   })
 }
+
+test "everyone sees that a host kept a member out of a round, even once the break is over"
+    with test_tabs {
+  play(() => {
+    c = circle()
+    ann_id = id_of(c.host, "ann")
+    c.host.send(Server.people.set_break(ann_id, true))
+    c.start()
+    c.host.send(Server.people.set_break(ann_id, false))
+    expect c.cast() == ["bo", "cy", "di"]
+
+    tab = c.ann.open_tab("/turns")
+    expect tab.is_visible("Host started ann's break") and tab.is_visible("Host ended ann's break")
+  })
+}
