@@ -19,6 +19,9 @@ pub data Person {
   invited_by: Text? = none,  // the host who last sent them an invitation
 }
 
+// A host's change to a member's standing. It can sway the turns, so everyone gets to see it.
+pub data HostAction { by: Text, member: Text, was: Standing, now: Standing, at: Moment }
+
 pub fn Standing.is_in_circle(self) -> Bool { self is :active | :on_break }
 
 pub fn Person.with_break(self, is_on_break: Bool) -> Person {

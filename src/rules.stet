@@ -60,6 +60,7 @@ pub fn outsiders_change_nothing(before: State, after: State, tx: Tx) -> Bool {
     and after.ideas.all_changes(before.ideas, (_, _, _) => false)
     and after.rounds.all_changes(before.rounds, (_, _, _) => false)
     and after.stories.all_changes(before.stories, (_, _, _) => false)
+    and after.host_actions.all_changes(before.host_actions, (_, _, _) => false)
 }
 
 table is_arrival(was: Standing?, now: Standing?, is_host: Bool) -> Bool {
@@ -97,6 +98,26 @@ pub fn only_own_details(before: State, after: State, tx: Tx) -> Bool {
     (id == tx.user_id or (later.name == earlier.name and later.wants_mail == earlier.wants_mail))
       and (later.joined == earlier.joined or not earlier.standing.is_in_circle())
       and later.standing is not :invited
+  })
+}
+
+// This leaves out what's done to people who are outside the circle both before and after.
+pub fn host_actions_are_recorded(before: State, after: State, tx: Tx) -> Bool {
+  next = before.host_actions.size() + 1
+  after.people.all_changes(before.people, (id, was, now) => {
+    id == tx.user_id
+      or was?.standing == now?.standing
+      or not (before.is_in_circle(id) or after.is_in_circle(id))
+      or (not before.host_actions.has(next) and after.host_actions.get(next)?.member == id)
+  })
+}
+
+pub fn record_is_true(before: State, after: State, tx: Tx) -> Bool {
+  after.host_actions.all_changes(before.host_actions, (_, earlier, later) => {
+    (none, some(added)) = (earlier, later) else return false
+    (added.by, added.at) == (tx.user_id, tx.now)
+      and before.people.get(added.member)?.standing == added.was
+      and after.people.get(added.member)?.standing == added.now
   })
 }
 

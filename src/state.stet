@@ -4,7 +4,7 @@ import server/members
 import server/private_rows { Private }
 import server/saved_state { Tx }
 import server/store
-import ./person { Person }
+import ./person { HostAction, Person }
 import ./prompt { Prompt }
 import ./roles { Role }
 import ./round { Round }
@@ -20,6 +20,7 @@ pub type State {
   pub ideas: store.Table<(Text, Text), Private<Prompt>> = store.Table(),  // by account id, then id
   pub rounds: store.Table<Int, Round> = store.Table(),  // by number
   pub stories: store.Table<(Int, Text), Story> = store.Table(),  // by round, then author
+  pub host_actions: store.Table<Int, HostAction> = store.Table(),  // numbered from 1
 }
 
 pub State is store.Tables
@@ -44,7 +45,7 @@ pub State is saved_state.Stored {
   // nothing is saved. Each `proved require` has `stet prove` show that no change breaks that one.
   fn rules(before: State, after: State, edit tx: Tx) {
     // A new table won't compile until it's listed here, so give it a rule too.
-    State { people: _, avoided: _, ideas: _, rounds: _, stories: _ } = after
+    State { people: _, avoided: _, ideas: _, rounds: _, stories: _, host_actions: _ } = after
 
     kept_admission = tx.keeps_rule(
       "only a host lets someone in, removes them or changes their details",
@@ -88,6 +89,18 @@ pub State is saved_state.Stored {
       rules.invitations_are_signed(before, after, tx),
     )
     proved require kept_senders
+
+    kept_openness = tx.keeps_rule(
+      "a change to another member's standing goes on the record",
+      rules.host_actions_are_recorded(before, after, tx),
+    )
+    proved require kept_openness
+
+    kept_record = tx.keeps_rule(
+      "the record of what hosts have done is true, and is only added to",
+      rules.record_is_true(before, after, tx),
+    )
+    proved require kept_record
 
     kept_privacy = tx.keeps_rule(
       "only its owner changes a notebook or a list of themes",

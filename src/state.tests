@@ -39,7 +39,7 @@ fn breaks(rule: Str, before: State, user_id: Str, make_edit: fn(edit State)) -> 
 }
 
 test "only a host lets someone in, removes them or changes their details" {
-  expect is_allowed(circle(), "di", db => set_standing(edit db, "mal", :active))
+  expect is_allowed(circle(), "di", db => set_openly(edit db, "mal", :waiting, :active))
   expect is_allowed(circle(), "ann", db => set_standing(edit db, "ann", :on_break))
   expect is_allowed(circle(), "ed", db => set_standing(edit db, "ed", :waiting))
   expect breaks("lets someone in", circle(), "ed", db => set_standing(edit db, "ed", :active))
@@ -123,6 +123,47 @@ test "a member's name and mail are their own, their place is fixed, and they're 
   })
 }
 
+fn by_di(member: Str, was: Standing, now: Standing) -> HostAction {
+  HostAction { by: "di", member, was, now, at: first_of_march() }
+}
+
+fn set_openly(edit db: State, id: Str, was: Standing, now: Standing) {
+  set_standing(edit db, id, now)
+  db.host_actions.put(db.host_actions.size() + 1, by_di(id, was, now))
+}
+
+test "a change to another member's standing goes on the record" {
+  (id, was, now) =
+    each(("ann", Standing.active, Standing.on_break), ("mal", Standing.waiting, Standing.active))
+
+  expect is_allowed(circle(), "di", db => set_openly(edit db, id, was, now))
+  expect breaks("on the record", circle(), "di", db => set_standing(edit db, id, now))
+  expect breaks("on the record", circle(), "di", db => {
+    set_openly(edit db, id, was, now)
+    set_standing(edit db, "bo", :on_break)
+  })
+}
+
+test "the record of what hosts have done is true, and is only added to" {
+  real = by_di("ann", :active, :on_break)
+  untrue = each(
+    HostAction { ..real, by: "bo" },
+    HostAction { ..real, was: :removed },
+    HostAction { ..real, now: :active },
+    HostAction { ..real, at: Moment.epoch() },
+  )
+
+  expect breaks("is true", circle(), "di", db => {
+    set_standing(edit db, "ann", :on_break)
+    db.host_actions.put(1, untrue)
+  })
+
+  var before = circle()
+  set_openly(edit before, "ann", :active, :on_break)
+  expect breaks("only added to", before, "di", db => db.host_actions.remove(1))
+  expect breaks("only added to", before, "di", db => db.host_actions.put(1, untrue))
+}
+
 // One change by a caller of this role. It moves someone between two standings, and gives them a
 // role. They're the caller if `is_own`.
 fn rule_for_role(
@@ -142,6 +183,7 @@ fn rule_for_role(
   var before = circle(), after = circle()
   set_standing(edit before, id, was)
   set_standing(edit after, id, now)
+  if was != now { after.host_actions.put(1, by_di(id, was, now)) }
   saved_state.run_rules(before, after, edit tx)
   tx.broken_rule?.text() else ""
 }
