@@ -16,6 +16,7 @@
 - Each step goes to the member who has gone longest without it, of those who have no other step in the round.
 - Never having had a step counts as longer than any wait, so someone who has just joined is soon given a turn.
 - Nobody takes two steps in one round. The offer is given out first, then the cut, then the pick. So a member who has gone longest without two steps gets the earlier one, and stays at the front of the line for the other.
+- A host can sway the turns by starting or ending someone's break, removing them, letting them in or calling a round off, but never in secret. Everyone sees each of those, for good.
 - Only the member whose step it is can take it. A host can't take it for them.
 - A member can pass their step, and it goes to the next in line. A host can pass for them once the round has waited three days for them, or at once if they've been removed.
 - Exactly five different prompts are offered, exactly three of those five are kept, and the winner is one of those three.
@@ -33,7 +34,7 @@
 - A step counts as had once it's taken. Whoever passes, or is still to act when a round is called off, keeps their place in line.
 - Among members who have never had a step, it goes to whoever has gone longest without any step. If their last was in the same round, the one whose step came later goes first, and after that whoever joined first.
 - Whoever passes sits out the rest of that round. A step can't be passed if nobody else is free.
-- Everyone sees who passed, and whether a host did it. A host can still sway the turns by starting someone's break, removing them or calling a round off, which everyone sees too.
+- Everyone sees who passed, and whether a host did it. What else hosts have done to members is listed under Turns. Invitations, and newcomers who were turned away, aren't.
 - A member on a break is given no new steps, but keeps any that they hold, their place in line and their list of themes. A host can also start or end someone's break.
 - A round needs three members who aren't on a break. Hosts take turns like anyone else.
 - The likely turns assume one round a month, with nobody joining, passing or taking a break.

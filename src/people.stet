@@ -10,7 +10,7 @@ import server/members
 import server/password_reset
 import ./access
 import ./account_mail
-import ./person { Name, Person, Standing }
+import ./person { HostAction, Name, Person, Standing }
 import ./roles { Role }
 import ./state { database, State }
 
@@ -99,7 +99,7 @@ export mutation let_in(host: Staff, edit db: State, edit tx: Tx, id: Text) {
     :waiting => {}
   }
 
-  db.people.put(id, Person { ..saved, standing: :active, joined: tx.now })
+  save_openly(edit db, tx, id, Person { ..saved, standing: :active, joined: tx.now })
 }
 
 // The page doesn't ask before this, so it mustn't remove someone whom another host has just let in.
@@ -123,7 +123,7 @@ export mutation remove(host: Staff, edit db: State, edit tx: Tx, id: Text) {
 
   members.set_role(edit tx, id, Role.member.rank(), members.as_staff(host), database)
   members.disable(edit tx, id, members.as_staff(host), database)
-  db.people.put(id, Person { ..saved, standing: :removed })
+  save_openly(edit db, tx, id, Person { ..saved, standing: :removed })
 }
 
 export mutation set_role(host: Staff, edit db: State, edit tx: Tx, id: Text, role: Role) {
@@ -146,7 +146,17 @@ export mutation set_role(host: Staff, edit db: State, edit tx: Tx, id: Text, rol
 // This is for a member who has gone quiet, and would otherwise stay at the front of every line.
 export mutation set_break(_: Staff, edit db: State, edit tx: Tx, id: Text, is_on_break: Bool) {
   access.check_host(db, tx.user_id)
-  db.people.put(id, find_member(db, id).with_break(is_on_break))
+  save_openly(edit db, tx, id, find_member(db, id).with_break(is_on_break))
+}
+
+// Saves a member's new standing, and puts it on the record that everyone sees beside the turns.
+fn save_openly(edit db: State, tx: Tx, id: Str, changed: Person) {
+  (was, now) = (find(db, id).standing, changed.standing)
+  db.people.put(id, changed)
+  if was != now {
+    done = HostAction { by: tx.user_id, member: id, was, now, at: tx.now }
+    db.host_actions.insert(db.host_actions.size() + 1, done)
+  }
 }
 
 fn find(db: State, id: Str) -> Person {

@@ -31,6 +31,7 @@ pub type Query =
   | my_turns
   | coming_turns
   | past_turns
+  | host_actions
 
 pub fn secret_changes_no_reply(
   db: State,
@@ -62,6 +63,7 @@ pub fn secret_changes_no_reply(
     :my_turns => agree(db, other, it => turns.mine(user, it, now))
     :coming_turns => agree(db, other, it => turns.coming(user, it, now))
     :past_turns => agree(db, other, it => turns.past(user, it))
+    :host_actions => agree(db, other, it => turns.by_hosts(user, it))
   }
 }
 

@@ -5,6 +5,7 @@ import server/backend { Now, User }
 import ../share/step { Step }
 import ./access
 import ./history
+import ./person { HostAction }
 import ./rotation { Cast }
 import ./round { Round }
 import ./state { State }
@@ -31,6 +32,11 @@ pub data LastTurns {
 }
 
 pub LastTurns is fields.Fields
+
+// Something that a host did to a member, such as "Ann started Bo's break".
+pub data ListedAction { number: Int, what: Text, at: Moment }
+
+pub ListedAction is fields.Fields
 
 const months_shown = 12
 
@@ -68,6 +74,24 @@ export query past(user: User, db: State) -> List<LastTurns> {
       pick: db.rounds.get(writer.picked)?.month,
     }
   })
+}
+
+// The newest comes first.
+export query by_hosts(user: User, db: State) -> List<ListedAction> {
+  _ = access.member(db, user)
+  db.host_actions.all().reversed().map(row => {
+    ListedAction { number: row.key(), what: describe(db, row.value()), at: row.value().at }
+  })
+}
+
+fn describe(db: State, done: HostAction) -> Text {
+  (host, member) = (db.name_of(done.by), db.name_of(done.member))
+  match (done.was, done.now) {
+    (_, :on_break) => "{host} started {member}'s break"
+    (:on_break, :active) => "{host} ended {member}'s break"
+    (_, :active) => "{host} let {member} in"
+    else => "{host} removed {member}"
+  }
 }
 
 fn next_turn(open: Round?, coming: [(YearMonth, Cast)], id: Str, step: Step) -> When {

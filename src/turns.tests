@@ -127,3 +127,17 @@ test "everyone sees that a host kept a member out of a round, even once the brea
     expect tab.is_visible("Host started ann's break") and tab.is_visible("Host ended ann's break")
   })
 }
+
+test "the record has what hosts did to members, newest first, and nothing else" with test_tabs {
+  play(() => {
+    (host, ann, _) = (signed_in("host"), joined("ann"), newcomer("mal"))
+    ann_id = id_of(host, "ann")
+    host.send(Server.people.turn_away(id_of(host, "mal")))
+    host.send(Server.people.set_break(ann_id, false))
+    ann.send(Server.account.set_break(true))
+    host.send(Server.people.remove(ann_id))
+    host.send(Server.people.let_in(ann_id))
+    expect signed_in("ann").open_tab("/turns").texts(css(".by-hosts td:first-child"))
+      == ["Host let ann in", "Host removed ann", "Host let ann in"]
+  })
+}

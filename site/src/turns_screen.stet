@@ -1,8 +1,9 @@
 // The whole circle's likely turns, and the past ones that they follow from.
 import avatar { Avatar }
+import locale
 import time { YearMonth }
 import extra/data_table
-import ../../src/turns { Coming, LastTurns }
+import ../../src/turns { Coming, ListedAction, LastTurns }
 import ./layout { Shell }
 import ./my_turns { MyTurns }
 import ./words { month_and_year }
@@ -11,6 +12,7 @@ view TurnsScreen() at "/turns" in Shell {
   live mine = await Server.turns.mine()
   live coming = await Server.turns.coming()
   live past = await Server.turns.past()
+  live by_hosts = await Server.turns.by_hosts()
 
   <title>"Turns"</title>
   <hgroup>
@@ -33,6 +35,13 @@ view TurnsScreen() at "/turns" in Shell {
       <p>"Anyone who has never had a step is at the front of its line."</p>
     </hgroup>
     <PastTable members={@past}/>
+  </section>
+  <section>
+    <hgroup>
+      <h2>"What hosts have changed"</h2>
+      <p>"Each of these can move someone's turn, and none can be taken off this list."</p>
+    </hgroup>
+    <ActionTable actions={@by_hosts}/>
   </section>
 }
 
@@ -84,6 +93,21 @@ view PastTable(members: List<LastTurns>) {
           if member.is_on_break { <span class="badge">"On a break"</span> }
         </span>
       }
+    }
+  </data_table.Table>
+  if @table.page_count > 1 { <data_table.Footer table={@table}/> }
+}
+
+view ActionTable(actions: List<ListedAction>) {
+  live columns = [
+    data_table.column("what", "What", sortable: false, cell_class: "wrap"),
+    data_table.column("at", "When", sortable: false),
+  ]
+  live table = data_table.table(actions, listed => "{listed.number}", @columns)
+
+  <data_table.Table class="by-hosts" table={@table} label="Changes by hosts" empty="Nothing yet.">
+    view cell(listed, field) {
+      if field == "what" { "{listed.what}" } else { "{locale.date_time(listed.at)}" }
     }
   </data_table.Table>
   if @table.page_count > 1 { <data_table.Footer table={@table}/> }
