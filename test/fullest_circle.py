@@ -1,0 +1,44 @@
+#!/usr/bin/env python3
+# Fills twelve members' lists and a notebook to their limits, with the themes that take longest to
+# compare, and checks that the offerer can still open their notebook quickly, and offer from it.
+import pathlib, re, time
+from built_server import Client, password, running, signed_in, wait_for
+
+
+# Matching spells this one character out as eighteen.
+def theme(number):
+    return "\ufdfa" * 35 + f"{number:05}"
+
+
+def invited(name, earlier_invitations):
+    host.send("people/invite", name=name, email=f"{name}@example.com")
+    codes = lambda: re.findall(r"/reset#([\w.-]+)", pathlib.Path(log).read_text())[earlier_invitations:]
+    Client().send("reset/set_password", code=wait_for("an invitation", codes)[0], password=password)
+    return signed_in(name)
+
+
+# A query should take milliseconds, so this leaves room for a slow machine.
+def quickly(query, **arguments):
+    began = time.monotonic()
+    reply = host.send(query, **arguments)
+    seconds = time.monotonic() - began
+    print(f"{query}: {seconds:.3f} s")
+    assert seconds < 3, f"{query} took {seconds:.1f} s"
+    return reply
+
+
+with running() as log:
+    host = signed_in("host")
+    members = [host] + [invited(f"writer{number}", number) for number in range(11)]
+    for number, member in enumerate(members):
+        member.send("themes/add", typed=",".join(theme(number * 50 + i) for i in range(50)))
+
+    cards = [{"text": f"Idea {n}", "themes": [theme(1000 + n * 6 + i) for i in range(6)]} for n in range(100)]
+    cards[99]["themes"][5] = theme(599)
+    for card in cards:
+        host.send("notebook/add", card=card)
+
+    host.send("hosting/start", month=host.send("rounds/next")["months"][0])
+    assert [listed["clashes"] for listed in quickly("notebook/list")] == [[theme(599)]] + [[]] * 99
+    host.expect(400, "won't write", "steps/offer", number=1, cards=cards[95:], note="")
+    host.send("steps/offer", number=1, cards=cards[:5], note="")
