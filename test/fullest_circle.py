@@ -1,6 +1,6 @@
 #!/usr/bin/env python3
 # Fills twelve members' lists and a notebook to their limits, with the themes that take longest to
-# compare, and checks that the offerer can still open their notebook quickly, and offer from it.
+# compare, and checks that every query is still quick, and that the offerer can still offer.
 import pathlib, re, time
 from built_server import Client, password, running, signed_in, wait_for
 
@@ -27,6 +27,16 @@ def quickly(query, **arguments):
     return reply
 
 
+def try_every_query():
+    for query in """
+        account/me archive/list archive/this_month notebook/list people/list rounds/latest rounds/next
+        themes/known themes/mine turns/by_hosts turns/coming turns/mine turns/past
+    """.split():
+        quickly(query)
+    for query in ["rounds/one", "stories/list"]:
+        quickly(query, number=1)
+
+
 with running() as log:
     host = signed_in("host")
     members = [host] + [invited(f"writer{number}", number) for number in range(11)]
@@ -39,6 +49,10 @@ with running() as log:
         host.send("notebook/add", card=card)
 
     host.send("hosting/start", month=host.send("rounds/next")["months"][0])
-    assert [listed["clashes"] for listed in quickly("notebook/list")] == [[theme(599)]] + [[]] * 99
+    try_every_query()
+    assert [listed["clashes"] for listed in host.send("notebook/list")] == [[theme(599)]] + [[]] * 99
     host.expect(400, "won't write", "steps/offer", number=1, cards=cards[95:], note="")
     host.send("steps/offer", number=1, cards=cards[:5], note="")
+    try_every_query()
+    host.send("hosting/call_off", number=1, due="cut")
+    try_every_query()
