@@ -6,7 +6,7 @@ import ./access { Member }
 import ./history
 import ./prompt { Card, Prompt }
 import ./state { State }
-import ./theme { Theme }
+import ./theme { Theme, ThemeSet }
 
 const max_ideas = 100
 
@@ -18,8 +18,8 @@ pub data ListedIdea { idea: Idea, clashes: List<Theme> }
 // The newest comes first.
 export query list(user: User, db: State) -> List<ListedIdea> {
   newest_first = ideas_of(db, access.member(db, user)).reversed()
-  round = history.open_round(db)
-  newest_first.map(idea => ListedIdea { idea, clashes: round?.clashes(idea.card.tidied()) else [] })
+  ruled_out = ThemeSet.of(history.open_round(db)?.ruled_out else [])
+  newest_first.map(idea => ListedIdea { idea, clashes: idea.card.tidied().clashes(ruled_out) })
 }
 
 export mutation add(user: User, edit db: State, edit tx: Tx, card: Card) -> Text {

@@ -1,7 +1,7 @@
 // A prompt, as it's kept in a notebook and offered in a round.
 import calls
 import unicode
-import ./theme { Theme }
+import ./theme { Theme, ThemeSet }
 
 pub type PromptText = Text
   where not it.is_blank() and it.char_count() <= 280, "Write a prompt of up to 280 characters."
@@ -34,6 +34,11 @@ pub fn Card.tidied(self) -> Prompt {
 // Whether the prompt has every tag that the card was sent with.
 pub spec fn Prompt.has_tags_of(self, card: Card) -> Bool {
   every line in card.themes { theme.keeps_line(@themes, line) }
+}
+
+// Returns the tags that rule it out.
+pub fn Prompt.clashes(self, ruled_out: ThemeSet) -> List<Theme> {
+  @themes.filter(tag => ruled_out.has(tag))
 }
 
 // Two prompts are the same if their words are, whatever their tags.

@@ -4,7 +4,7 @@ import time { YearMonth }
 import ../share/step { Step }
 import ./prompt { Prompt }
 import ./rotation { Cast }
-import ./theme { Theme }
+import ./theme { Theme, ThemeSet }
 
 // A few words to the circle from whoever took a step. It may be empty.
 pub type Note = Text where it.char_count() <= 500, "Keep the note to 500 characters."
@@ -69,11 +69,6 @@ pub fn Round.involved(self) -> List<Text> {
 
 pub fn Round.winner(self) -> Prompt? { (try @offer).prompts[(try @pick).winner] }
 
-// Returns the prompt's tags that rule it out of this round.
-pub fn Round.clashes(self, prompt: Prompt) -> List<Theme> {
-  prompt.themes.filter(tag => theme.is_among(tag, @ruled_out))
-}
-
 pub fn Round.with_offer(self, prompts: List<Prompt>, note: Note, at: Moment) -> Round {
   // The brief's main promise, in words that share no code with `clashes`.
   claim if succeeds {
@@ -94,8 +89,9 @@ pub fn Round.with_offer(self, prompts: List<Prompt>, note: Note, at: Moment) -> 
 
   if prompts.size != 5 { fail calls.invalid("Offer exactly five prompts.") }
   if has_repeats(prompts) { fail calls.invalid("Offer five different prompts.") }
-  if prompts.first_where(prompt => not @clashes(prompt).is_empty()) is some(barred) {
-    tags = @clashes(barred).join(", ")
+  ruled_out = ThemeSet.of(@ruled_out)
+  if prompts.first_where(prompt => not prompt.clashes(ruled_out).is_empty()) is some(barred) {
+    tags = barred.clashes(ruled_out).join(", ")
     fail calls.invalid("“{barred.text}” has a theme that someone won't write: {tags}.")
   }
 

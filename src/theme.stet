@@ -157,7 +157,17 @@ pub fn is_same(a: Str, b: Str) -> Bool {
   key(a) == key(b)
 }
 
-pub fn is_among(theme: Str, themes: [Theme]) -> Bool { themes.any(other => is_same(theme, other)) }
+// Themes to look others up in. A key is slow to make, so each is made just once.
+pub type ThemeSet { keys: Set<Text> }
+
+pub fn ThemeSet.of(themes: [Theme]) -> ThemeSet {
+  claim every wanted: Theme { result.has(wanted) == has_key(themes, key_of(wanted)) }
+
+  ThemeSet { keys: Set.of(themes.map(it => key(it))) }
+}
+
+// Whether it has the theme, in some spelling.
+pub fn ThemeSet.has(self, theme: Str) -> Bool { @keys.has(key(theme)) }
 
 // Keeps the first spelling of each theme. A line can have any number, so they aren't compared in
 // pairs.

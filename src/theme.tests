@@ -1,3 +1,5 @@
+pub fn is_among(theme: Str, themes: [Theme]) -> Bool { themes.any(other => is_same(theme, other)) }
+
 test "themes match whatever their capitals, accents, spaces and punctuation" {
   expect is_same("non-con", each("Non-Con", "noncon", " non  con ", "non–con", "ＮＯＮＣＯＮ"))
   expect is_same("non-con", each("non\u{a0}con", "non\u{200b}con"))
