@@ -130,3 +130,13 @@ test "a cut that's sent again after a crash or a failing disk is saved once" {
     expect c.board().kept == [1, 2, 3] and c.board().due == :pick
   })
 }
+
+test "a theme that's an emoji rules out a prompt, whatever the punctuation round it" {
+  play(() => {
+    c = circle()
+    c.di.send(Server.themes.add("🕷!!"))
+    c.start()
+    expect c.ann.send(Server.steps.offer(1, five_with("🕷"), "")) fails e
+      and e.message.ends_with("won't write: 🕷.")
+  })
+}
