@@ -14,6 +14,24 @@ test "different themes don't match, even if one is part of the other or has no l
   expect not is_same("死", "愛")
 }
 
+test "punctuation and spaces round a theme never stop it from matching, in any script" {
+  set_time_limit(2m)
+  characters = List.filled_by(0x20000, code => code).filter_map(code => Char.of(u32(code)))
+  themes = characters.map(c => "{c}").filter(it => is_more_than_punctuation(it))
+  expect themes.size > 80_000
+  (before, after) = each(("", "!!"), ("#", "."), ("“", "” "), ("~", "~"), ("¡", "…"), ("「", "」"))
+  expect themes.filter(theme => not is_same(theme, "{before}{theme}{after}")) == []
+}
+
+// It's folded first, since a few letters and symbols are just ways to write an apostrophe or a
+// dash.
+fn is_more_than_punctuation(theme: Str) -> Bool {
+  fold(theme).chars.any(c => {
+    kind = unicode.category(c).label[0]
+    not unicode.is_default_ignorable(c) and (kind is 'L' | 'N' or (kind == 'S' and c > '~'))
+  })
+}
+
 // Without this, a theme in ASCII might not match its own spelling with a curly quote or a dash.
 test "ASCII is split and folded as all other text is" (codes: List<u8>) {
   drawn = codes.map(code => "{Char(code % 128)}").join("")
