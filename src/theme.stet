@@ -122,7 +122,20 @@ fn key(theme: Str) -> Text {
     only_letters_are_left(folded.bytes)
   }
 
-  if letters.is_empty() { visible } else { letters }  // A theme may be just an emoji.
+  if not letters.is_empty() { return letters }
+
+  // A theme may be just an emoji, or even just punctuation.
+  symbols = without(visible, is_punctuation)
+  if symbols.is_empty() { visible } else { symbols }
+}
+
+// People use ASCII's symbols as punctuation too, as in "~🕷~".
+fn is_punctuation(c: Char) -> Bool {
+  if c <= '~' {
+    unicode.is_punctuation_or_symbol(c)
+  } else {
+    unicode.category(c).label.starts_with("P")
+  }
 }
 
 // The search's folding drops accents, but doesn't know every alphabet's capitals.
