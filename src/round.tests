@@ -44,6 +44,14 @@ test "an offer has five different prompts" {
     and e.message == "Offer five different prompts."
 }
 
+test "a prompt isn't made different by spaces that the page doesn't show" {
+  var prompts = five_prompts()
+  prompts[0].text = "Snowed in"
+  prompts[1].text = "Snowed  in"
+  expect march().with_offer(prompts, "", first_of_march()) fails e
+    and e.message == "Offer five different prompts."
+}
+
 test "one ruled-out tag on one prompt stops an offer, however it's spelled" {
   expect march().with_offer(five_prompts("noncon"), "", first_of_march()) fails e
     and e.message == "“E” has a theme that someone won't write: noncon."
