@@ -45,5 +45,11 @@ pub fn Prompt.clashes(self, ruled_out: ThemeSet) -> List<Theme> {
 pub fn Prompt.is_same(self, other: Prompt) -> Bool {
   claim if @text == other.text { result }
 
-  unicode.name_key(@text) == unicode.name_key(other.text)
+  wording(@text) == wording(other.text)
+}
+
+// Leaves out capitals, and whatever a page wouldn't show, such as a second space.
+fn wording(text: Str) -> Text {
+  visible = unicode.split_where(text, unicode.is_default_ignorable).join("")
+  unicode.name_key(unicode.words(visible).join(" "))
 }
