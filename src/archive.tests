@@ -5,7 +5,8 @@ import ./hosting
 import ./main { play }
 import ./notebook
 import ./round { Position }
-import ./scene { circle }
+import ./scene { circle, five_cards }
+import ./steps
 
 with scenarios, test_tabs
 
@@ -63,5 +64,17 @@ test "a member saves a prompt that lost, for their own turn" {
     expect not tab.is_visible("Save Snowed in to my notebook")
     tab.click("Save Sworn in to my notebook")
     expect c.di.send(Server.notebook.list()).map(it => Text(it.idea.card.text)) == ["Sworn in"]
+  })
+}
+
+test "the offerer gets a prompt back from a round that was called off" {
+  play(() => {
+    c = circle()
+    for card in five_cards() { _ = c.ann.send(Server.notebook.add(card)) }
+    c.start()
+    c.ann.send(Server.steps.offer(1, five_cards(), ""))
+    c.host.send(Server.hosting.call_off(1, :cut))
+    c.ann.open_tab("/").click("Save Sworn in to my notebook")
+    expect c.ann.send(Server.notebook.list()).map(it => it.idea.card) == [five_cards()[4]]
   })
 }
