@@ -78,3 +78,30 @@ test "the offerer gets a prompt back from a round that was called off" {
     expect c.ann.send(Server.notebook.list()).map(it => it.idea.card) == [five_cards()[4]]
   })
 }
+
+test "a prompt can be saved just when it can no longer win, however far its round got" {
+  play(() => {
+    c = circle()
+    c.start()
+    (taken, is_called_off) = (each(1, 2, 3), each(false, true))
+    c.ann.send(Server.steps.offer(1, five_cards(), ""))
+    if taken >= 2 { c.bo.send(Server.steps.cut(1, [0, 2, 4], "")) }
+    if taken == 3 { c.cy.send(Server.steps.pick(1, 2, "")) }
+    var still_in: List<Int> = match taken {
+      1 => [0, 1, 2, 3, 4]
+      2 => [0, 2, 4]
+      else => [2]
+    }
+
+    if is_called_off and c.board().due is some(due) {
+      c.host.send(Server.hosting.call_off(1, due))
+      still_in.clear()
+    }
+
+    tab = c.di.open_tab("/archive/1")
+    for position, card in five_cards() {
+      expect tab.count("Save {card.text} to my notebook")
+        == if still_in.has(position) { 0 } else { 1 }
+    }
+  })
+}
