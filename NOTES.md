@@ -50,7 +50,7 @@
 - A theme has up to 40 characters, once it's tidied. The limits count the themes that are left after the dropping. If one would be broken, nothing is saved, the message names it, and what was typed stays.
 - A prompt has up to 280 characters and one to six themes. A list has up to 50 themes, and a notebook up to 100 prompts.
 - Two prompts are the same if they differ only in their tags, their capitals, the gaps between their words or characters that don't show. A notebook can't have the same one twice either.
-- Prompts that are offered leave the notebook. Any member can copy one that lost into their own.
+- Prompts that are offered leave the notebook. Any member can copy one into their own once it has lost, or its round has been called off.
 
 ### People, stories and mail
 - Someone who is invited is in the circle once they've chosen a password, if whoever last invited them is still a host. Anyone else waits for a host to let them in.

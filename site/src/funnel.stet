@@ -119,8 +119,9 @@ fn left_after(board: Board, step: Step) -> List<Position> {
   }
 }
 
-// Whether the step after `step` has been taken, and left this prompt behind.
+// Whether this prompt got no further than `step`, since the next step left it behind or was called
+// off.
 fn is_dropped(board: Board, step: Step, position: Position) -> Bool {
   left = left_after(board, following(step) else return false)
-  not left.is_empty() and not left.has(position)
+  (board.is_called_off or not left.is_empty()) and not left.has(position)
 }
