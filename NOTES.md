@@ -1,5 +1,10 @@
 # Notes
 
+## Open questions
+1. **Should it be possible to work out whose a theme is by comparing rounds?** Each round shows the merged list, so when one member joins or leaves, the difference is theirs, in a circle of any size. A host can bring that about: start a round, call it off, remove Bo and start another. That shows each theme that only Bo listed. The circle sees the removal, and the page warns members. Keeping a removed member's themes for some months would stop the host, but would rule out prompts for someone who has gone.
+2. **Should a short removal count?** A host can remove a member, start a round and let them back in, and that round ignores their list. Removing them also lets a host pass their step without waiting three days. Both show under Turns, and nothing prevents them. The answer to the first question could protect the list too, and the three days could apply to everyone.
+3. **Should pen names be unique?** Today a member can take another's name, even a host's. The turns, the stories and the record of what hosts have done all go by today's names, so they can then mislead. Hosts can tell people apart by address. Refusing a name that's in use would also tell someone who asks to join which names the circle has.
+
 ## Rules that always hold
 
 ### Who may see and do what
@@ -8,7 +13,7 @@
 - **A member** sees every round, the stories, who is in the circle and the likely turns. They change only their own name, themes, notebook and stories, and they can take a break.
 - **A host** is a member who also starts and calls off rounds, lets people in, removes them and makes other hosts. Only a member can be made a host, a host who is removed is no longer one, and no host can demote or remove themselves. Only hosts see email addresses.
 - Nobody comes into the circle but on the word of someone who is a host at that moment.
-- Nobody else sees my list of themes or my notebook, not even a host. The circle sees all the lists merged, with no names or counts, though in a small circle people may still guess.
+- Nobody else sees my list of themes or my notebook, not even a host. The circle sees all the lists merged, with no names or counts, though people may still guess in a small circle, or compare rounds as the first question says.
 
 ### Rounds
 - Only a host starts a round or calls it off.

@@ -77,7 +77,7 @@ pub fn own_turn(db: State, member: Member, number: Int, step: Step) -> Round {
 const patience = 72h
 
 // Returns why the member may not pass this step on, or none if they may. The board asks this too,
-// so the page offers only what the server would allow.
+// to decide whether to draw the button. The call still fails if nobody is free to take the step.
 pub fn pass_refusal(db: State, member: Member, saved: Round, step: Step, now: Moment) -> Str? {
   // Nobody who is still in the circle loses a step against their will in its first three days.
   claim if result is none
