@@ -32,7 +32,7 @@ pub fn check_host(db: State, id: Str) {
   if not db.is_in_circle(id) { fail calls.forbidden("You aren't in the circle.") }
 }
 
-// This is for someone other than the caller.
+// Whether someone other than the caller is a host, as of this change.
 pub fn is_host(db: State, tx: Tx, id: Str) -> Bool {
   db.is_in_circle(id) and tx.members.get(id) is some(account) and roles.is_host(account.role)
 }

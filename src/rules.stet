@@ -28,7 +28,7 @@ table may_change_own_standing(was: Standing?, now: Standing?) -> Bool {
   _               | _               => was == now
 }
 
-// An invitation is its sender's word, so it's worth no more than that is when it's accepted.
+// An invitation only counts if its sender is still a host when it's accepted.
 pub fn hosts_vouch_for_arrivals(before: State, after: State, tx: Tx) -> Bool {
   after.people.all_changes(before.people, (id, was, _) => {
     if before.is_in_circle(id) or not after.is_in_circle(id) { return true }

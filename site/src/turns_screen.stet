@@ -3,7 +3,7 @@ import avatar { Avatar }
 import locale
 import time { YearMonth }
 import extra/data_table
-import ../../src/turns { Coming, ListedAction, LastTurns }
+import ../../src/turns { Coming, LastTurns, ListedAction }
 import ./layout { Shell }
 import ./my_turns { MyTurns }
 import ./words { month_and_year }
