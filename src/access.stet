@@ -159,7 +159,19 @@ pub fn everyones_themes(db: State) -> List<Theme> {
     if db.is_in_circle(list.owner) { lists.has(list) }
   }
 
+  prove every list in lists {
+    if list.read(private_rows.read_as(list.owner)) is some(kept) {
+      every avoided in kept.themes { themes.has(avoided) }
+    }
+  }
+
   once_each = Set.of(themes).into_list().sorted()
   prove every avoided in themes { once_each.has(avoided) }
+  prove every avoided in once_each {
+    any list in lists {
+      list.read(private_rows.read_as(list.owner)) is some(kept) and kept.themes.has(avoided)
+    }
+  }
+
   once_each
 }
