@@ -235,3 +235,24 @@ test "a prompt's field makes the same themes of a line as a list does" (line: Li
     expect tags.size == listed.size and tags.all(tag => theme.is_among(tag, listed))
   })
 }
+
+test "a trademark sign doesn't get a theme past a list" with scenarios, test_tabs {
+  play(() => {
+    c = circle()
+    c.ann.send(Server.themes.add("trauma, gore"))
+    c.bo.send(Server.themes.add("Angst™"))
+    c.start()
+    for tag in ["Trauma™", "trauma℠", "angst", "ⓖⓞⓡⓔ"] {
+      expect c.ann.send(Server.steps.offer(1, five_with(tag), "")) fails e
+        and e.message.contains("won't write")
+      _ = c.ann.send(Server.notebook.add(tagged("About {tag}", tag)))
+    }
+
+    _ = c.ann.send(Server.notebook.add(tagged("Low tide", "traumatic")))
+    expect c.ann.open_tab("/").texts(css(".desk .danger"))
+      == ["ⓖⓞⓡⓔ", "angst", "trauma℠", "trauma™"].map(tag => "Ruled out this round: {tag}")
+    c.ann.send(Server.steps.offer(1, five_with("traumatic"), ""))
+    c.ann.send(Server.themes.add("Trauma™"))
+    expect c.ann.send(Server.themes.mine()) == ["gore", "trauma"]
+  })
+}
