@@ -32,6 +32,34 @@ fn is_more_than_punctuation(theme: Str) -> Bool {
   })
 }
 
+test "no sign counts beside a word, unless it stands for letters or digits" {
+  characters = List.filled_by(0x20000, code => code).filter_map(code => Char.of(u32(code)))
+  signs = characters.filter(c => unicode.category(c).label[0] is 'P' | 'S')
+  expect signs.size > 8_000
+  misread = signs.filter(sign => {
+    meant = if sign is '™' | '℠' { Text("") } else { letters_for(sign) }
+    not is_same("grief{sign}", "grief{meant}")
+      or not is_same("{sign}gr{sign}ief", "{meant}gr{meant}ief")
+      or is_same("grief{sign}", "grief") != meant.is_empty()
+  })
+
+  expect misread == []
+}
+
+// How Unicode spells the sign out, or "" if that has no letter or digit. The two Japanese voicing
+// marks are part of the letter before them.
+fn letters_for(sign: Char) -> Text {
+  spelled = unicode.nfkc("{sign}")
+  if sign is '゛' | '゜' { return spelled }
+  if spelled.chars.any(c => unicode.category(c).label[0] is 'L' | 'N') { spelled } else { "" }
+}
+
+test "a trademark sign is punctuation, so it only counts in a theme that has nothing else" {
+  sign = each("™", "℠", "™\u{fe0f}")
+  expect is_same("🕷{sign}", "🕷") and is_same(" {sign} ", sign)
+  expect not is_same(sign, each("tm", "sm", "!", "™℠"))
+}
+
 // Without this, a theme in ASCII might not match its own spelling with a curly quote or a dash.
 test "ASCII is split and folded as all other text is" (codes: List<u8>) {
   drawn = codes.map(code => "{Char(code % 128)}").join("")
