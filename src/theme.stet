@@ -129,17 +129,35 @@ fn key(theme: Str) -> Text {
   if symbols.is_empty() { visible } else { symbols }
 }
 
-// People use ASCII's symbols as punctuation too, as in "~🕷~".
+// People use ASCII's symbols and the trademark signs as punctuation too, as in "~🕷~" and "🕷™".
 fn is_punctuation(c: Char) -> Bool {
   if c <= '~' {
     unicode.is_punctuation_or_symbol(c)
   } else {
-    unicode.category(c).label.starts_with("P")
+    is_trademark_sign(c) or unicode.category(c).label.starts_with("P")
   }
 }
 
+fn is_trademark_sign(c: Char) -> Bool { c is '™' | '℠' }
+
 // The search's folding drops accents, but doesn't know every alphabet's capitals.
-fn fold(theme: Str) -> Text { text_search.fold(unicode.fold_full(unicode.nfkc(theme))) }
+fn fold(theme: Str) -> Text { text_search.fold(unicode.fold_full(spell_out(theme))) }
+
+// Turns a sign that stands for letters, such as ⓖ, into those letters. NFKC would also turn ™ into
+// "TM", and a musical note into a head and a stem that would count as a letter.
+fn spell_out(theme: Str) -> Text {
+  var spelled = "", pending = ""
+  for c in theme.chars {
+    if is_trademark_sign(c) or c is '\u{1d15e}'..='\u{1d164}' | '\u{1d1bb}'..='\u{1d1c0}' {
+      spelled += "{unicode.nfkc(pending)}{c}"
+      pending.clear()
+    } else {
+      pending.push_char(c)
+    }
+  }
+
+  spelled + unicode.nfkc(pending)
+}
 
 fn is_unseen(c: Char) -> Bool { c.is_space() or unicode.is_default_ignorable(c) }
 

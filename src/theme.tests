@@ -26,6 +26,7 @@ test "punctuation and spaces round a theme never stop it from matching, in any s
 // It's folded first, since a few letters and symbols are just ways to write an apostrophe or a
 // dash.
 fn is_more_than_punctuation(theme: Str) -> Bool {
+  if theme is "™" | "℠" { return false }
   fold(theme).chars.any(c => {
     kind = unicode.category(c).label[0]
     not unicode.is_default_ignorable(c) and (kind is 'L' | 'N' or (kind == 'S' and c > '~'))
