@@ -51,6 +51,7 @@
 ### Themes and prompts
 - Themes match whatever their capitals, spaces and punctuation, so "Non-con" rules out "noncon". Emoji and other symbols only count in a theme that has no letters or digits, and punctuation only in one that has nothing else. ™ and ℠ are punctuation, so "trauma" rules out "Trauma™". Different words for the same thing don't match, and the app relies on honest tags.
 - A comma separates themes wherever they're entered, and no other mark does. README.md lists the commas. Empty parts, repeats and parts that are already on the list are dropped quietly, and the first spelling on a list stays.
+- A list that was saved with two spellings that now match, such as "trauma" and "trauma™", keeps both, and each is removed by itself. A round shows them as one.
 - A line with no theme in it is refused. In a direct call, each of a prompt's tags is such a line.
 - A theme has up to 40 characters, once it's tidied. The limits count the themes that are left after the dropping. If one would be broken, nothing is saved, the message names it, and what was typed stays.
 - A prompt has up to 280 characters and one to six themes. A list has up to 50 themes, and a notebook up to 100 prompts.

@@ -226,7 +226,7 @@ test "only its owner changes a notebook" {
 }
 
 // Someone in it won't write non-con.
-fn circle_with(rounds: [Round]) -> State {
+pub fn circle_with(rounds: [Round]) -> State {
   var db = circle()
   avoid(edit db, "bo", "bo", "non-con")
   for i, round in rounds { db.rounds.put(i + 1, round) }

@@ -4,7 +4,7 @@ import server/backend { User }
 import ../share/common_themes
 import ./access
 import ./state { State }
-import ./theme { Theme }
+import ./theme { Theme, ThemeSet }
 
 const max_themes = 50
 
@@ -31,7 +31,10 @@ export mutation add(user: User, edit db: State, typed: Text) {
   spec before = (old db).themes_of(user.id)
 
   // The list keeps what it had, and gains every theme on the line and nothing else.
-  claim if succeeds { theme.has_all(db.themes_of(user.id), before) }
+  claim if succeeds {
+    every listed in before { db.themes_of(user.id).has(listed) }
+  }
+
   claim if succeeds { theme.keeps_line(db.themes_of(user.id), typed) }
   claim if succeeds {
     every kept in db.themes_of(user.id) { before.has(kept) or theme.parse(typed).has(kept) }
@@ -43,7 +46,8 @@ export mutation add(user: User, edit db: State, typed: Text) {
   }
 
   listed = access.own_themes(db, access.member(db, user))
-  themes = theme.without_repeats(listed + theme.parse(typed))
+  already = ThemeSet.of(listed)
+  themes = listed + theme.without_repeats(theme.parse(typed)).filter(it => not already.has(it))
   if themes.size > max_themes {
     fail calls.invalid("A list can have {max_themes} themes. Remove some to make room.")
   }
@@ -51,15 +55,29 @@ export mutation add(user: User, edit db: State, typed: Text) {
   db.save_themes(user.id, themes)
 }
 
+// A list that an earlier release saved may have both "trauma" and "trauma™". Its owner can remove
+// either and still be protected by the other.
 export mutation remove(user: User, edit db: State, removed: Theme) {
-  // Just that theme goes.
+  spec before = (old db).themes_of(user.id)
+
+  // Just that spelling goes, or if it isn't on the list, just that theme.
   claim if succeeds {
-    every listed in (old db).themes_of(user.id) {
-      db.themes_of(user.id).has(listed) == (theme.key_of(listed) != theme.key_of(removed))
+    every listed in before {
+      db.themes_of(user.id).has(listed)
+        == if before.has(removed) {
+          listed != removed
+        } else {
+          theme.key_of(listed) != theme.key_of(removed)
+        }
     }
   }
 
   var themes = access.own_themes(db, access.member(db, user))
-  themes.retain(kept => not theme.is_same(kept, removed))
+  if themes.has(removed) {
+    themes.retain(kept => kept != removed)
+  } else {
+    themes.retain(kept => not theme.is_same(kept, removed))
+  }
+
   db.save_themes(user.id, themes)
 }

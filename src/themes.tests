@@ -1,10 +1,15 @@
 import test_tabs { BrowserTab, css }
+import server/backend { fake_user }
+import server/saved_state { fake_tx }
 import server/scenarios
 import ./account { joined, signed_in }
 import ./hosting
 import ./main { play }
 import ./notebook { tagged, write_prompt }
+import ./round { Offer, Round, first_of_march, five_prompts, march }
+import ./rounds
 import ./scene { circle, five_cards, five_with, race }
+import ./state { circle_with }
 import ./steps
 
 fn add_line(tab: BrowserTab, line: Str) {
@@ -255,4 +260,35 @@ test "a trademark sign doesn't get a theme past a list" with scenarios, test_tab
     c.ann.send(Server.themes.add("Trauma™"))
     expect c.ann.send(Server.themes.mine()) == ["gore", "trauma"]
   })
+}
+
+test "a list that was saved with two spellings keeps each until it's removed" {
+  var db = circle_with([])
+  ann = fake_user("ann")
+  db.save_themes("ann", ["trauma", "trauma™"])
+  add(ann, edit db, "war, trauma℠")
+  expect mine(ann, db) == ["trauma", "trauma™", "war"]
+
+  (removed, left): (Theme, List<Theme>) =
+    each(("trauma", ["trauma™", "war"]), ("trauma™", ["trauma", "war"]), ("TRAUMA", ["war"]))
+
+  remove(ann, edit db, removed)
+  expect mine(ann, db) == left
+}
+
+test "a round whose saved offer has a tag that's now ruled out is shown, cut and picked" {
+  now = first_of_march()
+  offer = Offer { prompts: five_prompts("trauma™"), note: "", at: now }
+  before = circle_with([Round { ..march(), ruled_out: ["trauma"], offer }])
+  var cut = copy before, cutting = fake_tx("bo", now)
+  steps.cut(fake_user("bo"), edit cut, edit cutting, 1, [0, 1, 4], "")
+  saved_state.run_rules(before, cut, edit cutting)
+  var picked = copy cut, picking = fake_tx("cy", now)
+  steps.pick(fake_user("cy"), edit picked, edit picking, 1, 4, "")
+  saved_state.run_rules(cut, picked, edit picking)
+  expect cutting.broken_rule is none and picking.broken_rule is none
+
+  board = rounds.one(fake_user("ann"), picked, now, 1)
+  expect board.ruled_out == ["trauma"] and board.winner == 4
+  expect board.offered[4].themes == ["au", "trauma™"]
 }
