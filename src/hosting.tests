@@ -96,3 +96,24 @@ test "a round rules out the themes of all who were in the circle when it began"
     expect c.cy.open_tab("/").texts(css(".ruled-out .badge")) == ["non con", "zombies"]
   })
 }
+
+test "removing a member for a round neither drops their themes nor shows which they are"
+    with scenarios {
+  play(() => {
+    c = circle()
+    c.bo.send(Server.themes.add("miscarriage"))
+    c.cy.send(Server.themes.add("zombies, gore"))
+    c.start()
+    first = c.board().ruled_out
+    c.host.send(Server.hosting.call_off(1, :offer))
+    c.host.send(Server.people.remove(id_of(c.host, "bo")))
+    c.start()
+    expect first == ["gore", "miscarriage", "zombies"] and c.board().ruled_out == first
+    expect c.cast() == ["ann", "cy", "di"]
+
+    offer = Server.steps.offer(2, five_with("miscarriage"), "")
+    expect c.ann.send(offer) fails e and e.message.ends_with("won't write: miscarriage.")
+    c.host.send(Server.people.let_in(id_of(c.host, "bo")))
+    expect c.ann.send(offer) fails e and e.message.ends_with("won't write: miscarriage.")
+  })
+}
