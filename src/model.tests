@@ -33,6 +33,7 @@ type Action =
   | toggle_break(Who)
   | toggle_removal(Who)
   | toggle_theme(Who, Word)
+  | wait_ten_days
 
 data Taken { round: Int, step: Step, who: Who }
 
@@ -49,6 +50,8 @@ data Model {
   members: List<Who> = [:ann, :bo, :cy, :di, :ed],  // in the order that they were let in
   resting: Set<Who> = Set(),
   listed: Set<(Who, Word)> = Set(),
+  today: Int = 0,
+  last_removed: Map<Who, Int> = Map(),  // the day
   taken: List<Taken> = [],
   rounds: Int = 0,
   open: Open? = none,
@@ -68,7 +71,11 @@ fn Model.next_in_line(self, step: Step, busy: [Who]) -> Who? {
 fn Model.start(edit self) -> Bool {
   var cast = List<Who>()
   for step in Step.all { cast.push(@next_in_line(step, cast) else return false) }
-  ruled_out = Word.all.filter(word => @members.any(who => @listed.has((who, word))))
+  protected = Who.all.filter(who => {
+    @members.has(who) or (@last_removed.get(who) is some(day) and @today - day < 30)
+  })
+
+  ruled_out = Word.all.filter(word => protected.any(who => @listed.has((who, word))))
   @open = Open { cast, ruled_out }
   @rounds += 1
   true
@@ -112,10 +119,12 @@ data Both {
 }
 
 // A session lasts for 30 days, so everyone signs in again before then.
-fn Both.let_days_pass(edit self, days: Days) {
+fn Both.let_days_pass(edit self, days: Int) {
   move_clock(24h * days)
+  @model.today += days
+  if edit @model.open is some(round) { round.days_waited += days }
   @days_signed_in += days
-  if @days_signed_in < 25 { return }
+  if @days_signed_in < 20 { return }
   @days_signed_in = 0
   @host = signed_in("host")
   for who in @model.members { @clients[Int(who)] = signed_in(who.name) }
@@ -158,7 +167,6 @@ fn Both.act(edit self, action: Action) {
     :host_pass(step) => @pass(step, true)
     :host_pass_due(days) => if copy @model.open is some(round) {
       @let_days_pass(days)
-      @model.open = Open { ..round, days_waited: round.days_waited + days }
       @pass(Step.all[round.due], true)
     }
     :call_off => if @model.open.take() is some(round) {
@@ -170,6 +178,7 @@ fn Both.act(edit self, action: Action) {
     }
     :toggle_removal(who) => if @model.members.has(who) {
       @model.members.retain(other => other != who)
+      @model.last_removed[who] = @model.today
       _ = @model.resting.swap_remove(who)
       @host.send(Server.people.remove(@ids[Int(who)]))
     } else {
@@ -184,6 +193,7 @@ fn Both.act(edit self, action: Action) {
         @clients[Int(who)].send(Server.themes.remove(theme.Theme(word.tagged)))
       }
     }
+    :wait_ten_days => @let_days_pass(10)
   }
 }
 
@@ -209,15 +219,40 @@ type Actions = List<Action> where it.size <= 40
 test "the server agrees with a plain model of the circle" (first: Actions, second: Actions)
     with scenarios {
   set_time_limit(5m)
+
+  // Most actions need an open round, and show their effects as the next one begins.
+  next_round = [Action.play_out, Action.move_on(:cafe)]
+  compare_throughout([Action.move_on(:cafe)] + first + next_round + second + next_round)
+}
+
+type Absence = removed_or_back | ten_days | three_days
+type Absences = List<Absence> where it.size <= 12
+
+// A history that's drawn freely seldom has a list, its owner's removal and a month's wait.
+test "the server agrees with the model about a member who comes and goes" (absences: Absences)
+    with scenarios {
+  set_time_limit(5m)
+  var actions: List<Action> = [:toggle_theme(:ed, :cafe), :toggle_removal(:ed), :move_on(:cafe)]
+  for absence in absences + [:ten_days, :ten_days, :ten_days] {
+    meanwhile: Action = match absence {
+      :removed_or_back => :toggle_removal(:ed)
+      :ten_days => :wait_ten_days
+      :three_days => :host_pass_due(3)
+    }
+
+    actions.extend([meanwhile, :call_off, :move_on(:cafe)])
+  }
+
+  compare_throughout(actions)
+}
+
+fn compare_throughout(actions: [Action]) {
   play(() => {
     host = signed_in("host")
     host.send(Server.account.set_break(true))
     clients = Who.all.map(who => joined(who.name))
     var both = Both { ids: Who.all.map(who => id_of(host, who.name)), host, clients }
-
-    // Most actions need an open round, and show their effects as the next one begins.
-    next_round = [Action.play_out, Action.move_on(:cafe)]
-    for action in [Action.move_on(:cafe)] + first + next_round + second + next_round {
+    for action in actions {
       both.act(action)
       both.compare()
     }
