@@ -202,7 +202,7 @@ pub fn ThemeSet.has(self, theme: Str) -> Bool { @keys.has(key(theme)) }
 
 // Keeps the first spelling of each theme. A line can have any number, so they aren't compared in
 // pairs.
-pub fn without_repeats(themes: [Theme]) -> List<Theme> {
+fn without_repeats(themes: [Theme]) -> List<Theme> {
   claim has_all(result, themes)
   claim every theme in result { themes.has(theme) }
   claim result.size <= themes.size
@@ -218,6 +218,17 @@ pub fn without_repeats(themes: [Theme]) -> List<Theme> {
   }
 
   kept
+}
+
+// Adds the themes that aren't listed yet, and leaves those that are just as they're spelled.
+pub fn extended(listed: [Theme], added: [Theme]) -> List<Theme> {
+  claim every theme in listed { result.has(theme) }
+  claim has_all(result, added)
+  claim every theme in result { listed.has(theme) or added.has(theme) }
+  claim result.size <= listed.size + added.size
+
+  already = ThemeSet.of(listed)
+  listed + without_repeats(added).filter(theme => not already.has(theme))
 }
 
 // Returns each theme once. They're sorted, so their order doesn't tell whose they were.

@@ -4,7 +4,7 @@ import server/backend { User }
 import ../share/common_themes
 import ./access
 import ./state { State }
-import ./theme { Theme, ThemeSet }
+import ./theme { Theme }
 
 const max_themes = 50
 
@@ -46,8 +46,7 @@ export mutation add(user: User, edit db: State, typed: Text) {
   }
 
   listed = access.own_themes(db, access.member(db, user))
-  already = ThemeSet.of(listed)
-  themes = listed + theme.without_repeats(theme.parse(typed)).filter(it => not already.has(it))
+  themes = theme.extended(listed, theme.parse(typed))
   if themes.size > max_themes {
     fail calls.invalid("A list can have {max_themes} themes. Remove some to make room.")
   }
