@@ -1,9 +1,7 @@
 # Notes
 
 ## Open questions
-1. **Should it be possible to work out whose a theme is by comparing rounds?** Each round shows the merged list, so when one member joins or leaves, the difference is theirs, in a circle of any size. A host can bring that about: start a round, call it off, remove Bo and start another. That shows each theme that only Bo listed. The circle sees the removal, and the page warns members. Keeping a removed member's themes for some months would stop the host, but would rule out prompts for someone who has gone.
-2. **Should a short removal count?** A host can remove a member, start a round and let them back in, and that round ignores their list. Removing them also lets a host pass their step without waiting three days. Both show under Turns, and nothing prevents them. The answer to the first question could protect the list too, and the three days could apply to everyone.
-3. **Should pen names be unique?** Today a member can take another's name, even a host's. The turns, the stories and the record of what hosts have done all go by today's names, so they can then mislead. Hosts can tell people apart by address. Refusing a name that's in use would also tell someone who asks to join which names the circle has.
+1. **Should pen names be unique?** Today a member can take another's name, even a host's. The turns, the stories and the record of what hosts have done all go by today's names, so they can then mislead. Hosts can tell people apart by address. Refusing a name that's in use would also tell someone who asks to join which names the circle has.
 
 ## Rules that always hold
 
@@ -13,7 +11,7 @@
 - **A member** sees every round, the stories, who is in the circle and the likely turns. They change only their own name, themes, notebook and stories, and they can take a break.
 - **A host** is a member who also starts and calls off rounds, lets people in, removes them and makes other hosts. Only a member can be made a host, a host who is removed is no longer one, and no host can demote or remove themselves. Only hosts see email addresses.
 - Nobody comes into the circle but on the word of someone who is a host at that moment.
-- Nobody else sees my list of themes or my notebook, not even a host. The circle sees all the lists merged, with no names or counts, though people may still guess in a small circle, or compare rounds as the first question says.
+- Nobody else sees my list of themes or my notebook, not even a host. The circle sees all the lists merged, with no names or counts, though people may still guess in a small circle, or compare rounds as README.md says.
 
 ### Rounds
 - Only a host starts a round or calls it off.
@@ -25,7 +23,8 @@
 - Only the member whose step it is can take it. A host can't take it for them.
 - A member can pass their step, and it goes to the next in line. A host can pass for them once the round has waited three days for them, or at once if they've been removed.
 - Exactly five different prompts are offered, exactly three of those five are kept, and the winner is one of those three.
-- A prompt can't be offered if it's tagged with a theme that was on any member's list when the round began. Later changes to a list count from the next round.
+- A new round rules out the themes of everyone who is in the circle, or was removed less than 30 days (720 hours) before it, and no others. Nothing shows that a removed member's list is among them.
+- A prompt can't be offered if it's tagged with a theme that was on any of those lists when the round began. Later changes to a list count from the next round.
 - A step that has been taken is never changed, and a round is never erased.
 
 ### Themes
@@ -60,6 +59,7 @@
 
 ### People, stories and mail
 - Someone who is invited is in the circle once they've chosen a password, if whoever last invited them is still a host. Anyone else waits for a host to let them in.
-- Someone who is removed is signed out, and their list stops counting from the next round. Their past turns and stories stay, and a host can let them back in.
+- Someone who is removed is signed out and gets no steps. Their past turns and stories stay, and a host can let them back in.
+- A removed member's 30 days run from their latest removal, and the dialog that confirms it mentions them. A removal from before the record under Turns began counts as long ago.
 - Once a round has a winner, each member can link one story to it, at any time. A host can take a link down.
 - Members are mailed when a step is waiting for them, and when a winner is picked, unless they've turned that off.

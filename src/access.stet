@@ -134,31 +134,41 @@ pub fn own_idea(db: State, member: Member, id: Str) -> Prompt? {
   copy try own(member, stored)
 }
 
-// Returns the themes on the lists of everyone in the circle, whether or not they're on a break.
-// Only starting a round may call this, since to watch it change would show who had added what.
-pub fn everyones_themes(db: State) -> List<Theme> {
+// How long a removed member's list goes on counting. Without this, a host could remove someone just
+// to start a round that ignored their list.
+const grace = 720h
+
+// Returns the themes on the lists that count in a round which begins now. Only starting a round may
+// call this, since to watch it change would show who had added what.
+pub fn everyones_themes(db: State, now: Moment) -> List<Theme> {
   claim every (_, list) in db.avoided.entries() {
-    if db.people.row(list.owner)?.standing is some(:active | :on_break)
+    if has_list_that_counts(db, list.owner, now)
         and list.read(private_rows.read_as(list.owner)) is some(kept) {
       every avoided in kept.themes { result.has(avoided) }
     }
   }
 
-  // Nothing else is ruled out, such as a theme of someone who has been removed.
+  // Nothing else is ruled out, such as a theme of someone who was removed long ago.
   claim every avoided in result {
     any (_, list) in db.avoided.entries() {
-      db.people.row(list.owner)?.standing is some(:active | :on_break)
+      has_list_that_counts(db, list.owner, now)
         and list.read(private_rows.read_as(list.owner)) is some(kept)
         and kept.themes.has(avoided)
     }
   }
 
-  lists = db.avoided.all().values().filter(list => db.is_in_circle(list.owner))
+  removals = db.host_actions.all().values().filter(it => it.now is :removed and now < it.at + grace)
+  just_removed = Set.of(removals.map(it => it.member))
+  lists = db.avoided.all()
+    .values()
+    .filter(list => { db.is_in_circle(list.owner) or just_removed.has(list.owner) })
+
   themes = lists.flat_map(list => list.read(private_rows.read_as(list.owner))?.themes else [])
   prove every (_, list) in db.avoided.entries() {
-    if db.is_in_circle(list.owner) { lists.has(list) }
+    if has_list_that_counts(db, list.owner, now) { lists.has(list) }
   }
 
+  prove every list in lists { has_list_that_counts(db, list.owner, now) }
   prove every list in lists {
     if list.read(private_rows.read_as(list.owner)) is some(kept) {
       every avoided in kept.themes { themes.has(avoided) }
@@ -174,4 +184,12 @@ pub fn everyones_themes(db: State) -> List<Theme> {
   }
 
   once_each
+}
+
+// Whether they're in the circle, on a break or not, or were removed less than 30 days ago.
+spec fn has_list_that_counts(db: State, id: Text, now: Moment) -> Bool {
+  db.people.row(id)?.standing is some(:active | :on_break)
+    or any (_, done) in db.host_actions.entries() {
+      done.member == id and done.now is :removed and now < done.at + 720h
+    }
 }

@@ -1,5 +1,5 @@
 import test_tabs { css }
-import server/scenarios { becomes_true, wait }
+import server/scenarios { becomes_true, move_clock, wait }
 import ./account { joined, newcomer, signed_in }
 import ./main { play }
 import ./people { id_of }
@@ -81,7 +81,7 @@ test "a theme that's added as a round begins is either ruled out, or waits for t
   })
 }
 
-test "a round rules out the themes of all who were in the circle when it began"
+test "a round rules out the themes of all who were in the circle when it began, or had just left"
     with scenarios, test_tabs {
   play(() => {
     c = circle()
@@ -93,7 +93,7 @@ test "a round rules out the themes of all who were in the circle when it began"
     c.start()
     c.host.send(Server.themes.remove("zombies"))
     c.cy.send(Server.themes.add("gore"))
-    expect c.cy.open_tab("/").texts(css(".ruled-out .badge")) == ["non con", "zombies"]
+    expect c.cy.open_tab("/").texts(css(".ruled-out .badge")) == ["non con", "war", "zombies"]
   })
 }
 
@@ -115,5 +115,26 @@ test "removing a member for a round neither drops their themes nor shows which t
     expect c.ann.send(offer) fails e and e.message.ends_with("won't write: miscarriage.")
     c.host.send(Server.people.let_in(id_of(c.host, "bo")))
     expect c.ann.send(offer) fails e and e.message.ends_with("won't write: miscarriage.")
+  })
+}
+
+test "a removed member's list counts for 30 days from their latest removal" with scenarios {
+  play(() => {
+    c = circle()
+    bo = id_of(c.host, "bo")
+    c.bo.send(Server.themes.add("miscarriage"))
+    c.host.send(Server.people.remove(bo))
+    if each(false, true) {
+      move_clock(24h * 9)
+      c.host.send(Server.people.let_in(bo))
+      move_clock(24h * 10)
+      c.host.send(Server.people.remove(bo))
+    }
+
+    (waited, is_ruled_out) = each((720h - 1m, true), (720h, false))
+    move_clock(waited)
+    host = signed_in("host")
+    host.send(Server.hosting.start((host.send(Server.rounds.next()) else never).months[0]))
+    expect host.send(Server.rounds.latest())?.ruled_out.has("miscarriage") == is_ruled_out
   })
 }

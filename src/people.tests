@@ -56,6 +56,7 @@ test "a host invites someone, rests them, removes them and lets them back in"
 
     office.click("Manage ann")
     office.click("Remove from the circle")
+    expect office.has_text(css("dialog"), "Their list of themes goes on counting for 30 days.")
     office.click("Remove")
     expect office.texts(css("tbody .status")) == ["Removed", "Taking turns"]
     expect ann.send(Server.account.me()) fails e and e.kind is :signed_out

@@ -22,7 +22,7 @@ pub data Pick { winner: Position, note: Note, at: Moment }
 // `from` gave up the step. `by` is them too, unless a host did it for them.
 pub data Pass { step: Step, from: Text, by: Text, at: Moment }
 
-// `ruled_out` has the themes that were on the members' lists when the round began.
+// `ruled_out` has the themes that were on the lists that counted when the round began.
 pub data Round {
   month: YearMonth,
   began: Moment,

@@ -175,7 +175,11 @@ pub fn cast_is_fair(before: State, after: State) -> Bool {
 }
 
 pub fn has_everyones_themes(before: State, after: State) -> Bool {
-  all_new_rounds(before, after, (_, added) => access.everyones_themes(before) == added.ruled_out)
+  all_new_rounds(
+    before,
+    after,
+    (_, added) => access.everyones_themes(before, added.began) == added.ruled_out,
+  )
 }
 
 // ## A round that goes on

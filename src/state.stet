@@ -137,7 +137,7 @@ pub State is saved_state.Stored {
     proved require kept_cast
 
     kept_themes = tx.keeps_rule(
-      "a round rules out every member's themes",
+      "a round rules out every member's themes, until 30 days after they're removed",
       rules.has_everyones_themes(before, after),
     )
     proved require kept_themes

@@ -250,6 +250,25 @@ test "a host begins one round at a time, with the fair cast and everyone's theme
   expect breaks(rule, circle_with([]), "di", db => db.rounds.put(1, improper))
 }
 
+test "a removed member's list counts for 720 hours, and not at all if the removal has no date" {
+  (ago, counts) =
+    each<(Duration?, Bool)>((0ms, true), (720h - 1ms, true), (720h, false), (none, false))
+  var before = circle()
+  avoid(edit before, "ed", "ed", "non-con")
+  set_standing(edit before, "ed", :removed)
+  if ago is some(time) {
+    before.host_actions.put(1, HostAction {
+      ..by_di("ed", :active, :removed),
+      at: first_of_march() - time,
+    })
+  }
+
+  unprotected = Round { ..march(), ruled_out: [] }
+  (right, wrong) = if counts { (march(), unprotected) } else { (unprotected, march()) }
+  expect is_allowed(before, "di", db => db.rounds.put(1, right))
+  expect breaks("every member's themes", before, "di", db => db.rounds.put(1, wrong))
+}
+
 test "a month gets one winning prompt" {
   again = Round { ..march(), cast: Cast { offer: "di", cut: "cy", pick: "bo" } }
   april = Round { ..again, month: YearMonth { year: 2027, month: 4 } }

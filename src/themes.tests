@@ -23,6 +23,7 @@ test "a member adds themes, removes one and takes that back" with scenarios, tes
   play(() => {
     tab = joined("ann").open_tab("/themes")
     expect tab.is_visible("Your list is empty, so anything goes.")
+    expect tab.has_text(css("aside"), "your list stops counting 30 days after you're removed")
     for typed in ["Spiders ", "Non Con"] {
       tab.type("Theme", typed)
       tab.click("Add")

@@ -131,7 +131,7 @@ action make_host(account: Account) {
 action remove(account: Account) {
   skip if running
 
-  detail = "They'll be signed out. Their past turns and stories stay, and you can let them back in."
+  detail = "They'll be signed out. Their list of themes goes on counting for 30 days. Their past turns and stories stay, and you can let them back in."
   if await dialog.confirm(
     "Remove {account.name}?",
     detail,

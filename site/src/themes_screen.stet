@@ -30,7 +30,7 @@ view ThemesScreen() at "/themes" in Shell {
     <aside class="stack" style.--gap="0.75rem">
       <h2>"Only you see this list"</h2>
       <p class="muted">
-        "When a round begins, everyone's lists are merged into one, with no names on it. The app never says whose a theme is, even to a host. But if you join or leave between two rounds, people can compare them and work out which are yours."
+        "When a round begins, everyone's lists are merged into one, with no names on it. The app never says whose a theme is, even to a host. But people can compare rounds and work out which are yours, after you join, or when your list stops counting 30 days after you're removed."
       </p>
       <p class="muted">"A change counts from the next round, and not in one that's under way."</p>
       <QuickAdd
