@@ -98,3 +98,14 @@ test "a member changes their pen name, but not to a blank, and takes a break"
     expect not ann.send(Server.account.me()).is_on_break
   })
 }
+
+test "a member can't take another's pen name, and what they typed stays" with scenarios, test_tabs {
+  play(() => {
+    (_, cy) = (joined("Ann"), joined("cy"))
+    (tab, typed) = (cy.open_tab("/account"), each("Ann", " aNN "))
+    tab.type("Pen name", typed)
+    tab.click("Save name")
+    expect cy.send(Server.account.me()).name == "cy"
+    expect tab.is_visible("A member already has that name.") and tab.value("Pen name") == typed
+  })
+}
