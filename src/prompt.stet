@@ -49,7 +49,7 @@ pub fn Prompt.is_same(self, other: Prompt) -> Bool {
 }
 
 // Leaves out capitals, and whatever a page wouldn't show, such as a second space.
-fn wording(text: Str) -> Text {
+pub fn wording(text: Str) -> Text {
   visible = unicode.split_where(text, unicode.is_default_ignorable).join("")
   unicode.name_key(unicode.words(visible).join(" "))
 }

@@ -4,6 +4,7 @@ import server/saved_state { Tx }
 import ../share/step { Step }
 import ./access
 import ./history
+import ./names
 import ./person { Standing }
 import ./roles
 import ./rotation
@@ -98,6 +99,15 @@ pub fn only_own_details(before: State, after: State, tx: Tx) -> Bool {
     (id == tx.user_id or (later.name == earlier.name and later.wants_mail == earlier.wants_mail))
       and (later.joined == earlier.joined or not earlier.standing.is_in_circle())
       and later.standing is not :invited
+  })
+}
+
+// Members who shared a name before this was a rule may go on sharing it.
+pub fn names_stay_apart(before: State, after: State) -> Bool {
+  after.people.all_changes(before.people, (id, was, now) => {
+    later = now else return true
+    had_it = was is some(earlier) and names.is_member(before, id) and names.is_same(earlier.name, later.name)
+    had_it or not names.is_member(after, id) or not names.is_in_use(after, id, later.name)
   })
 }
 

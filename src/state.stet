@@ -84,6 +84,12 @@ pub State is saved_state.Stored {
     )
     proved require kept_details
 
+    kept_names = tx.keeps_rule(
+      "no two members, present or removed, come to share a name",
+      rules.names_stay_apart(before, after),
+    )
+    proved require kept_names
+
     kept_senders = tx.keeps_rule(
       "an invitation names whoever sent it",
       rules.invitations_are_signed(before, after, tx),

@@ -2,7 +2,7 @@
 // would notice if a rule were weakened or removed.
 import time { YearMonth }
 import ../share/step { Step }
-import ./person { Standing }
+import ./person { Name, Standing }
 import ./rotation { Cast }
 import ./round { Offer, Pass, finished, first_of_march, five_prompts, march, offered, shortlisted }
 
@@ -17,7 +17,8 @@ fn circle() -> State {
 }
 
 fn set_standing(edit db: State, id: Str, standing: Standing) {
-  db.people.put(id, Person { name: "Someone", standing, joined: Moment.epoch() })
+  name = db.people.get(id)?.name else Name(id)
+  db.people.put(id, Person { name, standing, joined: Moment.epoch() })
 }
 
 // Returns the first rule that's broken when `user_id` makes this edit, if any is. Di is the host.
@@ -105,8 +106,8 @@ test "a host who isn't in the circle can only arrive, as the first host does" {
   expect is_allowed(State {}, "di", db => set_standing(edit db, "di", :active))
 }
 
-fn rename(edit db: State, id: Str) {
-  _ = db.people.update(id, it => { it.name = "Inkwell" })
+fn rename(edit db: State, id: Str, name: Name = "Inkwell") {
+  _ = db.people.update(id, it => { it.name = name })
 }
 
 test "a member's name and mail are their own, their place is fixed, and they're never erased" {
@@ -121,6 +122,17 @@ test "a member's name and mail are their own, their place is fixed, and they're 
   expect breaks("their own", circle(), "ann", db => {
     _ = db.people.update("ann", it => { it.joined = it.joined - 1h })
   })
+}
+
+test "no two members, present or removed, come to share a name" {
+  var before = circle()
+  if each(false, true) { set_openly(edit before, "ann", :active, :removed) }
+  expect breaks("share a name", before, "cy", db => rename(edit db, "cy", name: " ANN"))
+  expect is_allowed(before, "cy", db => rename(edit db, "cy", name: each("CY", "mal")))
+
+  rename(edit before, "mal", name: "Ann")
+  expect breaks("share a name", before, "di", db => set_openly(edit db, "mal", :waiting, :active))
+  expect is_allowed(before, "di", db => set_standing(edit db, "mal", :removed))
 }
 
 fn by_di(member: Str, was: Standing, now: Standing) -> HostAction {

@@ -1,0 +1,31 @@
+// Pen names. They're compared as prompts are, and belong to members, present or removed.
+import ./prompt { wording }
+import ./state { State }
+
+pub fn is_same(a: Str, b: Str) -> Bool { wording(a) == wording(b) }
+
+// Whether a member other than `id` has the name.
+pub fn is_in_use(db: State, id: Str, name: Str) -> Bool {
+  claim result == any (other, person) in db.people.entries() {
+    other != id and is_member(db, other) and is_same(person.name, name)
+  }
+
+  db.people.all().to_list().any(((other, person)) => {
+    other != id and is_same(person.name, name) and is_member(db, other)
+  })
+}
+
+// Whether they're in the circle, or once were. A newcomer who is turned away is `removed` too.
+pub fn is_member(db: State, id: Str) -> Bool {
+  db.is_in_circle(id) or (db.people.get(id)?.standing == some(:removed) and has_a_past(db, id))
+}
+
+// A member's removal is on the record, unless it's older than that. Then all that tells them from a
+// newcomer is what they left behind.
+pub fn has_a_past(db: State, id: Str) -> Bool {
+  db.host_actions.all().values().any(done => done.member == id)
+    or db.rounds.all().values().any(round => round.involved().has(id))
+    or db.stories.all().keys().any(((_, author)) => author == id)
+    or db.avoided.has(id)
+    or db.ideas.count_under(id) > 0
+}
