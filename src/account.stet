@@ -3,6 +3,7 @@ import calls { Edit }
 import server/backend { Password, Session, User }
 import ./access
 import ./account_mail
+import ./names
 import ./person { Name, Person }
 import ./state { database, State }
 
@@ -25,6 +26,9 @@ export query me(user: User, db: State) -> Me {
 export mutation rename(user: User, edit db: State, name: Edit<Name>) -> Name {
   saved = own_row(db, access.member(db, user))
   new_name = name.over(saved.name)
+
+  // Two members may have shared a name since before that was refused.
+  if not names.is_same(new_name, saved.name) { names.check_is_free(db, user.id, new_name) }
   db.people.put(user.id, Person { ..saved, name: new_name })
   new_name
 }

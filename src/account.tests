@@ -1,10 +1,13 @@
 // Scenes get their users from `joined`, `signed_in` and `join_by_form`, and from people.tests.
+import calls { Edit }
 import test_tabs { BrowserTab, open_tab }
 import server/scenarios {
   Checkpoint, Reply, TestClient, anonymous, as_user, becomes_true, checkpoint, last_as_reply,
 }
 import ./main { play }
 import ./people { id_of }
+import ./person { Name }
+import ./scene { race }
 
 // `Server.FILE.NAME(…)` makes the call that the page would. A client's `send` sends it and returns
 // the result, or fails as it would on the page. `post_call` returns the whole reply.
@@ -107,5 +110,43 @@ test "a member can't take another's pen name, and what they typed stays" with sc
     tab.click("Save name")
     expect cy.send(Server.account.me()).name == "cy"
     expect tab.is_visible("A member already has that name.") and tab.value("Pen name") == typed
+  })
+}
+
+pub fn rename_to(member: TestClient, name: Name) {
+  _ = member.send(Server.account.rename(Edit.of(name_of(member), name)))
+}
+
+pub fn name_of(member: TestClient) -> Name { member.send(Server.account.me()).name }
+
+test "a name stays a member's own while they're removed, and is free once they change it"
+    with scenarios {
+  play(() => {
+    (host, ann, cy) = (signed_in("host"), joined("Ann"), joined("cy"))
+    rename_to(ann, "ANN")
+    host.send(Server.people.remove(id_of(host, "Ann")))
+    expect rename_to(cy, "Ann") fails e and e.message == "A member already has that name."
+
+    host.send(Server.people.let_in(id_of(host, "Ann")))
+    back = signed_in("Ann")
+    expect name_of(back) == "ANN"
+    rename_to(back, "Annie")
+    rename_to(cy, "Ann")
+    expect name_of(cy) == "Ann"
+  })
+}
+
+test "of two members who ask for a name at once, one gets it and the other is told why"
+    with scenarios {
+  play(() => {
+    (bo, cy) = (joined("bo"), joined("cy"))
+    replies = race(
+      bo.new_call(Server.account.rename(Edit.of(Name("bo"), "Robin"))),
+      cy.new_call(Server.account.rename(Edit.of(Name("cy"), "Robin"))),
+    )
+
+    saved = replies.find_where(reply => reply.status() == 200) else panic("neither was saved")
+    expect replies[1 - saved].contains("A member already has that name.")
+    expect (name_of(bo), name_of(cy)) == if saved == 0 { ("Robin", "cy") } else { ("bo", "Robin") }
   })
 }

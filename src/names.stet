@@ -1,4 +1,5 @@
 // Pen names. They're compared as prompts are, and belong to members, present or removed.
+import calls
 import ./prompt { wording }
 import ./state { State }
 
@@ -13,6 +14,10 @@ pub fn is_in_use(db: State, id: Str, name: Str) -> Bool {
   db.people.all().to_list().any(((other, person)) => {
     other != id and is_same(person.name, name) and is_member(db, other)
   })
+}
+
+pub fn check_is_free(db: State, id: Str, name: Str, field: Str? = none) {
+  if is_in_use(db, id, name) { fail calls.invalid("A member already has that name.", field) }
 }
 
 // Whether they're in the circle, or once were. A newcomer who is turned away is `removed` too.

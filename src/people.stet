@@ -4,12 +4,14 @@
 // Nothing here sets a password or an address, since whoever can do that can sign in as anyone, and
 // read what's private to them. People choose their own passwords, by a link that's mailed to them.
 import calls
+import error
 import fields
 import server/backend { After, Staff, Tx }
 import server/members
 import server/password_reset
 import ./access
 import ./account_mail
+import ./names
 import ./person { HostAction, Name, Person, Standing }
 import ./roles { Role }
 import ./state { database, State }
@@ -70,7 +72,12 @@ data Invitation { name: Name, email: Text }
 Invitation is backend.Change {
   fn save(self, host: Staff, edit db: State, edit tx: Tx) {
     access.check_host(db, tx.user_id)
-    invitee = password_reset.invite(edit tx, @email, members.as_staff(host), database)
+    invitee = password_reset.invite(edit tx, @email, members.as_staff(host), database) catch e {
+      if e.client_code() != "taken" { fail e }
+      fail error.conflict("That email address already has an account.", code: "taken")
+    }
+
+    names.check_is_free(db, invitee.id, @name, field: "name")
     if db.people.get(invitee.id) is some(saved) and saved.standing is not :invited {
       panic("an address that has joined can't be invited")
     }

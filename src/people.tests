@@ -1,5 +1,5 @@
 import test_tabs { css, open_tab }
-import server/scenarios { TestClient, anonymous, becomes_true, checkpoint }
+import server/scenarios { TestClient, anonymous, becomes_true, checkpoint, wait }
 import ./account { join_by_form, joined, mailed_code, newcomer, signed_in }
 import ./main { play }
 import ./people
@@ -134,10 +134,44 @@ test "inviting an address that has joined changes nothing" with scenarios {
     (host, _, _, _) = (signed_in("host"), joined("ann"), newcomer("mal"), invited("bo"))
     before = host.send(Server.people.list())
     for name in ["ann", "mal", "bo"] {
-      expect host.post_call(Server.people.invite("Someone", "{name}@example.com")).status() == 409
+      reply = host.post_call(Server.people.invite("Someone", "{name}@example.com"))
+      expect reply.status() == 409 and reply.contains("That email address already has an account.")
     }
 
     expect host.send(Server.people.list()) == before
+  })
+}
+
+test "an invitation for a name or an address that's taken says which, and sends nothing"
+    with scenarios, test_tabs {
+  play(() => {
+    (host, _) = (signed_in("host"), joined("Ann"))
+    (office, before, since) =
+      (host.open_tab("/people"), host.send(Server.people.list()), checkpoint())
+    (name, email, reason) = each(
+      ("ann", "guest@example.com", "A member already has that name."),
+      ("Wren", "Ann@example.com", "That email address already has an account."),
+    )
+
+    office.type("Their pen name", name)
+    office.type("Their email", email)
+    office.click("Send invitation")
+    expect office.is_visible(reason)
+    expect office.value("Their pen name") == name and office.value("Their email") == email
+    wait(1m)
+    expect since.outgoing_calls("MAIL").is_empty() and host.send(Server.people.list()) == before
+  })
+}
+
+test "an invitation's link still works after a second one is refused for its name" with scenarios {
+  play(() => {
+    (host, since) = (signed_in("host"), checkpoint())
+    host.send(Server.people.invite("Wren", "wren@example.com"))
+    code = mailed_code("wren", since)
+    expect host.send(Server.people.invite("host", "wren@example.com")) fails e
+      and e.kind is :invalid
+    anonymous().send(Server.reset.set_password(code, "a-password"))
+    expect account_of(host, "wren").name == "Wren"
   })
 }
 
