@@ -19,14 +19,15 @@ pub fn joined(name: Str) -> TestClient {
 }
 
 // Returns someone who has asked to join, and hasn't been let in.
-pub fn newcomer(name: Str) -> TestClient {
+pub fn newcomer(name: Str, pen_name: Str? = none) -> TestClient {
   since = checkpoint()
-  _ = post_join(name, none)
-  as_user(name).with_login(post_join(name, mailed_code(name, since)))
+  _ = post_join(name, none, pen_name)
+  as_user(name).with_login(post_join(name, mailed_code(name, since), pen_name))
 }
 
-fn post_join(name: Str, code: Text?) -> Reply {
-  anonymous().post_call(Server.account.join(name, "{name}@example.com", "a-password", code))
+fn post_join(name: Str, code: Text?, pen_name: Str? = none) -> Reply {
+  anonymous()
+    .post_call(Server.account.join(pen_name else name, "{name}@example.com", "a-password", code))
 }
 
 // Returns the code in the newest mail to them, which starts with that or with a link that ends in

@@ -1,5 +1,6 @@
 // Pen names. They're compared as prompts are, and belong to members, present or removed.
 import calls
+import ./person { Name }
 import ./prompt { wording }
 import ./state { State }
 
@@ -18,6 +19,22 @@ pub fn is_in_use(db: State, id: Str, name: Str) -> Bool {
 
 pub fn check_is_free(db: State, id: Str, name: Str, field: Str? = none) {
   if is_in_use(db, id, name) { fail calls.invalid("A member already has that name.", field) }
+}
+
+// The name that someone has once they come into the circle. A member who comes back keeps theirs.
+pub fn on_arrival(db: State, id: Str, name: Name) -> Name {
+  claim is_member(db, id) or not is_in_use(db, id, result)
+  claim if is_member(db, id) or not is_in_use(db, id, name) { result == name }
+
+  if is_member(db, id) or not is_in_use(db, id, name) { return name }
+  var number = 2
+  while is_in_use(db, id, numbered(name, number)) { number += 1 }
+  numbered(name, number)
+}
+
+fn numbered(name: Name, number: Int) -> Name {
+  ending: Text = " {number}"
+  Name("{name.first_chars(40 - ending.size)}{ending}")
 }
 
 // Whether they're in the circle, or once were. A newcomer who is turned away is `removed` too.

@@ -26,7 +26,8 @@ pub fn add_first_host() {
     Role.host.rank(),
     (draft, host) => {
       if not roles.is_host(draft.tx.role) { panic("the new host makes this change") }
-      first = Person { name: "Host", standing: :active, joined: draft.tx.now }
+      name = names.on_arrival(draft.state, host.id, "Host")
+      first = Person { name, standing: :active, joined: draft.tx.now }
       draft.state.people.insert(host.id, first)
     },
   )
@@ -106,7 +107,9 @@ export mutation let_in(host: Staff, edit db: State, edit tx: Tx, id: Text) {
     :waiting => {}
   }
 
-  save_openly(edit db, tx, id, Person { ..saved, standing: :active, joined: tx.now })
+  name = names.on_arrival(db, id, saved.name)
+  save_openly(edit db, tx, id, Person { ..saved, name, standing: :active, joined: tx.now })
+  prove names.is_member(old db, id) or not names.is_in_use(db, id, db.name_of(id))
 }
 
 // The page doesn't ask before this, so it mustn't remove someone whom another host has just let in.
@@ -114,6 +117,7 @@ export mutation turn_away(host: Staff, edit db: State, edit tx: Tx, id: Text) {
   access.check_host(db, tx.user_id)
   saved = find(db, id)
   if saved.standing is not :waiting { fail calls.invalid("{saved.name} is no longer waiting.") }
+  if names.has_a_past(db, id) { panic("a newcomer has never been in the circle") }
   members.disable(edit tx, id, members.as_staff(host), database)
   db.people.put(id, Person { ..saved, standing: :removed })
 }
@@ -158,6 +162,12 @@ export mutation set_break(_: Staff, edit db: State, edit tx: Tx, id: Text, is_on
 
 // Saves a member's new standing, and puts it on the record that everyone sees beside the turns.
 fn save_openly(edit db: State, tx: Tx, id: Str, changed: Person) {
+  claim if succeeds {
+    every other: Text {
+      other == id or names.is_member(db, other) == names.is_member(old db, other)
+    }
+  }
+
   (was, now) = (find(db, id).standing, changed.standing)
   db.people.put(id, changed)
   if was != now {

@@ -3,6 +3,7 @@ import server/backend { Password, Session, Tx }
 import server/backend_password_reset
 import ./access
 import ./account_mail
+import ./names
 import ./person { Person, Standing }
 import ./state { database, State }
 
@@ -24,6 +25,8 @@ fn accept_invitation(edit db: State, tx: Tx, id: Str) {
   if db.people.get(id) is some(saved) and saved.standing is :invited {
     is_vouched_for = saved.invited_by is some(sender) and access.is_host(db, tx, sender)
     standing = if is_vouched_for { Standing.active } else { Standing.waiting }
-    db.people.put(id, Person { ..saved, standing, joined: tx.now })
+    name = if is_vouched_for { names.on_arrival(db, id, saved.name) } else { copy saved.name }
+    db.people.put(id, Person { ..saved, name, standing, joined: tx.now })
+    prove if is_vouched_for { not names.is_in_use(db, id, db.name_of(id)) }
   }
 }

@@ -90,13 +90,16 @@ pub fn removal_ends_a_role(before: State, after: State, tx: Tx) -> Bool {
   })
 }
 
-// An invitation can be corrected or withdrawn. After that, old rounds may name the person.
+// An invitation can be corrected or withdrawn. After that, old rounds may name the person. Letting
+// someone in only changes their name by adding the number that makes it free.
 pub fn only_own_details(before: State, after: State, tx: Tx) -> Bool {
   after.people.all_changes(before.people, (id, was, now) => {
     earlier = was else return true
     if earlier.standing is :invited { return true }
     later = now else return false
-    (id == tx.user_id or (later.name == earlier.name and later.wants_mail == earlier.wants_mail))
+    is_arriving = not before.is_in_circle(id) and after.is_in_circle(id)
+    name = if is_arriving { names.on_arrival(before, id, earlier.name) } else { copy earlier.name }
+    (id == tx.user_id or (later.name == name and later.wants_mail == earlier.wants_mail))
       and (later.joined == earlier.joined or not earlier.standing.is_in_circle())
       and later.standing is not :invited
   })
@@ -106,7 +109,9 @@ pub fn only_own_details(before: State, after: State, tx: Tx) -> Bool {
 pub fn names_stay_apart(before: State, after: State) -> Bool {
   after.people.all_changes(before.people, (id, was, now) => {
     later = now else return true
-    had_it = was is some(earlier) and names.is_member(before, id) and names.is_same(earlier.name, later.name)
+    had_it = was is some(earlier)
+      and names.is_member(before, id)
+      and names.is_same(earlier.name, later.name)
     had_it or not names.is_member(after, id) or not names.is_in_use(after, id, later.name)
   })
 }

@@ -131,8 +131,27 @@ test "no two members, present or removed, come to share a name" {
   expect is_allowed(before, "cy", db => rename(edit db, "cy", name: each("CY", "mal")))
 
   rename(edit before, "mal", name: "Ann")
-  expect breaks("share a name", before, "di", db => set_openly(edit db, "mal", :waiting, :active))
   expect is_allowed(before, "di", db => set_standing(edit db, "mal", :removed))
+
+  // This is how the host in ADMIN_EMAIL arrives.
+  before.people.remove("di")
+  expect breaks("share a name", before, "di", db => {
+    set_standing(edit db, "di", :active)
+    rename(edit db, "di", name: "Ann")
+  })
+}
+
+test "a host who lets someone in adds the lowest free number to a name in use, and does no more" {
+  var before = circle()
+  (asked, right) = each<(Name, Name)>(("Ann", "Ann 2"), ("Wren", "Wren"))
+  given = Name(asked + each("", " 2", " 3", "well"))
+  rename(edit before, "mal", name: asked)
+  rule = broken_rule(before, "di", first_of_march(), db => {
+    set_openly(edit db, "mal", :waiting, :active)
+    rename(edit db, "mal", name: given)
+  })
+
+  expect if given == right { rule is none } else { rule?.contains("their own") == true }
 }
 
 fn by_di(member: Str, was: Standing, now: Standing) -> HostAction {
