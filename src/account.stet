@@ -24,6 +24,13 @@ export query me(user: User, db: State) -> Me {
 }
 
 export mutation rename(user: User, edit db: State, name: Edit<Name>) -> Name {
+  // A member is only refused a name that's another's, and that they don't already share.
+  claim if (old db).is_in_circle(user.id)
+      and (old db).people.row(user.id) is some(was)
+      and name.over(was.name) returns wanted {
+    succeeds == (names.is_same(wanted, was.name) or not names.is_in_use(old db, user.id, wanted))
+  }
+
   saved = own_row(db, access.member(db, user))
   new_name = name.over(saved.name)
 

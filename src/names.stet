@@ -46,7 +46,9 @@ pub fn is_member(db: State, id: Str) -> Bool {
 // newcomer is what they left behind.
 pub fn has_a_past(db: State, id: Str) -> Bool {
   db.host_actions.all().values().any(done => done.member == id)
-    or db.rounds.all().values().any(round => round.involved().has(id))
+    or db.rounds.all()
+      .values()
+      .any(round => round.involved().has(id) or round.passes.any(pass => pass.by == id))
     or db.stories.all().keys().any(((_, author)) => author == id)
     or db.avoided.has(id)
     or db.ideas.count_under(id) > 0

@@ -105,14 +105,16 @@ pub fn only_own_details(before: State, after: State, tx: Tx) -> Bool {
   })
 }
 
-// Members who shared a name before this was a rule may go on sharing it.
+// Whoever is removed still counts as a member. Two who shared a name before this was a rule may go
+// on sharing it.
 pub fn names_stay_apart(before: State, after: State) -> Bool {
   after.people.all_changes(before.people, (id, was, now) => {
-    later = now else return true
+    if not names.is_member(after, id) { return not before.is_in_circle(id) }
+    later = now else return false
     had_it = was is some(earlier)
       and names.is_member(before, id)
       and names.is_same(earlier.name, later.name)
-    had_it or not names.is_member(after, id) or not names.is_in_use(after, id, later.name)
+    had_it or not names.is_in_use(after, id, later.name)
   })
 }
 
