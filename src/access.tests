@@ -4,6 +4,7 @@ import server/access_test { Customer }
 import server/scenarios { TestClient, anonymous, checkpoint }
 import server/two_worlds
 import ./account { joined, mailed_code, newcomer, signed_in }
+import ./person { Name }
 import ./main { play }
 import ./notebook { tagged }
 import ./people { id_of }
@@ -103,6 +104,32 @@ test "nobody can tell that a theme has been listed until a round begins" with sc
     },
     except: ["POST /_calls/hosting/start"],
   )
+}
+
+test "nobody outside the circle can tell which names it has" with scenarios {
+  set_time_limit(5m)
+  two_worlds.run(play, worlds => {
+    (c, asker) = (circle_with_a_winner(), newcomer("early", pen_name: "Wren"))
+    c.host.send(Server.people.remove(id_of(c.host, "di")))
+    since = checkpoint()
+    c.host.send(Server.people.invite("Wren", "guest@example.com"))
+    _ = worlds.secretly_either(
+      owner: c.ann,
+      outsiders: [asker, c.di, anonymous()],
+      () => c.ann.post_call(Server.account.rename(Edit.of(Name("ann"), "Wren"))),
+      () => c.ann.post_call(Server.account.rename(Edit.of(Name("ann"), "Lark"))),
+    )
+
+    _ = newcomer("late", pen_name: "Wren")
+    for outsider in [copy asker, copy c.di, anonymous()] {
+      _ = outsider.post_call(Server.account.rename(Edit.of(Name("Wren"), "Lark")))
+      _ = outsider.post_call(Server.people.invite("Wren", "wren@example.com"))
+      try_other_writes(outsider, id_of(c.host, "ann"), "no idea")
+    }
+
+    anonymous().send(Server.reset.set_password(mailed_code("guest", since), "a-password"))
+    c.host.send(Server.people.turn_away(id_of(c.host, "late")))
+  })
 }
 
 // Everyone has a story, and Mal is waiting to be let in.

@@ -1,5 +1,5 @@
-// Proves that no query tells a member anything about another's list of themes or notebook. Nothing
-// calls this code. Add a case for each new query.
+// Proves that no query tells a member anything about another's list of themes or notebook, or tells
+// an outsider anything at all. Nothing calls this code. Add a case for each new query.
 import server/backend { Now, User }
 import server/private_rows { Private }
 import ./account
@@ -48,7 +48,24 @@ pub fn secret_changes_no_reply(
   // A proof can't follow a walk of a table that has changed, so access.tests tries this one.
   if query is :notebook and secret is :idea(_, _) { return proof_only(true) }
 
-  other = with_secret(copy db, owner, secret)
+  agree_on(db, with_secret(copy db, owner, secret), user, now, query)
+}
+
+// Someone who isn't in a circle can't tell it from any other, and so can't learn its names.
+pub fn outsider_learns_nothing(
+  db: State,
+  other: State,
+  user: User,
+  now: Now,
+  query: Query,
+) -> ProofOnly<Bool> fails nothing {
+  claim result
+
+  if db.is_in_circle(user.id) or other.is_in_circle(user.id) { return proof_only(true) }
+  agree_on(db, other, user, now, query)
+}
+
+fn agree_on(db: State, other: State, user: User, now: Now, query: Query) -> ProofOnly<Bool> {
   match query {
     :me => agree(db, other, it => account.me(user, it))
     :archive => agree(db, other, it => archive.list(user, it))
