@@ -154,6 +154,15 @@ test "a host who lets someone in adds the lowest free number to a name in use, a
   expect if given == right { rule is none } else { rule?.contains("their own") == true }
 }
 
+test "members who already share a name are refused nothing for it" {
+  var before = circle()
+  rename(edit before, "cy", name: "ann")
+  expect is_allowed(before, "cy", db => set_standing(edit db, "cy", :on_break))
+  expect is_allowed(before, "cy", db => rename(edit db, "cy", name: each("ANN", "Inkwell")))
+  set_openly(edit before, "cy", :active, :removed)
+  expect is_allowed(before, "di", db => set_openly(edit db, "cy", :removed, :active))
+}
+
 fn by_di(member: Str, was: Standing, now: Standing) -> HostAction {
   HostAction { by: "di", member, was, now, at: first_of_march() }
 }
