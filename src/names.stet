@@ -17,8 +17,8 @@ pub fn is_in_use(db: State, id: Str, name: Str) -> Bool {
   })
 }
 
-pub fn check_is_free(db: State, id: Str, name: Str, field: Str? = none) {
-  if is_in_use(db, id, name) { fail calls.invalid("A member already has that name.", field) }
+pub fn check_is_free(db: State, id: Str, name: Str) {
+  if is_in_use(db, id, name) { fail calls.invalid("A member already has that name.") }
 }
 
 // The name that someone has once they come into the circle. A member who comes back keeps theirs.

@@ -78,7 +78,7 @@ Invitation is backend.Change {
       fail error.conflict("That email address already has an account.", code: "taken")
     }
 
-    names.check_is_free(db, invitee.id, @name, field: "name")
+    names.check_is_free(db, invitee.id, @name)
     if db.people.get(invitee.id) is some(saved) and saved.standing is not :invited {
       panic("an address that has joined can't be invited")
     }
