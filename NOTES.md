@@ -1,7 +1,7 @@
 # Notes
 
 ## Open questions
-1. **Should pen names be unique?** Today a member can take another's name, even a host's. The turns, the stories and the record of what hosts have done all go by today's names, so they can then mislead. Hosts can tell people apart by address. Refusing a name that's in use would also tell someone who asks to join which names the circle has.
+1. **Should a name stay in use if nothing shows that its owner was ever a member?** Someone who was removed before the record under Turns began is saved just like a newcomer who was turned away. They count as a member if a round names them, or they have a story, a list or a notebook. Otherwise their name is free, and they get a number if it's been taken when they come back. The other choice would also reserve the names of everyone who was turned away by an earlier release.
 
 ## Rules that always hold
 
@@ -12,6 +12,10 @@
 - **A host** is a member who also starts and calls off rounds, lets people in, removes them and makes other hosts. Only a member can be made a host, a host who is removed is no longer one, and no host can demote or remove themselves. Only hosts see email addresses.
 - Nobody comes into the circle but on the word of someone who is a host at that moment.
 - Nobody else sees my list of themes or my notebook, not even a host. The circle sees all the lists merged, with no names or counts, though people may still guess in a small circle, or compare rounds as README.md says.
+
+### Pen names
+- No change leaves two members, present or removed, sharing a name that they didn't share before.
+- Nobody outside the circle can find out which names it has. So asking to join is never refused for the name, and goes just as it would with a free one.
 
 ### Rounds
 - Only a host starts a round or calls it off.
@@ -56,6 +60,13 @@
 - A prompt has up to 280 characters and one to six themes. A list has up to 50 themes, and a notebook up to 100 prompts.
 - Two prompts are the same if they differ only in their tags, their capitals, the gaps between their words or characters that don't show. A notebook can't have the same one twice either.
 - Prompts that are offered leave the notebook. Any member can copy one into their own once it has lost, or its round has been called off.
+
+### Pen names
+- A name is in use if another member, present or removed, has it. Names are compared as prompts are. Being invited, asking to join or being turned away reserves nothing.
+- Renaming yourself to a name in use, or inviting someone under one, is refused with "A member already has that name." Nothing is saved or mailed, and what was typed stays.
+- Inviting an address that's taken is refused with "That email address already has an account.", whatever the name.
+- Whoever first comes into the circle with a name in use, by any way, gets a space and the lowest number from 2 that makes it free. The name's end is cut to keep it to 40 characters. A member who is let back in keeps their name.
+- Members who already share a name keep it until one of them changes it. Either can still change its capitals or gaps.
 
 ### People, stories and mail
 - Someone who is invited is in the circle once they've chosen a password, if whoever last invited them is still a host. Anyone else waits for a host to let them in.
