@@ -91,6 +91,11 @@ pub fn Round.with_offer(self, prompts: List<Prompt>, note: Note, at: Moment) -> 
   if has_repeats(prompts) { fail calls.invalid("Offer five different prompts.") }
   ruled_out = ThemeSet.of(@ruled_out)
   if prompts.first_where(prompt => not prompt.clashes(ruled_out).is_empty()) is some(barred) {
+    prove any tag in barred.themes { ruled_out.has(tag) }
+    prove any tag in barred.themes {
+      any avoided in @ruled_out { theme.key_of(tag) == theme.key_of(avoided) }
+    }
+
     tags = barred.clashes(ruled_out).join(", ")
     fail calls.invalid("“{barred.text}” has a theme that someone won't write: {tags}.")
   }

@@ -74,8 +74,12 @@ export mutation remove(user: User, edit db: State, removed: Theme) {
   var themes = access.own_themes(db, access.member(db, user))
   if themes.has(removed) {
     themes.retain(kept => kept != removed)
+    prove every listed in before { themes.has(listed) == (listed != removed) }
   } else {
     themes.retain(kept => not theme.is_same(kept, removed))
+    prove every listed in before {
+      themes.has(listed) == (theme.key_of(listed) != theme.key_of(removed))
+    }
   }
 
   db.save_themes(user.id, themes)
