@@ -10,9 +10,9 @@ import ./rotation { Cast }
 import ./round { Round }
 import ./state { State }
 
-// When the member will next have a step. It's `now` if they hold it in the round that's open, and
-// `unknown` if they're on a break or the circle is too small.
-pub type When = now | likely(YearMonth) | unknown
+// When the member will next have a step, or why they aren't in line for it. It's `now` if they hold
+// it in the round that's open.
+pub type When = now | likely(YearMonth) | on_break | too_few
 
 pub data NextTurn { key step: Step, when: When }
 
@@ -43,7 +43,7 @@ const months_shown = 12
 export query mine(user: User, db: State, now: Now) -> List<NextTurn> {
   member = access.member(db, user)
   (open, coming) = (history.open_round(db), forecast(db, now))
-  Step.all.map(step => NextTurn { step, when: next_turn(open, coming, member.id, step) })
+  Step.all.map(step => NextTurn { step, when: next_turn(db, open, coming, member.id, step) })
 }
 
 export query coming(user: User, db: State, now: Now) -> List<Coming> {
@@ -94,12 +94,13 @@ fn describe(db: State, done: HostAction) -> Text {
   }
 }
 
-fn next_turn(open: Round?, coming: [(YearMonth, Cast)], id: Str, step: Step) -> When {
+fn next_turn(db: State, open: Round?, coming: [(YearMonth, Cast)], id: Str, step: Step) -> When {
   if open is some(round) and round.cast.holder(step) == id and not round.is_taken(step) {
     return :now
   }
 
-  (month, _) = coming.first_where(((_, cast)) => cast.holder(step) == id) else return :unknown
+  if db.people.get(id)?.standing == some(:on_break) { return :on_break }
+  (month, _) = coming.first_where(((_, cast)) => cast.holder(step) == id) else return :too_few
   :likely(month)
 }
 

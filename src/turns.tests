@@ -83,6 +83,22 @@ test "a circle that's too small has no forecast" with test_tabs {
   })
 }
 
+fn reasons(tab: BrowserTab) -> List<Text> { tab.texts(css(".my-turns dd + dd")) }
+
+test "a member who isn't in line is told which reason applies" with test_tabs {
+  play(() => {
+    c = circle()
+    expect reasons(c.host.open_tab("/")) == List.filled(3, Text("You're on a break"))
+
+    c.start()
+    for member in [copy c.bo, copy c.di] { member.send(Server.account.set_break(true)) }
+    expect reasons(c.ann.open_tab("/"))
+      == ["It's yours", "Too few are taking turns", "Too few are taking turns"]
+    expect reasons(c.bo.open_tab("/turns"))
+      == ["You're on a break", "It's yours", "You're on a break"]
+  })
+}
+
 test "each member's last turns are in the right columns, and only members are listed"
     with test_tabs {
   play(() => {

@@ -16,9 +16,13 @@ pub view MyTurns(turns: List<NextTurn>) {
             <dd>{month_and_year(month)}</dd>
             <dd>"If nothing changes"</dd>
           }
-          :unknown => {
+          :on_break => {
             <dd class="muted">"Not in line"</dd>
-            <dd>"You're on a break, or too few are taking turns"</dd>
+            <dd>"You're on a break"</dd>
+          }
+          :too_few => {
+            <dd class="muted">"Not in line"</dd>
+            <dd>"Too few are taking turns"</dd>
           }
         }
       </div>
