@@ -105,6 +105,15 @@ pub fn pass_refusal(db: State, member: Member, saved: Round, step: Step, now: Mo
   "A host can only pass for someone once the round has waited three days for them."
 }
 
+// ## Flags
+
+const flags_a_round = 2
+
+// Only its own member may see this, since to watch it change would show who had flagged.
+pub fn flags_left(db: State, member: Member, number: Int) -> Int {
+  flags_a_round - db.flags_used_by(number, member.id)
+}
+
 // ## Stories
 
 pub fn may_remove_story(member: Member, author_id: Str) -> Bool {

@@ -4,6 +4,7 @@ import server/access_test { Customer }
 import server/scenarios { TestClient, anonymous, checkpoint }
 import server/two_worlds
 import ./account { joined, mailed_code, newcomer, signed_in }
+import ./flags
 import ./person { Name }
 import ./main { play }
 import ./notebook { tagged }
@@ -31,7 +32,7 @@ test "each route keeps users apart" with scenarios {
     :shared("/_calls/stories/list"),
     :shared("/_calls/themes/known"),
     :shared("/_calls/turns/*"),
-    :shared_input("/_calls/steps/* /_calls/stories/*", "number"),
+    :shared_input("/_calls/flags/* /_calls/steps/* /_calls/stories/*", "number"),
   ])
 }
 
@@ -88,12 +89,14 @@ test "nobody can tell that a theme has been listed until a round begins" with sc
     play,
     worlds => {
       c = circle_with_a_winner()
+      c.bo.send(Server.themes.add("gore"))
       c.start(4)
       _ = worlds.secretly(owner: c.ann, outsiders: [c.host, c.di, anonymous()], () => {
         c.ann.post_call(Server.themes.add("spiders"))
       })
 
       c.di.send(Server.steps.offer(2, five_with("spiders"), ""))
+      c.host.send(Server.flags.add(2, 1, "gore"))
       for outsider in [copy c.host, copy c.di] {
         try_other_writes(outsider, id_of(c.host, "ann"), "no idea")
       }
@@ -104,6 +107,36 @@ test "nobody can tell that a theme has been listed until a round begins" with sc
     },
     except: ["POST /_calls/hosting/start"],
   )
+}
+
+test "not even a host can tell who flagged a prompt" with scenarios {
+  set_time_limit(5m)
+  two_worlds.run(play, worlds => {
+    c = circle_with_a_winner()
+    c.di.send(Server.themes.add("spiders, non-con"))
+    c.start(4)
+    c.di.send(Server.steps.offer(2, five_cards(), ""))
+    _ = worlds.secretly_either(
+      owner: c.di,
+      outsiders: [c.host, c.bo, anonymous()],
+      () => c.di.post_call(Server.flags.add(2, 4, "non-con")),
+      () => c.cy.post_call(Server.flags.add(2, 4, "Non Con")),
+    )
+
+    for member in [copy c.di, copy c.host, copy c.bo] {
+      _ = member.send(Server.rounds.latest())
+      _ = member.send(Server.rounds.one(2))
+    }
+
+    for outsider in [copy c.host, copy c.bo] {
+      _ = outsider.post_call(Server.flags.add(2, 4, "spiders"))
+      try_other_writes(outsider, id_of(c.host, "di"), "no idea")
+    }
+
+    c.host.send(Server.hosting.call_off(2, :cut))
+    reset_mals_password()
+    c.host.send(Server.people.turn_away(id_of(c.host, "mal")))
+  })
 }
 
 test "nobody outside the circle can tell which names it has" with scenarios {
@@ -160,6 +193,7 @@ fn try_other_writes(outsider: TestClient, person_id: Text, idea_id: Text) {
     title: "Spiders",
   })))
 
+  _ = outsider.post_call(Server.flags.add(2, 0, "spiders"))
   _ = outsider.post_call(Server.people.turn_away(person_id))
   _ = outsider.post_call(Server.account.change_password("a-wrong-one", "another-password"))
 
@@ -203,8 +237,10 @@ fn play_round(name: Str, host: TestClient, four: [TestClient]) {
   // The test only has someone try the start if no later reply names them, so these come first.
   passer_id = id_of(host, "passes-{name}")
   number = host.send(Server.archive.list()).size + 1
+  cutter.send(Server.themes.add("spiders"))
   host.send(Server.hosting.start((host.send(Server.rounds.next()) else never).months[0]))
   offerer.send(Server.steps.offer(number, five_cards(), ""))
+  offerer.send(Server.flags.add(number, 4, "spiders"))
   passer.send(Server.steps.pass(number, :pick, passer_id))
   cutter.send(Server.steps.cut(number, [0, 1, 2], ""))
   picker.send(Server.steps.pick(number, 0, ""))

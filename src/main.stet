@@ -34,6 +34,9 @@ claim never uses state.State.save_themes except [themes.add, themes.remove]
 // A theme only leaves a list when its owner sends that call.
 claim never uses themes.remove except [themes.add_routes]
 
+// Nothing can tell who has flagged, apart from a member's asking about themselves.
+claim never uses state.State.flags_used_by except [access.flags_left]
+
 // Apart from the host in ADMIN_EMAIL, nobody gets a role in any other way.
 claim never uses members.set_role except [people.set_role, people.remove]
 

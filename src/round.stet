@@ -22,6 +22,9 @@ pub data Pick { winner: Position, note: Note, at: Moment }
 // `from` gave up the step. `by` is them too, unless a host did it for them.
 pub data Pass { step: Step, from: Text, by: Text, at: Moment }
 
+// Says that a prompt has one of the round's ruled-out themes after all.
+pub data Flag { position: Position, theme: Theme }
+
 // `ruled_out` has the themes that were on the lists that counted when the round began.
 pub data Round {
   month: YearMonth,
@@ -33,6 +36,7 @@ pub data Round {
   pick: Pick? = none,
   passes: List<Pass> = [],
   called_off: Moment? = none,
+  flags: List<Flag> = [],
 }
   where cut is none or offer is not none,
     pick is not some(picked) or (cut is some(shortlist) and shortlist.kept.has(picked.winner))
@@ -68,6 +72,24 @@ pub fn Round.involved(self) -> List<Text> {
 }
 
 pub fn Round.winner(self) -> Prompt? { (try @offer).prompts[(try @pick).winner] }
+
+// The five before the cut, or the three after it, whether or not they're flagged.
+pub fn Round.in_running(self) -> List<Position> {
+  match @due() {
+    some(:cut) => [0, 1, 2, 3, 4]
+    some(:pick) => @cut?.kept else []
+    else => []
+  }
+}
+
+pub fn Round.is_flagged(self, position: Position) -> Bool {
+  @flags.any(flag => flag.position == position)
+}
+
+// Those in the running that could still win.
+pub fn Round.unflagged(self) -> List<Position> {
+  @in_running().filter(position => not @is_flagged(position))
+}
 
 pub fn Round.with_offer(self, prompts: List<Prompt>, note: Note, at: Moment) -> Round {
   // The brief's main promise, in words that share no code with `clashes`.
@@ -126,6 +148,23 @@ pub fn Round.with_pick(self, winner: Position, note: Note, at: Moment) -> Round 
 
   if @cut?.kept.has(winner) != true { fail calls.invalid("Pick one of the three that were kept.") }
   Round { ..self, pick: Pick { winner, note, at } }
+}
+
+pub fn Round.with_flag(self, position: Position, named: Theme) -> Round {
+  if @called_off is not none { fail calls.invalid("This round has been called off.") }
+  if @pick is not none { fail calls.invalid("The winner has been picked, so it's too late to flag.") }
+  if @offer is none { fail calls.invalid("Nothing has been offered yet.") }
+  if not @in_running().has(position) {
+    fail calls.invalid("That prompt is no longer in the running.")
+  }
+
+  if @is_flagged(position) { fail calls.invalid("That prompt has already been flagged.") }
+
+  // It takes the spelling that everyone sees, since a member's own could give them away.
+  wanted = ThemeSet.of([named])
+  shown = theme.merged(@ruled_out).first_where(it => wanted.has(it))
+    else fail calls.invalid("Name one of the themes that this round rules out.")
+  Round { ..self, flags: @flags + [Flag { position, theme: shown }] }
 }
 
 pub fn Round.with_pass(self, step: Step, to: Str, by: Str, at: Moment) -> Round {

@@ -6,7 +6,7 @@ import ./access { Member }
 import ./history
 import ./prompt { Card }
 import ./rotation
-import ./round { Pass, Position, Round }
+import ./round { Flag, Pass, Position, Round }
 import ./state { State }
 import ./theme { Theme }
 
@@ -38,6 +38,9 @@ pub data Board {
   offered: List<Card>,
   kept: List<Position>,
   winner: Position?,
+  flags: List<Flag>,
+  unflagged: List<Position>,  // of those in the running
+  flags_left: Int?,  // the member's own, or none if nothing can be flagged
 }
 
 // `names` has who would get each step if it began now, and is empty if there are too few members.
@@ -67,6 +70,7 @@ export query next(user: User, db: State, now: Now) -> NextRound? {
 }
 
 fn board(db: State, member: Member, number: Int, round: Round, now: Moment) -> Board {
+  has_flagging = not round.unflagged().is_empty() and not round.ruled_out.is_empty()
   Board {
     number,
     month: round.month,
@@ -79,6 +83,9 @@ fn board(db: State, member: Member, number: Int, round: Round, now: Moment) -> B
     offered: round.offer?.prompts.map(prompt => prompt.card()) else [],
     kept: round.cut?.kept.sorted() else [],
     winner: round.pick?.winner,
+    flags: round.flags,
+    unflagged: round.unflagged(),
+    flags_left: if has_flagging { access.flags_left(db, member, number) } else { none },
   }
 }
 

@@ -4,6 +4,7 @@ import server/http
 import ./account
 import ./account_mail
 import ./archive
+import ./flags
 import ./hosting
 import ./notebook
 import ./notices
@@ -27,6 +28,7 @@ pub fn config() -> http.Config {
 pub fn add(edit router: backend.Router) {
   account.add_routes(edit router)
   archive.add_routes(edit router)
+  flags.add_routes(edit router)
   hosting.add_routes(edit router)
   notebook.add_routes(edit router)
   people.add_routes(edit router)

@@ -1,6 +1,7 @@
 // The tests that `State.rules` makes of each change, which is where their wording is. A row is none
 // before it's added, and after it's removed.
 import server/saved_state { Tx }
+import server/store
 import ../share/step { Step }
 import ./access
 import ./history
@@ -176,6 +177,7 @@ pub fn hosts_begin_in_order(before: State, after: State, tx: Tx) -> Bool {
       and history.open_round(before) is none
       and added.due() == :offer
       and added.passes.is_empty()
+      and added.flags.is_empty()
   })
 }
 
@@ -218,6 +220,8 @@ pub fn past_is_kept(before: State, after: State) -> Bool {
       and (was.called_off is none or now.called_off == was.called_off)
       and now.passes.size >= was.passes.size
       and now.passes[..was.passes.size] == was.passes
+      and now.flags.size >= was.flags.size
+      and now.flags[..was.flags.size] == was.flags
   })
 }
 
@@ -289,6 +293,63 @@ pub fn times_are_true(before: State, after: State, tx: Tx) -> Bool {
 pub fn only_hosts_call_off(before: State, after: State, tx: Tx) -> Bool {
   all_edited_rounds(before, after, (was, now) => {
     was.called_off == now.called_off or (roles.is_host(tx.role) and was.is_open())
+  })
+}
+
+// ## Flags
+
+pub fn flags_are_fair(before: State, after: State) -> Bool {
+  all_edited_rounds(before, after, (was, now) => {
+    if now.flags == was.flags { return true }
+    added = now.flags.last() else return false
+    now.flags.size == was.flags.size + 1
+      and is_in_running(was, added.position)
+      and not has_flag(was, added.position)
+      and was.ruled_out.has(added.theme)
+  })
+}
+
+// These two are written apart from the methods of Round, which they check.
+pub fn is_in_running(round: Round, position: Int) -> Bool {
+  round.offer is not none
+    and round.pick is none
+    and round.called_off is none
+    and (round.cut is not some(cut) or cut.kept.any(kept => kept == position))
+}
+
+pub fn has_flag(round: Round, position: Int) -> Bool {
+  not round.flags.all(flag => flag.position != position)
+}
+
+// Someone's place in line follows from the people, and from the steps of every round.
+pub fn flags_change_nothing_else(before: State, after: State) -> Bool {
+  all_edited_rounds(before, after, (was, now) => now.flags == was.flags)
+    or (after.people.all_changes(before.people, (_, _, _) => false)
+      and all_new_rounds(before, after, (_, _) => false)
+      and all_edited_rounds(before, after, (was, now) => now == Round { ..was, flags: now.flags }))
+}
+
+type FlagsUsed = store.Table<(Int, Text), Int>
+
+// The counts are private to State, so it passes them in.
+pub fn flags_are_counted(
+  before: State,
+  after: State,
+  tx: Tx,
+  used_before: FlagsUsed,
+  used_after: FlagsUsed,
+) -> Bool {
+  each_is_counted = after.rounds.all_changes(before.rounds, (number, was, now) => {
+    key = (number, tx.user_id)
+    (now?.flags.size else 0) == (was?.flags.size else 0)
+      or used_after.get(key) == (used_before.get(key) else 0) + 1
+  })
+
+  each_is_counted and used_after.all_changes(used_before, ((number, id), was, now) => {
+    id == tx.user_id
+      and now == (was else 0) + 1
+      and (was else 0) < 2
+      and after.rounds.get(number)?.flags.size != before.rounds.get(number)?.flags.size
   })
 }
 

@@ -21,6 +21,9 @@ pub type State {
   pub rounds: store.Table<Int, Round> = store.Table(),  // by number
   pub stories: store.Table<(Int, Text), Story> = store.Table(),  // by round, then author
   pub host_actions: store.Table<Int, HostAction> = store.Table(),  // numbered from 1
+
+  // This would tell who flagged a prompt, so main.stet says who may read it.
+  flags_used: store.Table<(Int, Text), Int> = store.Table(),  // by round, then account id
 }
 
 pub State is store.Tables
@@ -45,7 +48,15 @@ pub State is saved_state.Stored {
   // nothing is saved. Each `proved require` has `stet prove` show that no change breaks that one.
   fn rules(before: State, after: State, edit tx: Tx) {
     // A new table won't compile until it's listed here, so give it a rule too.
-    State { people: _, avoided: _, ideas: _, rounds: _, stories: _, host_actions: _ } = after
+    State {
+      people: _,
+      avoided: _,
+      ideas: _,
+      rounds: _,
+      stories: _,
+      host_actions: _,
+      flags_used: _,
+    } = after
 
     kept_admission = tx.keeps_rule(
       "only a host lets someone in, removes them or changes their details",
@@ -178,6 +189,24 @@ pub State is saved_state.Stored {
     )
     proved require kept_patience
 
+    kept_flags = tx.keeps_rule(
+      "a flag is on an unflagged prompt in the running, and names a theme that was ruled out",
+      rules.flags_are_fair(before, after),
+    )
+    proved require kept_flags
+
+    kept_places = tx.keeps_rule(
+      "a flag changes no step, and nobody's place in line",
+      rules.flags_change_nothing_else(before, after),
+    )
+    proved require kept_places
+
+    kept_allowance = tx.keeps_rule(
+      "a flag uses up one of its sender's two for the round, and nothing else does",
+      rules.flags_are_counted(before, after, tx, before.flags_used, after.flags_used),
+    )
+    proved require kept_allowance
+
     kept_times = tx.keeps_rule(
       "a round and its steps are dated when they happen",
       rules.times_are_true(before, after, tx),
@@ -212,6 +241,14 @@ pub fn State.save_themes(edit self, owner: Str, themes: List<Theme>) {
 pub spec fn State.themes_of(self, id: Str) -> [Theme] {
   stored = @avoided.row(id) else return []
   stored.read(private_rows.read_as(id))?.themes else []
+}
+
+pub fn State.flags_used_by(self, number: Int, id: Str) -> Int {
+  @flags_used.get((number, id)) else 0
+}
+
+pub fn State.use_flag(edit self, number: Int, id: Str) {
+  @flags_used.put((number, id), (@flags_used.get((number, id)) else 0) + 1)
 }
 
 pub fn State.name_of(self, id: Str) -> Text {

@@ -4,7 +4,9 @@ import time { YearMonth }
 import ../share/step { Step }
 import ./person { Name, Standing }
 import ./rotation { Cast }
-import ./round { Offer, Pass, finished, first_of_march, five_prompts, march, offered, shortlisted }
+import ./round {
+  Flag, Offer, Pass, finished, first_of_march, five_prompts, march, offered, shortlisted,
+}
 
 pub fn empty_state() -> State { State {} }
 
@@ -442,6 +444,68 @@ test "only a host calls off a round, and only an open one" {
   expect change_breaks("whose step it is", "ann", called_off, Round {
     ..offered(),
     called_off: first_of_march(),
+  })
+}
+
+fn with_flags(round: Round, positions: [round.Position]) -> Round {
+  Round { ..round, flags: positions.map(position => Flag { position, theme: "non-con" }) }
+}
+
+// Bo changes the round, and uses one of his flags.
+fn rule_for_flag(was: Round, now: Round) -> Text {
+  rule = broken_rule(circle_with([was]), "bo", first_of_march(), db => {
+    db.rounds.put(1, now)
+    db.use_flag(1, "bo")
+  })
+
+  rule else ""
+}
+
+test "a flag is on an unflagged prompt in the running, and names a theme that was ruled out" {
+  expect rule_for_flag(offered(), with_flags(offered(), [0])) == ""
+  expect rule_for_flag(shortlisted(), with_flags(shortlisted(), [1])) == ""
+
+  called_off = Round { ..offered(), called_off: first_of_march() }
+  (was, now) = each(
+    (march(), with_flags(march(), [0])),
+    (shortlisted(), with_flags(shortlisted(), [0])),
+    (finished(), with_flags(finished(), [1])),
+    (called_off, with_flags(called_off, [0])),
+    (with_flags(offered(), [0]), with_flags(offered(), [0, 0])),
+    (offered(), with_flags(offered(), [0, 1])),
+    (offered(), Round { ..offered(), flags: [Flag { position: 0, theme: "Non Con" }] }),
+  )
+
+  expect rule_for_flag(was, now).contains("in the running")
+}
+
+test "a flag is never undone, and a round begins with none" {
+  was = with_flags(offered(), [0])
+  expect change_breaks("never erased", "di", was, each(offered(), with_flags(offered(), [1, 0])))
+  expect breaks("begins a round", circle_with([]), "di", db => {
+    db.rounds.put(1, with_flags(march(), [0]))
+  })
+}
+
+test "a flag changes no step, and nobody's place in line" {
+  expect rule_for_flag(offered(), with_flags(shortlisted(), [0])).contains("changes no step")
+  expect breaks("changes no step", circle_with([offered()]), "bo", db => {
+    db.rounds.put(1, with_flags(offered(), [0]))
+    set_standing(edit db, "bo", :on_break)
+  })
+}
+
+test "a flag uses up one of its sender's two for the round, and nothing else does" {
+  flagged = with_flags(offered(), [0])
+  expect change_breaks("uses up", "bo", offered(), flagged)
+  expect rule_for_flag(offered(), offered()).contains("uses up")
+
+  var before = circle_with([offered()])
+  before.flags_used.put((1, "bo"), 2)
+  expect breaks("uses up", before, "bo", db => db.flags_used.remove((1, "bo")))
+  expect breaks("uses up", before, "bo", db => {
+    db.rounds.put(1, flagged)
+    db.use_flag(1, each("bo", "cy"))
   })
 }
 

@@ -1,0 +1,18 @@
+// Flagging a prompt that slipped past the lists. The round saves the flag and not whose it was.
+import calls
+import server/backend { User }
+import ./access
+import ./round { Position }
+import ./state { State }
+import ./theme { Theme }
+
+export mutation add(user: User, edit db: State, number: Int, position: Position, named: Theme) {
+  member = access.member(db, user)
+  round = access.round(db, member, number).with_flag(position, named)
+  if access.flags_left(db, member, number) <= 0 {
+    fail calls.invalid("You've used both of your flags in this round.")
+  }
+
+  db.use_flag(number, member.id)
+  db.rounds.put(number, round)
+}

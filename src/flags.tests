@@ -1,0 +1,154 @@
+import server/scenarios { TestClient, anonymous, kill, start }
+import ./account { newcomer, signed_in }
+import ./hosting
+import ./main { play }
+import ./people { id_of }
+import ./round { Flag }
+import ./rounds
+import ./scene { Circle, circle, five_cards, race }
+import ./steps
+import ./themes
+
+with scenarios
+
+// Di lists spiders and non-con. Ann has offered five that are tagged fluff, and Bo is to cut.
+pub fn after_the_offer() -> Circle {
+  c = circle()
+  c.di.send(Server.themes.add("spiders, non-con"))
+  c.start()
+  c.ann.send(Server.steps.offer(1, five_cards(), ""))
+  c
+}
+
+pub fn flag(member: TestClient, position: Position, named: Theme = "spiders", number: Int = 1) {
+  member.send(Server.flags.add(number, position, named))
+}
+
+fn flags_left(member: TestClient) -> Int? { member.send(Server.rounds.latest())?.flags_left }
+
+test "only a prompt that's in the running can be flagged, and its flag lasts" {
+  play(() => {
+    c = after_the_offer()
+    flag(c.di, 4)
+    c.bo.send(Server.steps.cut(1, [0, 1, 2], ""))
+    expect flag(c.di, 3) fails e and e.message == "That prompt is no longer in the running."
+    flag(c.di, 0)
+    c.cy.send(Server.steps.pick(1, 1, ""))
+    expect flag(c.host, each(1, 2)) fails e
+      and e.message == "The winner has been picked, so it's too late to flag."
+
+    kill()
+    start([])
+    expect c.board().offered == five_cards()
+    expect c.board().flags
+      == [Flag { position: 4, theme: "spiders" }, Flag { position: 0, theme: "spiders" }]
+  })
+}
+
+test "a flag names a theme that the round rules out, and shows in the round's spelling" {
+  play(() => {
+    c = after_the_offer()
+    c.di.send(Server.themes.add("angst"))
+    expect flag(c.di, 0, named: each("angst", "spider", "fluff")) fails e
+      and e.message == "Name one of the themes that this round rules out."
+    flag(c.di, 0, named: "Non Con")
+    expect c.board().flags == [Flag { position: 0, theme: "non-con" }]
+  })
+}
+
+test "a flag doesn't show which of two members' spellings it was sent in" {
+  play(() => {
+    c = circle()
+    c.bo.send(Server.themes.add("non con"))
+    c.di.send(Server.themes.add("non-con"))
+    c.start()
+    c.ann.send(Server.steps.offer(1, five_cards(), ""))
+    flag(c.di, 0, named: "non-con")
+    expect c.board().flags.map(it => it.theme) == c.board().ruled_out
+  })
+}
+
+test "there's no flagging if nothing was ruled out" {
+  play(() => {
+    c = circle()
+    c.start()
+    c.ann.send(Server.steps.offer(1, five_cards(), ""))
+    expect flag(c.di, 0) fails e and e.kind is :invalid
+    expect flags_left(c.di) is none
+  })
+}
+
+test "a member has two flags a round, which a refusal doesn't use and a return doesn't give back" {
+  play(() => {
+    c = after_the_offer()
+    flag(c.di, 0)
+    expect flag(each(c.di, c.bo), 0, named: "non-con") fails e
+      and e.message == "That prompt has already been flagged."
+    expect flags_left(c.di) == 1 and flags_left(c.bo) == 2
+    flag(c.di, 1)
+    expect flag(c.di, 2) fails e and e.message == "You've used both of your flags in this round."
+
+    c.host.send(Server.people.remove(id_of(c.host, "di")))
+    c.host.send(Server.people.let_in(id_of(c.host, "di")))
+    di = signed_in("di")
+    expect flag(di, 2) fails e and e.message == "You've used both of your flags in this round."
+
+    c.host.send(Server.hosting.call_off(1, :cut))
+    expect flag(each(di, c.host, c.ann), 2) fails e
+      and e.message == "This round has been called off."
+    c.start()
+    expect flag(di, 0, number: 2) fails e and e.message == "Nothing has been offered yet."
+    c.bo.send(Server.steps.offer(2, five_cards(), ""))
+    expect flags_left(di) == 2
+    for position in [Position(0), Position(1)] { flag(di, position, number: 2) }
+  })
+}
+
+test "any member can flag, whatever their step or their list, and nobody else can" {
+  play(() => {
+    (c, mal) = (after_the_offer(), newcomer("mal"))
+    c.host.send(Server.people.remove(id_of(c.host, "di")))
+    expect flag(mal, 0) fails e and e.kind is :forbidden
+    expect flag(each(c.di, anonymous()), 0) fails e and e.kind is :signed_out
+    for i, member in [copy c.host, copy c.ann, copy c.bo, copy c.cy] { flag(member, Position(i)) }
+    expect c.board().flags.size == 4
+  })
+}
+
+test "of two members who flag one prompt at once, just one uses a flag" {
+  play(() => {
+    c = after_the_offer()
+    replies = race(
+      c.di.new_call(Server.flags.add(1, 0, "spiders")),
+      c.cy.new_call(Server.flags.add(1, 0, "non-con")),
+    )
+
+    saved = replies.find_where(reply => reply.status() == 200) else panic("neither was saved")
+    expect replies[1 - saved].contains("already been flagged") and c.board().flags.size == 1
+    expect flags_left(c.di) == 1 + saved and flags_left(c.cy) == 2 - saved
+  })
+}
+
+test "a member's last flag can't be used from two devices at once" {
+  play(() => {
+    c = after_the_offer()
+    flag(c.di, 0)
+    replies = race(
+      c.di.new_call(Server.flags.add(1, 1, "spiders")),
+      c.di.new_call(Server.flags.add(1, 2, "spiders")),
+    )
+
+    expect replies.map(reply => reply.status()).sorted() == [200, 400]
+    expect c.board().flags.size == 2
+  })
+}
+
+test "a flag that's sent again after a crash or a failing disk is used once" {
+  play(() => {
+    c = after_the_offer()
+    same_call = c.di.with_header("idempotency-key", "the-flag")
+    _ = simulate(() => same_call.post_call(Server.flags.add(1, 0, "spiders")))
+    flag(same_call, 0)
+    expect c.board().flags.size == 1 and flags_left(c.di) == 1
+  })
+}
