@@ -6,7 +6,7 @@ import server/private_rows { Private }
 import ../share/step { Step }
 import ./prompt { Prompt }
 import ./roles
-import ./round { Round }
+import ./round { Round, stuck_message }
 import ./rules
 import ./state { State }
 import ./theme { Theme }
@@ -48,7 +48,7 @@ pub fn round(db: State, _member: Member, number: Int) -> Round {
 pub fn own_turn(db: State, member: Member, number: Int, step: Step) -> Round {
   // The rules would all hold if every step were refused, so this says just when one is allowed.
   claim succeeds
-    == (db.rounds.row(number) is some(open) and open.called_off is none and match step {
+    == (db.rounds.row(number) is some(open) and open.called_off is none and not rules.is_all_flagged(open) and match step {
       :offer => open.cast.offer == member.id and open.offer is none
       :cut => open.cast.cut == member.id and open.offer is not none and open.cut is none
       :pick => open.cast.pick == member.id and open.cut is not none and open.pick is none
@@ -69,6 +69,7 @@ pub fn own_turn(db: State, member: Member, number: Int, step: Step) -> Round {
     fail calls.invalid("The step before yours hasn't been taken yet.")
   }
 
+  if saved.is_stuck() { fail calls.invalid(stuck_message) }
   saved
 }
 
@@ -86,18 +87,19 @@ pub fn pass_refusal(db: State, member: Member, saved: Round, step: Step, now: Mo
     member.is_host and now >= saved.waiting_since() + 72h
   }
 
-  // A round can't be stuck on a member who has left or gone quiet, or who would rather not.
+  // A round isn't held up by a member who has left or gone quiet, or who would rather not.
   claim if saved.is_open() and not saved.is_taken(step) {
     (result is none)
-      == (saved.cast.holder(step) == member.id
+      == (not rules.is_all_flagged(saved) and (saved.cast.holder(step) == member.id
         or (member.is_host
           and (not db.is_in_circle(saved.cast.holder(step))
-            or rules.has_waited_three_days(saved, step, now))))
+            or rules.has_waited_three_days(saved, step, now)))))
   }
 
   holder = saved.cast.holder(step)
   if not saved.is_open() { return "This round is over." }
   if saved.is_taken(step) { return "That step has already been taken." }
+  if saved.is_stuck() { return stuck_message }
   if holder == member.id { return none }
   if not member.is_host { return "That isn't your step." }
   is_overdue = saved.due() == step and now >= saved.waiting_since() + patience

@@ -1,13 +1,16 @@
-import server/scenarios { TestClient, anonymous, kill, start }
+import server/scenarios { TestClient, anonymous, checkpoint, kill, move_clock, start, wait }
+import ../share/step { Step }
 import ./account { newcomer, signed_in }
 import ./hosting
 import ./main { play }
+import ./notices { mailed, newest_mail }
 import ./people { id_of }
-import ./round { Flag }
+import ./round { Flag, stuck_message }
 import ./rounds
 import ./scene { Circle, circle, five_cards, race }
 import ./steps
 import ./themes
+import ./turns
 
 with scenarios
 
@@ -26,13 +29,18 @@ pub fn flag(member: TestClient, position: Position, named: Theme = "spiders", nu
 
 fn flags_left(member: TestClient) -> Int? { member.send(Server.rounds.latest())?.flags_left }
 
-test "only a prompt that's in the running can be flagged, and its flag lasts" {
+test "a prompt in the running can be flagged, and is then neither kept nor picked" {
   play(() => {
     c = after_the_offer()
     flag(c.di, 4)
+    expect c.bo.send(Server.steps.cut(1, [0, 1, 4], "")) fails e
+      and e.message
+        == "“Sworn in” has been flagged, so it can't be kept in place of one that hasn't."
     c.bo.send(Server.steps.cut(1, [0, 1, 2], ""))
     expect flag(c.di, 3) fails e and e.message == "That prompt is no longer in the running."
     flag(c.di, 0)
+    expect c.cy.send(Server.steps.pick(1, 0, "")) fails e
+      and e.message == "“Snowed in” has been flagged, so it can't be picked."
     c.cy.send(Server.steps.pick(1, 1, ""))
     expect flag(c.host, each(1, 2)) fails e
       and e.message == "The winner has been picked, so it's too late to flag."
@@ -112,6 +120,109 @@ test "any member can flag, whatever their step or their list, and nobody else ca
     expect flag(each(c.di, anonymous()), 0) fails e and e.kind is :signed_out
     for i, member in [copy c.host, copy c.ann, copy c.bo, copy c.cy] { flag(member, Position(i)) }
     expect c.board().flags.size == 4
+  })
+}
+
+// Di flags the first two and the host the third, so Bo has to keep one of those.
+fn after_three_flags() -> Circle {
+  c = after_the_offer()
+  flag(c.di, 0)
+  flag(c.di, 1)
+  flag(c.host, 2)
+  expect c.bo.send(Server.steps.cut(1, [0, 1, 3], "")) fails e and e.message.contains("flagged")
+  c.bo.send(Server.steps.cut(1, [0, 3, 4], ""))
+  c
+}
+
+test "if fewer than three are unflagged, the cut keeps them all, and only they can be picked" {
+  play(() => {
+    c = after_three_flags()
+    expect c.cy.send(Server.steps.pick(1, each(0, 1, 2), "")) fails e and e.kind is :invalid
+    c.cy.send(Server.steps.pick(1, each(3, 4), ""))
+  })
+}
+
+test "if all three are flagged, the host is mailed and calls it off, and the picker keeps her place" {
+  play(() => {
+    c = after_three_flags()
+    move_clock(72h)
+    line = c.cy.send(Server.turns.coming())
+    since = checkpoint()
+    flag(c.ann, 3)
+    expect mailed(since).is_empty() and not c.board().is_stuck
+    flag(c.ann, 4)
+    expect c.board().is_stuck and c.cy.send(Server.turns.coming()) == line
+
+    expect c.cy.send(Server.steps.pick(1, 3, "")) fails e and e.message == stuck_message
+    for caller in [copy c.cy, copy c.host] {
+      expect caller.send(Server.steps.pass(1, :pick, id_of(c.host, "cy"))) fails e
+        and e.message == stuck_message
+    }
+
+    expect flag(c.bo, 4) fails _
+    expect mailed(since) == ["host"] and newest_mail(since, "host").starts_with(stuck_message)
+
+    c.host.send(Server.hosting.call_off(1, :pick))
+    had = c.cy.send(Server.turns.past())
+      .map(it => [it.offer, it.cut, it.pick].count(month => month is not none))
+    expect had.sum() == 2
+    c.start()
+    expect c.cast() == ["cy", "di", "bo"]
+  })
+}
+
+test "if all five are flagged, each host who wants mail is told, and no step moves" {
+  play(() => {
+    c = after_the_offer()
+    for name in ["ann", "di"] {
+      c.host.send(Server.people.set_role(id_of(c.host, name), :host))
+    }
+
+    (ann, di) = (signed_in("ann"), signed_in("di"))
+    ann.send(Server.account.set_wants_mail(false))
+    for i, member in [copy c.bo, copy c.bo, copy c.cy, copy di] { flag(member, Position(i)) }
+    wait(1m)
+    since = checkpoint()
+    flag(di, 4)
+    expect mailed(since) == ["host", "di"]
+
+    expect c.bo.send(Server.steps.cut(1, [0, 1, 2], "")) fails e and e.message == stuck_message
+    c.host.send(Server.people.remove(id_of(c.host, "cy")))
+    for (caller, step, name) in [(copy c.bo, Step.cut, "bo"), (copy c.host, Step.pick, "cy")] {
+      expect caller.send(Server.steps.pass(1, step, id_of(c.host, name))) fails e
+        and e.message == stuck_message
+    }
+  })
+}
+
+test "of a pick and a flag on the same prompt at once, just one succeeds and the other is told why" {
+  play(() => {
+    c = after_the_offer()
+    c.bo.send(Server.steps.cut(1, [0, 1, 3], ""))
+    replies = race(
+      c.cy.new_call(Server.steps.pick(1, 0, "")),
+      c.di.new_call(Server.flags.add(1, 0, "spiders")),
+    )
+
+    saved = replies.find_where(reply => reply.status() == 200) else panic("neither was saved")
+    expect replies[1 - saved].contains(
+      ["too late to flag", "flagged, so it can't be picked"][saved]
+    )
+    expect (c.board().winner is none) == (saved == 1) and c.board().flags.size == saved
+  })
+}
+
+test "a cut that races a flag only keeps that prompt if the cut came first" {
+  play(() => {
+    c = after_the_offer()
+    replies = race(
+      c.bo.new_call(Server.steps.cut(1, [0, 1, 2], "")),
+      c.di.new_call(Server.flags.add(1, 2, "spiders")),
+    )
+
+    expect replies[1].status() == 200
+    expect replies[0].status() == 200 or replies[0].contains("can't be kept")
+    expect c.board().unflagged == if replies[0].status() == 200 { [0, 1] } else { [0, 1, 3, 4] }
   })
 }
 

@@ -1,16 +1,17 @@
-// The mail that tells a member that it's their turn, or that there's a winner. A job holds only
-// ids, and its words are written when it's sent, so one that's no longer true is dropped.
+// The mail about a round, such as that it's a member's turn. A job holds only ids, and its words
+// are written when it's sent, so one that's no longer true is dropped.
 import error
 import json { Json }
 import smtp
 import server/jobs
 import server/mail
 import server/saved_state { Tx }
+import ./access
 import ./mail_settings { Mailer }
-import ./round { Round }
+import ./round { Round, stuck_message }
 import ./state { database, State }
 
-type Kind = your_turn | winner
+type Kind = your_turn | winner | stuck
 
 data Notice { kind: Kind, number: Int, to: Text }
 
@@ -34,6 +35,15 @@ pub fn add_winner(db: State, edit tx: Tx, number: Int) {
   for to in db.people.all().keys() {
     if db.is_in_circle(to) {
       Notices {}.add(edit tx, to, Notice { kind: :winner, number, to })
+    }
+  }
+}
+
+// A host who sent the last flag is told too, since leaving them out would give them away.
+pub fn add_stuck(db: State, edit tx: Tx, number: Int) {
+  for to in db.people.all().keys() {
+    if access.is_host(db, tx, to) {
+      Notices {}.add(edit tx, to, Notice { kind: :stuck, number, to })
     }
   }
 }
@@ -64,12 +74,22 @@ fn send(mailer: Mailer, site_url: Href, notice: Notice) {
 fn words(db: State, notice: Notice) -> (Text, Text)? {
   (person, round) = (try db.people.get(notice.to), try db.rounds.get(notice.number))
   if not person.standing.is_in_circle() or not person.wants_mail { return none }
-  if notice.kind is :winner {
-    picker = db.name_of(round.cast.pick)
-    return ("The circle has its prompt", "{picker} picked this one:\n\n{(try round.winner()).text}")
+  match notice.kind {
+    :your_turn => {
+      step = try round.due()
+      if round.cast.holder(step) != notice.to or round.is_stuck() { return none }
+      (
+        "It's your turn",
+        "The circle is waiting for you to {step.task}. If you can't, you can pass.",
+      )
+    }
+    :winner => {
+      picker = db.name_of(round.cast.pick)
+      ("The circle has its prompt", "{picker} picked this one:\n\n{(try round.winner()).text}")
+    }
+    :stuck => {
+      if not round.is_stuck() { return none }
+      ("The round can't go on", stuck_message)
+    }
   }
-
-  step = try round.due()
-  if round.cast.holder(step) != notice.to { return none }
-  ("It's your turn", "The circle is waiting for you to {step.task}. If you can't, you can pass.")
 }

@@ -3,20 +3,20 @@ import server/scenarios { Checkpoint, checkpoint, last_as_reply, wait }
 import ./main { play }
 import ./people { id_of }
 import ./person { Person }
-import ./round { march, offered }
+import ./round { march, offered, with_flags }
 import ./scene { circle, five_cards }
 import ./steps
 
 with scenarios
 
 // Returns who has been mailed, with a name for each mail.
-fn mailed(since: Checkpoint) -> List<Text> {
+pub fn mailed(since: Checkpoint) -> List<Text> {
   wait(1m)
   everyone: List<Text> = ["host", "ann", "bo", "cy", "di"]
   everyone.flat_map(name => since.outgoing_calls("MAIL {name}@example.com").map(_ => name))
 }
 
-fn newest_mail(since: Checkpoint, name: Str) -> Text {
+pub fn newest_mail(since: Checkpoint, name: Str) -> Text {
   copy last_as_reply(since.outgoing_calls("MAIL {name}@example.com")).body
 }
 
@@ -72,5 +72,16 @@ test "a mail that has been held up is dropped if the turn has moved on" {
   db.rounds.put(1, march())
   expect words(db, notice) is not none
   db.rounds.put(1, each(offered(), Round { ..march(), called_off: Moment.epoch() }))
+  expect words(db, notice) is none
+}
+
+test "a stuck round's mail asks nobody to take a step, and is dropped once it's called off" {
+  var db = state.empty_state()
+  db.people.put("bo", Person { name: "Bo", standing: :active, joined: Moment.epoch() })
+  (notice, stuck) =
+    (Notice { kind: :stuck, number: 1, to: "bo" }, with_flags(offered(), [0, 1, 2, 3, 4]))
+  db.rounds.put(1, stuck)
+  expect words(db, notice) is not none and words(db, Notice { ..notice, kind: :your_turn }) is none
+  db.rounds.put(1, Round { ..stuck, called_off: Moment.epoch() })
   expect words(db, notice) is none
 }

@@ -4,6 +4,7 @@ import time { YearMonth }
 import ../share/step { Step }
 import ./prompt { Prompt }
 import ./rotation { Cast }
+import ./rules
 import ./theme { Theme, ThemeSet }
 
 // A few words to the circle from whoever took a step. It may be empty.
@@ -73,6 +74,10 @@ pub fn Round.involved(self) -> List<Text> {
 
 pub fn Round.winner(self) -> Prompt? { (try @offer).prompts[(try @pick).winner] }
 
+fn Round.text_of(self, position: Position) -> Text {
+  @offer?.prompts[position].text else panic("only a prompt that was offered has a position")
+}
+
 // The five before the cut, or the three after it, whether or not they're flagged.
 pub fn Round.in_running(self) -> List<Position> {
   match @due() {
@@ -90,6 +95,12 @@ pub fn Round.is_flagged(self, position: Position) -> Bool {
 pub fn Round.unflagged(self) -> List<Position> {
   @in_running().filter(position => not @is_flagged(position))
 }
+
+// A round in which every prompt in the running is flagged can only be called off.
+pub fn Round.is_stuck(self) -> Bool { not @in_running().is_empty() and @unflagged().is_empty() }
+
+pub const stuck_message =
+  "Every prompt in the running has been flagged, so a host has to call the round off."
 
 pub fn Round.with_offer(self, prompts: List<Prompt>, note: Note, at: Moment) -> Round {
   // The brief's main promise, in words that share no code with `clashes`.
@@ -134,25 +145,51 @@ pub fn has_repeats(prompts: [Prompt]) -> Bool {
 }
 
 pub fn Round.with_cut(self, kept: List<Position>, note: Note, at: Moment) -> Round {
-  require @offer is not none and @pick is none
+  require @due() == :cut
 
-  claim succeeds == (kept is [a, b, c] and a != b and a != c and b != c)
+  // The ticket's words. Three different prompts keep as few flagged as they can.
+  spec unflagged = range_list(0, 5).filter(position => not rules.has_flag(self, position))
+  claim succeeds
+    == (kept is [a, b, c]
+      and a != b
+      and a != c
+      and b != c
+      and if unflagged.size >= 3 {
+        every position in kept { not rules.has_flag(self, position) }
+      } else {
+        every position in unflagged { position == a or position == b or position == c }
+      })
 
   [a, b, c] = kept else fail calls.invalid("Keep exactly three prompts.")
   if a == b or a == c or b == c { fail calls.invalid("Keep three different prompts.") }
+  if kept.first_where(position => @is_flagged(position)) is some(flagged)
+      and @unflagged().any(position => not kept.has(position)) {
+    fail calls.invalid(
+      "“{@text_of(flagged)}” has been flagged, so it can't be kept in place of one that hasn't."
+    )
+  }
+
   Round { ..self, cut: Cut { kept, note, at } }
 }
 
 pub fn Round.with_pick(self, winner: Position, note: Note, at: Moment) -> Round {
-  claim succeeds == (@cut is some(shortlist) and shortlist.kept.has(winner))
+  claim succeeds
+    == (@cut is some(shortlist) and shortlist.kept.has(winner) and not rules.has_flag(self, winner))
 
   if @cut?.kept.has(winner) != true { fail calls.invalid("Pick one of the three that were kept.") }
+  if @is_flagged(winner) {
+    fail calls.invalid("“{@text_of(winner)}” has been flagged, so it can't be picked.")
+  }
+
   Round { ..self, pick: Pick { winner, note, at } }
 }
 
 pub fn Round.with_flag(self, position: Position, named: Theme) -> Round {
   if @called_off is not none { fail calls.invalid("This round has been called off.") }
-  if @pick is not none { fail calls.invalid("The winner has been picked, so it's too late to flag.") }
+  if @pick is not none {
+    fail calls.invalid("The winner has been picked, so it's too late to flag.")
+  }
+
   if @offer is none { fail calls.invalid("Nothing has been offered yet.") }
   if not @in_running().has(position) {
     fail calls.invalid("That prompt is no longer in the running.")

@@ -26,6 +26,10 @@ pub fn shortlisted() -> Round { offered().with_cut([4, 1, 2], "", first_of_march
 
 pub fn finished() -> Round { shortlisted().with_pick(4, "", first_of_march()) }
 
+pub fn with_flags(round: Round, positions: [Position]) -> Round {
+  Round { ..round, flags: positions.map(position => Flag { position, theme: "non-con" }) }
+}
+
 test "a round narrows from five to three to one" {
   rounds = [march(), offered(), shortlisted(), finished()]
   expect rounds.map(round => round.due()) == [some(:offer), some(:cut), some(:pick), none]
@@ -60,6 +64,20 @@ test "one ruled-out tag on one prompt stops an offer, however it's spelled" {
 test "a cut keeps three different prompts" (kept: List<Position>) {
   is_refused = offered().with_cut(kept, "", first_of_march()) fails _
   expect is_refused == (kept.size != 3 or Set.of(kept).size != 3)
+}
+
+fn positions_in(bits: Int) -> List<Position> {
+  List.filled_by(5, i => Position(i)).filter(position => (bits >> position) & 1 == 1)
+}
+
+test "whichever prompts are flagged, a cut is accepted just if no other keeps fewer of them" {
+  flagged = positions_in(each(0..32))
+  cuts = List.filled_by(32, positions_in).filter(kept => kept.size == 3)
+  fewest = cuts.map(kept => kept.count(it => flagged.has(it))).min()
+  for kept in cuts {
+    is_refused = with_flags(offered(), flagged).with_cut(kept, "", first_of_march()) fails _
+    expect is_refused == (kept.count(it => flagged.has(it)) != fewest)
+  }
 }
 
 test "a prompt that was cut can't win" {

@@ -31,6 +31,7 @@ pub data Board {
   month: YearMonth,
   due: Step?,
   is_my_turn: Bool,
+  is_stuck: Bool,
   is_called_off: Bool,
   may_call_off: Bool,
   turns: List<Turn>,
@@ -76,6 +77,7 @@ fn board(db: State, member: Member, number: Int, round: Round, now: Moment) -> B
     month: round.month,
     due: round.due(),
     is_my_turn: round.due() is some(step) and round.cast.holder(step) == member.id,
+    is_stuck: round.is_stuck(),
     is_called_off: round.called_off is not none,
     may_call_off: member.is_host and round.is_open(),
     turns: Step.all.map(step => turn(db, member, round, step, now)),

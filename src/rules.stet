@@ -9,7 +9,7 @@ import ./names
 import ./person { Standing }
 import ./roles
 import ./rotation
-import ./round { Pass, Round }
+import ./round { Pass, Position, Round }
 import ./state { State }
 import ./theme
 
@@ -309,12 +309,39 @@ pub fn flags_are_fair(before: State, after: State) -> Bool {
   })
 }
 
-// These two are written apart from the methods of Round, which they check.
+pub fn flagged_prompts_never_win(before: State, after: State) -> Bool {
+  after.rounds.all_changes(before.rounds, (_, _, now) => {
+    now is not some(round) or round.pick is not some(pick) or not has_flag(round, pick.winner)
+  })
+}
+
+pub fn cuts_keep_fewest_flagged(before: State, after: State) -> Bool {
+  all_edited_rounds(before, after, (was, now) => {
+    (none, some(cut)) = (was.cut, now.cut) else return true
+    cut.kept.all(kept => not has_flag(was, kept))
+      or positions.all(position => has_flag(was, position) or cut.kept.has(position))
+  })
+}
+
+pub fn stuck_rounds_stay_put(before: State, after: State) -> Bool {
+  all_edited_rounds(before, after, (was, now) => {
+    not is_all_flagged(was) or now == Round { ..was, called_off: now.called_off }
+  })
+}
+
+const positions: List<Position> = [0, 1, 2, 3, 4]
+
+// These three are written apart from the methods of Round, which they check.
 pub fn is_in_running(round: Round, position: Int) -> Bool {
   round.offer is not none
     and round.pick is none
     and round.called_off is none
     and (round.cut is not some(cut) or cut.kept.any(kept => kept == position))
+}
+
+pub fn is_all_flagged(round: Round) -> Bool {
+  positions.any(position => is_in_running(round, position))
+    and positions.all(position => has_flag(round, position) or not is_in_running(round, position))
 }
 
 pub fn has_flag(round: Round, position: Int) -> Bool {

@@ -195,6 +195,24 @@ pub State is saved_state.Stored {
     )
     proved require kept_flags
 
+    kept_winners = tx.keeps_rule(
+      "a flagged prompt never wins its round",
+      rules.flagged_prompts_never_win(before, after),
+    )
+    proved require kept_winners
+
+    kept_cuts = tx.keeps_rule(
+      "a cut keeps as few flagged prompts as it can",
+      rules.cuts_keep_fewest_flagged(before, after),
+    )
+    proved require kept_cuts
+
+    kept_standstill = tx.keeps_rule(
+      "once every prompt in the running is flagged, a round can only be called off",
+      rules.stuck_rounds_stay_put(before, after),
+    )
+    proved require kept_standstill
+
     kept_places = tx.keeps_rule(
       "a flag changes no step, and nobody's place in line",
       rules.flags_change_nothing_else(before, after),

@@ -5,7 +5,8 @@ import ../share/step { Step }
 import ./person { Name, Standing }
 import ./rotation { Cast }
 import ./round {
-  Flag, Offer, Pass, finished, first_of_march, five_prompts, march, offered, shortlisted,
+  Flag, Offer, Pass, Position, finished, first_of_march, five_prompts, march, offered, shortlisted,
+  with_flags,
 }
 
 pub fn empty_state() -> State { State {} }
@@ -447,10 +448,6 @@ test "only a host calls off a round, and only an open one" {
   })
 }
 
-fn with_flags(round: Round, positions: [round.Position]) -> Round {
-  Round { ..round, flags: positions.map(position => Flag { position, theme: "non-con" }) }
-}
-
 // Bo changes the round, and uses one of his flags.
 fn rule_for_flag(was: Round, now: Round) -> Text {
   rule = broken_rule(circle_with([was]), "bo", first_of_march(), db => {
@@ -485,6 +482,42 @@ test "a flag is never undone, and a round begins with none" {
   expect breaks("begins a round", circle_with([]), "di", db => {
     db.rounds.put(1, with_flags(march(), [0]))
   })
+}
+
+test "a flagged prompt never wins its round" {
+  expect may_change("cy", with_flags(shortlisted(), [1]), with_flags(finished(), [1]))
+  expect change_breaks(
+    "never wins",
+    "cy",
+    with_flags(shortlisted(), [4]),
+    with_flags(finished(), [4]),
+  )
+}
+
+// The shortlist is 4, 1 and 2.
+test "a cut keeps as few flagged prompts as it can" {
+  fair = each<List<Position>>([0, 3], [0, 3, 1], [0, 3, 1, 2])
+  expect may_change("bo", with_flags(offered(), fair), with_flags(shortlisted(), fair))
+  unfair = each<List<Position>>([4], [0, 1], [0, 1, 2], [1, 2, 3, 4])
+  expect change_breaks(
+    "as few",
+    "bo",
+    with_flags(offered(), unfair),
+    with_flags(shortlisted(), unfair),
+  )
+}
+
+test "once every prompt in the running is flagged, a round can only be called off" {
+  (five, three) = (with_flags(offered(), [0, 1, 2, 3, 4]), with_flags(shortlisted(), [1, 2, 4]))
+  expect change_breaks("only be called off", "bo", five, Round { ..five, cut: shortlisted().cut })
+  stuck = each(five, three)
+  expect change_breaks(
+    "only be called off",
+    "cy",
+    stuck,
+    stuck.with_pass(:pick, "di", "cy", first_of_march()),
+  )
+  expect may_change("di", stuck, Round { ..stuck, called_off: first_of_march() })
 }
 
 test "a flag changes no step, and nobody's place in line" {
