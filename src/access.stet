@@ -48,11 +48,14 @@ pub fn round(db: State, _member: Member, number: Int) -> Round {
 pub fn own_turn(db: State, member: Member, number: Int, step: Step) -> Round {
   // The rules would all hold if every step were refused, so this says just when one is allowed.
   claim succeeds
-    == (db.rounds.row(number) is some(open) and open.called_off is none and not rules.is_all_flagged(open) and match step {
-      :offer => open.cast.offer == member.id and open.offer is none
-      :cut => open.cast.cut == member.id and open.offer is not none and open.cut is none
-      :pick => open.cast.pick == member.id and open.cut is not none and open.pick is none
-    })
+    == (db.rounds.row(number) is some(open)
+      and open.called_off is none
+      and not rules.is_all_flagged(open)
+      and match step {
+        :offer => open.cast.offer == member.id and open.offer is none
+        :cut => open.cast.cut == member.id and open.offer is not none and open.cut is none
+        :pick => open.cast.pick == member.id and open.cut is not none and open.pick is none
+      })
 
   saved = round(db, member, number)
   holder = saved.cast.holder(step)
@@ -90,10 +93,11 @@ pub fn pass_refusal(db: State, member: Member, saved: Round, step: Step, now: Mo
   // A round isn't held up by a member who has left or gone quiet, or who would rather not.
   claim if saved.is_open() and not saved.is_taken(step) {
     (result is none)
-      == (not rules.is_all_flagged(saved) and (saved.cast.holder(step) == member.id
-        or (member.is_host
-          and (not db.is_in_circle(saved.cast.holder(step))
-            or rules.has_waited_three_days(saved, step, now)))))
+      == (not rules.is_all_flagged(saved)
+        and (saved.cast.holder(step) == member.id
+          or (member.is_host
+            and (not db.is_in_circle(saved.cast.holder(step))
+              or rules.has_waited_three_days(saved, step, now)))))
   }
 
   holder = saved.cast.holder(step)

@@ -133,6 +133,7 @@ test "not even a host can tell who flagged a prompt" with scenarios {
       try_other_writes(outsider, id_of(c.host, "di"), "no idea")
     }
 
+    c.bo.send(Server.account.change_password("a-password", "another-password"))
     c.host.send(Server.hosting.call_off(2, :cut))
     reset_mals_password()
     c.host.send(Server.people.turn_away(id_of(c.host, "mal")))

@@ -41,7 +41,7 @@ pub data Board {
   winner: Position?,
   flags: List<Flag>,
   unflagged: List<Position>,  // of those in the running
-  flags_left: Int?,  // the member's own, or none if nothing can be flagged
+  flags_left: Int?,           // the member's own, or none if nothing can be flagged
 }
 
 // `names` has who would get each step if it began now, and is empty if there are too few members.

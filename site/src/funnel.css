@@ -8,8 +8,10 @@ ul { display: grid; gap: 0.625rem; padding: 0; list-style: none }
 [aria-current] .slot { border-color: color-mix(in oklab, var(--primary-text) 40%, transparent) }
 .stage-pick .slot { height: 8rem }
 
-.dropped { border-top-color: var(--border); background: none; box-shadow: none }
-.dropped > :global(p) { color: var(--muted-foreground); text-decoration: line-through 1px }
+.dropped, .flagged { border-top-color: var(--border); background: none; box-shadow: none }
+.dropped > :global(p), .flagged > :global(p) { color: var(--muted-foreground); text-decoration: line-through 1px }
+.flagged { border-style: dashed }
+.flag { display: flex; align-items: center; gap: 0.375rem; font-weight: 600; overflow-wrap: anywhere }
 
 .stage-pick :global(.prompt) { padding: 1.25rem; border-color: var(--primary-text); background: var(--wash) }
 .stage-pick :global(.badge) { background: var(--card) }

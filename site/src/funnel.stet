@@ -8,11 +8,12 @@ import ../../src/round { Note, Position }
 import ../../src/rounds { Board }
 import ../../src/steps
 import ./choosing { CardTick, StepForm }
+import ./flagging { FlagButton }
 import ./prompt_card { PromptCard }
 import ./turn_header { TurnHeader }
 
 // Whoever is cutting or picking ticks cards in one column, and sees them appear in the next.
-pub view Funnel(board: Board) {
+pub view Funnel(board: Board, on.flag: Position) {
   var chosen: List<Position> = []
   live choosing = if board.is_my_turn and board.due != :offer { board.due } else { none }
 
@@ -39,6 +40,7 @@ pub view Funnel(board: Board) {
               if @choosing is some(step) and following(turn.step) == step { @chosen } else { none }
             }
             on.tick={choose(value.0, value.1)}
+            on.flag={on.flag(value)}
           />
           if is_mine_now {
             <StepForm
@@ -71,12 +73,17 @@ view Cards(
   positions: List<Position>,
   ticked: List<Position>?,
   on.tick: (Position, Bool),
+  on.flag: Position,
 ) {
   <ul>
     for position in positions key position {
       card = board.offered[position]
       is_left_behind = is_dropped(board, step, position)
-      <PromptCard card={card} class.dropped={is_left_behind}>
+      flag = board.flags.first_where(it => it.position == position)
+      <PromptCard card={card} class.dropped={is_left_behind} class.flagged={flag is not none}>
+        if may_flag(board, step, position) {
+          <FlagButton text={card.text} on.click={on.flag(position)}/>
+        }
         if is_left_behind {
           <span class="sr-only">"Left behind"</span>
           <SaveButton card={card}/>
@@ -87,6 +94,9 @@ view Cards(
             checked={so_far.has(position)}
             on.change={on.tick((position, checked))}
           />
+        }
+        if flag is some(shown) {
+          <small class="flag danger"><Icon name={icons.flag}/>"Flagged: {shown.theme}"</small>
         }
       </PromptCard>
     }
@@ -109,6 +119,11 @@ view SaveButton(card: Card) {
 }
 
 fn following(step: Step) -> Step? { Step.all.get(Int(step) + 1) }
+
+// The buttons go in the column that's being chosen from.
+fn may_flag(board: Board, step: Step, position: Position) -> Bool {
+  following(step) == board.due and board.unflagged.has(position) and (board.flags_left else 0) > 0
+}
 
 // The prompts that a step left, which are none until it's taken.
 fn left_after(board: Board, step: Step) -> List<Position> {

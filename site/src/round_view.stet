@@ -5,7 +5,9 @@ import ../../share/step { Step }
 import ../../src/hosting
 import ../../src/notebook
 import ../../src/prompt { Card }
+import ../../src/round { Position }
 import ../../src/rounds { Board }
+import ./flagging { FlagDialog, FlagsLeft }
 import ./funnel { Funnel }
 import ./layout { Logo }
 import ./offer_desk { OfferDesk }
@@ -15,6 +17,9 @@ import ./words { month_and_year }
 
 // `children` go beside the stories, once there's a winner.
 pub view RoundView(board: Board, children: view()) {
+  // The funnel starts over at each step, so a dialog in it would vanish without a word.
+  var flagging: Position? = none
+
   if board.winner is some(winner) {
     <Winner board={board} card={board.offered[winner]}/>
     <div class="columns">
@@ -37,8 +42,12 @@ pub view RoundView(board: Board, children: view()) {
     </header>
   }
   <RuledOut board={board}/>
+  if board.flags_left is some(count) { <FlagsLeft count={count}/> }
   if board.is_my_turn and board.due == :offer { <Offering number={board.number}/> }
-  <Funnel board={board} key={board.due}/>
+  <Funnel board={board} key={board.due} on.flag={@flagging = value}/>
+  if @flagging is some(position) {
+    <FlagDialog board={board} position={position} on.close={@flagging = none}/>
+  }
 }
 
 fn progress(board: Board) -> Text {

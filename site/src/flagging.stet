@@ -1,0 +1,67 @@
+// Flagging a prompt that has a ruled-out theme after all.
+import icons { Icon }
+import widgets/combobox
+import widgets/dialog
+import ../../src/flags
+import ../../src/round { Position }
+import ../../src/rounds { Board }
+import ./words { suggestions }
+
+pub view FlagsLeft(count: Int) {
+  <p class="flags-left">
+    <Icon name={icons.flag}/>
+    <span>
+      if count > 0 {
+        "If a prompt has one of those themes after all, flag it. Nobody is told that it was you. "
+        <b>"You have {count.with_noun("flag", "flags")} left in this round."</b>
+      } else {
+        <b>"You've used both of your flags in this round."</b>
+      }
+    </span>
+  </p>
+}
+
+pub view FlagButton(text: Str, ...button) {
+  <button class="ghost icon small" aria-label="Flag {text}" data-tip="Flag this prompt" ...>
+    <Icon name={icons.flag}/>
+  </button>
+}
+
+pub view FlagDialog(board: Board, position: Position, on.close) {
+  var typed = ""
+  live options = suggestions(board.ruled_out, @typed).map(it => combobox.Option { value: it, label: it })
+
+  <dialog.AlertDialog aria-label="Flag this prompt?" on.close={on.close()}>
+    <h2>"Flag this prompt?"</h2>
+    <q>{board.offered[position].text}</q>
+    // What's typed here would show the next user of this device who had flagged.
+    <form
+      data-never-store=""
+      on.submit={
+        await Server.flags.add(board.number, position, form)
+        on.close()
+      }
+    >
+      <div>
+        <label>
+          "Which ruled-out theme does it have?"
+          <combobox.SearchableSelect
+            name="named"
+            options={@options}
+            no_options="This round doesn't rule that out."
+            not_an_option="Choose one of the themes that this round rules out."
+            required
+            on.search={@typed = value}
+          />
+        </label>
+      </div>
+      <p class="muted">
+        "A flag is final. The prompt can't win, and counts as tagged with that theme in later rounds. Everyone will see the flag, but not who sent it."
+      </p>
+      <footer>
+        <button class="danger">"Flag it"</button>
+        <button type="button" on.click={on.close()}>"Cancel"</button>
+      </footer>
+    </form>
+  </dialog.AlertDialog>
+}
