@@ -1,13 +1,16 @@
 // Flags, as each person sees them on the page.
 import test_tabs { BrowserTab, css }
 import server/scenarios { becomes_true }
-import ./flags { after_the_offer }
+import ./flags { after_the_offer, flag }
 import ./main { play }
+import ./round { stuck_message }
+import ./rounds { confirm }
 import ./scene { circle, five_cards }
 import ./steps
 
 with scenarios, test_tabs
 
+const note = "A note to the circle, if you like"
 const question = "Which ruled-out theme does it have?"
 
 fn begin_flag(tab: BrowserTab, text: Str, named: Str) {
@@ -18,6 +21,10 @@ fn begin_flag(tab: BrowserTab, text: Str, named: Str) {
 
 fn flaggable(tab: BrowserTab) -> List<Text> {
   five_cards().map(card => Text(card.text)).filter(text => tab.is_visible("Flag {text}"))
+}
+
+fn choosable(tab: BrowserTab) -> List<Text> {
+  five_cards().map(card => Text(card.text)).filter(text => tab.is_visible("Choose {text}"))
 }
 
 test "a member confirms a flag, and everyone sees it at once and in the archive" {
@@ -74,5 +81,89 @@ test "a member who is confirming a flag as the round moves on is told why it's r
     expect becomes_true(15s, () => di.count(css(".winner")) == 1)
     di.click("Flag it")
     expect di.has_text(css("dialog"), "The winner has been picked, so it's too late to flag.")
+  })
+}
+
+test "a cutter whose ticked prompt is flagged is shown why he can't keep it, and keeps his note" {
+  play(() => {
+    c = after_the_offer()
+    bo = c.bo.open_tab("/")
+    for text in ["Snowed in", "Locked out", "Left behind"] { bo.click("Choose {text}") }
+    bo.type(note, "Hard choices.")
+    flag(c.di, 2)
+    why = "“Left behind” has been flagged, so you can't keep it. Untick it and choose another."
+    expect becomes_true(15s, () => bo.is_visible(why)) and bo.is_disabled("Keep these three")
+    expect bo.has_text(css("hgroup"), "of those that aren't flagged")
+
+    bo.click("Choose Left behind")
+    expect choosable(bo) == ["Snowed in", "Locked out", "Found out", "Sworn in"]
+    bo.click("Choose Found out")
+    confirm(bo, "Keep these three")
+    expect c.board().kept == [0, 1, 3] and c.board().turns[1].note == "Hard choices."
+  })
+}
+
+test "a picker who is confirming as her prompt is flagged is told why, and keeps her note" {
+  play(() => {
+    c = after_the_offer()
+    c.bo.send(Server.steps.cut(1, [0, 1, 3], ""))
+    cy = c.cy.open_tab("/")
+    cy.click("Choose Snowed in")
+    cy.type(note, "It had to be.")
+    cy.click("Pick this one")
+    flag(c.di, 0)
+    if each(false, true) {
+      expect becomes_true(15s, () => cy.count(css(".obstacle")) == 1)
+    }
+
+    cy.click("Yes, I'm sure")
+    expect cy.has_text(css("body"), "“Snowed in” has been flagged, so it can't be picked.")
+    expect becomes_true(15s, () => cy.has_text(css("hgroup"), "A flagged prompt can't be picked."))
+
+    cy.click("Choose Locked out")
+    expect choosable(cy) == ["Locked out", "Found out"]
+    confirm(cy, "Pick this one")
+    expect c.board().winner == 1 and c.board().turns[2].note == "It had to be."
+  })
+}
+
+test "with two unflagged, the cutter is told to keep both and make up the three" {
+  play(() => {
+    c = after_the_offer()
+    flag(c.di, 0)
+    flag(c.di, 1)
+    flag(c.host, 2)
+    bo = c.bo.open_tab("/")
+    expect bo.has_text(css("hgroup"), "Tick every prompt that isn't flagged, and make up the three")
+    for text in ["Snowed in", "Locked out", "Found out"] { bo.click("Choose {text}") }
+    expect bo.is_visible("“Sworn in” isn't flagged, so you have to keep it before one that is.")
+    expect bo.is_disabled("Keep these three")
+
+    for text in ["Locked out", "Sworn in"] { bo.click("Choose {text}") }
+    confirm(bo, "Keep these three")
+    expect choosable(c.cy.open_tab("/")) == ["Found out", "Sworn in"]
+  })
+}
+
+test "once all three are flagged, everyone sees that a host has to call the round off" {
+  play(() => {
+    c = after_the_offer()
+    c.bo.send(Server.steps.cut(1, [0, 1, 2], ""))
+    (cy, ann, office) = (c.cy.open_tab("/"), c.ann.open_tab("/"), c.host.open_tab("/"))
+    cy.type(note, "Half a thought")
+    flag(c.di, 0)
+    flag(c.di, 1)
+    flag(c.bo, 2)
+    for tab in [cy, ann, office] {
+      expect becomes_true(15s, () => tab.is_visible(stuck_message))
+    }
+
+    expect choosable(cy).is_empty() and not cy.is_visible("Pass this time")
+    expect cy.is_disabled("Pick this one") and cy.value(note) == "Half a thought"
+
+    office.click("Call off the round")
+    office.click("Call it off")
+    expect office.is_visible("Called off: March 2027") and not office.is_visible(stuck_message)
+    expect office.count(css(".stage-cut .flagged")) == 3
   })
 }

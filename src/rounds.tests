@@ -13,7 +13,7 @@ fn column(tab: BrowserTab, step: Step) -> List<Text> {
   tab.texts(css(".stage-{step.name} .prompt > p"))
 }
 
-fn confirm(tab: BrowserTab, button: Str) {
+pub fn confirm(tab: BrowserTab, button: Str) {
   tab.click(button)
   tab.click("Yes, I'm sure")
 }

@@ -6,8 +6,8 @@ import ../../src/round { Note }
 // A tick box that covers the whole of the card that it's in.
 pub view CardTick(...input) {<label class="card-tick"><input type="checkbox" .../></label>}
 
-// `count` is how many prompts have been chosen so far.
-pub view StepForm(step: Step, count: Int, on.confirm: Note) {
+// `count` is how many prompts have been chosen so far, and `obstacle` is why they can't be sent.
+pub view StepForm(step: Step, count: Int, obstacle: Text? = none, on.confirm: Note) {
   action submit(note: Note) {
     skip if running
 
@@ -18,6 +18,7 @@ pub view StepForm(step: Step, count: Int, on.confirm: Note) {
   }
 
   <form class="step-form" on.submit={submit(form)}>
+    if obstacle is some(why) { <p class="alert warning obstacle" role="alert">{why}</p> }
     <div>
       <label>
         "A note to the circle, if you like"
@@ -25,7 +26,7 @@ pub view StepForm(step: Step, count: Int, on.confirm: Note) {
       </label>
     </div>
     <div class="row">
-      <button class="primary" disabled={count != step.leaves}>{button_label(step)}</button>
+      <button class="primary" disabled={count != step.leaves or obstacle is not none}>{button_label(step)}</button>
       <span class="muted" role="status">"{count} of {step.leaves} chosen"</span>
     </div>
   </form>

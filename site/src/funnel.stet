@@ -46,6 +46,7 @@ pub view Funnel(board: Board, on.flag: Position) {
             <StepForm
               step={turn.step}
               count={@chosen.size}
+              obstacle={obstacle(board, @chosen)}
               on.confirm={await send(board, @chosen, value)}
             />
           }
@@ -64,6 +65,24 @@ fn send(board: Board, chosen: List<Position>, note: Note) {
   } else {
     await Server.steps.cut(board.number, chosen, note)
   }
+}
+
+// A flagged prompt can only be chosen to make up a cut's three.
+fn may_choose(board: Board, position: Position) -> Bool {
+  board.unflagged.has(position) or (board.due == :cut and 0 < board.unflagged.size < 3)
+}
+
+// Why the server would refuse these, if it would for anything but their number.
+fn obstacle(board: Board, chosen: [Position]) -> Text? {
+  if board.is_stuck { return "There's nothing left to choose from." }
+  if chosen.first_where(it => not may_choose(board, it)) is some(flagged) {
+    remedy = if board.due == :cut { "keep it. Untick it and choose" } else { "pick it. Choose" }
+    return "“{board.offered[flagged].text}” has been flagged, so you can't {remedy} another."
+  }
+
+  if chosen.size < 3 or chosen.all(it => board.unflagged.has(it)) { return none }
+  left_out = try board.unflagged.first_where(it => not chosen.has(it))
+  "“{board.offered[left_out].text}” isn't flagged, so you have to keep it before one that is."
 }
 
 // The cards have tick boxes if `ticked` is given.
@@ -88,7 +107,8 @@ view Cards(
           <span class="sr-only">"Left behind"</span>
           <SaveButton card={card}/>
         }
-        if ticked is some(so_far) {
+        // One that's flagged after it was ticked keeps its box, so that it can be unticked.
+        if ticked is some(so_far) and (may_choose(board, position) or so_far.has(position)) {
           <CardTick
             aria-label="Choose {card.text}"
             checked={so_far.has(position)}

@@ -34,7 +34,7 @@ pub view RoundView(board: Board, children: view()) {
           if board.is_called_off { "Called off: " } else { "Choosing for " }
           {month_and_year(board.month)}
         </h1>
-        <p>{progress(board)}</p>
+        <p class.danger={board.is_stuck}>{progress(board)}</p>
       </hgroup>
       if board.may_call_off and board.due is some(due) {
         <button class="small" on.click={call_off(board.number, due)}>"Call off the round"</button>
@@ -53,9 +53,19 @@ pub view RoundView(board: Board, children: view()) {
 fn progress(board: Board) -> Text {
   turn = board.turns.first_where(it => board.due == it.step)
     else return "A host called this round off before it had a winner."
+  if board.is_stuck {
+    return "Every prompt in the running has been flagged, so a host has to call the round off."
+  }
+
   match (turn.is_mine, turn.step) {
     (true, :offer) => "The circle is waiting for your five."
+    (true, :cut) if board.unflagged.size < 3 =>
+      "It's your turn. Tick every prompt that isn't flagged, and make up the three with flagged ones, which can't be picked."
+    (true, :cut) if board.unflagged.size < 5 =>
+      "It's your turn. Tick the three that you'd keep, of those that aren't flagged."
     (true, :cut) => "It's your turn. Tick the three that you'd keep."
+    (true, :pick) if board.unflagged.size < 3 =>
+      "It's your turn. Tick the one that we'll all write. A flagged prompt can't be picked."
     (true, :pick) =>
       "It's your turn. Of the three that are left, tick the one that we'll all write."
     (false, step) => "We're waiting for {turn.name} to {step.task}."

@@ -7,7 +7,7 @@ import ../../src/rounds { Board, Passed, Turn }
 import ../../src/steps
 
 pub view TurnHeader(board: Board, turn: Turn) {
-  live is_due = board.due == turn.step
+  live is_due = board.due == turn.step and not board.is_stuck
 
   <header class.due={@is_due} class.idle={turn.taken is none and not @is_due}>
     <b aria-hidden="true">"{turn.step.leaves}"</b>
@@ -20,7 +20,7 @@ pub view TurnHeader(board: Board, turn: Turn) {
           <span class="status primary">"Now"</span>
         } else {
           <span>
-            if board.is_called_off { "Called off" } else { "Still to come" }
+            if board.is_called_off { "Called off" } else if board.is_stuck { "Can't go on" } else { "Still to come" }
           </span>
         }
         if turn.may_pass {
@@ -39,7 +39,7 @@ fn headline(board: Board, turn: Turn) -> Text {
   who: Str = if turn.is_mine { "You" } else { turn.name }
   (bare, ongoing, past) = verbs(turn.step)
   if turn.taken is not none { return "{who} {past}" }
-  if board.is_called_off { return "{who} would have {past}" }
+  if board.is_called_off or board.is_stuck { return "{who} would have {past}" }
   if board.due != turn.step { return "{who} will {bare}" }
   if turn.is_mine { "Your turn to {bare}" } else { "{who} is {ongoing}" }
 }
