@@ -61,6 +61,21 @@ test "a member confirms a flag, and everyone sees it at once and in the archive"
   })
 }
 
+test "a theme can be typed in any spelling, and stays in its field if it's refused" {
+  play(() => {
+    di = after_the_offer().di.open_tab("/")
+    begin_flag(di, "Snowed in", "angst")
+    di.click("Flag it")
+    expect di.has_text(css("dialog"), "Name one of the themes that this round rules out.")
+    expect di.value(question) == "angst"
+
+    di.type(question, "Non Con")
+    di.press_in(question, "enter")
+    expect di.is_visible("Flagged: non-con")
+      and di.is_visible("You have 1 flag left in this round.")
+  })
+}
+
 test "the page offers no flagging if nothing was ruled out" {
   play(() => {
     c = circle()

@@ -29,7 +29,6 @@ pub view FlagButton(text: Str, ...button) {
 
 pub view FlagDialog(board: Board, position: Position, on.close) {
   var typed = ""
-  live options = suggestions(board.ruled_out, @typed).map(it => combobox.Option { value: it, label: it })
 
   <dialog.AlertDialog aria-label="Flag this prompt?" on.close={on.close()}>
     <h2>"Flag this prompt?"</h2>
@@ -42,22 +41,24 @@ pub view FlagDialog(board: Board, position: Position, on.close) {
         on.close()
       }
     >
-      <div>
-        <label>
-          "Which ruled-out theme does it have?"
-          <combobox.SearchableSelect
-            name="named"
-            options={@options}
-            no_options="This round doesn't rule that out."
-            not_an_option="Choose one of the themes that this round rules out."
-            required
-            on.search={@typed = value}
-          />
-        </label>
-      </div>
       <p class="muted">
         "A flag is final. The prompt can't win, and counts as tagged with that theme in later rounds. Everyone will see the flag, but not who sent it."
       </p>
+      <div>
+        <label>
+          "Which ruled-out theme does it have?"
+          <combobox.Combobox
+            name="named"
+            text={@typed}
+            options={suggestions(board.ruled_out, @typed)}
+            required
+            on.input={@typed = value}
+            on.pick={@typed = value}
+          >
+            view row(option) { {option} }
+          </combobox.Combobox>
+        </label>
+      </div>
       <footer>
         <button class="danger">"Flag it"</button>
         <button type="button" on.click={on.close()}>"Cancel"</button>
