@@ -2,6 +2,7 @@
 import calls
 import time { YearMonth }
 import server/backend { Staff, Tx }
+import ../share/reading_time { ReadingTime }
 import ../share/step { Step }
 import ./access
 import ./history
@@ -10,7 +11,7 @@ import ./rotation
 import ./round { Round }
 import ./state { State }
 
-export mutation start(_: Staff, edit db: State, edit tx: Tx, month: YearMonth) {
+export mutation start(_: Staff, edit db: State, edit tx: Tx, month: YearMonth, reading: ReadingTime = :no_wait) {
   access.check_host(db, tx.user_id)
   if history.open_round(db) is not none { fail calls.invalid("A round is already under way.") }
   if not history.free_months(db, tx.now).has(month) {
@@ -19,7 +20,7 @@ export mutation start(_: Staff, edit db: State, edit tx: Tx, month: YearMonth) {
 
   cast = rotation.assign(history.writers(db))
     else fail calls.invalid("A round needs three members who aren't on a break.")
-  round = Round { month, began: tx.now, ruled_out: access.everyones_themes(db, tx.now), cast }
+  round = Round { month, began: tx.now, ruled_out: access.everyones_themes(db, tx.now), cast, reading }
   number = history.latest_number(db) + 1
   notices.add_turn(edit tx, number, round)
   db.rounds.insert(number, round)

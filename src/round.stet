@@ -1,6 +1,7 @@
 // One round, and how its prompts narrow. access.stet says who may take each step.
 import calls
 import time { YearMonth }
+import ../share/reading_time { ReadingTime }
 import ../share/step { Step }
 import ./prompt { Prompt }
 import ./rotation { Cast }
@@ -38,6 +39,7 @@ pub data Round {
   passes: List<Pass> = [],
   called_off: Moment? = none,
   flags: List<Flag> = [],
+  reading: ReadingTime = :no_wait,
 }
   where cut is none or offer is not none,
     pick is not some(picked) or (cut is some(shortlist) and shortlist.kept.has(picked.winner))
@@ -60,9 +62,18 @@ pub fn Round.due(self) -> Step? {
 
 pub fn Round.is_open(self) -> Bool { @due() is not none }
 
-// When the step that's due came to the member who has it now.
+// This is none before the offer, and in a round that has no reading time.
+pub fn Round.reading_ends(self) -> Moment? {
+  if @reading is :no_wait { return none }
+  (try @offer).at + 1h * @reading.hours
+}
+
+pub fn Round.is_reading(self, now: Moment) -> Bool { @reading_ends() is some(end) and now < end }
+
+// Since when the member who has the step that's due has been able to take it.
 pub fn Round.waiting_since(self) -> Moment {
-  became_due = @cut?.at else @offer?.at else @began
+  var became_due = @cut?.at else @offer?.at else @began
+  if @due() == :pick and @reading_ends() is some(end) and end > became_due { became_due = end }
   passed = @passes.last_where(pass => @due() == pass.step)?.at else became_due
   if passed > became_due { passed } else { became_due }
 }
@@ -174,11 +185,18 @@ pub fn Round.with_cut(self, kept: List<Position>, note: Note, at: Moment) -> Rou
 
 pub fn Round.with_pick(self, winner: Position, note: Note, at: Moment) -> Round {
   claim succeeds
-    == (@cut is some(shortlist) and shortlist.kept.has(winner) and not rules.has_flag(self, winner))
+    == (@cut is some(shortlist)
+      and shortlist.kept.has(winner)
+      and not rules.has_flag(self, winner)
+      and rules.has_had_time(self, at, 0h))
 
   if @cut?.kept.has(winner) != true { fail calls.invalid("Pick one of the three that were kept.") }
   if @is_flagged(winner) {
     fail calls.invalid("“{@text_of(winner)}” has been flagged, so it can't be picked.")
+  }
+
+  if @is_reading(at) {
+    fail calls.invalid("The pick has to wait until the reading time is over.")
   }
 
   Round { ..self, pick: Pick { winner, note, at } }

@@ -85,6 +85,12 @@ test "a prompt that was cut can't win" {
     and e.message == "Pick one of the three that were kept."
 }
 
+test "the pick is accepted from the very moment that the reading time ends" {
+  (round, end) = (Round { ..shortlisted(), reading: :one_day }, first_of_march() + 24h)
+  expect round.with_pick(4, "", end - 1ms) fails _
+  expect round.with_pick(4, "", end).winner() is not none and round.waiting_since() == end
+}
+
 test "a wait begins at the step before, or at a later pass of the step that's due" {
   start = first_of_march()
   early_pass = march().with_pass(:pick, "di", "cy", start + 1h)

@@ -1,6 +1,7 @@
 // What every member sees of the rounds.
 import time { YearMonth }
 import server/backend { Now, User }
+import ../share/reading_time { ReadingTime }
 import ../share/step { Step }
 import ./access { Member }
 import ./history
@@ -35,6 +36,9 @@ pub data Board {
   is_called_off: Bool,
   may_call_off: Bool,
   turns: List<Turn>,
+  reading: ReadingTime,
+  reading_ends: Moment?,
+  is_reading: Bool,
   ruled_out: List<Theme>,
   offered: List<Card>,
   kept: List<Position>,
@@ -81,6 +85,9 @@ fn board(db: State, member: Member, number: Int, round: Round, now: Moment) -> B
     is_called_off: round.called_off is not none,
     may_call_off: member.is_host and round.is_open(),
     turns: Step.all.map(step => turn(db, member, round, step, now)),
+    reading: round.reading,
+    reading_ends: round.reading_ends(),
+    is_reading: round.is_reading(now),
     ruled_out: theme.merged(round.ruled_out),
     offered: round.offer?.prompts.map(prompt => prompt.card()) else [],
     kept: round.cut?.kept.sorted() else [],

@@ -212,7 +212,7 @@ fn all_edited_rounds(before: State, after: State, holds: fn(Round, Round) -> Boo
 
 pub fn past_is_kept(before: State, after: State) -> Bool {
   all_edited_rounds(before, after, (was, now) => {
-    (now.month, now.began) == (was.month, was.began)
+    (now.month, now.began, now.reading) == (was.month, was.began, was.reading)
       and now.ruled_out == was.ruled_out
       and (was.offer is none or now.offer == was.offer)
       and (was.cut is none or now.cut == was.cut)
@@ -277,7 +277,21 @@ pub fn has_waited_three_days(round: Round, step: Step, now: Moment) -> Bool {
 
   became_due = step_before else return false
   handed_over = round.passes.last_where(pass => pass.step == step)?.at else became_due
-  now >= became_due + 72h and now >= handed_over + 72h
+  now >= became_due + 72h and now >= handed_over + 72h and (step != :pick or has_had_time(round, now, 72h))
+}
+
+pub fn picks_wait_for_readers(before: State, after: State, tx: Tx) -> Bool {
+  all_edited_rounds(before, after, (was, now) => now.pick == was.pick or has_had_time(was, tx.now, 0h))
+}
+
+// Whether any reading time ended at least `more` ago. It's written apart from `Round.reading_ends`.
+pub fn has_had_time(round: Round, now: Moment, more: Duration) -> Bool {
+  offered = round.offer?.at else return false
+  match round.reading {
+    :no_wait => true
+    :one_day => now >= offered + 24h + more
+    :two_days => now >= offered + 48h + more
+  }
 }
 
 // A step that was dated earlier would cut short the next member's three days.

@@ -189,6 +189,12 @@ pub State is saved_state.Stored {
     )
     proved require kept_patience
 
+    kept_reading = tx.keeps_rule(
+      "nobody picks until the reading time is over",
+      rules.picks_wait_for_readers(before, after, tx),
+    )
+    proved require kept_reading
+
     kept_flags = tx.keeps_rule(
       "a flag is on an unflagged prompt in the running, and names a theme that was ruled out",
       rules.flags_are_fair(before, after),

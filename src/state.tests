@@ -1,6 +1,7 @@
 // These tests break each rule in `State.rules` on purpose. The mutations never do, so nothing else
 // would notice if a rule were weakened or removed.
 import time { YearMonth }
+import ../share/reading_time { ReadingTime }
 import ../share/step { Step }
 import ./person { Name, Standing }
 import ./rotation { Cast }
@@ -417,6 +418,22 @@ test "a member has three days for their step, from when it comes to them" {
   var before = circle_with([round])
   set_standing(edit before, "ed", :on_break)
   expect may_host_pass(before, step, 96h) and not may_host_pass(before, step, 96h - 1ms)
+}
+
+test "nobody picks until the reading time is over, and the picker's three days begin then" {
+  (reading, length) = each((ReadingTime.one_day, 24h), (ReadingTime.two_days, 48h))
+  before = circle_with([Round { ..shortlisted(), reading }])
+  for waited in [length - 1ms, length] {
+    at = first_of_march() + waited
+    picked = Round { ..shortlisted().with_pick(4, "", at), reading }
+    rule = broken_rule(before, "cy", at, db => db.rounds.put(1, picked))
+    expect if waited == length { rule is none } else { rule?.contains("reading time") == true }
+  }
+
+  expect may_host_pass(before, :pick, length + 72h)
+  expect not may_host_pass(before, :pick, length + 72h - 1ms)
+  expect may_host_pass(circle_with([Round { ..offered(), reading }]), :cut, 72h)
+  expect change_breaks("never erased", "di", Round { ..offered(), reading }, offered())
 }
 
 test "a host needn't wait for someone who has been removed" {
