@@ -22,7 +22,7 @@ export mutation start(_: Staff, edit db: State, edit tx: Tx, month: YearMonth, r
     else fail calls.invalid("A round needs three members who aren't on a break.")
   round = Round { month, began: tx.now, ruled_out: access.everyones_themes(db, tx.now), cast, reading }
   number = history.latest_number(db) + 1
-  notices.add_turn(edit tx, number, round)
+  notices.add_turn(edit db, edit tx, number, round)
   db.rounds.insert(number, round)
 }
 

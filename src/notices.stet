@@ -3,6 +3,7 @@
 import error
 import json { Json }
 import smtp
+import zone
 import server/jobs
 import server/mail
 import server/saved_state { Tx }
@@ -11,7 +12,7 @@ import ./mail_settings { Mailer }
 import ./round { Round, stuck_message }
 import ./state { database, State }
 
-type Kind = your_turn | winner | stuck
+type Kind = your_turn | winner | stuck | reading
 
 data Notice { kind: Kind, number: Int, to: Text }
 
@@ -25,10 +26,41 @@ Notices is jobs.Queue {
   Value = Notice
 }
 
-// Tells whoever the round is now waiting for.
-pub fn add_turn(edit tx: Tx, number: Int, round: Round) {
-  to = round.cast.holder(round.due() else return)
+// Tells whoever the round is now waiting for. If they can't pick yet, the timer tells them later.
+pub fn add_turn(edit db: State, edit tx: Tx, number: Int, round: Round) {
+  // A timer that's overdue goes, so that it doesn't tell them a second time.
+  update_timer(edit db, number, round, tx.now)
+  step = round.due() else return
+  if step is :pick and round.is_reading(tx.now) { return }
+  to = round.cast.holder(step)
   Notices {}.add(edit tx, to, Notice { kind: :your_turn, number, to })
+}
+
+fn update_timer(edit db: State, number: Int, round: Round, now: Moment) {
+  if round.reading_ends() is some(end) and now < end {
+    db.timers.put(number, end)
+  } else {
+    db.timers.remove(number)
+  }
+}
+
+// Runs until the server stops. Clearing a timer is a save, so it also refreshes the open screens.
+pub fn run_timers() {
+  jobs.when_due(database, db => db.timers.times(it => it.ends), end_reading)
+}
+
+fn end_reading(edit db: State, edit tx: Tx, number: Int) {
+  round = db.rounds.get(number) else panic("a round is never erased")
+  update_timer(edit db, number, round, tx.now)
+  if round.due() == :pick { add_turn(edit db, edit tx, number, round) }
+}
+
+pub fn add_reading(db: State, edit tx: Tx, number: Int, round: Round) {
+  for to in db.people.all().keys() {
+    if db.is_in_circle(to) and to != round.cast.offer and to != round.cast.cut {
+      Notices {}.add(edit tx, to, Notice { kind: :reading, number, to })
+    }
+  }
 }
 
 pub fn add_winner(db: State, edit tx: Tx, number: Int) {
@@ -55,7 +87,7 @@ pub fn send_all() {
 }
 
 fn send(mailer: Mailer, site_url: Href, notice: Notice) {
-  (subject, news) = words(database.state(), notice) else return
+  (subject, news) = words(database.state(), notice, Clock.now()) else return
   account = database.members().get(notice.to) else return
   address = smtp.Address.parse_international(account.name)
     else fail jobs.give_up(error.other("bad address"))
@@ -71,7 +103,7 @@ fn send(mailer: Mailer, site_url: Href, notice: Notice) {
 }
 
 // Returns the subject and the news, or none if the mail isn't wanted any more.
-fn words(db: State, notice: Notice) -> (Text, Text)? {
+fn words(db: State, notice: Notice, now: Moment) -> (Text, Text)? {
   (person, round) = (try db.people.get(notice.to), try db.rounds.get(notice.number))
   if not person.standing.is_in_circle() or not person.wants_mail { return none }
   match notice.kind {
@@ -90,6 +122,14 @@ fn words(db: State, notice: Notice) -> (Text, Text)? {
     :stuck => {
       if not round.is_stuck() { return none }
       ("The round can't go on", stuck_message)
+    }
+    :reading => {
+      if not round.is_open() or not round.is_reading(now) { return none }
+      end = zone.format("%-d %B at %H:%M", try round.reading_ends())
+      (
+        "Five prompts to read",
+        "This round's five prompts have been offered. You have {round.reading.title} to read them before one can be picked, until {end} UTC.",
+      )
     }
   }
 }

@@ -3,7 +3,7 @@ import server/scenarios { Checkpoint, checkpoint, last_as_reply, wait }
 import ./main { play }
 import ./people { id_of }
 import ./person { Person }
-import ./round { march, offered, with_flags }
+import ./round { first_of_march, march, offered, with_flags }
 import ./scene { circle, five_cards }
 import ./steps
 
@@ -70,9 +70,9 @@ test "a mail that has been held up is dropped if the turn has moved on" {
   db.people.put("ann", Person { name: "Ann", standing: :active, joined: Moment.epoch() })
   notice = Notice { kind: :your_turn, number: 1, to: "ann" }
   db.rounds.put(1, march())
-  expect words(db, notice) is not none
+  expect words(db, notice, first_of_march()) is not none
   db.rounds.put(1, each(offered(), Round { ..march(), called_off: Moment.epoch() }))
-  expect words(db, notice) is none
+  expect words(db, notice, first_of_march()) is none
 }
 
 test "a stuck round's mail asks nobody to take a step, and is dropped once it's called off" {
@@ -81,7 +81,18 @@ test "a stuck round's mail asks nobody to take a step, and is dropped once it's 
   (notice, stuck) =
     (Notice { kind: :stuck, number: 1, to: "bo" }, with_flags(offered(), [0, 1, 2, 3, 4]))
   db.rounds.put(1, stuck)
-  expect words(db, notice) is not none and words(db, Notice { ..notice, kind: :your_turn }) is none
+  expect words(db, notice, first_of_march()) is not none
+    and words(db, Notice { ..notice, kind: :your_turn }, first_of_march()) is none
   db.rounds.put(1, Round { ..stuck, called_off: Moment.epoch() })
-  expect words(db, notice) is none
+  expect words(db, notice, first_of_march()) is none
+}
+
+test "a mail about the reading time is dropped if it's held up until that's over" {
+  var db = state.empty_state()
+  db.people.put("di", Person { name: "Di", standing: :active, joined: Moment.epoch() })
+  (notice, end) = (Notice { kind: :reading, number: 1, to: "di" }, first_of_march() + 24h)
+  db.rounds.put(1, Round { ..offered(), reading: :one_day })
+  expect words(db, notice, end - 1ms) is not none and words(db, notice, end) is none
+  db.rounds.put(1, Round { ..offered(), reading: :one_day, called_off: first_of_march() })
+  expect words(db, notice, first_of_march()) is none
 }

@@ -1,11 +1,13 @@
 // The time that a round gives its members to read the five.
-import server/scenarios { TestClient, kill, move_clock, start, wait }
+import server/scenarios { TestClient, checkpoint, kill, move_clock, start, wait }
 import ../share/reading_time { ReadingTime }
+import ./account { newcomer }
 import ./flags { flag }
 import ./hosting
 import ./main { play }
+import ./notices { mailed, newest_mail }
 import ./people { id_of }
-import ./scene { Circle, circle, five_cards, month }
+import ./scene { Circle, circle, five_cards, month, race }
 import ./steps
 import ./themes
 
@@ -102,5 +104,136 @@ test "the pick can be passed during the reading time, and its new holder waits t
     move_clock(1m)
     expect c.board().turns[2].may_pass
     pick(c.di)
+  })
+}
+
+test "as it begins, all but the offerer and the cutter are told how long they have, and no more" {
+  play(() => {
+    (c, _) = (circle(), newcomer("mal"))
+    (reading, words) = each(
+      (
+        ReadingTime.one_day,
+        "You have 24 hours to read them before one can be picked, until 2 March at 09:01 UTC.",
+      ),
+      (
+        ReadingTime.two_days,
+        "You have 48 hours to read them before one can be picked, until 3 March at 09:01 UTC.",
+      ),
+    )
+
+    c.host.send(Server.hosting.start(month(3), reading: reading))
+    wait(1m)
+    since = checkpoint()
+    c.ann.send(Server.steps.offer(1, five_cards(), "All wintry."))
+    expect mailed(since) == ["host", "bo", "cy", "di"]
+    expect since.outgoing_calls("MAIL mal@example.com").is_empty()
+    expect newest_mail(since, "bo").starts_with("The circle is waiting for you to cut")
+    for name in ["host", "cy", "di"] {
+      mail = newest_mail(since, name)
+      expect mail.contains(words) and mail.contains("https://app.example/archive/1")
+      expect not five_cards().any(card => mail.contains(card.text)) and not mail.contains("wintry")
+    }
+  })
+}
+
+test "the picker is mailed once, when the reading time ends, even after a restart" {
+  play(() => {
+    c = offered_with(:one_day)
+    wait(1h)
+    since = checkpoint()
+    cut(c)
+    kill()
+    start([])
+    wait(23h - 2m)
+    expect mailed(since).is_empty()
+    expect mailed(since) == ["cy"] and newest_mail(since, "cy").contains("to pick the winner")
+    wait(24h)
+    expect mailed(since) == ["cy"]
+  })
+}
+
+test "a reading time that ends while the server is down is noticed when it's back" {
+  play(() => {
+    c = offered_with(:one_day)
+    cut(c)
+    wait(1m)
+    since = checkpoint()
+    kill()
+    wait(25h)
+    start([])
+    expect mailed(since) == ["cy"]
+  })
+}
+
+test "if the cut comes after the reading time, the picker is mailed then, and can pick at once" {
+  play(() => {
+    c = offered_with(:one_day)
+    wait(1m)
+    since = checkpoint()
+    wait(51h)
+    expect mailed(since).is_empty()
+    cut(c)
+    expect mailed(since) == ["cy"]
+    pick(c.cy)
+  })
+}
+
+test "a cut that comes just as the reading time ends gets the picker one mail" {
+  play(() => {
+    c = offered_with(:one_day)
+    wait(1m)
+    since = checkpoint()
+    move_clock(24h - 1m + each(-1s, -50ms, 0ms, 50ms))
+    _ = race(
+      c.bo.new_call(Server.steps.cut(1, [0, 1, 2], "")),
+      c.di.new_call(Server.flags.add(1, 4, "spiders")),
+    )
+
+    expect mailed(since) == ["cy"]
+  })
+}
+
+test "the turn's mail goes to whoever holds the pick as the reading time ends, if they can pick" {
+  play(() => {
+    c = offered_with(:one_day)
+    cut(c)
+    wait(1m)
+    since = checkpoint()
+    expected: List<Text> = match each("passed", "called off", "stuck") {
+      "passed" => {
+        pass_the_pick(c, c.cy)
+        expect mailed(since).is_empty()
+        ["di"]
+      }
+      "called off" => {
+        c.host.send(Server.hosting.call_off(1, :pick))
+        []
+      }
+      else => {
+        flag(c.ann, 0)
+        flag(c.bo, 1)
+        flag(c.di, 2)
+        ["host"]
+      }
+    }
+
+    wait(24h)
+    expect mailed(since) == expected
+  })
+}
+
+test "a member who has turned mail off, or has been removed, gets none of it" {
+  play(() => {
+    c = circle()
+    c.cy.send(Server.account.set_wants_mail(false))
+    c.host.send(Server.people.remove(id_of(c.host, "di")))
+    since = checkpoint()
+    c.host.send(Server.hosting.start(month(3), reading: :one_day))
+    wait(1m)
+    c.ann.send(Server.steps.offer(1, five_cards(), ""))
+    wait(1m)
+    cut(c)
+    wait(24h)
+    expect mailed(since) == ["host", "ann", "bo"]
   })
 }

@@ -284,6 +284,15 @@ pub fn picks_wait_for_readers(before: State, after: State, tx: Tx) -> Bool {
   all_edited_rounds(before, after, (was, now) => now.pick == was.pick or has_had_time(was, tx.now, 0h))
 }
 
+// The server clears a timer by itself, so that needs no caller.
+pub fn timers_are_true(before: State, after: State, tx: Tx) -> Bool {
+  after.timers.all_changes(before.timers, (number, _, timer) => {
+    round = after.rounds.get(number) else return false
+    if timer is none { return not round.is_reading(tx.now) }
+    before.is_in_circle(tx.user_id) and timer == round.reading_ends()
+  })
+}
+
 // Whether any reading time ended at least `more` ago. It's written apart from `Round.reading_ends`.
 pub fn has_had_time(round: Round, now: Moment, more: Duration) -> Bool {
   offered = round.offer?.at else return false

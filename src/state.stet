@@ -14,6 +14,12 @@ import ./theme { Theme }
 
 pub data ThemeList { themes: List<Theme> }
 
+pub data TimerIndexes { ends: store.Due }
+
+pub TimerIndexes is store.Indexes<Int, Moment> {
+  fn add_keys(edit self, _number: Int, end: Moment) { @ends.add(end) }
+}
+
 pub type State {
   pub people: store.Table<Text, Person> = store.Table(),  // by account id
   pub readonly avoided: store.Table<Text, Private<ThemeList>> = store.Table(),  // by account id
@@ -21,6 +27,9 @@ pub type State {
   pub rounds: store.Table<Int, Round> = store.Table(),  // by number
   pub stories: store.Table<(Int, Text), Story> = store.Table(),  // by round, then author
   pub host_actions: store.Table<Int, HostAction> = store.Table(),  // numbered from 1
+
+  // When each reading time that's under way will end, by round.
+  pub timers: store.Table<Int, Moment, store.InMemory, TimerIndexes> = store.Table(),
 
   // This would tell who flagged a prompt, so main.stet says who may read it.
   flags_used: store.Table<(Int, Text), Int> = store.Table(),  // by round, then account id
@@ -55,6 +64,7 @@ pub State is saved_state.Stored {
       rounds: _,
       stories: _,
       host_actions: _,
+      timers: _,
       flags_used: _,
     } = after
 
@@ -194,6 +204,12 @@ pub State is saved_state.Stored {
       rules.picks_wait_for_readers(before, after, tx),
     )
     proved require kept_reading
+
+    kept_timers = tx.keeps_rule(
+      "a timer is set for the end of a reading time, and stays until then",
+      rules.timers_are_true(before, after, tx),
+    )
+    proved require kept_timers
 
     kept_flags = tx.keeps_rule(
       "a flag is on an unflagged prompt in the running, and names a theme that was ruled out",

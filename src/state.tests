@@ -436,6 +436,18 @@ test "nobody picks until the reading time is over, and the picker's three days b
   expect change_breaks("never erased", "di", Round { ..offered(), reading }, offered())
 }
 
+test "a timer is set for the end of a reading time, and stays until then" {
+  var before = circle_with([Round { ..offered(), reading: :one_day }])
+  end = first_of_march() + 24h
+  expect is_allowed(before, "ann", db => db.timers.put(1, end))
+  expect breaks("a timer", before, "mal", db => db.timers.put(1, end))
+  expect breaks("a timer", before, "ann", db => db.timers.put(1, end - 1h))
+
+  before.timers.put(1, end)
+  expect breaks("a timer", before, "ann", db => db.timers.remove(1))
+  expect broken_rule(before, "", end, db => db.timers.remove(1)) is none
+}
+
 test "a host needn't wait for someone who has been removed" {
   var before = circle_with([march()])
   set_standing(edit before, "cy", :removed)

@@ -30,7 +30,8 @@ export mutation offer(
   prompts = cards.map(card => card.tidied())
   round = access.own_turn(db, member, number, :offer).with_offer(prompts, note, tx.now)
   notebook.take_out(edit db, member, prompts)
-  notices.add_turn(edit tx, number, round)
+  if round.is_reading(tx.now) { notices.add_reading(db, edit tx, number, round) }
+  notices.add_turn(edit db, edit tx, number, round)
   db.rounds.put(number, round)
 }
 
@@ -46,7 +47,7 @@ export mutation cut(
 
   member = access.member(db, user)
   round = access.own_turn(db, member, number, :cut).with_cut(kept, note, tx.now)
-  notices.add_turn(edit tx, number, round)
+  notices.add_turn(edit db, edit tx, number, round)
   db.rounds.put(number, round)
 }
 
@@ -88,6 +89,6 @@ export mutation pass(
   to = history.stand_in(db, round, step)
     else fail calls.invalid("Nobody else is free to take that step. A host can call the round off.")
   passed = round.with_pass(step, to, member.id, tx.now)
-  if passed.due() == step { notices.add_turn(edit tx, number, passed) }
+  if passed.due() == step { notices.add_turn(edit db, edit tx, number, passed) }
   db.rounds.put(number, passed)
 }
