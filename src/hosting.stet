@@ -11,7 +11,13 @@ import ./rotation
 import ./round { Round }
 import ./state { State }
 
-export mutation start(_: Staff, edit db: State, edit tx: Tx, month: YearMonth, reading: ReadingTime = :no_wait) {
+export mutation start(
+  _: Staff,
+  edit db: State,
+  edit tx: Tx,
+  month: YearMonth,
+  reading: ReadingTime = :no_wait,
+) {
   access.check_host(db, tx.user_id)
   if history.open_round(db) is not none { fail calls.invalid("A round is already under way.") }
   if not history.free_months(db, tx.now).has(month) {
@@ -20,7 +26,14 @@ export mutation start(_: Staff, edit db: State, edit tx: Tx, month: YearMonth, r
 
   cast = rotation.assign(history.writers(db))
     else fail calls.invalid("A round needs three members who aren't on a break.")
-  round = Round { month, began: tx.now, ruled_out: access.everyones_themes(db, tx.now), cast, reading }
+  round = Round {
+    month,
+    began: tx.now,
+    ruled_out: access.everyones_themes(db, tx.now),
+    cast,
+    reading,
+  }
+
   number = history.latest_number(db) + 1
   notices.add_turn(edit db, edit tx, number, round)
   db.rounds.insert(number, round)

@@ -1,5 +1,6 @@
 // The time that a round gives its members to read the five.
-import server/scenarios { TestClient, checkpoint, kill, move_clock, start, wait }
+import test_tabs { css }
+import server/scenarios { TestClient, becomes_true, checkpoint, kill, move_clock, start, wait }
 import ../share/reading_time { ReadingTime }
 import ./account { newcomer }
 import ./flags { flag }
@@ -7,6 +8,7 @@ import ./hosting
 import ./main { play }
 import ./notices { mailed, newest_mail }
 import ./people { id_of }
+import ./rounds { confirm }
 import ./scene { Circle, circle, five_cards, month, race }
 import ./steps
 import ./themes
@@ -235,5 +237,44 @@ test "a member who has turned mail off, or has been removed, gets none of it" {
     cut(c)
     wait(24h)
     expect mailed(since) == ["host", "ann", "bo"]
+  })
+}
+
+test "the page suggests 24 hours, and a host can choose otherwise" with test_tabs {
+  play(() => {
+    c = circle()
+    office = c.host.open_tab("/")
+    (choice, shown) = each<(Text?, List<Text>)>(
+      (none, ["There will be 24 hours to read the five before one can be picked."]),
+      ("48 hours", ["There will be 48 hours to read the five before one can be picked."]),
+      ("None", []),
+    )
+
+    if choice is some(title) { office.type(css("select"), title) }
+    office.click("Start March's round")
+    expect c.di.open_tab("/").texts(css(".reading")) == shown
+  })
+}
+
+test "everyone sees when it ends, and the picker's open screen then lets her pick" with test_tabs {
+  play(() => {
+    c = offered_with(:one_day)
+    cut(c)
+    wait(24h - 1m)
+    (cy, di) = (c.cy.open_tab("/"), c.di.open_tab("/"))
+    for tab in [cy, di] {
+      expect tab.is_visible("The reading time ends on Mar 2, 2027, 9:00 AM.")
+    }
+
+    expect di.is_visible("cy can pick once the reading time is over.")
+    expect cy.is_visible("You will pick one") and cy.is_visible("Pass this time")
+    cy.click("Choose Locked out")
+    cy.type("A note to the circle, if you like", "Worth the wait.")
+    expect cy.is_disabled("Pick this one") and cy.is_visible("The reading time isn't over yet.")
+
+    expect becomes_true(75s, () => cy.is_visible("Your turn to pick one"))
+    expect cy.is_visible("The reading time ended on Mar 2, 2027, 9:00 AM.")
+    confirm(cy, "Pick this one")
+    expect c.board().winner == 1 and c.board().turns[2].note == "Worth the wait."
   })
 }

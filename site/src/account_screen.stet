@@ -52,7 +52,7 @@ view Switches(me: Me) {
       checked={@wants_mail}
       on.change={Server.account.set_wants_mail(checked)}
     >
-      "You'll hear when a step is waiting for you, and when a winner is picked."
+      "You'll hear when there are prompts to read, when a step is waiting for you, and when a winner is picked. Hosts also hear if a round has to be called off."
     </Switch>
   </div>
 }

@@ -51,6 +51,7 @@ pub view FlagDialog(board: Board, position: Position, on.close) {
             name="named"
             text={@typed}
             options={suggestions(board.ruled_out, @typed)}
+            no_options=""
             required
             on.input={@typed = value}
             on.pick={@typed = value}

@@ -80,6 +80,7 @@ fn obstacle(board: Board, chosen: [Position]) -> Text? {
     return "“{board.offered[flagged].text}” has been flagged, so you can't {remedy} another."
   }
 
+  if board.due == :pick and board.is_reading { return "The reading time isn't over yet." }
   if chosen.size < 3 or chosen.all(it => board.unflagged.has(it)) { return none }
   left_out = try board.unflagged.first_where(it => not chosen.has(it))
   "“{board.offered[left_out].text}” isn't flagged, so you have to keep it before one that is."

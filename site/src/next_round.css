@@ -9,3 +9,4 @@ ul {
 ul:empty { display: none }
 li { display: flex; align-items: center; gap: 0.75rem; overflow-wrap: anywhere }
 small { display: block }
+select { justify-self: start }

@@ -13,4 +13,6 @@
 .winner > :global(.tags) { justify-content: center }
 .winner :global(.badge) { background: var(--card) }
 
+.reading { display: flex; align-items: center; gap: 0.375rem; color: var(--muted-foreground) }
+.reading > :global(svg) { flex: none }
 .ruled-out { display: flex; flex-wrap: wrap; align-items: center; gap: 0.375rem; color: var(--muted-foreground) }

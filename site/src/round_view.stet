@@ -1,5 +1,6 @@
 // One round, as the first screen and the archive both show it.
 import icons { Icon }
+import locale
 import widgets/dialog
 import ../../share/step { Step }
 import ../../src/hosting
@@ -41,6 +42,7 @@ pub view RoundView(board: Board, children: view()) {
       }
     </header>
   }
+  if board.due is not none and board.reading is not :no_wait { <Reading board={board}/> }
   <RuledOut board={board}/>
   if board.flags_left is some(count) { <FlagsLeft count={count}/> }
   if board.is_my_turn and board.due == :offer { <Offering number={board.number}/> }
@@ -64,10 +66,12 @@ fn progress(board: Board) -> Text {
     (true, :cut) if board.unflagged.size < 5 =>
       "It's your turn. Tick the three that you'd keep, of those that aren't flagged."
     (true, :cut) => "It's your turn. Tick the three that you'd keep."
+    (true, :pick) if board.is_reading => "You can pick once the reading time is over."
     (true, :pick) if board.unflagged.size < 3 =>
       "It's your turn. Tick the one that we'll all write. A flagged prompt can't be picked."
     (true, :pick) =>
       "It's your turn. Of the three that are left, tick the one that we'll all write."
+    (false, :pick) if board.is_reading => "{turn.name} can pick once the reading time is over."
     (false, step) => "We're waiting for {turn.name} to {step.task}."
   }
 }
@@ -99,6 +103,17 @@ view Winner(board: Board, card: Card) {
     <p>{card.text}</p>
     <Tags themes={card.themes}/>
   </div>
+}
+
+view Reading(board: Board) {
+  <p class="reading">
+    <Icon name={icons.clock}/>
+    match board.reading_ends {
+      none => "There will be {board.reading.title} to read the five before one can be picked."
+      some(end) if board.is_reading => "The reading time ends on {locale.date_time(end)}."
+      some(end) => "The reading time ended on {locale.date_time(end)}."
+    }
+  </p>
 }
 
 view RuledOut(board: Board) {

@@ -7,7 +7,7 @@ import ../../src/rounds { Board, Passed, Turn }
 import ../../src/steps
 
 pub view TurnHeader(board: Board, turn: Turn) {
-  live is_due = board.due == turn.step and not board.is_stuck
+  live is_due = can_be_taken(board, turn.step)
 
   <header class.due={@is_due} class.idle={turn.taken is none and not @is_due}>
     <b aria-hidden="true">"{turn.step.leaves}"</b>
@@ -35,12 +35,16 @@ pub view TurnHeader(board: Board, turn: Turn) {
   </header>
 }
 
+fn can_be_taken(board: Board, step: Step) -> Bool {
+  board.due == step and not board.is_stuck and not (step is :pick and board.is_reading)
+}
+
 fn headline(board: Board, turn: Turn) -> Text {
   who: Str = if turn.is_mine { "You" } else { turn.name }
   (bare, ongoing, past) = verbs(turn.step)
   if turn.taken is not none { return "{who} {past}" }
   if board.is_called_off or board.is_stuck { return "{who} would have {past}" }
-  if board.due != turn.step { return "{who} will {bare}" }
+  if not can_be_taken(board, turn.step) { return "{who} will {bare}" }
   if turn.is_mine { "Your turn to {bare}" } else { "{who} is {ongoing}" }
 }
 
