@@ -3,6 +3,7 @@ import ../share/step { Step }
 import ./account { newcomer, signed_in }
 import ./hosting
 import ./main { play }
+import ./notebook { tagged }
 import ./notices { mailed, newest_mail }
 import ./people { id_of }
 import ./round { Flag, stuck_message }
@@ -106,7 +107,7 @@ test "a member has two flags a round, which a refusal doesn't use and a return d
       and e.message == "This round has been called off."
     c.start()
     expect flag(di, 0, number: 2) fails e and e.message == "Nothing has been offered yet."
-    c.bo.send(Server.steps.offer(2, five_cards(), ""))
+    c.bo.send(Server.steps.offer(2, ["F", "G", "H", "I", "J"].map(text => tagged(text)), ""))
     expect flags_left(di) == 2
     for position in [Position(0), Position(1)] { flag(di, position, number: 2) }
   })

@@ -1,6 +1,7 @@
 // What follows from the rounds so far. There are only a dozen a year, so nothing here is cached.
 import time { YearMonth }
 import ../share/step { Step }
+import ./prompt { Flagged }
 import ./rotation { Writer }
 import ./round { Round }
 import ./state { State }
@@ -16,6 +17,11 @@ pub fn open_round(db: State) -> Round? {
 
   latest = try db.rounds.get(latest_number(db))
   if latest.is_open() { latest } else { none }
+}
+
+// Every prompt that has been flagged, even in a round that was called off.
+pub fn flagged(db: State) -> List<Flagged> {
+  db.rounds.all().values().flat_map(round => round.flagged())
 }
 
 // The members who are taking turns, in the order that they joined.

@@ -12,14 +12,18 @@ const max_ideas = 100
 
 pub data Idea { key id: Text, card: Card }
 
-// `clashes` has the tags that rule it out of the round that's open, if one is.
+// `clashes` has the themes that rule it out of the round that's open, if one is.
 pub data ListedIdea { idea: Idea, clashes: List<Theme> }
 
 // The newest comes first.
 export query list(user: User, db: State) -> List<ListedIdea> {
   newest_first = ideas_of(db, access.member(db, user)).reversed()
   ruled_out = ThemeSet.of(history.open_round(db)?.ruled_out else [])
-  newest_first.map(idea => ListedIdea { idea, clashes: idea.card.tidied().clashes(ruled_out) })
+  flagged = history.flagged(db)
+  newest_first.map(idea => ListedIdea {
+    idea,
+    clashes: idea.card.tidied().clashes(ruled_out, flagged),
+  })
 }
 
 export mutation add(user: User, edit db: State, edit tx: Tx, card: Card) -> Text {

@@ -36,9 +36,14 @@ pub spec fn Prompt.has_tags_of(self, card: Card) -> Bool {
   every line in card.themes { theme.keeps_line(@themes, line) }
 }
 
-// Returns the tags that rule it out.
-pub fn Prompt.clashes(self, ruled_out: ThemeSet) -> List<Theme> {
-  @themes.filter(tag => ruled_out.has(tag))
+// Any prompt with this `wording` counts as also tagged with the theme, since one was flagged as it.
+pub data Flagged { wording: Text, theme: Theme }
+
+// Returns the themes that rule it out, of those that it's tagged with or has been flagged as.
+pub fn Prompt.clashes(self, ruled_out: ThemeSet, flagged: [Flagged]) -> List<Theme> {
+  own_wording = wording(@text)
+  flags = flagged.filter(it => it.wording == own_wording and ruled_out.has(it.theme))
+  theme.extended(@themes.filter(tag => ruled_out.has(tag)), flags.map(it => it.theme))
 }
 
 // Two prompts are the same if their words are, whatever their tags.

@@ -3,7 +3,7 @@ import calls
 import time { YearMonth }
 import ../share/reading_time { ReadingTime }
 import ../share/step { Step }
-import ./prompt { Prompt }
+import ./prompt { Flagged, Prompt, wording }
 import ./rotation { Cast }
 import ./rules
 import ./theme { Theme, ThemeSet }
@@ -102,6 +102,11 @@ pub fn Round.is_flagged(self, position: Position) -> Bool {
   @flags.any(flag => flag.position == position)
 }
 
+pub fn Round.flagged(self) -> List<Flagged> {
+  offer = @offer else return []
+  @flags.map(flag => Flagged { wording: wording(offer.prompts[flag.position].text), theme: flag.theme })
+}
+
 // Those in the running that could still win.
 pub fn Round.unflagged(self) -> List<Position> {
   @in_running().filter(position => not @is_flagged(position))
@@ -113,7 +118,8 @@ pub fn Round.is_stuck(self) -> Bool { not @in_running().is_empty() and @unflagge
 pub const stuck_message =
   "Every prompt in the running has been flagged, so a host has to call the round off."
 
-pub fn Round.with_offer(self, prompts: List<Prompt>, note: Note, at: Moment) -> Round {
+// `flagged` has the prompts that were flagged in earlier rounds.
+pub fn Round.with_offer(self, prompts: List<Prompt>, note: Note, at: Moment, flagged: [Flagged] = []) -> Round {
   // The brief's main promise, in words that share no code with `clashes`.
   claim if succeeds {
     every prompt in prompts {
@@ -128,19 +134,16 @@ pub fn Round.with_offer(self, prompts: List<Prompt>, note: Note, at: Moment) -> 
     == (prompts.size == 5 and not has_repeats(prompts) and every prompt in prompts {
       every tag in prompt.themes {
         every avoided in @ruled_out { theme.key_of(tag) != theme.key_of(avoided) }
+      } and every earlier in flagged {
+        earlier.wording != wording(prompt.text) or every avoided in @ruled_out { theme.key_of(earlier.theme) != theme.key_of(avoided) }
       }
     })
 
   if prompts.size != 5 { fail calls.invalid("Offer exactly five prompts.") }
   if has_repeats(prompts) { fail calls.invalid("Offer five different prompts.") }
   ruled_out = ThemeSet.of(@ruled_out)
-  if prompts.first_where(prompt => not prompt.clashes(ruled_out).is_empty()) is some(barred) {
-    prove any tag in barred.themes { ruled_out.has(tag) }
-    prove any tag in barred.themes {
-      any avoided in @ruled_out { theme.key_of(tag) == theme.key_of(avoided) }
-    }
-
-    tags = barred.clashes(ruled_out).join(", ")
+  if prompts.first_where(prompt => not prompt.clashes(ruled_out, flagged).is_empty()) is some(barred) {
+    tags = barred.clashes(ruled_out, flagged).join(", ")
     fail calls.invalid("“{barred.text}” has a theme that someone won't write: {tags}.")
   }
 

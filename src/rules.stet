@@ -338,6 +338,19 @@ pub fn flagged_prompts_never_win(before: State, after: State) -> Bool {
   })
 }
 
+pub fn flags_count_as_tags(before: State, after: State) -> Bool {
+  all_edited_rounds(before, after, (was, now) => {
+    (none, some(offer)) = (was.offer, now.offer) else return true
+    before.rounds.all().values().all(earlier => {
+      offered = earlier.offer else return true
+      earlier.flags.all(flag => offer.prompts.all(prompt => {
+        not prompt.is_same(offered.prompts[flag.position])
+          or was.ruled_out.all(avoided => not theme.is_same(flag.theme, avoided))
+      }))
+    })
+  })
+}
+
 pub fn cuts_keep_fewest_flagged(before: State, after: State) -> Bool {
   all_edited_rounds(before, after, (was, now) => {
     (none, some(cut)) = (was.cut, now.cut) else return true

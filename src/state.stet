@@ -223,6 +223,12 @@ pub State is saved_state.Stored {
     )
     proved require kept_winners
 
+    kept_tags = tx.keeps_rule(
+      "a flagged prompt isn't offered again in a round that rules its theme out",
+      rules.flags_count_as_tags(before, after),
+    )
+    proved require kept_tags
+
     kept_cuts = tx.keeps_rule(
       "a cut keeps as few flagged prompts as it can",
       rules.cuts_keep_fewest_flagged(before, after),

@@ -523,6 +523,14 @@ test "a flagged prompt never wins its round" {
   )
 }
 
+test "a flagged prompt isn't offered again in a round that rules its theme out" {
+  earlier = Round { ..with_flags(offered(), [0]), called_off: first_of_march() }
+  (ruled_out, is_barred) = each<(List<Theme>, Bool)>((["noncon"], true), (["gore"], false))
+  before = circle_with([earlier, Round { ..march(), ruled_out }])
+  again = Round { ..offered(), ruled_out }
+  expect breaks("offered again", before, "ann", db => db.rounds.put(2, again)) == is_barred
+}
+
 // The shortlist is 4, 1 and 2.
 test "a cut keeps as few flagged prompts as it can" {
   fair = each<List<Position>>([0, 3], [0, 3, 1], [0, 3, 1, 2])

@@ -28,7 +28,7 @@ export mutation offer(
 
   member = access.member(db, user)
   prompts = cards.map(card => card.tidied())
-  round = access.own_turn(db, member, number, :offer).with_offer(prompts, note, tx.now)
+  round = access.own_turn(db, member, number, :offer).with_offer(prompts, note, tx.now, flagged: history.flagged(db))
   notebook.take_out(edit db, member, prompts)
   if round.is_reading(tx.now) { notices.add_reading(db, edit tx, number, round) }
   notices.add_turn(edit db, edit tx, number, round)

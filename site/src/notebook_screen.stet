@@ -3,8 +3,9 @@ import calls
 import icons { Icon }
 import widgets/dialog
 import ../../src/notebook { Idea }
+import ../../src/theme { Theme }
 import ./layout { Shell }
-import ./prompt_card { PromptCard }
+import ./prompt_card { Clashes, PromptCard }
 import ./prompt_editor { EditPromptDialog, NewPromptDialog }
 
 view NotebookScreen() at "/notebook" in Shell {
@@ -26,16 +27,16 @@ view NotebookScreen() at "/notebook" in Shell {
     <p class="empty">"Nothing here yet. Jot down the next “what if” that keeps you up."</p>
   }
   <ul class="prompt-grid" tabindex="-1">
-    for listed in @ideas key listed.idea.id { <IdeaCard idea={listed.idea}/> }
+    for listed in @ideas key listed.idea.id { <IdeaCard idea={listed.idea} clashes={listed.clashes}/> }
   </ul>
   if @is_adding { <NewPromptDialog on.close={@is_adding = false}/> }
 }
 
-view IdeaCard(idea: Idea) {
+view IdeaCard(idea: Idea, clashes: List<Theme>) {
   live decision = calls.deciding_on(idea)
   var is_editing = false
 
-  <PromptCard card={idea.card}>
+  <PromptCard card={idea.card} class.barred={not clashes.is_empty()}>
     <button
       class="ghost icon small"
       aria-label="Edit {idea.card.text}"
@@ -59,6 +60,7 @@ view IdeaCard(idea: Idea) {
     >
       <Icon name={icons.trash}/>
     </button>
+    if not clashes.is_empty() { <Clashes themes={clashes}/> }
     if @is_editing {
       <EditPromptDialog idea={idea} on.close={@is_editing = false}/>
     }

@@ -1,10 +1,9 @@
 // Where the member who is offering chooses five prompts from their notebook.
 import icons { Icon }
-import locale
 import ../../src/notebook { ListedIdea }
 import ../../src/steps
 import ./choosing { CardTick, StepForm }
-import ./prompt_card { PromptCard }
+import ./prompt_card { Clashes, PromptCard }
 import ./prompt_editor { EditPromptDialog, NewPromptDialog }
 
 pub view OfferDesk(number: Int, ideas: List<ListedIdea>) {
@@ -75,9 +74,7 @@ view Choice(listed: ListedIdea, is_chosen: Bool, on.choose: Bool) {
         on.change={on.choose(checked)}
       />
     } else {
-      <small class="danger">
-        "Ruled out this round: {locale.list(listed.clashes.map(it => Text(it)))}"
-      </small>
+      <Clashes themes={listed.clashes}/>
     }
     if @is_editing {
       <EditPromptDialog idea={@idea} on.close={@is_editing = false}/>
