@@ -1,3 +1,4 @@
+import test_tabs
 import server/scenarios { TestClient, anonymous, checkpoint, kill, move_clock, start, wait }
 import ../share/step { Step }
 import ./account { newcomer, signed_in }
@@ -225,6 +226,34 @@ test "a cut that races a flag only keeps that prompt if the cut came first" {
     expect replies[0].status() == 200 or replies[0].contains("can't be kept")
     expect c.board().unflagged == if replies[0].status() == 200 { [0, 1] } else { [0, 1, 3, 4] }
   })
+}
+
+// What the host, Ann and Bo are shown and mailed, once this member has flagged the last prompt and
+// the other three have flagged the rest. The host's flag is the one that leaves none.
+fn seen_by_others(is_di: Bool) -> List<Text> {
+  var seen = List<Text>()
+  play(() => {
+    c = after_the_offer()
+    wait(1m)
+    since = checkpoint()
+    flag(if is_di { c.di } else { c.cy }, 4)
+    for i, member in [copy c.ann, copy c.ann, copy c.bo, copy c.host] { flag(member, Position(i)) }
+    seen.extend(mailed(since) + [newest_mail(since, "host")])
+    for member in [copy c.host, copy c.ann, copy c.bo] {
+      tab = member.open_tab("/")
+      for path in ["/", "/turns", "/archive", "/archive/1", "/people"] {
+        tab.visit(path)
+        seen.push(tab.screen())
+      }
+    }
+  })
+
+  seen
+}
+
+test "the others' screens and mail are the same whoever flags" with test_tabs {
+  seen = seen_by_others(true)
+  expect seen == seen_by_others(false) and seen.any(it => it.contains("Flagged: spiders"))
 }
 
 test "of two members who flag one prompt at once, just one uses a flag" {

@@ -1,11 +1,15 @@
 // Plays drawn histories on the server and on a plain model of NOTES.md, and compares the two. The
 // model calls none of the server's code.
 import server/scenarios { TestClient, move_clock }
+import ../share/reading_time { ReadingTime }
 import ../share/step { Step }
 import ./account { joined, signed_in }
+import ./flags
 import ./hosting
 import ./main { play }
+import ./notebook { tagged }
 import ./people { id_of }
+import ./round { Position }
 import ./rounds
 import ./scene { five_with }
 import ./steps
@@ -25,7 +29,10 @@ type Days = Int where 1 <= it <= 3
 
 type Action =
   | move_on(Word)  // Starts a round, or takes the step that's due. An offer has this tag.
-  | play_out       // Moves on until there's a winner, with a tag that nobody minds.
+  | play_out       // Moves on until there's a winner, with new prompts that nobody minds.
+  | start(ReadingTime)
+  | choose(Position)  // Picks this prompt, or keeps it and the next two.
+  | flag(Who, Position, Word)
   | pass(Step)
   | host_pass(Step)
   | host_pass_due(after: Days)
@@ -33,6 +40,7 @@ type Action =
   | toggle_break(Who)
   | toggle_removal(Who)
   | toggle_theme(Who, Word)
+  | wait_a_day
   | wait_ten_days
 
 data Taken { round: Int, step: Step, who: Who }
@@ -44,6 +52,29 @@ data Open {
   passed: List<Who> = [],
   due: Int = 0,
   days_waited: Int = 0,
+  reading_days: Int,              // those that are left
+  are_prompts_new: Bool = false,  // or else they're the usual five
+  running: List<Position> = [],
+  flags: List<(Who, Position, Word)> = [],
+}
+
+fn Open.unflagged(self) -> List<Position> {
+  @running.filter(position => not @flags.any(flag => flag.1 == position))
+}
+
+fn Open.is_stuck(self) -> Bool { @due > 0 and @unflagged().is_empty() }
+
+fn Open.may_choose(self, chosen: [Position]) -> Bool {
+  unflagged = @unflagged()
+  if @due == 2 { return @reading_days == 0 and unflagged.has(chosen[0]) }
+  if unflagged.size >= 3 { return chosen.all(position => unflagged.has(position)) }
+  unflagged.all(position => chosen.has(position))
+}
+
+// The unflagged come first.
+fn Open.best_choice(self) -> List<Position> {
+  in_order = (@unflagged() + @running.filter(position => not @unflagged().has(position)))
+  in_order[..min(in_order.size, Step.all[@due].leaves)]
 }
 
 data Model {
@@ -53,6 +84,7 @@ data Model {
   today: Int = 0,
   last_removed: Map<Who, Int> = Map(),  // the day
   taken: List<Taken> = [],
+  usual_five_flagged_as: Set<Word> = Set(),
   rounds: Int = 0,
   open: Open? = none,
 }
@@ -68,7 +100,7 @@ fn Model.next_in_line(self, step: Step, busy: [Who]) -> Who? {
   longest_without.first()
 }
 
-fn Model.start(edit self) -> Bool {
+fn Model.start(edit self, reading: ReadingTime) -> Bool {
   var cast = List<Who>()
   for step in Step.all { cast.push(@next_in_line(step, cast) else return false) }
   protected = Who.all.filter(who => {
@@ -76,16 +108,25 @@ fn Model.start(edit self) -> Bool {
   })
 
   ruled_out = Word.all.filter(word => protected.any(who => @listed.has((who, word))))
-  @open = Open { cast, ruled_out }
+  @open = Open { cast, ruled_out, reading_days: Int(reading) }
   @rounds += 1
   true
 }
 
-fn Model.take_step(edit self, tag: Word?) -> Bool {
-  round = copy @open else never
+fn Model.take_step(edit self, tag: Word?, chosen: List<Position>) -> Bool {
+  var round = copy @open else never
   who = round.cast[round.due]
-  is_barred = round.due == 0 and tag is some(word) and round.ruled_out.has(word)
-  if is_barred or not @members.has(who) { return false }
+  if round.is_stuck() or not @members.has(who) { return false }
+  if round.due == 0 {
+    is_barred = round.ruled_out.any(word => tag == word or @usual_five_flagged_as.has(word))
+    if tag is not none and is_barred { return false }
+    round.are_prompts_new = tag is none
+    round.running = [0, 1, 2, 3, 4]
+  } else {
+    if not round.may_choose(chosen) { return false }
+    round.running = chosen
+  }
+
   @taken.push(Taken { round: @rounds, step: Step.all[round.due], who })
   @open = if round.due == 2 {
     none
@@ -96,12 +137,23 @@ fn Model.take_step(edit self, tag: Word?) -> Bool {
   true
 }
 
+fn Model.flag(edit self, who: Who, position: Position, word: Word) -> Bool {
+  var round = copy @open else return false
+  has_one_left = round.flags.count(flag => flag.0 == who) < 2
+  if not @members.has(who) or not has_one_left { return false }
+  if not round.unflagged().has(position) or not round.ruled_out.has(word) { return false }
+  round.flags.push((who, position, word))
+  if not round.are_prompts_new { _ = @usual_five_flagged_as.add(word) }
+  @open = round
+  true
+}
+
 fn Model.pass(edit self, step: Step, is_by_host: Bool) -> Bool {
   var round = copy @open else never
   who = round.cast[Int(step)]
   is_overdue = Int(step) == round.due and round.days_waited >= 3
   may_pass = if is_by_host { is_overdue or not @members.has(who) } else { @members.has(who) }
-  if not may_pass or Int(step) < round.due { return false }
+  if not may_pass or round.is_stuck() or Int(step) < round.due { return false }
   round.cast[Int(step)] = @next_in_line(step, round.cast + round.passed) else return false
   round.passed.push(who)
   if Int(step) == round.due { round.days_waited = 0 }
@@ -122,7 +174,13 @@ data Both {
 fn Both.let_days_pass(edit self, days: Int) {
   move_clock(24h * days)
   @model.today += days
-  if edit @model.open is some(round) { round.days_waited += days }
+  if edit @model.open is some(round) {
+    for _ in 0..days {
+      if round.due < 2 or round.reading_days == 0 { round.days_waited += 1 }
+      if round.due > 0 and round.reading_days > 0 { round.reading_days -= 1 }
+    }
+  }
+
   @days_signed_in += days
   if @days_signed_in < 20 { return }
   @days_signed_in = 0
@@ -130,21 +188,32 @@ fn Both.let_days_pass(edit self, days: Int) {
   for who in @model.members { @clients[Int(who)] = signed_in(who.name) }
 }
 
+fn Both.start(edit self, reading: ReadingTime) -> Bool {
+  month = (@host.send(Server.rounds.next()) else never).months[0]
+  reply = @host.post_call(Server.hosting.start(month, reading: reading))
+  agree(reply.status(), @model.start(reading))
+}
+
 fn Both.move_on(edit self, tag: Word?) -> Bool {
-  number = @model.rounds
-  round = copy @model.open else {
-    month = (@host.send(Server.rounds.next()) else never).months[0]
-    return agree(@host.post_call(Server.hosting.start(month)).status(), @model.start())
+  round = copy @model.open else return @start(:no_wait)
+  @take_step(tag, round.best_choice())
+}
+
+fn Both.take_step(edit self, tag: Word?, chosen: List<Position>) -> Bool {
+  (number, round) = (@model.rounds, copy @model.open else never)
+  cards = match tag {
+    some(word) => five_with(word.tagged)
+    none => List.filled_by(5, i => tagged("Prompt {i} of round {number}", "au"))
   }
 
   client = copy @clients[Int(round.cast[round.due])]
   reply = match round.due {
-    0 => client.post_call(Server.steps.offer(number, five_with(tag?.tagged else "au"), ""))
-    1 => client.post_call(Server.steps.cut(number, [0, 2, 4], ""))
-    else => client.post_call(Server.steps.pick(number, 2, ""))
+    0 => client.post_call(Server.steps.offer(number, cards, ""))
+    1 => client.post_call(Server.steps.cut(number, chosen, ""))
+    else => client.post_call(Server.steps.pick(number, chosen[0], ""))
   }
 
-  agree(reply.status(), @model.take_step(tag))
+  agree(reply.status(), @model.take_step(tag, chosen))
 }
 
 fn Both.pass(edit self, step: Step, is_by_host: Bool) {
@@ -163,6 +232,14 @@ fn Both.act(edit self, action: Action) {
   match action {
     :move_on(word) => _ = @move_on(word)
     :play_out => while @move_on(none) and @model.open is not none {}
+    :start(reading) => if @model.open is none { _ = @start(reading) }
+    :choose(position) => if @model.open?.due is some(1 | 2) {
+      _ = @take_step(none, List.filled_by(3, i => Position((position + i) % 5)))
+    }
+    :flag(who, position, word) => if @model.rounds > 0 {
+      call = Server.flags.add(@model.rounds, position, theme.Theme(word.tagged))
+      _ = agree(@clients[Int(who)].post_call(call).status(), @model.flag(who, position, word))
+    }
     :pass(step) => @pass(step, false)
     :host_pass(step) => @pass(step, true)
     :host_pass_due(days) => if copy @model.open is some(round) {
@@ -193,6 +270,7 @@ fn Both.act(edit self, action: Action) {
         @clients[Int(who)].send(Server.themes.remove(theme.Theme(word.tagged)))
       }
     }
+    :wait_a_day => @let_days_pass(1)
     :wait_ten_days => @let_days_pass(10)
   }
 }
@@ -212,6 +290,10 @@ fn Both.compare(self) {
   expect shown.turns.map(turn => turn.name) == round.cast.map(who => Text(who.name))
   expect shown.ruled_out.map(it => Text(it))
     == round.ruled_out.map(word => Text(word.listed)).sorted()
+  expect shown.flags.map(it => (it.position, Text(it.theme)))
+    == round.flags.map(it => (it.1, Text(it.2.listed)))
+  expect shown.is_stuck == round.is_stuck()
+  expect shown.is_reading == (round.due > 0 and round.reading_days > 0)
 }
 
 type Actions = List<Action> where it.size <= 40
@@ -244,6 +326,31 @@ test "the server agrees with the model about a member who comes and goes" (absen
   }
 
   compare_throughout(actions)
+}
+
+type Event = flag(Who, Position) | choose(Position) | a_day | pass | host_pass(after: Days)
+type Events = List<Event> where it.size <= 20
+
+// Nor does it often have a ruled-out theme, an offer and several flags.
+test "the server agrees with the model about flags and reading time" (
+  reading: ReadingTime,
+  early: Events,
+  later: Events,
+) with scenarios {
+  set_time_limit(5m)
+  var actions: List<Action> = [:toggle_theme(:ed, :cafe), :start(reading), :move_on(:spiders)]
+  actions.extend(early.map(as_action) + [:move_on(:spiders)] + later.map(as_action))
+  compare_throughout(actions + [:call_off, :move_on(:spiders), :move_on(:spiders)])
+}
+
+fn as_action(event: Event) -> Action {
+  match event {
+    :flag(who, position) => :flag(who, position, :cafe)
+    :choose(position) => :choose(position)
+    :a_day => :wait_a_day
+    :pass => :pass(:pick)
+    :host_pass(days) => :host_pass_due(days)
+  }
 }
 
 fn compare_throughout(actions: [Action]) {
