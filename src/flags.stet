@@ -15,6 +15,13 @@ export mutation add(
   position: Position,
   named: Theme,
 ) {
+  // Any member who has a flag left may use it, and the round comes out the same whoever they are.
+  claim if (old db).rounds.row(number) is some(was)
+      and was.with_flag(position, named) returns flagged {
+    succeeds == ((old db).is_in_circle(user.id) and (old db).flags_used_by(number, user.id) < 2)
+      and (fails or db.rounds.row(number) == flagged)
+  }
+
   member = access.member(db, user)
   round = access.round(db, member, number).with_flag(position, named)
   if access.flags_left(db, member, number) <= 0 {

@@ -1,7 +1,7 @@
 // What follows from the rounds so far. There are only a dozen a year, so nothing here is cached.
 import time { YearMonth }
 import ../share/step { Step }
-import ./prompt { Flagged }
+import ./prompt { Flagged, wording }
 import ./rotation { Writer }
 import ./round { Round }
 import ./state { State }
@@ -21,6 +21,17 @@ pub fn open_round(db: State) -> Round? {
 
 // Every prompt that has been flagged, even in a round that was called off.
 pub fn flagged(db: State) -> List<Flagged> {
+  claim every (_, round) in db.rounds.entries() {
+    if round.offer is some(offer) {
+      every flag in round.flags {
+        result.has(Flagged {
+          wording: wording(offer.prompts[flag.position].text),
+          theme: flag.theme,
+        })
+      }
+    }
+  }
+
   db.rounds.all().values().flat_map(round => round.flagged())
 }
 

@@ -14,9 +14,11 @@ import server/members
 import server/private_rows
 import server/saved_state
 import ./access
+import ./flags
 import ./hosting
 import ./people
 import ./privacy
+import ./rounds
 import ./routes
 import ./rules
 import ./state { database }
@@ -36,6 +38,7 @@ claim never uses themes.remove except [themes.add_routes]
 
 // Nothing can tell who has flagged, apart from a member's asking about themselves.
 claim never uses state.State.flags_used_by except [access.flags_left]
+claim never uses access.flags_left except [flags.add, rounds.latest, rounds.one]
 
 // Apart from the host in ADMIN_EMAIL, nobody gets a role in any other way.
 claim never uses members.set_role except [people.set_role, people.remove]

@@ -51,7 +51,8 @@ pub fn run_timers() {
 
 fn end_reading(edit db: State, edit tx: Tx, number: Int) {
   round = db.rounds.get(number) else panic("a round is never erased")
-  update_timer(edit db, number, round, tx.now)
+  if round.is_reading(tx.now) { panic("a timer doesn't go off early") }
+  db.timers.remove(number)
   if round.due() == :pick { add_turn(edit db, edit tx, number, round) }
 }
 

@@ -1,5 +1,5 @@
-// Proves that no query tells a member anything about another's list of themes or notebook, or tells
-// an outsider anything at all. Nothing calls this code. Add a case for each new query.
+// Proves that no query tells a member anything about another's list of themes, notebook or flags,
+// or tells an outsider anything at all. Nothing calls this code. Add a case for each new query.
 import server/backend { Now, User }
 import server/private_rows { Private }
 import ./account
@@ -14,7 +14,7 @@ import ./themes
 import ./turns
 
 // An edit to what's private to its owner. Any other is a series of these.
-pub type Secret = list(List<Theme>) | idea(id: Text, prompt: Prompt?)
+pub type Secret = list(List<Theme>) | idea(id: Text, prompt: Prompt?) | flag_used(number: Int)
 
 // Every query but `people.list`, which reads the store itself.
 pub type Query =
@@ -89,6 +89,7 @@ fn with_secret(take db: State, owner: Text, secret: Secret) -> State {
     :list(listed) => db.save_themes(owner, listed)
     :idea(id, some(prompt)) => db.ideas.put((owner, id), Private(owner, prompt))
     :idea(id, none) => db.ideas.remove((owner, id))
+    :flag_used(number) => db.use_flag(number, owner)
   }
 
   db

@@ -41,6 +41,11 @@ pub data Flagged { wording: Text, theme: Theme }
 
 // Returns the themes that rule it out, of those that it's tagged with or has been flagged as.
 pub fn Prompt.clashes(self, ruled_out: ThemeSet, flagged: [Flagged]) -> List<Theme> {
+  claim result.is_empty()
+    == ((every tag in @themes { not ruled_out.has(tag) }) and every earlier in flagged {
+      earlier.wording != wording(@text) or not ruled_out.has(earlier.theme)
+    })
+
   own_wording = wording(@text)
   flags = flagged.filter(it => it.wording == own_wording and ruled_out.has(it.theme))
   theme.extended(@themes.filter(tag => ruled_out.has(tag)), flags.map(it => it.theme))

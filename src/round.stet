@@ -104,11 +104,19 @@ pub fn Round.is_flagged(self, position: Position) -> Bool {
 
 pub fn Round.flagged(self) -> List<Flagged> {
   offer = @offer else return []
-  @flags.map(flag => Flagged { wording: wording(offer.prompts[flag.position].text), theme: flag.theme })
+  @flags.map(flag => Flagged {
+    wording: wording(offer.prompts[flag.position].text),
+    theme: flag.theme,
+  })
 }
 
 // Those in the running that could still win.
 pub fn Round.unflagged(self) -> List<Position> {
+  claim every position: Position {
+    result.has(position)
+      == (rules.is_in_running(self, position) and not rules.has_flag(self, position))
+  }
+
   @in_running().filter(position => not @is_flagged(position))
 }
 
@@ -119,7 +127,13 @@ pub const stuck_message =
   "Every prompt in the running has been flagged, so a host has to call the round off."
 
 // `flagged` has the prompts that were flagged in earlier rounds.
-pub fn Round.with_offer(self, prompts: List<Prompt>, note: Note, at: Moment, flagged: [Flagged] = []) -> Round {
+pub fn Round.with_offer(
+  self,
+  prompts: List<Prompt>,
+  note: Note,
+  at: Moment,
+  flagged: [Flagged] = [],
+) -> Round {
   // The brief's main promise, in words that share no code with `clashes`.
   claim if succeeds {
     every prompt in prompts {
@@ -134,15 +148,18 @@ pub fn Round.with_offer(self, prompts: List<Prompt>, note: Note, at: Moment, fla
     == (prompts.size == 5 and not has_repeats(prompts) and every prompt in prompts {
       every tag in prompt.themes {
         every avoided in @ruled_out { theme.key_of(tag) != theme.key_of(avoided) }
-      } and every earlier in flagged {
-        earlier.wording != wording(prompt.text) or every avoided in @ruled_out { theme.key_of(earlier.theme) != theme.key_of(avoided) }
       }
+        and every earlier in flagged {
+          earlier.wording != wording(prompt.text)
+            or every avoided in @ruled_out { theme.key_of(earlier.theme) != theme.key_of(avoided) }
+        }
     })
 
   if prompts.size != 5 { fail calls.invalid("Offer exactly five prompts.") }
   if has_repeats(prompts) { fail calls.invalid("Offer five different prompts.") }
   ruled_out = ThemeSet.of(@ruled_out)
-  if prompts.first_where(prompt => not prompt.clashes(ruled_out, flagged).is_empty()) is some(barred) {
+  if prompts.first_where(prompt => not prompt.clashes(ruled_out, flagged).is_empty())
+      is some(barred) {
     tags = barred.clashes(ruled_out, flagged).join(", ")
     fail calls.invalid("“{barred.text}” has a theme that someone won't write: {tags}.")
   }
@@ -162,17 +179,20 @@ pub fn Round.with_cut(self, kept: List<Position>, note: Note, at: Moment) -> Rou
   require @due() == :cut
 
   // The ticket's words. Three different prompts keep as few flagged as they can.
-  spec unflagged = range_list(0, 5).filter(position => not rules.has_flag(self, position))
+  spec unflagged = [0, 1, 2, 3, 4].count(position => not rules.has_flag(self, position))
   claim succeeds
     == (kept is [a, b, c]
       and a != b
       and a != c
       and b != c
-      and if unflagged.size >= 3 {
+      and if unflagged >= 3 {
         every position in kept { not rules.has_flag(self, position) }
       } else {
-        every position in unflagged { position == a or position == b or position == c }
+        every position: Position { rules.has_flag(self, position) or kept.has(position) }
       })
+
+  // A cutter can't use the flags to leave the picker with nothing.
+  claim if succeeds and unflagged > 0 { not rules.is_all_flagged(result) }
 
   [a, b, c] = kept else fail calls.invalid("Keep exactly three prompts.")
   if a == b or a == c or b == c { fail calls.invalid("Keep three different prompts.") }
@@ -206,6 +226,16 @@ pub fn Round.with_pick(self, winner: Position, note: Note, at: Moment) -> Round 
 }
 
 pub fn Round.with_flag(self, position: Position, named: Theme) -> Round {
+  claim succeeds
+    == (rules.is_in_running(self, position)
+      and not rules.has_flag(self, position)
+      and any avoided in @ruled_out { theme.key_of(avoided) == theme.key_of(named) })
+  claim if succeeds {
+    result.flags.last() is some(added)
+      and added.position == position
+      and theme.key_of(added.theme) == theme.key_of(named)
+  }
+
   if @called_off is not none { fail calls.invalid("This round has been called off.") }
   if @pick is not none {
     fail calls.invalid("The winner has been picked, so it's too late to flag.")

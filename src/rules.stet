@@ -7,11 +7,12 @@ import ./access
 import ./history
 import ./names
 import ./person { Standing }
+import ./prompt { Prompt }
 import ./roles
 import ./rotation
 import ./round { Pass, Position, Round }
 import ./state { State }
-import ./theme
+import ./theme { Theme }
 
 // ## People, and what's theirs
 
@@ -277,11 +278,17 @@ pub fn has_waited_three_days(round: Round, step: Step, now: Moment) -> Bool {
 
   became_due = step_before else return false
   handed_over = round.passes.last_where(pass => pass.step == step)?.at else became_due
-  now >= became_due + 72h and now >= handed_over + 72h and (step != :pick or has_had_time(round, now, 72h))
+  now >= became_due + 72h
+    and now >= handed_over + 72h
+    and (step != :pick or has_had_time(round, now, 72h))
 }
 
 pub fn picks_wait_for_readers(before: State, after: State, tx: Tx) -> Bool {
-  all_edited_rounds(before, after, (was, now) => now.pick == was.pick or has_had_time(was, tx.now, 0h))
+  all_edited_rounds(
+    before,
+    after,
+    (was, now) => now.pick == was.pick or has_had_time(was, tx.now, 0h),
+  )
 }
 
 // The server clears a timer by itself, so that needs no caller.
@@ -341,13 +348,17 @@ pub fn flagged_prompts_never_win(before: State, after: State) -> Bool {
 pub fn flags_count_as_tags(before: State, after: State) -> Bool {
   all_edited_rounds(before, after, (was, now) => {
     (none, some(offer)) = (was.offer, now.offer) else return true
-    before.rounds.all().values().all(earlier => {
-      offered = earlier.offer else return true
-      earlier.flags.all(flag => offer.prompts.all(prompt => {
-        not prompt.is_same(offered.prompts[flag.position])
-          or was.ruled_out.all(avoided => not theme.is_same(flag.theme, avoided))
-      }))
-    })
+    respects_flags(before, was.ruled_out, offer.prompts)
+  })
+}
+
+pub fn respects_flags(db: State, ruled_out: [Theme], prompts: [Prompt]) -> Bool {
+  db.rounds.all().values().all(earlier => {
+    offer = earlier.offer else return true
+    earlier.flags.all(flag => prompts.all(prompt => {
+      not prompt.is_same(offer.prompts[flag.position])
+        or ruled_out.all(avoided => not theme.is_same(flag.theme, avoided))
+    }))
   })
 }
 

@@ -9,6 +9,7 @@ import ./notebook
 import ./notices
 import ./prompt { Card }
 import ./round { Note, Position }
+import ./rules
 import ./state { State }
 
 export mutation offer(
@@ -28,7 +29,9 @@ export mutation offer(
 
   member = access.member(db, user)
   prompts = cards.map(card => card.tidied())
-  round = access.own_turn(db, member, number, :offer).with_offer(prompts, note, tx.now, flagged: history.flagged(db))
+  round = access.own_turn(db, member, number, :offer)
+    .with_offer(prompts, note, tx.now, flagged: history.flagged(db))
+  prove rules.respects_flags(db, round.ruled_out, prompts)
   notebook.take_out(edit db, member, prompts)
   if round.is_reading(tx.now) { notices.add_reading(db, edit tx, number, round) }
   notices.add_turn(edit db, edit tx, number, round)

@@ -26,7 +26,9 @@ pub view StepForm(step: Step, count: Int, obstacle: Text? = none, on.confirm: No
       </label>
     </div>
     <div class="row">
-      <button class="primary" disabled={count != step.leaves or obstacle is not none}>{button_label(step)}</button>
+      <button class="primary" disabled={count != step.leaves or obstacle is not none}>
+        {button_label(step)}
+      </button>
       <span class="muted" role="status">"{count} of {step.leaves} chosen"</span>
     </div>
   </form>

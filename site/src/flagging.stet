@@ -34,6 +34,7 @@ pub view FlagDialog(board: Board, position: Position, on.close) {
     <h2>"Flag this prompt?"</h2>
     <q>{board.offered[position].text}</q>
     // What's typed here would show the next user of this device who had flagged.
+    // allow(unchecked-edit): the field starts empty, and the call only adds a flag.
     <form
       data-never-store=""
       on.submit={

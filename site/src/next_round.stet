@@ -34,11 +34,16 @@ pub view NextRoundCard(next: NextRound) {
         <select value={edit @reading}>
           for choice in ReadingTime.all { <option value={choice.name}>{choice.title}</option> }
         </select>
-        <small>"How long everyone has to read the five, and flag any, before one can be picked."</small>
+        <small>
+          "How long everyone has to read the five, and flag any, before one can be picked."
+        </small>
       </label>
       <div class="row">
         for i, month in next.months key month {
-          <button class.primary={i == 0} on.click={await Server.hosting.start(month, reading: @reading)}>
+          <button
+            class.primary={i == 0}
+            on.click={await Server.hosting.start(month, reading: @reading)}
+          >
             "Start {month_name(month)}'s round"
           </button>
         }

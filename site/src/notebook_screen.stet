@@ -27,7 +27,9 @@ view NotebookScreen() at "/notebook" in Shell {
     <p class="empty">"Nothing here yet. Jot down the next “what if” that keeps you up."</p>
   }
   <ul class="prompt-grid" tabindex="-1">
-    for listed in @ideas key listed.idea.id { <IdeaCard idea={listed.idea} clashes={listed.clashes}/> }
+    for listed in @ideas key listed.idea.id {
+      <IdeaCard idea={listed.idea} clashes={listed.clashes}/>
+    }
   </ul>
   if @is_adding { <NewPromptDialog on.close={@is_adding = false}/> }
 }

@@ -61,8 +61,7 @@ fn progress(board: Board) -> Text {
 
   match (turn.is_mine, turn.step) {
     (true, :offer) => "The circle is waiting for your five."
-    (true, :cut) if board.unflagged.size < 3 =>
-      "It's your turn. Tick every prompt that isn't flagged, and make up the three with flagged ones, which can't be picked."
+    (true, :cut) if board.unflagged.size < 3 => "It's your turn. Tick every prompt that isn't flagged, and make up the three with flagged ones, which can't be picked."
     (true, :cut) if board.unflagged.size < 5 =>
       "It's your turn. Tick the three that you'd keep, of those that aren't flagged."
     (true, :cut) => "It's your turn. Tick the three that you'd keep."

@@ -20,7 +20,13 @@ pub view TurnHeader(board: Board, turn: Turn) {
           <span class="status primary">"Now"</span>
         } else {
           <span>
-            if board.is_called_off { "Called off" } else if board.is_stuck { "Can't go on" } else { "Still to come" }
+            if board.is_called_off {
+              "Called off"
+            } else if board.is_stuck {
+              "Can't go on"
+            } else {
+              "Still to come"
+            }
           </span>
         }
         if turn.may_pass {
