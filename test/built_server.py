@@ -1,5 +1,5 @@
 # Starts the built server for a script, and calls it as the page does.
-import contextlib, http.cookiejar, json, os, subprocess, tempfile, time, urllib.error, urllib.request, uuid
+import contextlib, http.cookiejar, json, os, shutil, subprocess, tempfile, time, urllib.error, urllib.request, uuid
 
 url = os.environ["URL"]
 password = "a-long-password"
@@ -41,9 +41,12 @@ def wait_for(what, find):
 
 
 # Gives the path of the server's log, which has its mail too. The host is `signed_in("host")`.
+# `saved` is an archive of a data folder to start on.
 @contextlib.contextmanager
-def running():
+def running(saved=None):
     with tempfile.TemporaryDirectory() as folder, open(f"{folder}/log", "w") as log:
+        if saved:
+            shutil.unpack_archive(saved, f"{folder}/data")
         settings = {"DATA": f"{folder}/data", "SMTP": "log", "ADMIN_EMAIL": "host@example.com", "ADMIN_PASSWORD": password}
         server = subprocess.Popen([os.environ["PROGRAM"]], env=os.environ | settings, stdout=log, stderr=log)
         try:

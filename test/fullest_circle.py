@@ -1,6 +1,7 @@
 #!/usr/bin/env python3
 # Fills twelve members' lists and a notebook to their limits, with the themes that take longest to
-# compare, and checks that every query is still quick, and that the offerer can still offer.
+# compare, and checks that every query is still quick, and that the offerer can still offer. It then
+# adds a year of rounds in which all five prompts were flagged, and checks again.
 import pathlib, re, time
 from built_server import Client, password, running, signed_in, wait_for
 
@@ -18,9 +19,9 @@ def invited(name, earlier_invitations):
 
 
 # A query should take milliseconds, so this leaves room for a slow machine.
-def quickly(query, **arguments):
+def quickly(query, client=None, /, **arguments):
     began = time.monotonic()
-    reply = host.send(query, **arguments)
+    reply = (client or host).send(query, **arguments)
     seconds = time.monotonic() - began
     print(f"{query}: {seconds:.3f} s")
     assert seconds < 3, f"{query} took {seconds:.1f} s"
@@ -56,3 +57,21 @@ with running() as log:
     try_every_query()
     host.send("hosting/call_off", number=1, due="cut")
     try_every_query()
+
+    def long_card(number):
+        return {"text": "\ufdfa" * 275 + f"{number:05}", "themes": ["fluff"]}
+
+    by_name = {member.send("account/me")["name"]: member for member in members}
+    for number in range(2, 14):
+        host.send("hosting/start", month=host.send("rounds/next")["months"][0], reading="two_days")
+        offerer = by_name[host.send("rounds/latest")["turns"][0]["name"]]
+        five = [long_card(number * 5 + i) for i in range(5)]
+        quickly("steps/offer", offerer, number=number, cards=five, note="")
+        for position in range(5):
+            quickly("flags/add", members[position], number=number, position=position, named=theme(599))
+        host.send("hosting/call_off", number=number, due="cut")
+
+    host.send("notebook/add", card=long_card(10))
+    quickly("hosting/start", month=host.send("rounds/next")["months"][0])
+    try_every_query()
+    assert host.send("notebook/list")[0]["clashes"] == [theme(599)]
