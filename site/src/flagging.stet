@@ -43,7 +43,7 @@ pub view FlagDialog(board: Board, position: Position, on.close) {
       }
     >
       <p class="muted">
-        "A flag is final. The prompt can't win, and counts as tagged with that theme in later rounds. Everyone will see the flag, but not who sent it."
+        "A flag is final. The prompt can't win, and counts as tagged with the theme that you name in later rounds. Everyone will see the flag, but not who sent it."
       </p>
       <div>
         <label>
