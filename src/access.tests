@@ -101,6 +101,7 @@ test "nobody can tell that a theme has been listed until a round begins" with sc
         try_other_writes(outsider, id_of(c.host, "ann"), "no idea")
       }
 
+      c.di.send(Server.account.change_password("a-password", "another-password"))
       c.host.send(Server.hosting.call_off(2, :cut))
       reset_mals_password()
       c.host.send(Server.people.turn_away(id_of(c.host, "mal")))
@@ -240,7 +241,9 @@ fn play_round(name: Str, host: TestClient, four: [TestClient]) {
   number = host.send(Server.archive.list()).size + 1
   cutter.send(Server.themes.add("spiders"))
   host.send(Server.hosting.start((host.send(Server.rounds.next()) else never).months[0]))
-  offerer.send(Server.steps.offer(number, five_cards(), ""))
+
+  // A prompt that was flagged in the other customer's round couldn't be offered again.
+  offerer.send(Server.steps.offer(number, five_cards()[..4] + [tagged("Low tide {number}")], ""))
   offerer.send(Server.flags.add(number, 4, "spiders"))
   passer.send(Server.steps.pass(number, :pick, passer_id))
   cutter.send(Server.steps.cut(number, [0, 1, 2], ""))
