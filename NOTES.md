@@ -1,7 +1,7 @@
 # Notes
 
 ## Open questions
-None.
+- **Is it right that what a member does in private doesn't count under "Last active"?** The ticket counts whatever they do in the circle, but the rules below keep flags, lists and notebooks from hosts, so those three are left out. A time that moved as a flag appeared would name who flagged, and one that moved before a round gained a theme would say whose it is. The notebook is the closest call, since its time would only show that someone is writing in it. The cost is that a member who does nothing else looks idle.
 
 ## Rules that always hold
 
@@ -9,7 +9,7 @@ None.
 - **A visitor** can only sign in, ask to join or reset a password.
 - **A newcomer** has an account but hasn't been let in. They see nothing of the circle, and change nothing in it.
 - **A member** sees every round, the stories, who is in the circle and the likely turns. They change only their own name, themes, notebook and stories, and they can take a break or flag a prompt.
-- **A host** is a member who also starts and calls off rounds, lets people in, removes them and makes other hosts. Only a member can be made a host, a host who is removed is no longer one, and no host can demote or remove themselves. Only hosts see email addresses.
+- **A host** is a member who also starts and calls off rounds, lets people in, removes them and makes other hosts. Only a member can be made a host, a host who is removed is no longer one, and no host can demote or remove themselves. Only hosts see email addresses, and when members were last active.
 - Nobody comes into the circle but on the word of someone who is a host at that moment.
 - Nobody else sees my list of themes or my notebook, not even a host. The circle sees all the lists merged, with no names or counts, though people may still guess in a small circle, or compare rounds as README.md says.
 
@@ -46,6 +46,11 @@ None.
 - Typing several themes on one line protects a member exactly as adding them one at a time would.
 - A line that's refused leaves the list as it was.
 - A theme stays on a member's list until they remove it, and an offered prompt keeps every tag that it was sent with.
+
+### Last active
+- A member's time never goes back, and nothing that someone else does changes it.
+- It changes nobody's place in line, and nobody is put on a break or mailed because of it.
+- Flagging a prompt, or changing a list of themes or a notebook, changes nobody's time, not even a host's own.
 
 ## Other rules that a user would notice
 
@@ -99,3 +104,12 @@ None.
 - A removed member's 30 days run from their latest removal, and the dialog that confirms it mentions them. A removal from before the record under Turns began counts as long ago.
 - Once a round has a winner, each member can link one story to it, at any time. A host can take a link down.
 - Members are mailed when a step is waiting for them, and when a winner is picked. One setting turns off all the mail about rounds, including that about reading times and flags.
+
+### The hosts' "Last active" column
+- It gives the date and time, in the reader's zone, at which a member last took or passed a step, linked, edited or took down a story, or changed their pen name, break or mail setting. A host's hosting counts too, including invitations and roles.
+- Signing in or out, a new password, reading, coming into the circle and a refused request don't count. Nor does a request that finds nothing to change, apart from giving a role.
+- What a host does to a member, such as passing for them, counts for the host alone.
+- A member who has done nothing that counts shows "Not yet". It's blank for someone who is only invited, or was turned away. It's also blank for someone who was removed before the record under Turns began, unless a round names them or they have a story.
+- A removed member keeps their time, also once they're let back in.
+- It sorts by time, with blanks and then "Not yet" before the earliest. The list opens sorted by name, and shows a new time without a reload.
+- Of what was saved before this column was added, only the steps that members took and the passes that they made count.
