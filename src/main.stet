@@ -14,6 +14,7 @@ import server/members
 import server/private_rows
 import server/saved_state
 import ./access
+import ./activity
 import ./flags
 import ./hosting
 import ./people
@@ -39,6 +40,10 @@ claim never uses themes.remove except [themes.add_routes]
 // Nothing can tell who has flagged, apart from a member's asking about themselves.
 claim never uses state.State.flags_used_by except [access.flags_left]
 claim never uses access.flags_left except [flags.add, rounds.latest, rounds.one]
+
+// Only the hosts' list of people reads when members were last active.
+claim never uses state.State.saved_activity except [activity.of_everyone]
+claim never uses activity.of_everyone except [people.list]
 
 // Apart from the host in ADMIN_EMAIL, nobody gets a role in any other way.
 claim never uses members.set_role except [people.set_role, people.remove]

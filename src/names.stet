@@ -45,11 +45,12 @@ pub fn is_member(db: State, id: Str) -> Bool {
 // A member's removal is on the record, unless it's older than that. Then all that tells them from a
 // newcomer is what they left behind.
 pub fn has_a_past(db: State, id: Str) -> Bool {
-  db.host_actions.all().values().any(done => done.member == id)
-    or db.rounds.all()
-      .values()
-      .any(round => round.involved().has(id) or round.passes.any(pass => pass.by == id))
-    or db.stories.all().keys().any(((_, author)) => author == id)
-    or db.avoided.has(id)
-    or db.ideas.count_under(id) > 0
+  with_an_open_past(db).has(id) or db.avoided.has(id) or db.ideas.count_under(id) > 0
+}
+
+// Everyone whom the record, a round or a story names, some of them many times.
+pub fn with_an_open_past(db: State) -> List<Text> {
+  db.host_actions.all().values().map(done => done.member)
+    + db.rounds.all().values().flat_map(round => round.involved() + round.passes.map(it => it.by))
+    + db.stories.all().keys().map(((_, author)) => author)
 }

@@ -11,6 +11,7 @@ import server/members
 import server/password_reset
 import ./access
 import ./account_mail
+import ./activity { LastActive }
 import ./names
 import ./person { HostAction, Name, Person, Standing }
 import ./roles { Role }
@@ -40,6 +41,7 @@ pub data Account {
   standing: Standing,
   is_host: Bool,
   is_me: Bool,
+  last_active: LastActive,
 }
 
 pub Account is fields.Fields
@@ -47,6 +49,7 @@ pub Account is fields.Fields
 export query list(host: Staff) -> List<Account> {
   db = database.state()
   access.check_host(db, host.id)
+  times = activity.of_everyone(db)
   database.members().list().items.filter_map(account => {
     saved = try db.people.get(account.id)
     Account {
@@ -56,6 +59,7 @@ export query list(host: Staff) -> List<Account> {
       standing: saved.standing,
       is_host: roles.is_host(account.role),
       is_me: account.id == host.id,
+      last_active: times[account.id],
     }
   })
 }
@@ -152,6 +156,7 @@ export mutation set_role(host: Staff, edit db: State, edit tx: Tx, id: Text, rol
   }
 
   members.set_role(edit tx, id, role.rank(), members.as_staff(host), database)
+  db.mark_active(tx)  // Roles aren't in State, so `activity.counts` can't see this.
 }
 
 // This is for a member who has gone quiet, and would otherwise stay at the front of every line.

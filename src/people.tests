@@ -17,7 +17,7 @@ pub fn invited(name: Str) -> TestClient {
 
 pub fn id_of(host: TestClient, name: Str) -> Text { account_of(host, name).id }
 
-fn account_of(host: TestClient, name: Str) -> Account {
+pub fn account_of(host: TestClient, name: Str) -> Account {
   address: Text = "{name}@example.com"
   everyone = host.send(Server.people.list())
   copy (everyone.first_where(it => it.email == address) else panic("not listed"))

@@ -427,6 +427,35 @@ pub fn flags_are_counted(
   })
 }
 
+// ## When members were last active
+
+// The times are private to State, so it passes them in.
+type Times = store.Table<Text, Moment>
+
+pub fn activity_is_true(before: State, tx: Tx, times_before: Times, times_after: Times) -> Bool {
+  times_after.all_changes(times_before, (id, was, now) => {
+    id == tx.user_id
+      and before.is_in_circle(id)
+      and now == tx.now
+      and (was is not some(earlier) or earlier < tx.now)
+  })
+}
+
+// An offer is the exception, since it takes its prompts out of the notebook.
+pub fn secrets_move_no_time(
+  before: State,
+  after: State,
+  times_before: Times,
+  times_after: Times,
+) -> Bool {
+  has_no_secret = all_edited_rounds(before, after, (was, now) => now.flags == was.flags)
+    and after.avoided.all_changes(before.avoided, (_, _, _) => false)
+    and (after.ideas.all_changes(before.ideas, (_, _, _) => false)
+      or not all_edited_rounds(before, after, (was, now) => now.offer == was.offer))
+
+  has_no_secret or times_after.all_changes(times_before, (_, _, _) => false)
+}
+
 // ## All the rounds together
 
 // Only the latest round can be open, and once a month has a winner it has no later round.

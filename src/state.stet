@@ -4,6 +4,7 @@ import server/members
 import server/private_rows { Private }
 import server/saved_state { Tx }
 import server/store
+import ./activity
 import ./person { HostAction, Person }
 import ./prompt { Prompt }
 import ./roles { Role }
@@ -33,6 +34,9 @@ pub type State {
 
   // This would tell who flagged a prompt, so main.stet says who may read it.
   flags_used: store.Table<(Int, Text), Int> = store.Table(),  // by round, then account id
+
+  // This is only for hosts, so main.stet says who may read it.
+  last_active: store.Table<Text, Moment> = store.Table(),  // by account id
 }
 
 pub State is store.Tables
@@ -53,6 +57,11 @@ pub State is saved_state.Stored {
   keeps_jobs = true
   staff_role = Role.host.rank()
 
+  // This runs just before the rules, so no mutation has to remember it.
+  fn add_to_change(before: State, edit after: State, edit tx: Tx) {
+    if activity.counts(before, after, tx) { after.mark_active(tx) }
+  }
+
   // This runs after every change, whichever mutation, job or sign-up made it. If a rule is broken,
   // nothing is saved. Each `proved require` has `stet prove` show that no change breaks that one.
   fn rules(before: State, after: State, edit tx: Tx) {
@@ -66,6 +75,7 @@ pub State is saved_state.Stored {
       host_actions: _,
       timers: _,
       flags_used: _,
+      last_active: _,
     } = after
 
     kept_admission = tx.keeps_rule(
@@ -253,6 +263,18 @@ pub State is saved_state.Stored {
     )
     proved require kept_allowance
 
+    kept_activity = tx.keeps_rule(
+      "a member's time only moves forward, to the moment of a change that they make",
+      rules.activity_is_true(before, tx, before.last_active, after.last_active),
+    )
+    proved require kept_activity
+
+    kept_discretion = tx.keeps_rule(
+      "a flag, a list of themes or a notebook moves nobody's time",
+      rules.secrets_move_no_time(before, after, before.last_active, after.last_active),
+    )
+    proved require kept_discretion
+
     kept_times = tx.keeps_rule(
       "a round and its steps are dated when they happen",
       rules.times_are_true(before, after, tx),
@@ -295,6 +317,14 @@ pub fn State.flags_used_by(self, number: Int, id: Str) -> Int {
 
 pub fn State.use_flag(edit self, number: Int, id: Str) {
   @flags_used.put((number, id), (@flags_used.get((number, id)) else 0) + 1)
+}
+
+pub fn State.saved_activity(self) -> Map<Text, Moment> { @last_active.all().to_map() }
+
+// If the clock has been set back, their time stays as it is until the clock has passed it.
+pub fn State.mark_active(edit self, tx: Tx) {
+  if @last_active.get(tx.user_id) is some(last) and last >= tx.now { return }
+  @last_active.put(tx.user_id, tx.now)
 }
 
 pub fn State.name_of(self, id: Str) -> Text {

@@ -594,3 +594,31 @@ test "a story is for a round that has a winner" {
   before = each(circle(), circle_with([shortlisted()]))
   expect breaks("has a winner", before, "ann", db => db.stories.put((1, "ann"), story))
 }
+
+test "a member's time only moves forward, to the moment of a change that they make" {
+  now = first_of_march()
+  var before = circle()
+  before.last_active.put("ann", now - 1h)
+  before.last_active.put("bo", now + 1h)
+  expect is_allowed(before, "ann", db => db.last_active.put("ann", now))
+  expect breaks("moves forward", before, "di", db => db.last_active.put("ann", now))
+  expect breaks("moves forward", before, "mal", db => db.last_active.put("mal", now))
+  expect breaks("moves forward", before, "ann", db => db.last_active.put("ann", now + 1ms))
+  expect breaks("moves forward", before, "bo", db => db.last_active.put("bo", now))
+  expect breaks("moves forward", before, "ann", db => db.last_active.remove("ann"))
+}
+
+test "a flag, a list of themes or a notebook moves nobody's time" {
+  secret = each("flag", "list", "notebook")
+  expect breaks("nobody's time", circle_with([offered()]), "bo", db => {
+    db.last_active.put("bo", first_of_march())
+    match secret {
+      "flag" => {
+        db.rounds.put(1, with_flags(offered(), [0]))
+        db.use_flag(1, "bo")
+      }
+      "list" => avoid(edit db, "bo", "bo", "gore")
+      else => db.ideas.put(("bo", "1"), Private("bo", Prompt { text: "Thaw", themes: ["au"] }))
+    }
+  })
+}
