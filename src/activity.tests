@@ -1,5 +1,6 @@
 import calls { Edit, Seen }
 import zone
+import server/saved_state
 import server/scenarios { TestClient, anonymous, checkpoint, kill, move_clock, start }
 import ./account { mailed_code, newcomer, rename_to, signed_in }
 import ./archive
@@ -10,10 +11,13 @@ import ./notebook { Idea, tagged }
 import ./notices { mailed }
 import ./people { account_of, id_of, invited }
 import ./reset
-import ./round { first_of_march }
+import ./person { HostAction, Person }
+import ./round { first_of_march, five_prompts, march }
 import ./scene { Circle, five_cards, month, race }
+import ./state { circle_with }
 import ./steps
 import ./stories { Details }
+import ./story { Story }
 import ./themes
 import ./turns
 import ./rounds
@@ -255,4 +259,56 @@ test "being active or idle moves nobody in line, and sends no mail" {
     c.di.send(Server.account.set_wants_mail(false))
     expect mailed(since).is_empty() and c.host.send(Server.turns.coming()) == line
   })
+}
+
+// ## What earlier releases saved
+
+fn hour(number: Int) -> Moment { first_of_march() + 1h * number }
+
+fn times_in(db: State) -> List<LastActive> {
+  everyone = of_everyone(db)
+  ["ann", "bo", "cy", "di"].map(id => everyone[id])
+}
+
+test "a pass and a step that were saved with no time count, and nothing else does" {
+  round = march().with_pass(:offer, "di", "ann", hour(10)).with_offer(five_prompts(), "", hour(11))
+  var db = circle_with([Round { ..round, called_off: hour(12) }])
+  db.stories.put((1, "cy"), Story {
+    title: "Thaw",
+    link: "https://example.org/1",
+    shared: hour(13),
+  })
+
+  db.host_actions.put(1, HostAction {
+    by: "bo",
+    member: "cy",
+    was: :on_break,
+    now: :active,
+    at: hour(14),
+  })
+
+  expect times_in(db) == [:at(hour(10)), :not_yet, :not_yet, :at(hour(11))]
+}
+
+test "an old pass counts for the host who made it, and the latest of anyone's times is shown" {
+  first = march()
+    .with_offer(five_prompts(), "", hour(1))
+    .with_cut([0, 1, 2], "", hour(2))
+    .with_pick(0, "", hour(3))
+  second = march().with_offer(five_prompts(), "", hour(4)).with_pass(:cut, "ed", "di", hour(80))
+  var db = circle_with([first, second])
+  expect times_in(db) == [:at(hour(4)), :at(hour(2)), :at(hour(3)), :at(hour(80))]
+
+  // The clock has been set back since Di's pass.
+  for id in ["bo", "di"] { db.mark_active(saved_state.fake_tx(id, hour(50), 0)) }
+  expect times_in(db) == [:at(hour(4)), :at(hour(50)), :at(hour(3)), :at(hour(80))]
+}
+
+test "someone removed before the record began is blank unless a round names them" {
+  is_named = each(true, false)
+  var db =
+    circle_with([if is_named { march().with_pass(:cut, "ed", "bo", hour(1)) } else { march() }])
+  db.people.put("ed", Person { name: "Ed", standing: :removed, joined: hour(0) })
+  db.save_themes("ed", ["gore"])
+  expect of_everyone(db)["ed"] == if is_named { :not_yet } else { :never_in }
 }

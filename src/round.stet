@@ -52,6 +52,14 @@ pub fn Round.is_taken(self, step: Step) -> Bool {
   }
 }
 
+pub fn Round.taken_at(self, step: Step) -> Moment? {
+  match step {
+    :offer => @offer?.at
+    :cut => @cut?.at
+    :pick => @pick?.at
+  }
+}
+
 // The step that the round is waiting for, or none if it's over.
 pub fn Round.due(self) -> Step? {
   if @called_off is not none { return none }

@@ -319,7 +319,7 @@ pub fn State.use_flag(edit self, number: Int, id: Str) {
   @flags_used.put((number, id), (@flags_used.get((number, id)) else 0) + 1)
 }
 
-pub fn State.saved_activity(self) -> Map<Text, Moment> { @last_active.all().to_map() }
+pub fn State.saved_activity(self) -> List<(Text, Moment)> { @last_active.all().to_list() }
 
 // If the clock has been set back, their time stays as it is until the clock has passed it.
 pub fn State.mark_active(edit self, tx: Tx) {
