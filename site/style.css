@@ -18,6 +18,9 @@ main.flow > section { border-top: 1px solid var(--border) }
 .person { display: inline-flex; align-items: center; gap: 0.5rem }
 .tags { display: flex; flex-wrap: wrap; gap: 0.375rem; padding: 0; list-style: none }
 
+/* On a phone a table's rows are cards, where an address is too long to share a line. */
+td.own-line { flex-basis: 100% }
+
 /* A prompt is an index card, with a colored rule along its top. */
 .prompt {
   position: relative;

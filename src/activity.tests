@@ -1,8 +1,9 @@
 import calls { Edit, Seen }
+import test_tabs { BrowserTab, css, open_blank_tab }
 import zone
 import server/saved_state
-import server/scenarios { TestClient, anonymous, checkpoint, kill, move_clock, start }
-import ./account { mailed_code, newcomer, rename_to, signed_in }
+import server/scenarios { TestClient, anonymous, becomes_true, checkpoint, kill, move_clock, start }
+import ./account { mailed_code, newcomer, rename_to, sign_in_by_form, signed_in }
 import ./archive
 import ./flags { after_the_offer, flag }
 import ./hosting
@@ -258,6 +259,100 @@ test "being active or idle moves nobody in line, and sends no mail" {
     on_march(28, 10h)
     c.di.send(Server.account.set_wants_mail(false))
     expect mailed(since).is_empty() and c.host.send(Server.turns.coming()) == line
+  })
+}
+
+// ## The page
+
+// From top to bottom.
+fn column(office: BrowserTab) -> List<Text> { office.texts(css("tbody td:nth-child(4)")) }
+
+fn addresses(office: BrowserTab) -> List<Text> {
+  office.texts(css("tbody td:nth-child(2)")).map(it => Text(it.cut('@').0))
+}
+
+test "an open list shows each new time, in the reader's zone" with test_tabs {
+  play(() => {
+    c = round_at_nine()
+    office = c.host.open_tab("/people")
+    nine: Text = "Mar 1, 2027, 9:00 AM"
+    expect column(office) == ["Not yet", "Not yet", "Not yet", "Not yet", nine]
+    on_march(1, 10h)
+    c.ann.send(Server.steps.offer(1, five_cards(), ""))
+    on_march(1, 11h)
+    c.bo.send(Server.steps.cut(1, [0, 1, 2], ""))
+    expect becomes_true(
+      10s,
+      () => column(office)
+        == ["Mar 1, 2027, 10:00 AM", "Mar 1, 2027, 11:00 AM", "Not yet", "Not yet", nine],
+    )
+
+    abroad = open_blank_tab()
+    abroad.set_time_zone("America/Los_Angeles")
+    abroad.visit("/people")
+    sign_in_by_form(abroad, "host", "a-password")
+    expect column(abroad)[0] == "Mar 1, 2027, 2:00 AM"
+  })
+}
+
+test "the list opens by name, and sorts by time with blanks and then those who have none first"
+    with test_tabs {
+  play(() => {
+    c = round_at_nine()
+    on_march(1, 10h)
+    c.host.send(Server.people.invite("ed", "ed@example.com"))
+    on_march(2, 9h)
+    c.ann.send(Server.steps.offer(1, five_cards(), ""))
+    on_march(10, 9h)
+    c.bo.send(Server.steps.cut(1, [0, 1, 2], ""))
+    on_march(32, 9h)
+    signed_in("cy").send(Server.steps.pick(1, 0, ""))
+
+    office = signed_in("host").open_tab("/people")
+    expect addresses(office) == ["ann", "bo", "cy", "di", "ed", "host"]
+    earliest_first: List<Text> = ["ed", "di", "host", "ann", "bo", "cy"]
+    office.click("Last active")
+    expect addresses(office) == earliest_first
+    expect column(office)[..3] == ["", "Not yet", "Mar 1, 2027, 10:00 AM"]
+    office.click("Last active")
+    expect addresses(office) == earliest_first.reversed()
+  })
+}
+
+fn sees_times(client: TestClient) -> Bool {
+  tab = client.open_tab("/people")
+  (is_on_page, reply) = (tab.is_visible("Last active"), client.post_call(Server.people.list()))
+  tab.close()
+  expect if is_on_page { reply.contains("last_active") } else { reply.status() is 401 | 403 }
+  is_on_page
+}
+
+test "a member sees the times just while they're a host" with test_tabs {
+  play(() => {
+    (c, mal) = (round_at_nine(), newcomer("mal"))
+    expect not [c.bo, mal, anonymous()].any(client => sees_times(client))
+    c.host.send(Server.people.set_role(id_of(c.host, "bo"), :host))
+    bo = signed_in("bo")
+    expect sees_times(bo)
+
+    left_open = bo.open_tab("/people")
+    c.host.send(Server.people.set_role(id_of(c.host, "bo"), :member))
+    expect becomes_true(10s, () => not left_open.is_visible("Last active"))
+    expect not sees_times(bo) and not sees_times(signed_in("bo"))
+  })
+}
+
+test "on a phone each card has its time, below an address that has a line to itself"
+    with test_tabs {
+  play(() => {
+    c = round_at_nine()
+    office = c.host.open_tab("/people")
+    office.resize(360, 800)
+    expect office.is_visible("Mar 1, 2027, 9:00 AM")
+    expect not office.overflows_horizontally(css("html"))
+    cell = office.bounding_box(css("td", text: "Mar 1, 2027, 9:00 AM"))
+    address = office.bounding_box(css("td", text: "host@example.com"))
+    expect cell.x + cell.width <= 360 and cell.y >= address.y + address.height
   })
 }
 

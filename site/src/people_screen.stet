@@ -1,10 +1,13 @@
 // The hosts' list of accounts. For anyone else the query is refused, and they get the error page.
 import avatar { Avatar }
+import fields
 import icons { Icon }
+import locale
 import extra/data_table
 import widgets/dialog
 import widgets/menus
 import widgets/toasts
+import ../../src/activity { LastActive }
 import ../../src/people { Account }
 import ../../src/person { Standing }
 import ./layout { Field, Shell }
@@ -49,27 +52,46 @@ view NewcomerRow(account: Account) {
   </li>
 }
 
+// The table puts blanks last whichever way it's sorted, so each row has a time to sort by.
+data Row { account: Account, sorts_at: Moment }
+
+Row is fields.Fields
+
+table sorts_at(last: LastActive) -> Moment {
+  :never_in => Moment.epoch() - 2ms
+  :not_yet  => Moment.epoch() - 1ms
+  :at(time) => time
+}
+
 view AccountTable(accounts: List<Account>) {
   live columns = [
-    data_table.column("name", "Name"),
-    data_table.column("email", "Email"),
-    data_table.column("standing", "Standing"),
+    data_table.column("account.name", "Name", cell_class: "wrap"),
+    data_table.column("account.email", "Email", cell_class: "own-line"),
+    data_table.column("account.standing", "Standing"),
+    data_table.column("sorts_at", "Last active"),
     data_table.actions_column("Actions"),
   ]
-  live table = data_table.table(accounts, account => account.id, @columns, default_sort: "name")
+  live rows = accounts.map(account => Row { account, sorts_at: sorts_at(account.last_active) })
+  live table = data_table.table(@rows, row => row.account.id, @columns, default_sort: "account.name")
 
   <data_table.Table table={@table} label="People">
-    view cell(account, field) {
+    view cell(row, field) {
+      account = row.account
       match field {
-        "name" => <span class="person">
+        "account.name" => <span class="person">
           <Avatar name={account.name}/>
           {account.name}
           if account.is_host { <span class="badge primary">"Host"</span> }
         </span>
-        "email" => "{account.email}"
-        "standing" => <span class="status" class.success={account.standing is :active}>
+        "account.email" => "{account.email}"
+        "account.standing" => <span class="status" class.success={account.standing is :active}>
           {standing_label(account.standing)}
         </span>
+        "sorts_at" => match account.last_active {
+          :never_in => {}
+          :not_yet => <span class="muted">"Not yet"</span>
+          :at(time) => "{locale.date_time(time)}"
+        }
         else => if not account.is_me { <AccountMenu account={account}/> }
       }
     }
