@@ -55,6 +55,25 @@ test "only a host can tell what a member's email address is" with scenarios {
   })
 }
 
+test "only a host can tell when a member was last active" with scenarios {
+  set_time_limit(5m)
+  two_worlds.run(play, worlds => {
+    c = circle_with_a_winner()
+    _ = worlds.secretly_either(
+      owner: c.host,
+      outsiders: [c.bo, anonymous()],
+      () => c.ann.post_call(Server.account.set_wants_mail(false)),
+      () => c.cy.post_call(Server.account.set_wants_mail(false)),
+    )
+
+    for outsider in [copy c.bo, anonymous()] {
+      try_other_writes(outsider, id_of(c.host, "ann"), "no idea")
+    }
+
+    reset_mals_password()
+  })
+}
+
 test "not even a host can tell what's in a member's notebook, or whose a theme is" with scenarios {
   set_time_limit(5m)
   two_worlds.run(play, worlds => {

@@ -1,6 +1,6 @@
 // Plays drawn histories on the server and on a plain model of NOTES.md, and compares the two. The
 // model calls none of the server's code.
-import server/scenarios { TestClient, move_clock }
+import server/scenarios { TestClient, checkpoint, move_clock }
 import ../share/reading_time { ReadingTime }
 import ../share/step { Step }
 import ./account { joined, signed_in }
@@ -8,7 +8,7 @@ import ./flags
 import ./hosting
 import ./main { play }
 import ./notebook { tagged }
-import ./people { id_of }
+import ./people { Account, id_of }
 import ./round { Position }
 import ./rounds
 import ./scene { five_with }
@@ -87,6 +87,7 @@ data Model {
   usual_five_flagged_as: Set<Word> = Set(),
   rounds: Int = 0,
   open: Open? = none,
+  just_active: List<Text> = [],  // the names of those who did something in the latest action
 }
 
 fn Model.next_in_line(self, step: Step, busy: [Who]) -> Who? {
@@ -110,6 +111,7 @@ fn Model.start(edit self, reading: ReadingTime) -> Bool {
   ruled_out = Word.all.filter(word => protected.any(who => @listed.has((who, word))))
   @open = Open { cast, ruled_out, reading_days: Int(reading) }
   @rounds += 1
+  @just_active.push("Host")
   true
 }
 
@@ -128,6 +130,7 @@ fn Model.take_step(edit self, tag: Word?, chosen: List<Position>) -> Bool {
   }
 
   @taken.push(Taken { round: @rounds, step: Step.all[round.due], who })
+  @just_active.push(who.name)
   @open = if round.due == 2 {
     none
   } else {
@@ -156,6 +159,7 @@ fn Model.pass(edit self, step: Step, is_by_host: Bool) -> Bool {
   if not may_pass or round.is_stuck() or Int(step) < round.due { return false }
   round.cast[Int(step)] = @next_in_line(step, round.cast + round.passed) else return false
   round.passed.push(who)
+  @just_active.push(if is_by_host { "Host" } else { who.name })
   if Int(step) == round.due { round.days_waited = 0 }
   @open = round
   true
@@ -247,19 +251,23 @@ fn Both.act(edit self, action: Action) {
       @pass(Step.all[round.due], true)
     }
     :call_off => if @model.open.take() is some(round) {
+      @model.just_active.push("Host")
       @host.send(Server.hosting.call_off(@model.rounds, Step.all[round.due]))
     }
     :toggle_break(who) => if @model.members.has(who) {
       is_on_break = toggle(edit @model.resting, who)
+      @model.just_active.push(who.name)
       @clients[Int(who)].send(Server.account.set_break(is_on_break))
     }
     :toggle_removal(who) => if @model.members.has(who) {
       @model.members.retain(other => other != who)
       @model.last_removed[who] = @model.today
+      @model.just_active.push("Host")
       _ = @model.resting.swap_remove(who)
       @host.send(Server.people.remove(@ids[Int(who)]))
     } else {
       @model.members.push(who)
+      @model.just_active.push("Host")
       @host.send(Server.people.let_in(@ids[Int(who)]))
       @clients[Int(who)] = signed_in(who.name)
     }
@@ -294,6 +302,17 @@ fn Both.compare(self) {
     == round.flags.map(it => (it.1, Text(it.2.listed)))
   expect shown.is_stuck == round.is_stuck()
   expect shown.is_reading == (round.due > 0 and round.reading_days > 0)
+}
+
+// `before` is the hosts' list from before the latest action, which began at `began` ms.
+fn Both.compare_activity(self, before: [Account], began: Int) {
+  for i, account in @host.send(Server.people.list()) {
+    if @model.just_active.has(account.name) {
+      expect account.last_active is :at(time) and began <= time.ms() <= checkpoint().at
+    } else {
+      expect account.last_active == before[i].last_active
+    }
+  }
 }
 
 type Actions = List<Action> where it.size <= 40
@@ -360,8 +379,11 @@ fn compare_throughout(actions: [Action]) {
     clients = Who.all.map(who => joined(who.name))
     var both = Both { ids: Who.all.map(who => id_of(host, who.name)), host, clients }
     for action in actions {
+      (before, began) = (both.host.send(Server.people.list()), checkpoint().at)
+      both.model.just_active.clear()
       both.act(action)
       both.compare()
+      both.compare_activity(before, began)
     }
   })
 }
