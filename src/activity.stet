@@ -4,6 +4,7 @@ import server/saved_state { Tx }
 import ../share/step { Step }
 import ./names
 import ./round { Round }
+import ./rules
 import ./state { State }
 
 // `never_in` is for someone who is only invited, is asking to join or was turned away.
@@ -14,30 +15,48 @@ pub LastActive is fields.Fields
 // Whether this change is a member's, and alters something that they do in the open. A flag, a list
 // or a notebook mustn't count, since a host who saw the time move could tell whose it was.
 pub fn counts(before: State, after: State, tx: Tx) -> Bool {
+  claim if identical(after.people, before.people) and identical(after.stories, before.stories) {
+    not result or any number: Int {
+      after.rounds.row(number).map(without_flags) != before.rounds.row(number).map(without_flags)
+    }
+  }
+
   is_all_unseen = after.people.all_changes(before.people, (_, _, _) => false)
     and after.stories.all_changes(before.stories, (_, _, _) => false)
-    and after.rounds.all_changes(before.rounds, (_, was, now) => {
-      was is some(earlier)
-        and now is some(later)
-        and later == Round { ..earlier, flags: later.flags }
-    })
+    and after.rounds.all_changes(
+      before.rounds,
+      (_, was, now) => was.map(without_flags) == now.map(without_flags),
+    )
 
   before.is_in_circle(tx.user_id) and not is_all_unseen
 }
 
+fn without_flags(round: Round) -> Round { Round { ..round, flags: [] } }
+
 // By account id.
 pub fn of_everyone(db: State) -> Map<Text, LastActive> {
+  // Each is shown the latest time at which they were active, if there is one.
+  claim every id, shown in result {
+    if shown is :at(last) {
+      rules.was_active(db, id, last)
+        and every time: Moment { time <= last or not rules.was_active(db, id, time) }
+    } else {
+      every time: Moment { not rules.was_active(db, id, time) }
+    }
+  }
+
+  claim every (id, _) in db.people.entries() { result.has(id) }
+
   (done, with_a_past) = (all_acts(db), Set.of(names.with_an_open_past(db)))
-  Map.of(
-    db.people.all().keys(),
-    id => (
-      id,
-      match latest(done, id) {
-        some(time) => LastActive.at(time)
-        none => if db.is_in_circle(id) or with_a_past.has(id) { :not_yet } else { :never_in }
-      },
-    ),
-  )
+  Map.of(db.people.all().keys(), id => {
+    without_a_time: LastActive = if db.is_in_circle(id) or with_a_past.has(id) {
+      :not_yet
+    } else {
+      :never_in
+    }
+
+    (id, if latest(done, id) is some(time) { :at(time) } else { without_a_time })
+  })
 }
 
 // Someone did something, at this time.
@@ -45,10 +64,25 @@ data Act { by: Text, at: Moment }
 
 // Earlier releases saved no times, but their rounds date each step and pass.
 fn all_acts(db: State) -> List<Act> {
-  db.saved_activity().map(((by, at)) => Act { by, at }) + db.rounds.all().values().flat_map(acts_in)
+  claim every act: Act { result.has(act) == rules.was_active(db, act.by, act.at) }
+
+  saved = db.saved_activity().map(((by, at)) => Act { by, at })
+  prove every act: Act { saved.has(act) == (db.saved_time_of(act.by) == act.at) }
+  rounds = db.rounds.all().values()
+  prove every number: Int {
+    db.rounds.row(number) is not some(round) or rounds.has(round)
+  }
+
+  prove every round in rounds {
+    any number: Int { db.rounds.row(number) == round }
+  }
+
+  saved + rounds.flat_map(acts_in)
 }
 
 fn acts_in(round: Round) -> List<Act> {
+  claim every act: Act { result.has(act) == rules.acted_in(round, act.by, act.at) }
+
   round.passes.map(pass => Act { by: pass.by, at: pass.at })
     + Step.all.filter_map(step => Act { by: round.cast.holder(step), at: try round.taken_at(step) })
 }

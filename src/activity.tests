@@ -1,7 +1,6 @@
 import calls { Edit, Seen }
 import test_tabs { BrowserTab, css, open_blank_tab }
 import zone
-import server/saved_state
 import server/scenarios { TestClient, anonymous, becomes_true, checkpoint, kill, move_clock, start }
 import ./account { mailed_code, newcomer, rename_to, sign_in_by_form, signed_in }
 import ./archive
@@ -395,7 +394,7 @@ test "an old pass counts for the host who made it, and the latest of anyone's ti
   expect times_in(db) == [:at(hour(4)), :at(hour(2)), :at(hour(3)), :at(hour(80))]
 
   // The clock has been set back since Di's pass.
-  for id in ["bo", "di"] { db.mark_active(saved_state.fake_tx(id, hour(50), 0)) }
+  for id in ["bo", "di"] { db.mark_active(id, hour(50)) }
   expect times_in(db) == [:at(hour(4)), :at(hour(50)), :at(hour(3)), :at(hour(80))]
 }
 

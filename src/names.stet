@@ -2,6 +2,7 @@
 import calls
 import ./person { Name }
 import ./prompt { wording }
+import ./round { Round }
 import ./state { State }
 
 pub fn is_same(a: Str, b: Str) -> Bool { wording(a) == wording(b) }
@@ -50,7 +51,25 @@ pub fn has_a_past(db: State, id: Str) -> Bool {
 
 // Everyone whom the record, a round or a story names, some of them many times.
 pub fn with_an_open_past(db: State) -> List<Text> {
-  db.host_actions.all().values().map(done => done.member)
-    + db.rounds.all().values().flat_map(round => round.involved() + round.passes.map(it => it.by))
-    + db.stories.all().keys().map(((_, author)) => author)
+  claim every id: Text {
+    result.has(id)
+      == (any (_, done) in db.host_actions.entries() { done.member == id }
+        or any (_, round) in db.rounds.entries() { named_in(round).has(id) }
+        or any ((_, author), _) in db.stories.entries() { author == id })
+  }
+
+  on_record = db.host_actions.all().values().map(done => done.member)
+  in_rounds = db.rounds.all().values().flat_map(named_in)
+  authors = db.stories.all().keys().map(((_, author)) => author)
+  prove every id: Text {
+    in_rounds.has(id) == any (_, round) in db.rounds.entries() { named_in(round).has(id) }
+  }
+
+  prove every id: Text {
+    authors.has(id) == any ((_, author), _) in db.stories.entries() { author == id }
+  }
+
+  on_record + in_rounds + authors
 }
+
+fn named_in(round: Round) -> List<Text> { round.involved() + round.passes.map(pass => pass.by) }

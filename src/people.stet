@@ -156,7 +156,7 @@ export mutation set_role(host: Staff, edit db: State, edit tx: Tx, id: Text, rol
   }
 
   members.set_role(edit tx, id, role.rank(), members.as_staff(host), database)
-  db.mark_active(tx)  // Roles aren't in State, so `activity.counts` can't see this.
+  db.mark_active(tx.user_id, tx.now)  // Roles aren't in State, so `activity.counts` can't see this.
 }
 
 // This is for a member who has gone quiet, and would otherwise stay at the front of every line.

@@ -1,8 +1,10 @@
-// Proves that no query tells a member anything about another's list of themes, notebook or flags,
-// or tells an outsider anything at all. Nothing calls this code. Add a case for each new query.
+// Proves that no query tells a member anything about another's list of themes, notebook, flags or
+// saved time of activity, or tells an outsider anything at all. Nothing calls this code. Add a case
+// for each new query.
 import server/backend { Now, User }
 import server/private_rows { Private }
 import ./account
+import ./activity
 import ./archive
 import ./notebook
 import ./prompt { Prompt }
@@ -14,7 +16,11 @@ import ./themes
 import ./turns
 
 // An edit to what's private to its owner. Any other is a series of these.
-pub type Secret = list(List<Theme>) | idea(id: Text, prompt: Prompt?) | flag_used(number: Int)
+pub type Secret =
+  | list(List<Theme>)
+  | idea(id: Text, prompt: Prompt?)
+  | flag_used(number: Int)
+  | active(Moment)
 
 // Every query but `people.list`, which reads the store itself.
 pub type Query =
@@ -49,6 +55,15 @@ pub fn secret_changes_no_reply(
   if query is :notebook and secret is :idea(_, _) { return proof_only(true) }
 
   agree_on(db, with_secret(copy db, owner, secret), user, now, query)
+}
+
+// The times in the hosts' list depend on nobody's list, notebook or count of flags.
+pub fn secret_changes_no_time(db: State, owner: Text, secret: Secret) -> ProofOnly<Bool>
+    fails nothing {
+  claim result
+
+  if secret is :active(_) { return proof_only(true) }
+  agree(db, with_secret(copy db, owner, secret), it => activity.of_everyone(it))
 }
 
 // Someone who isn't in a circle can't tell it from any other, and so can't learn its names.
@@ -90,6 +105,7 @@ fn with_secret(take db: State, owner: Text, secret: Secret) -> State {
     :idea(id, some(prompt)) => db.ideas.put((owner, id), Private(owner, prompt))
     :idea(id, none) => db.ideas.remove((owner, id))
     :flag_used(number) => db.use_flag(number, owner)
+    :active(time) => db.mark_active(owner, time)
   }
 
   db

@@ -456,6 +456,33 @@ pub fn secrets_move_no_time(
   has_no_secret or times_after.all_changes(times_before, (_, _, _) => false)
 }
 
+// Whether they did something that counts at this time. The hosts are shown the latest such time.
+pub spec fn was_active(db: State, id: Text, time: Moment) -> Bool {
+  db.saved_time_of(id) == time or any number: Int {
+    db.rounds.row(number) is some(round) and acted_in(round, id, time)
+  }
+}
+
+pub spec fn acted_in(round: Round, id: Text, time: Moment) -> Bool {
+  (round.cast.offer == id and round.offer?.at == time)
+    or (round.cast.cut == id and round.cut?.at == time)
+    or (round.cast.pick == id and round.pick?.at == time)
+    or any pass in round.passes { pass.by == id and pass.at == time }
+}
+
+// The caller loses a time only to a later one, and nobody else gains or loses any.
+pub spec fn only_own_time_advances(before: State, after: State, caller: Text) -> Bool {
+  every id: Text {
+    every time: Moment {
+      if id != caller {
+        was_active(after, id, time) == was_active(before, id, time)
+      } else if was_active(before, id, time) {
+        was_active(after, id, time) or (after.saved_time_of(id) is some(later) and later > time)
+      }
+    }
+  }
+}
+
 // ## All the rounds together
 
 // Only the latest round can be open, and once a month has a winner it has no later round.

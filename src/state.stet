@@ -59,7 +59,7 @@ pub State is saved_state.Stored {
 
   // This runs just before the rules, so no mutation has to remember it.
   fn add_to_change(before: State, edit after: State, edit tx: Tx) {
-    if activity.counts(before, after, tx) { after.mark_active(tx) }
+    if activity.counts(before, after, tx) { after.mark_active(tx.user_id, tx.now) }
   }
 
   // This runs after every change, whichever mutation, job or sign-up made it. If a rule is broken,
@@ -290,6 +290,7 @@ pub State is saved_state.Stored {
     // The rules above each look at one change. This says what they add up to, for all the rounds.
     if not tx.skips_proof {
       proved require if rules.has_sound_history(before) { rules.has_sound_history(after) }
+      proved require rules.only_own_time_advances(before, after, tx.user_id)
     }
   }
 }
@@ -322,10 +323,13 @@ pub fn State.use_flag(edit self, number: Int, id: Str) {
 pub fn State.saved_activity(self) -> List<(Text, Moment)> { @last_active.all().to_list() }
 
 // If the clock has been set back, their time stays as it is until the clock has passed it.
-pub fn State.mark_active(edit self, tx: Tx) {
-  if @last_active.get(tx.user_id) is some(last) and last >= tx.now { return }
-  @last_active.put(tx.user_id, tx.now)
+pub fn State.mark_active(edit self, id: Str, now: Moment) {
+  if @last_active.get(id) is some(last) and last >= now { return }
+  @last_active.put(id, now)
 }
+
+// The time that's saved for someone, for claims.
+pub spec fn State.saved_time_of(self, id: Text) -> Moment? { @last_active.row(id) }
 
 pub fn State.name_of(self, id: Str) -> Text {
   @people.get(id)?.name else panic("every account has a name")

@@ -72,7 +72,8 @@ view AccountTable(accounts: List<Account>) {
     data_table.actions_column("Actions"),
   ]
   live rows = accounts.map(account => Row { account, sorts_at: sorts_at(account.last_active) })
-  live table = data_table.table(@rows, row => row.account.id, @columns, default_sort: "account.name")
+  live table =
+    data_table.table(@rows, row => row.account.id, @columns, default_sort: "account.name")
 
   <data_table.Table table={@table} label="People">
     view cell(row, field) {
