@@ -32,3 +32,40 @@ I tried each of these gaps. They look deliberate, but could hurt someone.
 - **An invitation sways the turns off the record.** Ed was invited and got the pick in the next round, and Turns listed nothing.
 - **A member who only flags and keeps a list and a notebook shows "Not yet"** under "Last active". That's the open question in NOTES.md.
 - **Letters that look alike make another name.** `Аnn`, with a Cyrillic `А`, was accepted beside `Ann`.
+
+## 2027-01-09, second review, of a476a60
+
+The code hasn't changed since the review above, so its three bugs stand. I looked elsewhere:
+- **Chromium against the built server,** at widths from 320 to 1440 pixels: double clicks, held keys, pasting, markup in prompts, long names and tags, and Back after signing out.
+- **Scenes:** invitations that expire, are sent again or are withdrawn, removal and return during a round, a round called off under an open dialog, control characters in mail, and a page left open over a month's end.
+- **The server:** two hosts demoting each other, two members taking one name, a pick racing a flag, a kill, a second server on the same data, and a data file cut short, which it refused to start on. In 240 rounds, each cast was the one forecast just before it, and the eight queries that I then timed took under 5 ms each.
+
+I saw no panic, no lost data and no leak. I couldn't try README.md's `stet deploy docker` or its backups, since this machine lacks the tool that they need. The three new bugs are all small.
+
+### Bugs, worst first
+
+**1. A member who is let back in is never told that the round is waiting for them.**
+- Input: a round begins with Ann to offer and Bo to cut. The host removes Bo, Ann offers ten minutes later, and the host lets Bo back in ten minutes after that. Bo has mail turned on.
+- Right answer: Bo gets "It's your turn", as he does if he's never removed. He still holds the cut, and NOTES.md says that members are mailed when a step is waiting for them.
+- What it did: he got no mail in the next 72 hours, while the round waited for him. By then the host could pass his step on. A picker who is out of the circle as the reading time ends isn't mailed on their return either.
+
+**2. One long tag makes the prompts cover each other.**
+- Input: one of the five is tagged `недопонимание между главными персонажами` ("a misunderstanding between the main characters"), which has the 40 characters allowed. It's kept and picked, and a member opens the round in a window that's 900 pixels wide.
+- Right answer: every prompt can be read, since everyone is meant to watch the narrowing.
+- What it did: every card in a column with that tag grew into the next column. "A letter arrives forty years late, and the wrong person opens it." lost words behind a card, two others were printed over each other, and the winner ran off the right edge. The columns also overlap at 1024 pixels, and a phone of 360 has to scroll sideways. A tag of 40 `w`s does it at 1280. With the everyday `alternate universe - canon divergence`, the cutter's flag button is drawn on top of the tag's words at 1024.
+
+**3. While a round can't go on, the likely turns suppose that it will.**
+- Input: in March, with the host on a break, Ann, Bo, Cy and Di are in their first round. Ann offers, Bo cuts, and all three that he kept are flagged. Cy, who was to pick, opens the first screen.
+- Right answer: she isn't told that the pick is hers to take. NOTES.md says that no step of this round can be taken, and that calling it off leaves March free. Once it's called off, the app itself says that she offers in March, cuts in May and picks in June.
+- What it did: under "You would have picked one" and "Can't go on", it said "Your next pick: This round. It's yours". It gave her next cut as April and her next offer as June, though the very next round gave her the offer. The year ahead left out March. This lasts until a host calls the round off.
+
+### For the owner to decide
+I tried each of these too. They look deliberate, but could hurt someone.
+- **A list that's pasted with a theme on each line becomes one theme.** `needles`, `vomit` and `drowning` were saved as `needles vomit drowning`, with no warning. It's the same gap as `gore; blood` above, but someone who already keeps such a list is likely to meet it.
+- **Someone who won't offer never gets to cut or pick.** Ann passed the offer in eight rounds running. Each time she was given it again and sat the round out, while her next cut kept moving a month or two ahead.
+- **A member's three days run even when they can't act.** After the server had been off for five days, the host could pass for the picker within a minute of her being mailed. Bo was removed for 73 hours, and the host could pass for him as soon as he was back.
+- **A theme can't be taken back once a round has begun with it.** Di took hers off her list, but it stayed on that round, and was among the suggestions for a member who joined later. The page doesn't say that it's kept for good.
+- **Nobody can leave, or erase what's theirs afterwards.** Only a host can remove a member. Di then couldn't sign in to take her story's link down, and it stayed up under her pen name.
+- **A pen name can be "You".** The app uses that word for the reader, so the year ahead shows "You" in two steps of one month, and only a tint tells them apart.
+- **A prompt's line breaks aren't shown,** though its field takes them and a note's are. Three lines of dialogue ran together as one.
+- **The archive's search only finds winners,** though its heading also promises "the ones that got away". `March` finds nothing either, while `2027-03`, which the page never shows, does.
