@@ -166,6 +166,55 @@ test "of two lines that are sent at once and don't both fit, one is added whole"
   })
 }
 
+test "a pasted list has a theme for each line, once it's added" with scenarios, test_tabs {
+  play(() => {
+    c = circle()
+    tab = c.di.open_tab("/themes")
+    tab.paste("Theme", "needles\nvomit\n\nDrowning\n")
+    expect c.di.send(Server.themes.mine()).is_empty()
+    tab.click("Add")
+    expect rows(tab) == ["drowning", "needles", "vomit"]
+
+    tab.type("Theme", "gore, ")
+    tab.paste("Theme", "war\r\nhurt/comfort")
+    tab.click("Add")
+    expect rows(tab) == ["drowning", "gore", "hurt/comfort", "needles", "vomit", "war"]
+    c.start()
+    expect c.ann.send(Server.steps.offer(1, five_with("needles"), "")) fails e
+      and e.message.ends_with("won't write: needles.")
+  })
+}
+
+test "a line break separates a prompt's themes, pasted or sent directly" with scenarios, test_tabs {
+  play(() => {
+    c = circle()
+    c.di.send(Server.themes.add("spiders"))
+    c.start()
+    tab = c.ann.open_tab("/")
+    tab.click("New prompt")
+    tab.type("Prompt", "Snowed in")
+    tab.paste("Themes", "angst\nspiders")
+    expect c.ann.send(Server.notebook.list()).is_empty()
+    tab.click("Save")
+    expect tab.texts(css(".prompt .badge")) == ["angst", "spiders"]
+    expect tab.is_visible("Ruled out this round: spiders")
+
+    cards = five_cards()[1..] + [tagged("Low tide", "angst\nspiders")]
+    expect c.ann.send(Server.steps.offer(1, cards, "")) fails e
+      and e.message == "“Low tide” has a theme that someone won't write: spiders."
+  })
+}
+
+test "a line break alone is no theme, and a semicolon or a tab doesn't separate" with scenarios {
+  play(() => {
+    di = joined("di")
+    expect di.send(Server.themes.add("\n")) fails e and e.message == "Enter at least one theme."
+    di.send(Server.themes.add("gore; blood"))
+    di.send(Server.themes.add("body\thorror\rwar"))
+    expect di.send(Server.themes.mine()) == ["body horror", "gore; blood", "war"]
+  })
+}
+
 // There are few of these, so that a line often has a repeat, or another spelling of a theme.
 table Part    | typed: Str {
   spiders     | "spiders"
