@@ -54,11 +54,16 @@ pub spec fn keeps_line(themes: [Theme], line: Str) -> Bool {
   has_words_of(themes, line) and if parse(line) returns parsed { has_all(themes, parsed) }
 }
 
-// Whether each word between the commas of a line of ASCII is among the themes, in some spelling.
+// Whether each word of a line of ASCII is among the themes, in some spelling.
 spec fn has_words_of(themes: [Theme], line: [u8]) -> Bool {
-  not line.is_ascii() or every word in line.parts(',') {
+  not line.is_ascii() or every word in parts_of(line) {
     if is_plain_word(word) { has_key(themes, letters_of(word)) }
   }
+}
+
+// What's between the commas and line breaks.
+spec fn parts_of(line: [u8]) -> [[u8]] {
+  line.parts(',').flat_map(part => part.parts('\n')).flat_map(part => part.parts('\r'))
 }
 
 // Whether each of `wanted` is among the themes, in some spelling.

@@ -6,6 +6,7 @@ import ./account { joined, signed_in }
 import ./hosting
 import ./main { play }
 import ./notebook { tagged, write_prompt }
+import ./prompt { Card }
 import ./round { Offer, Round, first_of_march, five_prompts, march }
 import ./rounds
 import ./scene { circle, five_cards, five_with, race }
@@ -229,18 +230,24 @@ table Part    | typed: Str {
   wide_space  | "\u{3000}"
 }
 
-table Comma   | typed: Str {
-  plain       | ","
-  wide        | "，"
-  ideographic | "、"
-  arabic      | "،"
+table Separator   | typed: Str {
+  plain           | ","
+  wide            | "，"
+  ideographic     | "、"
+  arabic          | "،"
+  line_feed       | "\n"
+  carriage_return | "\r"
+  windows         | "\r\n"
 }
 
-data Line { first: Part, rest: List<(Comma, Part)> } where rest.size <= 5
+data Line { first: Part, rest: List<(Separator, Part)> } where rest.size <= 5
 
 fn Line.typed(self) -> Text {
-  @first.typed + @rest.map(((comma, part)) => "{comma.typed}{part.typed}").join("")
+  @first.typed + @rest.map(((separator, part)) => "{separator.typed}{part.typed}").join("")
 }
+
+// A line break can be pasted, but not typed.
+fn Line.with_commas(self) -> Text { @typed().replace("\n", ",").replace("\r", ",") }
 
 // The parts that aren't blank.
 fn Line.themes(self) -> List<Text> {
@@ -285,9 +292,39 @@ test "a prompt's field makes the same themes of a line as a list does" (line: Li
 
     tab = ann.open_tab("/notebook")
     tab.click("New prompt")
-    write_prompt(tab, "Snowed in", [line.typed()])
+    write_prompt(tab, "Snowed in", [line.with_commas()])
     tags = tab.texts(css(".prompt .badge"))
     expect tags.size == listed.size and tags.all(tag => theme.is_among(tag, listed))
+  })
+}
+
+test "pasting a list, in any two pieces, is like adding its themes one at a time" (
+  line: Line,
+  cut: u8,
+) with scenarios, test_tabs {
+  set_time_limit(5m)
+  if line.themes().is_empty() { return }
+  whole = line.typed()
+  first = whole.first_bytes(cut)
+  pieces = [Text(first), Text(whole[first.size..])].filter(it => not it.is_empty())
+  play(() => {
+    (ann, bo) = (joined("ann"), joined("bo"))
+    for one in line.themes() { bo.send(Server.themes.add(one)) }
+    _ = bo.send(Server.notebook.add(Card { text: "Snowed in", themes: line.themes() }))
+
+    tab = ann.open_tab("/themes")
+    for piece in pieces { tab.paste("Theme", piece) }
+    expect ann.send(Server.themes.mine()).is_empty()
+    tab.click("Add")
+    expect ann.send(Server.themes.mine()) == bo.send(Server.themes.mine())
+
+    tab.visit("/notebook")
+    tab.click("New prompt")
+    tab.type("Prompt", "Snowed in")
+    for piece in pieces { tab.paste("Themes", piece) }
+    tab.click("Save")
+    expect ann.send(Server.notebook.list()).map(it => it.idea.card)
+      == bo.send(Server.notebook.list()).map(it => it.idea.card)
   })
 }
 
