@@ -43,7 +43,7 @@
 - From then on, a flagged prompt counts as also tagged with that theme, whoever offers it, even if its round was called off.
 
 ### Themes
-- Typing several themes on one line protects a member exactly as adding them one at a time would.
+- Typing several themes on one line, or pasting a list with a theme on each line, protects a member exactly as adding them one at a time would.
 - A line that's refused leaves the list as it was.
 - A theme stays on a member's list until they remove it, and an offered prompt keeps every tag that it was sent with.
 
@@ -70,7 +70,8 @@
 
 ### Themes and prompts
 - Themes match whatever their capitals, spaces and punctuation, so "Non-con" rules out "noncon". Emoji and other symbols only count in a theme that has no letters or digits, and punctuation only in one that has nothing else. ™ and ℠ are punctuation, so "trauma" rules out "Trauma™". Different words for the same thing don't match, and the app relies on honest tags.
-- A comma separates themes wherever they're entered, and no other mark does. README.md lists the commas. Empty parts, repeats and parts that are already on the list are dropped quietly, and the first spelling on a list stays.
+- A comma or a line break (a line feed, a carriage return or both) separates themes wherever they're entered, and nothing else does. README.md lists the commas. Empty parts, repeats and parts that are already on the list are dropped quietly, and the first spelling on a list stays.
+- A line break that's pasted or dragged into a field for themes turns into a comma there. Pasting alone saves nothing.
 - A list that was saved with two spellings that now match, such as "trauma" and "trauma™", keeps both, and each is removed by itself. A round shows them as one.
 - A line with no theme in it is refused. In a direct call, each of a prompt's tags is such a line.
 - A theme has up to 40 characters, once it's tidied. The limits count the themes that are left after the dropping. If one would be broken, nothing is saved, the message names it, and what was typed stays.

@@ -1,4 +1,5 @@
-// A comma separates themes wherever they're entered, and no other mark does.
+// A comma separates themes wherever they're entered, and no other mark does. A line break does too,
+// which src/theme.stet and site/src/pasting.stet see to.
 import unicode
 
 // Keeps empty parts, so there's always at least one.

@@ -12,7 +12,7 @@ pub type Tags = List<Theme> where 1 <= it.size <= 6, "Tag it with one to six the
 pub data Prompt { text: PromptText, themes: Tags }
 
 // A prompt as the page shows it and sends it. In one that's sent, each tag may be several themes
-// with commas between them, so the limits wait until it's tidied.
+// with commas or line breaks between them, so the limits wait until it's tidied.
 pub data Card { text: PromptText, themes: List<Text> }
 
 pub fn Prompt.card(self) -> Card { Card { text: @text, themes: @themes.map(it => Text(it)) } }

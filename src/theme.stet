@@ -38,7 +38,20 @@ pub fn parse(line: Str) -> List<Theme> {
   themes
 }
 
+// Splits at commas and line breaks, and keeps empty parts.
 fn split(line: Str) -> List<Str> {
+  claim if line.bytes.is_ascii() {
+    every part in parts_of(line) {
+      any found in result { found.bytes == part }
+    }
+  }
+
+  split_at_commas(line)
+    .flat_map(part => part.split('\n').list())
+    .flat_map(part => part.split('\r').list())
+}
+
+fn split_at_commas(line: Str) -> List<Str> {
   claim if line.bytes.is_ascii() {
     every part in line.bytes.parts(',') {
       any found in result { found.bytes == part }

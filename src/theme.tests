@@ -66,7 +66,7 @@ test "ASCII is split and folded as all other text is" (codes: List<u8>) {
   drawn = codes.map(code => "{Char(code % 128)}").join("")
   every_character = List.filled_by(128, code => "{Char(u8(code))}").join("")
   for line in [copy drawn, copy every_character, ",{drawn},,"] {
-    expect fold(line) == line.lower_ascii() and split(line) == commas.split(line)
+    expect fold(line) == line.lower_ascii() and split_at_commas(line) == commas.split(line)
   }
 }
 
@@ -74,10 +74,10 @@ test "a theme is saved in lower case, with single spaces" {
   expect tidy("  Major   Character Death ") == "major character death"
 }
 
-test "each of the four commas separates themes, and no other mark does" {
+test "each of the four commas and two line breaks separates themes, and nothing else does" {
   expect parse("spiders，🕷") == ["spiders", "🕷"]
   for c in List.filled_by(0x20000, code => code).filter_map(code => Char.of(u32(code))) {
-    expect parse("a{c}b").size == if ",，、،".contains("{c}") { 2 } else { 1 }
+    expect parse("a{c}b").size == if ",，、،\n\r".contains("{c}") { 2 } else { 1 }
   }
 }
 
@@ -87,7 +87,8 @@ test "a theme's 40 characters are counted once it's tidied" {
 }
 
 test "any theme can be tidied, and is still the same theme" (typed: Theme) {
-  expect parse(typed) is [tidied] and is_same(tidied, typed)
+  on_one_line = typed.replace("\n", " ").replace("\r", " ")
+  expect parse(on_one_line) is [tidied] and is_same(tidied, typed)
 }
 
 test "a merged list is the same whoever's themes come first" {

@@ -5,6 +5,7 @@ import time
 from built_server import running, signed_in
 
 repeated = "a," * 999_000
+lines = "a\r\n" * 399_000
 different = ",".join(str(number) for number in range(300_000))
 
 
@@ -17,6 +18,7 @@ def expect(status, words, export, **arguments):
 with running():
     host = signed_in("host")
     expect(200, "", "themes/add", typed=repeated)
+    expect(200, "", "themes/add", typed=lines)
     expect(400, "50 themes", "themes/add", typed=different)
     expect(400, "40 characters", "themes/add", typed="a" * 1_999_000)
     expect(200, "", "notebook/add", card={"text": "Repeated", "themes": [repeated]})

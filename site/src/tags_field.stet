@@ -4,6 +4,7 @@ import unicode
 import widgets/combobox
 import ../../share/commas
 import ../../src/theme { Theme }
+import ./pasting
 import ./words { suggestions }
 
 // What's being typed is already the last of `tags`, so saving never leaves it out. The others are
@@ -14,6 +15,7 @@ pub view TagsField(edit tags: Draft<List<Text>>, known: List<Theme>) {
 
   // The text is dropped if an edit from another screen replaces the tags.
   live typed = Text(if @all.last() == unicode.trim(@text) { unicode.trim(@text) } else { "" })
+  live in_field = if @typed.is_empty() { "" } else { @text }
   live chips = Set.of(if @typed.is_empty() { @all[..] } else { @all[..@all.size - 1] }).into_list()
   live options = tag_options(known, @typed, @chips)
   live list = combobox.choices(
@@ -36,6 +38,12 @@ pub view TagsField(edit tags: Draft<List<Text>>, known: List<Theme>) {
     unfinished = parts.pop() else never
     show(@chips + parts, unfinished)
     @list.start_over()
+  }
+
+  fn insert_lines(event: TextEvent) {
+    pasted = pasting.with_lines(event, @in_field) else return
+    enter(pasted.before + pasted.after)
+    Window.place_caret("tags", commas.split(pasted.before).last() else never)
   }
 
   fn others(tag: Str) -> List<Text> { @chips.filter(it => it != tag) }
@@ -88,7 +96,9 @@ pub view TagsField(edit tags: Draft<List<Text>>, known: List<Theme>) {
       aria-expanded={@list.is_showing}
       aria-controls={@list.id}
       aria-activedescendant={@list.active_id}
-      value={if @typed.is_empty() { "" } else { @text }}
+      value={@in_field}
+      on.paste={insert_lines(event)}
+      on.beforeinput={insert_lines(event)}
       on.input={enter(value)}
       on.keydown={press(event)}
       on.click={@list.open()}

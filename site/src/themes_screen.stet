@@ -6,6 +6,7 @@ import ../../share/common_themes { often_avoided }
 import ../../src/theme { Theme }
 import ../../src/themes
 import ./layout { Shell }
+import ./pasting
 import ./words { suggestions }
 
 view ThemesScreen() at "/themes" in Shell {
@@ -43,6 +44,12 @@ view ThemesScreen() at "/themes" in Shell {
 view AddForm(offered: List<Theme>) {
   var typed = ""
 
+  fn insert_lines(event: TextEvent) {
+    pasted = pasting.with_lines(event, @typed) else return
+    @typed = pasted.before + pasted.after
+    Window.place_caret("theme", pasted.before)
+  }
+
   // allow(unchecked-edit): it only adds, and its field never shows a saved theme.
   <form
     class="inline-form"
@@ -53,6 +60,7 @@ view AddForm(offered: List<Theme>) {
   >
     <div>
       <combobox.Combobox
+        id="theme"
         name="typed"
         aria-label="Theme"
         aria-describedby="commas-hint"
@@ -62,6 +70,8 @@ view AddForm(offered: List<Theme>) {
         text={@typed}
         options={suggestions(offered, @typed)}
         on.input={@typed = value}
+        on.paste={insert_lines(event)}
+        on.beforeinput={insert_lines(event)}
         on.pick={@typed = value}
       >
         view row(option) { "{option}" }
