@@ -63,6 +63,17 @@ pub fn take_out(edit db: State, member: Member, offered: [Prompt]) {
   }
 }
 
+// Whether each of the prompts has every tag that the same prompt has in this member's notebook.
+pub spec fn keeps_tags(db: State, id: Text, prompts: [Prompt]) -> Bool {
+  every ((owner, _), stored) in db.ideas.entries() {
+    if owner == id and stored.read(private_rows.read_as(id)) is some(kept) {
+      every prompt in prompts {
+        if prompt.is_same(kept) { theme.has_all(prompt.themes, kept.themes) }
+      }
+    }
+  }
+}
+
 fn ideas_of(db: State, member: Member) -> List<Idea> {
   db.ideas.all().under(member.id).keys().filter_map(((_, id)) => {
     Idea { id, card: (try access.own_idea(db, member, id)).card() }

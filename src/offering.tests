@@ -5,7 +5,7 @@ import server/scenarios { TestClient, checkpoint, wait }
 import ./main { play }
 import ./notebook { Idea, tagged, write_prompt }
 import ./notices { mailed }
-import ./prompt { Card }
+import ./prompt { Card, PromptText }
 import ./rounds { confirm }
 import ./scene { Circle, circle, five_cards }
 import ./steps
@@ -120,5 +120,66 @@ test "a direct offer has to keep the tags that a prompt has in the notebook" {
     c.ann.send(Server.steps.offer(1, [snowed_in(["fluff", "Slow-Burn", "angst"])] + others, ""))
     expect c.board().offered[0].themes == ["angst", "fluff", "slow-burn"]
     expect cards(c.ann).is_empty()
+  })
+}
+
+type Change = add_tag | add_ruled_out_tag | swap_tags | reword | change_capitals | delete
+
+// Which of the six is changed, and how.
+type Which = Int where 0 <= it < 6
+type Changes = List<(Which, Change)> where it.size <= 3
+
+// When the changes are made, as the asking tab sees it.
+type Timing = heard_of | not_heard_of | while_held_up
+
+fn make(member: TestClient, idea: Idea, change: Change) {
+  Card { text, themes } = copy idea.card
+  match change {
+    :add_tag => rewrite(member, idea, Card { text, themes: themes + ["angst"] })
+    :add_ruled_out_tag => rewrite(member, idea, Card { text, themes: themes + ["spiders"] })
+    :swap_tags => rewrite(member, idea, Card { text, themes: ["fluff"] })
+    :reword => rewrite(member, idea, Card { text: PromptText("{text} again"), themes })
+    :change_capitals => rewrite(member, idea, Card { text: PromptText(text.upper_ascii()), themes })
+    :delete => member.send(Server.notebook.delete(Seen.of(idea)))
+  }
+}
+
+test "an offer from the page goes through just if the five are still as they were shown" (
+  changes: Changes,
+  timing: Timing,
+) with test_tabs {
+  set_time_limit(5m)
+  play(() => {
+    (c, tab) = being_asked()
+    ids = ideas(c.ann).map(it => it.id)
+    if timing is :while_held_up {
+      tab.set_network(:late_request(8s), only: "steps/offer")
+      tab.click("Yes, I'm sure")
+    }
+
+    if timing is :not_heard_of { tab.set_network(:offline, optional: true) }
+    for (which, change) in changes {
+      if ideas(c.ann).first_where(it => it.id == ids[which]) is some(idea) {
+        make(c.ann, idea, change)
+      }
+    }
+
+    saved = cards(c.ann)
+    wait(5s)
+    if timing is not :while_held_up { tab.click("Yes, I'm sure") }
+    if timing is :not_heard_of { tab.set_network(:ok) }
+    wait(20s)
+
+    if five_cards().all(card => saved.has(card)) {
+      expect c.board().offered == five_cards()
+      return
+    }
+
+    expect c.board().offered.is_empty() and cards(c.ann) == saved
+    expect tab.value(note) == "All wintry."
+    for card in five_cards() {
+      expect refusal(tab).contains("“{card.text}”") == not saved.has(card)
+      if saved.has(card) { expect tab.is_checked("Offer {card.text}") }
+    }
   })
 }

@@ -27,6 +27,12 @@ export mutation offer(
       and every i, card in cards { saved.prompts[i].has_tags_of(card) }
   }
 
+  // Nor does it lose one that it has in the offerer's notebook, whatever was sent.
+  claim if succeeds {
+    db.rounds.row(number)?.offer is some(saved)
+      and notebook.keeps_tags(old db, user.id, saved.prompts)
+  }
+
   member = access.member(db, user)
   prompts = cards.map(card => card.tidied())
   round = access.own_turn(db, member, number, :offer)
