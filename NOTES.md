@@ -46,6 +46,7 @@
 - Typing several themes on one line, or pasting a list with a theme on each line, protects a member exactly as adding them one at a time would.
 - A line that's refused leaves the list as it was.
 - A theme stays on a member's list until they remove it, and an offered prompt keeps every tag that it was sent with.
+- An offer never drops a tag that the prompt has in the offerer's notebook. A direct call that leaves one off is refused, though it may respell tags, add some, or offer a prompt that isn't there.
 
 ### Last active
 - A member's time never goes back, and nothing that someone else does changes it.
@@ -77,6 +78,7 @@
 - A theme has up to 40 characters, once it's tidied. The limits count the themes that are left after the dropping. If one would be broken, nothing is saved, the message names it, and what was typed stays.
 - A prompt has up to 280 characters and one to six themes. A list has up to 50 themes, and a notebook up to 100 prompts.
 - Two prompts are the same if they differ only in their tags, their capitals, the gaps between their words or characters that don't show. A notebook can't have the same one twice either.
+- An offer from the page goes through only if all five are in the notebook just as they were shown when "Offer these five" was pressed. Otherwise the message names each that has changed, in its old words, and the notebook, the note and the other ticks stay. A prompt that was changed and then put back counts as unchanged.
 - Prompts that are offered leave the notebook. Any member can copy one into their own once it has lost, or its round has been called off.
 
 ### Flagging

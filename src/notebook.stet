@@ -55,6 +55,45 @@ export mutation delete(user: User, edit db: State, seen: Seen<Idea>) {
   db.ideas.remove((user.id, id))
 }
 
+// Refuses an offer unless each of these is in the notebook, exactly as it was shown.
+pub fn check_unchanged(db: State, member: Member, shown: [Card]) {
+  saved = ideas_of(db, member).map(idea => idea.card)
+  changed = shown.filter(card => not saved.has(card)).map(card => "“{card.text}”")
+  if changed.is_empty() { return }
+  fail calls.invalid(
+    "Nothing was offered, since you've changed or deleted {changed.join(" and ")}. Take another look."
+  )
+}
+
+// Refuses an offer that leaves a tag off a prompt in the notebook.
+pub fn check_tags(db: State, member: Member, offered: [Prompt]) {
+  claim succeeds == keeps_tags(db, member.id, offered)
+
+  rows = db.ideas.all().under(member.id).values()
+  prove every ((owner, _), stored) in db.ideas.entries() { owner != member.id or rows.has(stored) }
+  for at, stored in rows {
+    invariant every earlier in rows[..at] {
+      if earlier.read(private_rows.read_as(member.id)) is some(kept) {
+        keeps_tags_of(kept, offered)
+      }
+    }
+
+    check_tags_of(access.own(member, stored) else continue, offered)
+  }
+}
+
+fn check_tags_of(kept: Prompt, offered: [Prompt]) {
+  claim succeeds == keeps_tags_of(kept, offered)
+
+  for prompt in offered {
+    if not prompt.is_same(kept) { continue }
+    sent = ThemeSet.of(prompt.themes)
+    if kept.themes.first_where(tag => not sent.has(tag)) is some(tag) {
+      fail calls.invalid("“{prompt.text}” has a tag in your notebook that was left off: {tag}.")
+    }
+  }
+}
+
 // Removes those of the prompts that are in the notebook, once they've been offered.
 pub fn take_out(edit db: State, member: Member, offered: [Prompt]) {
   for idea in ideas_of(db, member) {
@@ -67,10 +106,14 @@ pub fn take_out(edit db: State, member: Member, offered: [Prompt]) {
 pub spec fn keeps_tags(db: State, id: Text, prompts: [Prompt]) -> Bool {
   every ((owner, _), stored) in db.ideas.entries() {
     if owner == id and stored.read(private_rows.read_as(id)) is some(kept) {
-      every prompt in prompts {
-        if prompt.is_same(kept) { theme.has_all(prompt.themes, kept.themes) }
-      }
+      keeps_tags_of(kept, prompts)
     }
+  }
+}
+
+spec fn keeps_tags_of(kept: Prompt, prompts: [Prompt]) -> Bool {
+  every prompt in prompts {
+    if prompt.is_same(kept) { theme.has_all(prompt.themes, kept.themes) }
   }
 }
 

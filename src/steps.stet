@@ -12,6 +12,8 @@ import ./round { Note, Position }
 import ./rules
 import ./state { State }
 
+// The page sends the cards as it showed them, and says `from_notebook`. They then all have to be
+// there still, unchanged.
 export mutation offer(
   user: User,
   edit db: State,
@@ -19,6 +21,7 @@ export mutation offer(
   number: Int,
   cards: List<Card>,
   note: Note,
+  from_notebook: Bool = false,
 ) {
   // Each prompt is saved with every tag that it was sent with.
   claim if succeeds {
@@ -38,6 +41,8 @@ export mutation offer(
   round = access.own_turn(db, member, number, :offer)
     .with_offer(prompts, note, tx.now, flagged: history.flagged(db))
   prove rules.respects_flags(db, round.ruled_out, prompts)
+  if from_notebook { notebook.check_unchanged(db, member, cards) }
+  notebook.check_tags(db, member, prompts)
   notebook.take_out(edit db, member, prompts)
   if round.is_reading(tx.now) { notices.add_reading(db, edit tx, number, round) }
   notices.add_turn(edit db, edit tx, number, round)

@@ -53,7 +53,9 @@ with running() as log:
     try_every_query()
     assert [listed["clashes"] for listed in host.send("notebook/list")] == [[theme(599)]] + [[]] * 99
     host.expect(400, "won't write", "steps/offer", number=1, cards=cards[95:], note="")
-    host.send("steps/offer", number=1, cards=cards[:5], note="")
+    untagged = [{**card, "themes": card["themes"][:5]} for card in cards[:5]]
+    host.expect(400, "left off", "steps/offer", number=1, cards=untagged, note="")
+    quickly("steps/offer", number=1, cards=cards[:5], note="", from_notebook=True)
     try_every_query()
     host.send("hosting/call_off", number=1, due="cut")
     try_every_query()

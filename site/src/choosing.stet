@@ -6,18 +6,24 @@ import ../../src/round { Note }
 // A tick box that covers the whole of the card that it's in.
 pub view CardTick(...input) {<label class="card-tick"><input type="checkbox" .../></label>}
 
-// `count` is how many prompts have been chosen so far, and `obstacle` is why they can't be sent.
-pub view StepForm(step: Step, count: Int, obstacle: Text? = none, on.confirm: Note) {
-  action submit(note: Note) {
+// `obstacle` is why the chosen prompts can't be sent. `on.confirm` is given those that were chosen
+// when the button was pressed, since they may change behind the question.
+pub view StepForm<T: Copy + Equal + Owned>(
+  step: Step,
+  chosen: List<T>,
+  obstacle: Text? = none,
+  on.confirm: (List<T>, Note),
+) {
+  action submit(shown: List<T>, note: Note) {
     skip if running
 
     detail = "Everyone will see it at once, and it can't be changed."
     if await dialog.confirm("{button_label(step)}?", detail, accept: "Yes, I'm sure") {
-      await on.confirm(note)
+      await on.confirm((shown, note))
     }
   }
 
-  <form class="step-form" on.submit={submit(form)}>
+  <form class="step-form" on.submit={submit(chosen, form)}>
     if obstacle is some(why) { <p class="alert warning obstacle" role="alert">{why}</p> }
     <div>
       <label>
@@ -26,10 +32,10 @@ pub view StepForm(step: Step, count: Int, obstacle: Text? = none, on.confirm: No
       </label>
     </div>
     <div class="row">
-      <button class="primary" disabled={count != step.leaves or obstacle is not none}>
+      <button class="primary" disabled={chosen.size != step.leaves or obstacle is not none}>
         {button_label(step)}
       </button>
-      <span class="muted" role="status">"{count} of {step.leaves} chosen"</span>
+      <span class="muted" role="status">"{chosen.size} of {step.leaves} chosen"</span>
     </div>
   </form>
 }

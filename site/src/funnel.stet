@@ -45,9 +45,9 @@ pub view Funnel(board: Board, on.flag: Position) {
           if is_mine_now {
             <StepForm
               step={turn.step}
-              count={@chosen.size}
+              chosen={@chosen}
               obstacle={obstacle(board, @chosen)}
-              on.confirm={await send(board, @chosen, value)}
+              on.confirm={await send(board, value.0, value.1)}
             />
           }
           if not turn.note.is_blank() {

@@ -43,8 +43,8 @@ pub view OfferDesk(number: Int, ideas: List<ListedIdea>) {
     </ul>
     <StepForm
       step={:offer}
-      count={@chosen.size}
-      on.confirm={await Server.steps.offer(number, @chosen.map(it => it.card), value)}
+      chosen={@chosen.map(it => it.card)}
+      on.confirm={await Server.steps.offer(number, value.0, value.1, from_notebook: true)}
     />
   </div>
   if @is_adding {
