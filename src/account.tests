@@ -32,8 +32,8 @@ fn post_join(name: Str, code: Text?, pen_name: Str? = none) -> Reply {
 
 // Returns the code in the newest mail to them, which starts with that or with a link that ends in
 // it.
-pub fn mailed_code(name: Str, since: Checkpoint) -> Text {
-  to_them: Text = "MAIL {name.lower_ascii()}@example.com"
+pub fn mailed_code(name: Str, since: Checkpoint, domain: Str = "example.com") -> Text {
+  to_them: Text = "MAIL {name.lower_ascii()}@{domain}"
   expect becomes_true(20s, () => not since.outgoing_calls(to_them).is_empty())
   line = copy last_as_reply(since.outgoing_calls(to_them)).body.lines()[0]
   Text(line.cut('#').1 else line)
