@@ -35,3 +35,49 @@ test "on a phone, a host reads each newcomer's name and address in full, and ans
       and not office.overflows_horizontally(css("html"))
   })
 }
+
+// ## Any text, at any width
+
+type Width = Int where 320 <= it <= 1440
+type Length = Int where 1 <= it <= 40
+
+table Letters | sample: Str {
+  widest      | "w"
+  words       | "alternate universe - canon divergence "
+  cyrillic    | "недопонимание между главными персонажами"
+  chinese     | "死"
+  emoji       | "🕷"
+  dotted      | "wren.harper."
+}
+
+fn Letters.text(self, length: Int) -> Text {
+  @sample.repeat(length).chars.list()[..length].map(c => "{c}").join("")
+}
+
+// Nothing that `parts` selects is cut off, spills out of its box, or touches another of them.
+fn expect_readable(tab: BrowserTab, parts: Str) {
+  expect not tab.overflows_horizontally(css("html"))
+  expect not tab.overflows_horizontally(css(parts))
+  boxes = tab.bounding_boxes(css(parts))
+  for i, box in boxes { expect boxes[..i].filter(other => other.overlaps(box)) == [] }
+}
+
+test "any newcomer's name and address can be read, at any width" (
+  letters: Letters,
+  name_length: Length,
+  mailbox_length: Length,
+  width: Width,
+) {
+  set_time_limit(5m)
+  play(() => {
+    (name, email) = (letters.text(name_length), "{"w".repeat(mailbox_length)}@{"w".repeat(60)}.org")
+    ask_to_join(name, email)
+    office = signed_in("host").open_tab("/people")
+    for pixels in [320, width] {
+      office.resize(pixels, 800)
+      expect office.has_text(css(".list li > div"), name.trim()) and office.is_visible(email)
+      expect_readable(office, ".list li > div, .list li button")
+      expect not office.overflows_horizontally(css(".list, .list *"))
+    }
+  })
+}
