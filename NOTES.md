@@ -103,6 +103,7 @@
 
 ### People, stories and mail
 - Someone who is invited is in the circle once they've chosen a password, if whoever last invited them is still a host. Anyone else waits for a host to let them in.
+- Hosts see the whole name and address of everyone who is asking to join, at any width from 320 pixels.
 - Someone who is removed is signed out and gets no steps. Their past turns and stories stay, and a host can let them back in.
 - A removed member's 30 days run from their latest removal, and the dialog that confirms it mentions them. A removal from before the record under Turns began counts as long ago.
 - Once a round has a winner, each member can link one story to it, at any time. A host can take a link down.

@@ -34,7 +34,7 @@ view PeopleScreen() at "/people" in Shell {
 }
 
 view NewcomerRow(account: Account) {
-  <li>
+  <li class="newcomer">
     <Avatar name={account.name}/>
     <div>{account.name} <small>{account.email}</small></div>
     <span class="row">
