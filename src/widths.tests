@@ -2,9 +2,23 @@
 import test_tabs { BrowserTab, css, in_row }
 import server/scenarios { anonymous, checkpoint }
 import ./account { mailed_code, signed_in }
+import ./flags { flag }
 import ./main { play }
+import ./notebook { tagged }
+import ./scene { circle, five_cards }
+import ./steps
+import ./theme { Theme }
+import ./themes
 
 with scenarios, test_tabs
+
+// Nothing that `parts` selects is cut off, spills out of its box, or touches another of them.
+fn expect_readable(tab: BrowserTab, parts: Str) {
+  expect not tab.overflows_horizontally(css("html"))
+  expect not tab.overflows_horizontally(css(parts))
+  boxes = tab.bounding_boxes(css(parts))
+  for i, box in boxes { expect boxes[..i].filter(other => other.overlaps(box)) == [] }
+}
 
 fn ask_to_join(name: Str, email: Str) {
   since = checkpoint()
@@ -36,6 +50,50 @@ test "on a phone, a host reads each newcomer's name and address in full, and ans
   })
 }
 
+// Whatever shows a prompt or a theme, and the controls beside those.
+const themes_and_controls = """
+  .prompt > p, .winner > p, main q, main .badge, main td small, .prompt > footer > small, .list li > div,
+  main button, .card-tick input
+  """
+
+fn expect_themes_readable(tab: BrowserTab, widths: [Int]) {
+  for width in widths {
+    tab.resize(width, 800)
+    expect_readable(tab, themes_and_controls)
+    expect not tab.overflows_horizontally(css("main, main *:not(.sr-only, .sr-only *, input)"))
+    if tab.is_visible(css(".prompt")) { expect_readable(tab, ".prompt") }
+  }
+}
+
+test "long themes can be read at each step of a round, and cover nothing" {
+  set_time_limit(5m)
+  play(() => {
+    (c, widths, avoided) = (circle(), [320, 360, 900, 1024, 1280], Theme("m".repeat(40)))
+    cards = [
+      tagged("Snowed in", "недопонимание между главными персонажами"),
+      tagged("Locked out", "w".repeat(40)),
+      tagged("Left behind", "alternate universe - canon divergence"),
+    ] + five_cards()[3..]
+    c.di.send(Server.themes.add(avoided))
+    for card in cards { _ = c.ann.send(Server.notebook.add(card)) }
+    c.start()
+    expect_themes_readable(c.di.open_tab("/themes"), widths)
+    expect_themes_readable(c.ann.open_tab("/notebook"), widths)
+    expect_themes_readable(c.ann.open_tab("/"), widths)
+
+    c.ann.send(Server.steps.offer(1, cards, ""))
+    expect_themes_readable(c.bo.open_tab("/"), widths)
+    flag(c.di, 2, named: avoided)
+    expect_themes_readable(c.bo.open_tab("/"), widths)
+    c.bo.send(Server.steps.cut(1, [0, 1, 3], ""))
+    expect_themes_readable(c.cy.open_tab("/"), widths)
+    c.cy.send(Server.steps.pick(1, 0, ""))
+    for address in ["/", "/archive", "/archive/1"] {
+      expect_themes_readable(c.di.open_tab(address), widths)
+    }
+  })
+}
+
 // ## Any text, at any width
 
 type Width = Int where 320 <= it <= 1440
@@ -52,14 +110,6 @@ table Letters | sample: Str {
 
 fn Letters.text(self, length: Int) -> Text {
   @sample.repeat(length).chars.list()[..length].map(c => "{c}").join("")
-}
-
-// Nothing that `parts` selects is cut off, spills out of its box, or touches another of them.
-fn expect_readable(tab: BrowserTab, parts: Str) {
-  expect not tab.overflows_horizontally(css("html"))
-  expect not tab.overflows_horizontally(css(parts))
-  boxes = tab.bounding_boxes(css(parts))
-  for i, box in boxes { expect boxes[..i].filter(other => other.overlaps(box)) == [] }
 }
 
 test "any newcomer's name and address can be read, at any width" (
