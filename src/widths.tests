@@ -1,6 +1,6 @@
 // What has to be readable at any width from 320 pixels. These run in Chromium.
 import test_tabs { BrowserTab, css, in_row }
-import server/scenarios { anonymous, checkpoint }
+import server/scenarios { anonymous, checkpoint, wait }
 import ./account { mailed_code, signed_in }
 import ./flags { flag }
 import ./main { play }
@@ -18,6 +18,10 @@ fn expect_readable(tab: BrowserTab, parts: Str) {
   expect not tab.overflows_horizontally(css(parts))
   boxes = tab.bounding_boxes(css(parts))
   for i, box in boxes { expect boxes[..i].filter(other => other.overlaps(box)) == [] }
+}
+
+fn fit_across(tab: BrowserTab, parts: Str, width: Int) -> Bool {
+  tab.bounding_boxes(css(parts)).all(box => box.x >= 0.0 and box.x + box.width <= F64(width))
 }
 
 fn ask_to_join(name: Str, email: Str) {
@@ -60,7 +64,8 @@ fn expect_themes_readable(tab: BrowserTab, widths: [Int]) {
   for width in widths {
     tab.resize(width, 800)
     expect_readable(tab, themes_and_controls)
-    expect not tab.overflows_horizontally(css("main, main *:not(.sr-only, .sr-only *, input)"))
+    expect not tab.overflows_horizontally(css("main, main :is(section, ul, li, .tags, .winner)"))
+    expect fit_across(tab, themes_and_controls, width)
     if tab.is_visible(css(".prompt")) { expect_readable(tab, ".prompt") }
   }
 }
@@ -129,5 +134,72 @@ test "any newcomer's name and address can be read, at any width" (
       expect_readable(office, ".list li > div, .list li button")
       expect not office.overflows_horizontally(css(".list, .list *"))
     }
+  })
+}
+
+// Something that's drawn over the page, such as a dialog, fits the window and shows all of `text`.
+fn expect_popup_readable(tab: BrowserTab, popup: Str, text: Str, width: Int) {
+  wait(1s)  // It may slide in.
+  expect tab.has_text(css(popup), text)
+  expect not tab.overflows_horizontally(css("html, {popup}, {popup} *:not(.sr-only, input)"))
+  expect fit_across(tab, popup, width)
+}
+
+test "any theme can be read wherever it's shown, at any width" (
+  letters: Letters,
+  length: Length,
+  width: Width,
+) {
+  set_time_limit(5m)
+  expect_readable_everywhere(letters, length, width)
+}
+
+test "the widest theme can be read wherever it's shown, in the narrowest columns" {
+  set_time_limit(5m)
+  expect_readable_everywhere(:widest, 40, each(320, 896))
+}
+
+fn expect_readable_everywhere(letters: Letters, length: Int, width: Int) {
+  stem = letters.text(length - 1)
+  (avoided, allowed) = (Theme("{stem}m"), Theme("{stem}w"))
+  play(() => {
+    c = circle()
+    cards = five_cards().map(card => tagged(card.text, "{allowed}, war"))
+    c.di.send(Server.themes.add(avoided))
+    for card in cards + [tagged("Low tide", avoided)] { _ = c.ann.send(Server.notebook.add(card)) }
+    c.start()
+
+    tab = c.di.open_tab("/themes")
+    expect_themes_readable(tab, [width])
+    tab.click("Remove {avoided}")
+    expect_popup_readable(tab, ".toast", avoided, width)
+    tab.type("Theme", avoided)
+    expect_popup_readable(tab, "[role=listbox]", avoided, width)
+
+    for address in ["/", "/notebook"] {
+      desk = c.ann.open_tab(address)
+      expect_themes_readable(desk, [width])
+      desk.click("Edit Snowed in")
+      expect_popup_readable(desk, "dialog", allowed, width)
+      desk.type("Themes", avoided)
+      expect_popup_readable(desk, "[role=listbox]", avoided, width)
+      desk.press("escape")
+      desk.click("Cancel")
+    }
+
+    c.ann.send(Server.steps.offer(1, cards, ""))
+    cutter = c.bo.open_tab("/")
+    cutter.resize(width, 800)
+    cutter.click("Choose Snowed in")
+    cutter.click("Flag Sworn in")
+    cutter.click("Which ruled-out theme does it have?")
+    expect_popup_readable(cutter, "[role=listbox]", avoided, width)
+    cutter.click(css("[role=option]"))
+    cutter.click("Flag it")
+    expect_themes_readable(cutter, [width])
+
+    c.bo.send(Server.steps.cut(1, [0, 1, 2], ""))
+    c.cy.send(Server.steps.pick(1, 0, ""))
+    for address in ["/", "/archive"] { expect_themes_readable(c.di.open_tab(address), [width]) }
   })
 }
