@@ -76,6 +76,7 @@
 - A list that was saved with two spellings that now match, such as "trauma" and "trauma™", keeps both, and each is removed by itself. A round shows them as one.
 - A line with no theme in it is refused. In a direct call, each of a prompt's tags is such a line.
 - A theme has up to 40 characters, once it's tidied. The limits count the themes that are left after the dropping. If one would be broken, nothing is saved, the message names it, and what was typed stays.
+- At any width from 320 pixels, a theme wraps so that all of it can be read. It covers nothing, no button covers it, and the page doesn't scroll sideways. Only a field that it's being typed in scrolls instead.
 - A prompt has up to 280 characters and one to six themes. A list has up to 50 themes, and a notebook up to 100 prompts.
 - Two prompts are the same if they differ only in their tags, their capitals, the gaps between their words or characters that don't show. A notebook can't have the same one twice either.
 - An offer from the page goes through only if all five are in the notebook just as they were shown when "Offer these five" was pressed. Otherwise the message names each that has changed, in its old words, and the notebook, the note and the other ticks stay. A prompt that was changed and then put back counts as unchanged.

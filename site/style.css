@@ -18,6 +18,10 @@ main.flow > section { border-top: 1px solid var(--border) }
 .person { display: inline-flex; align-items: center; gap: 0.5rem }
 .tags { display: flex; flex-wrap: wrap; gap: 0.375rem; padding: 0; list-style: none }
 
+/* A theme may be wider than whatever shows it, and may have no spaces to break at. */
+.tags > .badge, [role=option] { max-width: 100%; height: auto; white-space: normal }
+.tags, .prompt, .toast, [role=option], [role=alert] { overflow-wrap: anywhere }
+
 /* On a phone a table's rows are cards, where an address is too long to share a line. */
 td.own-line { flex-basis: 100% }
 
@@ -35,7 +39,7 @@ td.own-line { flex-basis: 100% }
   box-shadow: 0 1px 3px rgb(60 30 20 / 7%);
 }
 
-.prompt > p { margin: 0; font: 1.125rem/1.35 var(--font-heading); overflow-wrap: anywhere }
+.prompt > p { margin: 0; font: 1.125rem/1.35 var(--font-heading) }
 .prompt > footer { display: flex; flex-wrap: wrap; align-items: end; gap: 0.125rem }
 .prompt > footer > .tags { flex: 1; min-width: 0 }
 .prompt > footer > small { flex-basis: 100%; margin-top: 0.375rem }

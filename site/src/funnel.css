@@ -11,7 +11,8 @@ ul { display: grid; gap: 0.625rem; padding: 0; list-style: none }
 .dropped, .flagged { border-top-color: var(--border); background: none; box-shadow: none }
 .dropped > :global(p), .flagged > :global(p) { color: var(--muted-foreground); text-decoration: line-through 1px }
 .flagged { border-style: dashed }
-.flag { display: flex; align-items: center; gap: 0.375rem; font-weight: 600; overflow-wrap: anywhere }
+.flag { display: flex; align-items: center; gap: 0.375rem; font-weight: 600 }
+.flag > :global(svg) { flex: none }
 
 .stage-pick :global(.prompt) { padding: 1.25rem; border-color: var(--primary-text); background: var(--wash) }
 .stage-pick :global(.badge) { background: var(--card) }
