@@ -140,6 +140,15 @@ test "a comma ends a tag, and one that's unfinished is saved too" with scenarios
   })
 }
 
+test "no suggestions cover a prompt's themes once a list is pasted" with scenarios, test_tabs {
+  play(() => {
+    tab = joined("ann").open_tab("/notebook")
+    tab.click("New prompt")
+    tab.paste("Themes", "angst\nspiders\n")
+    expect chips(tab) == ["angst", "spiders"] and not tab.is_visible(css("[role=option]"))
+  })
+}
+
 test "a tag can be picked, corrected and removed, and a refusal leaves the tags as they were"
     with scenarios, test_tabs {
   play(() => {

@@ -43,6 +43,7 @@ pub view TagsField(edit tags: Draft<List<Text>>, known: List<Theme>) {
   fn insert_lines(event: TextEvent) {
     pasted = pasting.with_lines(event, @in_field) else return
     enter(pasted.before + pasted.after)
+    @list.close()
     Window.place_caret("tags", commas.split(pasted.before).last() else never)
   }
 
