@@ -1,8 +1,12 @@
 import test_tabs { BrowserTab, css }
-import server/scenarios { wait }
+import server/scenarios { TestClient, becomes_true, wait }
 import ./account { joined, newcomer, signed_in }
+import ./flags { after_the_offer, flag }
+import ./hosting
 import ./main { play }
 import ./people { id_of }
+import ./round { Position }
+import ./rounds
 import ./scene { circle, five_cards }
 import ./steps
 
@@ -72,6 +76,43 @@ test "the forecast begins from today if a round has run past its month" {
     wait(24h * 70)
     expect signed_in("di").send(Server.turns.coming())[0].month
       == YearMonth { year: 2027, month: 5 }
+  })
+}
+
+fn year_ahead(member: TestClient) -> List<Text> {
+  member.send(Server.turns.coming()).map(it => "{it.month} {it.offer} {it.cut} {it.pick}")
+}
+
+test "once all three are flagged, the likely turns are those after a calling off" with test_tabs {
+  play(() => {
+    c = after_the_offer()
+    c.bo.send(Server.steps.cut(1, [0, 1, 2], ""))
+    flag(c.di, 0)
+    flag(c.di, 1)
+    tab = c.cy.open_tab("/")
+    expect my_turns(tab) == ["June 2027", "April 2027", "This round"]
+
+    flag(c.ann, 2)
+    expect becomes_true(15s, () => my_turns(tab) == ["March 2027", "May 2027", "June 2027"])
+    stuck = year_ahead(c.cy)
+    expect stuck[..2] == ["2027-03 cy di bo", "2027-04 bo ann di"]
+    expect c.board().due == :pick and c.host.send(Server.rounds.next()) is none
+
+    c.host.send(Server.hosting.call_off(1, :pick))
+    expect becomes_true(15s, () => tab.is_visible("Called off: March 2027"))
+    expect my_turns(tab) == ["March 2027", "May 2027", "June 2027"] and year_ahead(c.cy) == stuck
+  })
+}
+
+test "once all five are flagged, the cutter isn't counted on either" with test_tabs {
+  play(() => {
+    c = after_the_offer()
+    for i, member in [copy c.di, copy c.di, copy c.ann, copy c.ann, copy c.cy] {
+      flag(member, Position(i))
+    }
+
+    expect my_turns(c.bo.open_tab("/turns")) == ["March 2027", "May 2027", "June 2027"]
+    expect year_ahead(c.bo)[0] == "2027-03 bo cy di"
   })
 }
 
