@@ -15,6 +15,7 @@ import ./scene { five_with }
 import ./steps
 import ./theme
 import ./themes
+import ./turns { Coming, NextTurn }
 
 type Who = ann | bo | cy | di | ed
 
@@ -227,6 +228,13 @@ fn Both.pass(edit self, step: Step, is_by_host: Bool) {
   _ = agree(reply.status(), @model.pass(step, is_by_host))
 }
 
+// What each member is told of their own turns, and of the year ahead.
+fn Both.likely_turns(self) -> List<(List<NextTurn>, List<Coming>)> {
+  ([copy @host] + @model.members.map(who => copy @clients[Int(who)])).map(member => {
+    (member.send(Server.turns.mine()), member.send(Server.turns.coming()))
+  })
+}
+
 fn agree(status: Int, is_accepted: Bool) -> Bool {
   expect if is_accepted { status == 200 } else { status is 400 | 401 | 403 }
   is_accepted
@@ -252,7 +260,9 @@ fn Both.act(edit self, action: Action) {
     }
     :call_off => if @model.open.take() is some(round) {
       @model.just_active.push("Host")
+      likely = @likely_turns()
       @host.send(Server.hosting.call_off(@model.rounds, Step.all[round.due]))
+      if round.is_stuck() { expect @likely_turns() == likely }
     }
     :toggle_break(who) => if @model.members.has(who) {
       is_on_break = toggle(edit @model.resting, who)
@@ -369,6 +379,39 @@ fn as_action(event: Event) -> Action {
     :a_day => :wait_a_day
     :pass => :pass(:pick)
     :host_pass(days) => :host_pass_due(days)
+  }
+}
+
+type Upset = toggle_break(Who) | toggle_removal(Who) | pass(Step) | a_month
+type Upsets = List<Upset> where it.size <= 3
+type Finished = Int where 0 <= it <= 4
+
+// Nor does it often have every prompt in the running flagged.
+test "calling off a round that can't go on changes nobody's likely turns" (
+  finished: Finished,
+  is_cut: Bool,
+  before_flags: Upsets,
+  after_flags: Upsets,
+) with scenarios {
+  set_time_limit(5m)
+  var actions: List<Action> = [:toggle_theme(:ed, :cafe)]
+  for _ in 0..finished { actions.push(:play_out) }
+  actions.extend([:start(:no_wait), :move_on(:spiders)])
+  if is_cut { actions.push(:choose(0)) }
+  actions.extend(before_flags.flat_map(as_actions))
+  for who in Who.all {
+    for position in 0..5 { actions.push(:flag(who, Position(position), :cafe)) }
+  }
+
+  compare_throughout(actions + after_flags.flat_map(as_actions) + [:call_off])
+}
+
+fn as_actions(upset: Upset) -> List<Action> {
+  match upset {
+    :toggle_break(who) => [:toggle_break(who)]
+    :toggle_removal(who) => [:toggle_removal(who)]
+    :pass(step) => [:pass(step)]
+    :a_month => [:wait_ten_days, :wait_ten_days, :wait_ten_days]
   }
 }
 
