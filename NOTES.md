@@ -40,6 +40,7 @@
 - A prompt is flagged at most once in a round, and each member has two flags a round. A refused flag isn't used up, and being removed and let back in gives none back.
 - The cut keeps as few flagged prompts as it can. If three or more are unflagged it keeps no flagged one, and otherwise it keeps all the unflagged.
 - If every prompt in the running is flagged, no step can be taken or passed, and a host has to call the round off.
+- Calling off a round that can't go on changes nobody's likely turns. While it stays open, each member's next turns and the year ahead are already what they'd be if a host called it off.
 - From then on, a flagged prompt counts as also tagged with that theme, whoever offers it, even if its round was called off.
 
 ### Themes

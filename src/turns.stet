@@ -11,7 +11,7 @@ import ./round { Round }
 import ./state { State }
 
 // When the member will next have a step, or why they aren't in line for it. It's `now` if they hold
-// it in the round that's open.
+// it in an open round that can go on.
 pub type When = now | likely(YearMonth) | on_break | too_few
 
 pub data NextTurn { key step: Step, when: When }
@@ -42,7 +42,7 @@ const months_shown = 12
 
 export query mine(user: User, db: State, now: Now) -> List<NextTurn> {
   member = access.member(db, user)
-  (open, coming) = (history.open_round(db), forecast(db, now))
+  (open, coming) = (round_to_finish(db), forecast(db, now))
   Step.all.map(step => NextTurn { step, when: next_turn(db, open, coming, member.id, step) })
 }
 
@@ -94,6 +94,12 @@ fn describe(db: State, done: HostAction) -> Text {
   }
 }
 
+// The open round, unless it can only be called off. The likely turns then suppose that it has been.
+fn round_to_finish(db: State) -> Round? {
+  round = try history.open_round(db)
+  if round.is_stuck() { none } else { round }
+}
+
 fn next_turn(db: State, open: Round?, coming: [(YearMonth, Cast)], id: Str, step: Step) -> When {
   if open is some(round) and round.cast.holder(step) == id and not round.is_taken(step) {
     return :now
@@ -104,12 +110,12 @@ fn next_turn(db: State, open: Round?, coming: [(YearMonth, Cast)], id: Str, step
   :likely(month)
 }
 
-// Supposes that the open round ends as it's cast, and that there's then one round a month. It looks
-// far enough ahead for everyone to have had each step.
+// Supposes that a round which can go on ends as it's cast, and that there's then one a month. It
+// looks far enough ahead for everyone to have had each step.
 fn forecast(db: State, now: Moment) -> List<(YearMonth, Cast)> {
   var writers = history.writers(db), first = history.free_months(db, now)[0]
   latest = history.latest_number(db)
-  if history.open_round(db) is some(round) {
+  if round_to_finish(db) is some(round) {
     rotation.record(edit writers, round.cast, latest)
     if round.month >= first { first = history.months_after(round.month, 1) }
   }
