@@ -1,7 +1,7 @@
 # Notes
 
 ## Open questions
-- **Is it right that what a member does in private doesn't count under "Last active"?** The ticket counts whatever they do in the circle, but the rules below keep flags, lists and notebooks from hosts, so those three are left out. A time that moved as a flag appeared would name who flagged, and one that moved before a round gained a theme would say whose it is. The notebook is the closest call, since its time would only show that someone is writing in it. The cost is that a member who does nothing else looks idle.
+There are none.
 
 ## Rules that always hold
 

@@ -1,5 +1,7 @@
 # Reviews
 
+These have been fixed since: bugs 1 and 2 of the first review, bugs 2 and 3 of the second, and the pasted list that became one theme. The owner has confirmed that flags, lists and notebooks don't count under "Last active". The other findings stand.
+
 ## 2027-01-09, of 4cc3662
 
 I read the server and the page, called the built server directly, and ran scenes, some of them in Chromium at desktop and phone widths. I tried a stranger, odd numbers, names, links and themes in many scripts, five flags at once, two screens editing one prompt, a slow network, an outage while typing, restarts under other values of ADMIN_EMAIL, a mail relay that refuses two recipients, and 61 members of whom 55 had full lists (the slowest call took 0.3 s). I saw no panic, no wrong turn, and no query that gave away a list, a notebook, a flagger or a time of activity.
