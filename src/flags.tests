@@ -152,8 +152,10 @@ test "if all three are flagged, the host is mailed and calls it off, and the pic
     since = checkpoint()
     flag(c.ann, 3)
     expect mailed(since).is_empty() and not c.board().is_stuck
+    expect c.cy.send(Server.turns.coming()) == line
     flag(c.ann, 4)
-    expect c.board().is_stuck and c.cy.send(Server.turns.coming()) == line
+    expect c.board().is_stuck
+    once_stuck = c.cy.send(Server.turns.coming())
 
     expect c.cy.send(Server.steps.pick(1, 3, "")) fails e and e.message == stuck_message
     for caller in [copy c.cy, copy c.host] {
@@ -165,6 +167,7 @@ test "if all three are flagged, the host is mailed and calls it off, and the pic
     expect mailed(since) == ["host"] and newest_mail(since, "host").starts_with(stuck_message)
 
     c.host.send(Server.hosting.call_off(1, :pick))
+    expect c.cy.send(Server.turns.coming()) == once_stuck
     had = c.cy.send(Server.turns.past())
       .map(it => [it.offer, it.cut, it.pick].count(month => month is not none))
     expect had.sum() == 2
