@@ -99,6 +99,10 @@ test "long themes can be read at each step of a round, and cover nothing" {
   })
 }
 
+test "the themes that are often avoided fit their column where it's narrowest" {
+  play(() => expect_themes_readable(signed_in("host").open_tab("/themes"), [600, 624]))
+}
+
 // ## Any text, at any width
 
 type Width = Int where 320 <= it <= 1440
