@@ -19,7 +19,7 @@ main.flow > section { border-top: 1px solid var(--border) }
 .tags { display: flex; flex-wrap: wrap; gap: 0.375rem; padding: 0; list-style: none }
 
 /* A theme may be wider than whatever shows it, and may have no spaces to break at. */
-.tags > .badge, [role=option] { max-width: 100%; height: auto; white-space: normal }
+.tags > *, [role=option] { max-width: 100%; height: auto; white-space: normal }
 .tags, .prompt, .toast, [role=option], [role=alert] { overflow-wrap: anywhere }
 
 /* On a phone a table's rows are cards, where an address is too long to share a line. */
