@@ -177,7 +177,7 @@ fn expect_readable_everywhere(letters: Letters, length: Int, width: Int) {
     expect_themes_readable(tab, [width])
     tab.click("Remove {avoided}")
     expect_popup_readable(tab, ".toast", avoided, width)
-    tab.type("Theme", avoided)
+    tab.paste("Theme", avoided)
     expect_popup_readable(tab, "[role=listbox]", avoided, width)
 
     for address in ["/", "/notebook"] {
@@ -185,7 +185,7 @@ fn expect_readable_everywhere(letters: Letters, length: Int, width: Int) {
       expect_themes_readable(desk, [width])
       desk.click("Edit Snowed in")
       expect_popup_readable(desk, "dialog", allowed, width)
-      desk.type("Themes", avoided)
+      desk.paste("Themes", avoided)
       expect_popup_readable(desk, "[role=listbox]", avoided, width)
       desk.press("escape")
       desk.click("Cancel")
