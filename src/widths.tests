@@ -149,22 +149,30 @@ fn expect_popup_readable(tab: BrowserTab, popup: Str, text: Str, width: Int) {
   expect fit_across(tab, popup, width)
 }
 
-test "any theme can be read wherever it's shown, at any width" (
+// A run takes seconds, so these are just the widths at which some column is narrowest.
+table Squeeze     | width: Int {
+  phone           | 320
+  beside_the_list | 624
+  tablet          | 768
+  three_columns   | 896
+  laptop          | 1024
+}
+
+test "the longest theme in any script can be read wherever it's shown" (
   letters: Letters,
-  length: Length,
-  width: Width,
+  squeeze: Squeeze,
 ) {
   set_time_limit(5m)
-  expect_readable_everywhere(letters, length, width)
+  expect_readable_everywhere(letters, squeeze.width)
 }
 
 test "the widest theme can be read wherever it's shown, in the narrowest columns" {
   set_time_limit(5m)
-  expect_readable_everywhere(:widest, 40, each(320, 896))
+  expect_readable_everywhere(:widest, each(320, 896))
 }
 
-fn expect_readable_everywhere(letters: Letters, length: Int, width: Int) {
-  stem = letters.text(length - 1)
+fn expect_readable_everywhere(letters: Letters, width: Int) {
+  stem = letters.text(39)
   (avoided, allowed) = (Theme("{stem}m"), Theme("{stem}w"))
   play(() => {
     c = circle()
