@@ -79,7 +79,7 @@ There are none.
 - A theme has up to 40 characters, once it's tidied. The limits count the themes that are left after the dropping. If one would be broken, nothing is saved, the message names it, and what was typed stays.
 - At any width from 320 pixels, a theme wraps so that all of it can be read. It covers nothing, no button covers it, and the page doesn't scroll sideways. Only a field that it's being typed in scrolls instead.
 - A prompt has up to 280 characters and one to six themes. A list has up to 50 themes, and a notebook up to 100 prompts.
-- Two prompts are the same if they differ only in their tags, their capitals, the gaps between their words or characters that don't show. A notebook can't have the same one twice either.
+- Two prompts are the same if they differ only in their tags, their capitals, the gaps between their words or characters that don't show, apart from the one under README.md's known bugs. A notebook can't have the same one twice either.
 - An offer from the page goes through only if all five are in the notebook just as they were shown when "Offer these five" was pressed. Otherwise the message names each that has changed, in its old words, and the notebook, the note and the other ticks stay. A prompt that was changed and then put back counts as unchanged.
 - Prompts that are offered leave the notebook. Any member can copy one into their own once it has lost, or its round has been called off.
 
@@ -96,7 +96,7 @@ There are none.
 - "It's your turn" goes to whoever holds the pick once they can pick, and not before.
 
 ### Pen names
-- A name is in use if another member, present or removed, has it. Names are compared as prompts are. Being invited, asking to join or being turned away reserves nothing.
+- A name is in use if another member, present or removed, has it. Names are compared as prompts are, so README.md's known bugs have two characters that let one pass for another. Being invited, asking to join or being turned away reserves nothing.
 - Someone who was removed before the record under Turns began counts as a member if a round names them, or they have a story, a list or a notebook. Otherwise their name is free, and they get a number if it's been taken when they come back.
 - Renaming yourself to a name in use, or inviting someone under one, is refused with "A member already has that name." Nothing is saved or mailed, and what was typed stays.
 - Inviting an address that's taken is refused with "That email address already has an account.", whatever the name.
@@ -109,7 +109,7 @@ There are none.
 - Someone who is removed is signed out and gets no steps. Their past turns and stories stay, and a host can let them back in.
 - A removed member's 30 days run from their latest removal, and the dialog that confirms it mentions them. A removal from before the record under Turns began counts as long ago.
 - Once a round has a winner, each member can link one story to it, at any time. A host can take a link down.
-- Members are mailed when a step is waiting for them, and when a winner is picked. One setting turns off all the mail about rounds, including that about reading times and flags.
+- Members are mailed as a step comes due for them, if they're in the circle then, and when a winner is picked. One setting turns off all the mail about rounds, including that about reading times and flags.
 
 ### The hosts' "Last active" column
 - It gives the date and time, in the reader's zone, at which a member last took or passed a step, linked, edited or took down a story, or changed their pen name, break or mail setting. A host's hosting counts too, including invitations and roles.
