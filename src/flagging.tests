@@ -3,10 +3,11 @@ import test_tabs { BrowserTab, css }
 import server/scenarios { becomes_true }
 import ./flags { after_the_offer, flag }
 import ./main { play }
-import ./round { stuck_message }
+import ./round { Position, stuck_message }
 import ./rounds { confirm }
 import ./scene { circle, five_cards }
 import ./steps
+import ./hosting
 
 with scenarios, test_tabs
 
@@ -180,5 +181,26 @@ test "once all three are flagged, everyone sees that a host has to call the roun
     office.click("Call it off")
     expect office.is_visible("Called off: March 2027") and not office.is_visible(stuck_message)
     expect office.count(css(".stage-cut .flagged")) == 3
+  })
+}
+
+test "the picker's column says that the round can't go on, and then that it was called off" {
+  play(() => {
+    c = after_the_offer()
+    c.bo.send(Server.steps.cut(1, [0, 1, 2], ""))
+    for i, member in [copy c.di, copy c.di, copy c.bo] { flag(member, Position(i)) }
+    (cy, column) =
+      (c.cy.open_tab("/"), css(".stage-pick :is(h2, header span:not(.avatar), .obstacle)"))
+    expect cy.texts(column)
+      == ["You would have picked one", "Can't go on", "There's nothing left to choose from."]
+    expect cy.texts(css("hgroup .danger"))
+      == ["Every prompt in the running has been flagged, so a host has to call the round off."]
+
+    c.host.send(Server.hosting.call_off(1, :pick))
+    expect becomes_true(15s, () => {
+      cy.is_visible("A host called this round off before it had a winner.")
+    })
+
+    expect cy.texts(column) == ["You would have picked one", "Called off"]
   })
 }

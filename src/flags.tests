@@ -66,6 +66,20 @@ test "a flag names a theme that the round rules out, and shows in the round's sp
   })
 }
 
+test "a flag names one theme, in which a comma is refused and a line break is just a gap" {
+  play(() => {
+    c = after_the_offer()
+    with_a_comma =
+      c.di.post("/_calls/flags/add", `{"number":1,"position":0,"named":"spiders, non-con"}`)
+    expect with_a_comma.status() == 400
+      and with_a_comma.contains("Enter a theme of up to 40 characters.")
+    expect flag(c.di, 0, named: "spiders\nnon-con") fails e
+      and e.message == "Name one of the themes that this round rules out."
+    flag(c.di, 0, named: "non\ncon")
+    expect c.board().flags == [Flag { position: 0, theme: "non-con" }] and flags_left(c.di) == 1
+  })
+}
+
 test "a flag doesn't show which of two members' spellings it was sent in" {
   play(() => {
     c = circle()

@@ -1,8 +1,11 @@
 import test_tabs { BrowserTab, css }
+import server/backend { fake_user }
 import server/scenarios
 import ./account { joined, signed_in }
 import ./main { play }
 import ./prompt { PromptText }
+import ./round { Round, march }
+import ./state { circle_with }
 
 pub fn tagged(text: Str, tag: Str = "fluff") -> Card {
   Card { text: PromptText(text), themes: [tag] }
@@ -102,6 +105,14 @@ test "a prompt isn't changed from a screen that's out of date, or by a host" wit
     expect ann.send(Server.notebook.delete(Seen.of(seen))) fails e and e.code == "changed_elsewhere"
     expect ann.send(Server.notebook.list()).map(it => it.idea.card) == [tagged("Second")]
   })
+}
+
+test "a prompt that was saved with two spellings of a ruled-out theme is marked with one" {
+  var db = circle_with([Round { ..march(), ruled_out: ["trauma"] }])
+  saved = Prompt { text: "Snowed in", themes: ["trauma", "trauma™"] }
+  db.ideas.put(("ann", "1"), Private("ann", saved))
+  expect list(fake_user("ann"), db)
+    == [ListedIdea { idea: Idea { id: "1", card: saved.card() }, clashes: ["trauma"] }]
 }
 
 test "Enter adds the tag that was typed, and not a longer one that's suggested"

@@ -43,6 +43,45 @@ fn refusal(tab: BrowserTab) -> Text { tab.texts(css(".step-form [role=alert]")).
 
 fn snowed_in(themes: List<Text>) -> Card { Card { text: "Snowed in", themes } }
 
+test "a card has a tick box on the first screen and Delete in the notebook, and ticks keep their order"
+    with test_tabs {
+  play(() => {
+    c = circle()
+    for card in five_cards() { _ = c.ann.send(Server.notebook.add(card)) }
+    c.start()
+    (desk, notebook_tab) = (c.ann.open_tab("/"), c.ann.open_tab("/notebook"))
+    for card in five_cards() {
+      controls = ["Edit", "Offer", "Delete"].map(verb => "{verb} {card.text}")
+      expect controls.map(it => desk.count(it)) == [1, 1, 0]
+      expect controls.map(it => notebook_tab.count(it)) == [1, 0, 1]
+    }
+
+    for card in five_cards().reversed() { desk.click("Offer {card.text}") }
+    confirm(desk, "Offer these five")
+    expect c.board().offered == five_cards().reversed()
+  })
+}
+
+test "a refusal names every prompt that has changed, in the order that they were ticked"
+    with test_tabs {
+  play(() => {
+    c = circle()
+    for card in five_cards() { _ = c.ann.send(Server.notebook.add(card)) }
+    c.start()
+    (desk, second) = (c.ann.open_tab("/"), c.ann.open_tab("/notebook"))
+    for card in five_cards().reversed() { desk.click("Offer {card.text}") }
+    desk.click("Offer these five")
+
+    second.click("Edit Snowed in")
+    write_prompt(second, "Snowed in", ["angst"])
+    second.click("Delete Found out")
+    second.click("Delete")
+    desk.click("Yes, I'm sure")
+    expect refusal(desk)
+      == "Nothing was offered, since you've changed or deleted “Found out” and “Snowed in”. Take another look."
+  })
+}
+
 test "a prompt that gains a ruled-out tag in another tab isn't offered without it" with test_tabs {
   play(() => {
     (c, tab) = being_asked()
@@ -120,6 +159,20 @@ test "a direct offer has to keep the tags that a prompt has in the notebook" {
     c.ann.send(Server.steps.offer(1, [snowed_in(["fluff", "Slow-Burn", "angst"])] + others, ""))
     expect c.board().offered[0].themes == ["angst", "fluff", "slow-burn"]
     expect cards(c.ann).is_empty()
+  })
+}
+
+test "a direct offer is told of a ruled-out theme before a tag that was left off" {
+  play(() => {
+    c = circle()
+    c.di.send(Server.themes.add("spiders"))
+    _ = c.ann.send(Server.notebook.add(snowed_in(["fluff", "angst"])))
+    c.start()
+    with_spiders = five_cards()[..4] + [tagged("Sworn in", "fluff, spiders")]
+    expect c.ann.send(Server.steps.offer(1, with_spiders, "")) fails e
+      and e.message == "“Sworn in” has a theme that someone won't write: spiders."
+    expect c.ann.send(Server.steps.offer(1, five_cards(), "")) fails e
+      and e.message == "“Snowed in” has a tag in your notebook that was left off: angst."
   })
 }
 

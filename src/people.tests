@@ -4,8 +4,9 @@ import ./account { join_by_form, joined, mailed_code, newcomer, signed_in }
 import ./main { play }
 import ./people
 import ./reset
-import ./scene { race }
+import ./scene { circle, race }
 import ./rounds
+import ./turns
 
 // Returns someone whom the host has invited, and who has accepted.
 pub fn invited(name: Str) -> TestClient {
@@ -64,6 +65,34 @@ test "a host invites someone, rests them, removes them and lets them back in"
     office.click("Manage ann")
     office.click("Let back in")
     expect not signed_in("ann").send(Server.account.me()).is_on_break
+  })
+}
+
+test "a host is warned before making another, and a change of role isn't on the record"
+    with scenarios, test_tabs {
+  play(() => {
+    c = circle()
+    (office, record) = (c.host.open_tab("/people"), c.host.send(Server.turns.by_hosts()))
+    office.click("Manage di")
+    office.click("Make a host")
+    expect office.is_visible("A host can demote or remove any other host, including you.")
+    office.click("Make host")
+    expect account_of(c.host, "di").is_host
+
+    office.click("Manage di")
+    office.click("Make an ordinary member")
+    expect not account_of(c.host, "di").is_host
+    expect c.host.send(Server.turns.by_hosts()) == record
+  })
+}
+
+test "a member who is removed is offered a sign-in, with no reload" with scenarios, test_tabs {
+  play(() => {
+    c = circle()
+    tab = c.di.open_tab("/notebook")
+    c.host.send(Server.people.remove(id_of(c.host, "di")))
+    expect becomes_true(15s, () => tab.is_visible("Your session has ended."))
+    expect tab.is_visible("Sign in") and tab.title() == "Sign in again"
   })
 }
 

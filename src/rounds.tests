@@ -121,3 +121,20 @@ test "a pick from a second device doesn't replace the first, and says why" {
     expect c.board().winner == 2
   })
 }
+
+test "a note can have 500 characters, and no more" {
+  play(() => {
+    c = circle()
+    for card in five_cards() { _ = c.ann.send(Server.notebook.add(card)) }
+    c.start()
+    ann = c.ann.open_tab("/")
+    for card in five_cards() { ann.click("Offer {card.text}") }
+    ann.type("A note to the circle, if you like", "é".repeat(501))
+    ann.click("Offer these five")
+    expect ann.is_visible("Keep the note to 500 characters.") and c.board().offered.is_empty()
+
+    ann.type("A note to the circle, if you like", "é".repeat(500))
+    confirm(ann, "Offer these five")
+    expect c.board().turns[0].note == "é".repeat(500)
+  })
+}
