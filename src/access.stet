@@ -7,8 +7,8 @@ import ../share/step { Step }
 import ./prompt { Prompt }
 import ./roles
 import ./round { Round, stuck_message }
-import ./rules
 import ./state { State }
+import ./terms
 import ./theme { Theme }
 
 // A caller who is in the circle. Only `member` can make one.
@@ -50,7 +50,7 @@ pub fn own_turn(db: State, member: Member, number: Int, step: Step) -> Round {
   claim succeeds
     == (db.rounds.row(number) is some(open)
       and open.called_off is none
-      and not rules.is_all_flagged(open)
+      and not terms.is_all_flagged(open)
       and match step {
         :offer => open.cast.offer == member.id and open.offer is none
         :cut => open.cast.cut == member.id and open.offer is not none and open.cut is none
@@ -93,11 +93,11 @@ pub fn pass_refusal(db: State, member: Member, saved: Round, step: Step, now: Mo
   // A round isn't held up by a member who has left or gone quiet, or who would rather not.
   claim if saved.is_open() and not saved.is_taken(step) {
     (result is none)
-      == (not rules.is_all_flagged(saved)
+      == (not terms.is_all_flagged(saved)
         and (saved.cast.holder(step) == member.id
           or (member.is_host
             and (not db.is_in_circle(saved.cast.holder(step))
-              or rules.has_waited_three_days(saved, step, now)))))
+              or terms.has_waited_three_days(saved, step, now)))))
   }
 
   holder = saved.cast.holder(step)

@@ -4,8 +4,8 @@ import server/saved_state { Tx }
 import ../share/step { Step }
 import ./names
 import ./round { Round }
-import ./rules
 import ./state { State }
+import ./terms
 
 // `never_in` is for someone who is only invited, is asking to join or was turned away.
 pub type LastActive = never_in | not_yet | at(Moment)
@@ -38,10 +38,10 @@ pub fn of_everyone(db: State) -> Map<Text, LastActive> {
   // Each is shown the latest time at which they were active, if there is one.
   claim every id, shown in result {
     if shown is :at(last) {
-      rules.was_active(db, id, last)
-        and every time: Moment { time <= last or not rules.was_active(db, id, time) }
+      terms.was_active(db, id, last)
+        and every time: Moment { time <= last or not terms.was_active(db, id, time) }
     } else {
-      every time: Moment { not rules.was_active(db, id, time) }
+      every time: Moment { not terms.was_active(db, id, time) }
     }
   }
 
@@ -64,7 +64,7 @@ data Act { by: Text, at: Moment }
 
 // Earlier releases saved no times, but their rounds date each step and pass.
 fn all_acts(db: State) -> List<Act> {
-  claim every act: Act { result.has(act) == rules.was_active(db, act.by, act.at) }
+  claim every act: Act { result.has(act) == terms.was_active(db, act.by, act.at) }
 
   saved = db.saved_activity().map(((by, at)) => Act { by, at })
   prove every act: Act { saved.has(act) == (db.saved_time_of(act.by) == act.at) }
@@ -81,7 +81,7 @@ fn all_acts(db: State) -> List<Act> {
 }
 
 fn acts_in(round: Round) -> List<Act> {
-  claim every act: Act { result.has(act) == rules.acted_in(round, act.by, act.at) }
+  claim every act: Act { result.has(act) == terms.acted_in(round, act.by, act.at) }
 
   round.passes.map(pass => Act { by: pass.by, at: pass.at })
     + Step.all.filter_map(step => Act { by: round.cast.holder(step), at: try round.taken_at(step) })

@@ -5,7 +5,7 @@ import ../share/reading_time { ReadingTime }
 import ../share/step { Step }
 import ./prompt { Flagged, Prompt, wording }
 import ./rotation { Cast }
-import ./rules
+import ./terms
 import ./theme { Theme, ThemeSet }
 
 // A few words to the circle from whoever took a step. It may be empty.
@@ -122,7 +122,7 @@ pub fn Round.flagged(self) -> List<Flagged> {
 pub fn Round.unflagged(self) -> List<Position> {
   claim every position: Position {
     result.has(position)
-      == (rules.is_in_running(self, position) and not rules.has_flag(self, position))
+      == (terms.is_in_running(self, position) and not terms.has_flag(self, position))
   }
 
   @in_running().filter(position => not @is_flagged(position))
@@ -187,20 +187,20 @@ pub fn Round.with_cut(self, kept: List<Position>, note: Note, at: Moment) -> Rou
   require @due() == :cut
 
   // The ticket's words. Three different prompts keep as few flagged as they can.
-  spec unflagged = [0, 1, 2, 3, 4].count(position => not rules.has_flag(self, position))
+  spec unflagged = [0, 1, 2, 3, 4].count(position => not terms.has_flag(self, position))
   claim succeeds
     == (kept is [a, b, c]
       and a != b
       and a != c
       and b != c
       and if unflagged >= 3 {
-        every position in kept { not rules.has_flag(self, position) }
+        every position in kept { not terms.has_flag(self, position) }
       } else {
-        every position: Position { rules.has_flag(self, position) or kept.has(position) }
+        every position: Position { terms.has_flag(self, position) or kept.has(position) }
       })
 
   // A cutter can't use the flags to leave the picker with nothing.
-  claim if succeeds and unflagged > 0 { not rules.is_all_flagged(result) }
+  claim if succeeds and unflagged > 0 { not terms.is_all_flagged(result) }
 
   [a, b, c] = kept else fail calls.invalid("Keep exactly three prompts.")
   if a == b or a == c or b == c { fail calls.invalid("Keep three different prompts.") }
@@ -218,8 +218,8 @@ pub fn Round.with_pick(self, winner: Position, note: Note, at: Moment) -> Round 
   claim succeeds
     == (@cut is some(shortlist)
       and shortlist.kept.has(winner)
-      and not rules.has_flag(self, winner)
-      and rules.has_had_time(self, at, 0h))
+      and not terms.has_flag(self, winner)
+      and terms.has_had_time(self, at, 0h))
 
   if @cut?.kept.has(winner) != true { fail calls.invalid("Pick one of the three that were kept.") }
   if @is_flagged(winner) {
@@ -235,8 +235,8 @@ pub fn Round.with_pick(self, winner: Position, note: Note, at: Moment) -> Round 
 
 pub fn Round.with_flag(self, position: Position, named: Theme) -> Round {
   claim succeeds
-    == (rules.is_in_running(self, position)
-      and not rules.has_flag(self, position)
+    == (terms.is_in_running(self, position)
+      and not terms.has_flag(self, position)
       and any avoided in @ruled_out { theme.key_of(avoided) == theme.key_of(named) })
   claim if succeeds {
     result.flags.last() is some(added)

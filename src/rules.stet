@@ -7,12 +7,12 @@ import ./access
 import ./history
 import ./names
 import ./person { Standing }
-import ./prompt { Prompt }
 import ./roles
 import ./rotation
-import ./round { Pass, Position, Round }
+import ./round { Pass, Round }
 import ./state { State }
-import ./theme { Theme }
+import ./terms
+import ./theme
 
 // ## People, and what's theirs
 
@@ -264,30 +264,15 @@ pub fn hosts_wait_to_pass(before: State, after: State, tx: Tx) -> Bool {
     now.cast.holder(step) == holder
       or holder == tx.user_id
       or not before.is_in_circle(holder)
-      or has_waited_three_days(was, step, tx.now)
+      or terms.has_waited_three_days(was, step, tx.now)
   }))
-}
-
-// This is written apart from `access.pass_refusal` and `Round.waiting_since`, which it checks.
-pub fn has_waited_three_days(round: Round, step: Step, now: Moment) -> Bool {
-  step_before = match step {
-    :offer => some(round.began)
-    :cut => round.offer?.at
-    :pick => round.cut?.at
-  }
-
-  became_due = step_before else return false
-  handed_over = round.passes.last_where(pass => pass.step == step)?.at else became_due
-  now >= became_due + 72h
-    and now >= handed_over + 72h
-    and (step != :pick or has_had_time(round, now, 72h))
 }
 
 pub fn picks_wait_for_readers(before: State, after: State, tx: Tx) -> Bool {
   all_edited_rounds(
     before,
     after,
-    (was, now) => now.pick == was.pick or has_had_time(was, tx.now, 0h),
+    (was, now) => now.pick == was.pick or terms.has_had_time(was, tx.now, 0h),
   )
 }
 
@@ -298,16 +283,6 @@ pub fn timers_are_true(before: State, after: State, tx: Tx) -> Bool {
     if timer is none { return not round.is_reading(tx.now) }
     before.is_in_circle(tx.user_id) and timer == round.reading_ends()
   })
-}
-
-// Whether any reading time ended at least `more` ago. It's written apart from `Round.reading_ends`.
-pub fn has_had_time(round: Round, now: Moment, more: Duration) -> Bool {
-  offered = round.offer?.at else return false
-  match round.reading {
-    :no_wait => true
-    :one_day => now >= offered + 24h + more
-    :two_days => now >= offered + 48h + more
-  }
 }
 
 // A step that was dated earlier would cut short the next member's three days.
@@ -333,66 +308,37 @@ pub fn flags_are_fair(before: State, after: State) -> Bool {
     if now.flags == was.flags { return true }
     added = now.flags.last() else return false
     now.flags.size == was.flags.size + 1
-      and is_in_running(was, added.position)
-      and not has_flag(was, added.position)
+      and terms.is_in_running(was, added.position)
+      and not terms.has_flag(was, added.position)
       and was.ruled_out.has(added.theme)
   })
 }
 
 pub fn flagged_prompts_never_win(before: State, after: State) -> Bool {
   after.rounds.all_changes(before.rounds, (_, _, now) => {
-    now is not some(round) or round.pick is not some(pick) or not has_flag(round, pick.winner)
+    now is not some(round) or round.pick is not some(pick) or not terms.has_flag(round, pick.winner)
   })
 }
 
 pub fn flags_count_as_tags(before: State, after: State) -> Bool {
   all_edited_rounds(before, after, (was, now) => {
     (none, some(offer)) = (was.offer, now.offer) else return true
-    respects_flags(before, was.ruled_out, offer.prompts)
-  })
-}
-
-pub fn respects_flags(db: State, ruled_out: [Theme], prompts: [Prompt]) -> Bool {
-  db.rounds.all().values().all(earlier => {
-    offer = earlier.offer else return true
-    earlier.flags.all(flag => prompts.all(prompt => {
-      not prompt.is_same(offer.prompts[flag.position])
-        or ruled_out.all(avoided => not theme.is_same(flag.theme, avoided))
-    }))
+    terms.respects_flags(before, was.ruled_out, offer.prompts)
   })
 }
 
 pub fn cuts_keep_fewest_flagged(before: State, after: State) -> Bool {
   all_edited_rounds(before, after, (was, now) => {
     (none, some(cut)) = (was.cut, now.cut) else return true
-    cut.kept.all(kept => not has_flag(was, kept))
-      or positions.all(position => has_flag(was, position) or cut.kept.has(position))
+    cut.kept.all(kept => not terms.has_flag(was, kept))
+      or terms.positions.all(position => terms.has_flag(was, position) or cut.kept.has(position))
   })
 }
 
 pub fn stuck_rounds_stay_put(before: State, after: State) -> Bool {
   all_edited_rounds(before, after, (was, now) => {
-    not is_all_flagged(was) or now == Round { ..was, called_off: now.called_off }
+    not terms.is_all_flagged(was) or now == Round { ..was, called_off: now.called_off }
   })
-}
-
-const positions: List<Position> = [0, 1, 2, 3, 4]
-
-// These three are written apart from the methods of Round, which they check.
-pub fn is_in_running(round: Round, position: Int) -> Bool {
-  round.offer is not none
-    and round.pick is none
-    and round.called_off is none
-    and (round.cut is not some(cut) or cut.kept.any(kept => kept == position))
-}
-
-pub fn is_all_flagged(round: Round) -> Bool {
-  positions.any(position => is_in_running(round, position))
-    and positions.all(position => has_flag(round, position) or not is_in_running(round, position))
-}
-
-pub fn has_flag(round: Round, position: Int) -> Bool {
-  not round.flags.all(flag => flag.position != position)
 }
 
 // Someone's place in line follows from the people, and from the steps of every round.
@@ -456,28 +402,15 @@ pub fn secrets_move_no_time(
   has_no_secret or times_after.all_changes(times_before, (_, _, _) => false)
 }
 
-// Whether they did something that counts at this time. The hosts are shown the latest such time.
-pub spec fn was_active(db: State, id: Text, time: Moment) -> Bool {
-  db.saved_time_of(id) == time or any number: Int {
-    db.rounds.row(number) is some(round) and acted_in(round, id, time)
-  }
-}
-
-pub spec fn acted_in(round: Round, id: Text, time: Moment) -> Bool {
-  (round.cast.offer == id and round.offer?.at == time)
-    or (round.cast.cut == id and round.cut?.at == time)
-    or (round.cast.pick == id and round.pick?.at == time)
-    or any pass in round.passes { pass.by == id and pass.at == time }
-}
-
 // The caller loses a time only to a later one, and nobody else gains or loses any.
 pub spec fn only_own_time_advances(before: State, after: State, caller: Text) -> Bool {
   every id: Text {
     every time: Moment {
       if id != caller {
-        was_active(after, id, time) == was_active(before, id, time)
-      } else if was_active(before, id, time) {
-        was_active(after, id, time) or (after.saved_time_of(id) is some(later) and later > time)
+        terms.was_active(after, id, time) == terms.was_active(before, id, time)
+      } else if terms.was_active(before, id, time) {
+        terms.was_active(after, id, time)
+          or (after.saved_time_of(id) is some(later) and later > time)
       }
     }
   }

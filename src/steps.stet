@@ -9,8 +9,8 @@ import ./notebook
 import ./notices
 import ./prompt { Card }
 import ./round { Note, Position }
-import ./rules
 import ./state { State }
+import ./terms
 
 // The page sends the cards as it showed them, and says `from_notebook`. They then all have to be
 // there still, unchanged.
@@ -40,7 +40,7 @@ export mutation offer(
   prompts = cards.map(card => card.tidied())
   round = access.own_turn(db, member, number, :offer)
     .with_offer(prompts, note, tx.now, flagged: history.flagged(db))
-  prove rules.respects_flags(db, round.ruled_out, prompts)
+  prove terms.respects_flags(db, round.ruled_out, prompts)
   if from_notebook { notebook.check_unchanged(db, member, cards) }
   notebook.check_tags(db, member, prompts)
   notebook.take_out(edit db, member, prompts)
