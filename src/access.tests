@@ -3,15 +3,17 @@ import json
 import server/access_test { Customer }
 import server/scenarios { TestClient, anonymous, checkpoint }
 import server/two_worlds
-import ./account { joined, mailed_code, newcomer, signed_in }
+import ./account
 import ./flags
 import ./person { Name }
 import ./main { play }
-import ./notebook { tagged }
-import ./people { id_of }
+import ./notebook
+import ./people
 import ./prompt { Card }
 import ./reset
-import ./scene { Circle, circle, five_cards, five_with }
+import ./scene {
+  Circle, circle, five_cards, five_with, id_of, joined, mailed_code, newcomer, signed_in, tagged,
+}
 import ./stories { Details }
 import ./story { Title }
 import ./themes

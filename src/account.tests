@@ -1,65 +1,13 @@
-// Scenes get their users from `joined`, `signed_in` and `join_by_form`, and from people.tests.
 import calls { Edit }
 import test_tabs { BrowserTab, open_tab }
 import server/scenarios {
   Checkpoint, Reply, TestClient, anonymous, as_user, becomes_true, checkpoint, last_as_reply,
 }
 import ./main { play }
-import ./people { id_of }
+import ./people
 import ./person { Name }
-import ./scene { race }
-
-// `Server.FILE.NAME(…)` makes the call that the page would. A client's `send` sends it and returns
-// the result, or fails as it would on the page. `post_call` returns the whole reply.
-pub fn joined(name: Str) -> TestClient {
-  client = newcomer(name)
-  host = signed_in("host")
-  host.send(Server.people.let_in(id_of(host, name)))
-  client
-}
-
-// Returns someone who has asked to join, and hasn't been let in.
-pub fn newcomer(name: Str, pen_name: Str? = none) -> TestClient {
-  since = checkpoint()
-  _ = post_join(name, none, pen_name)
-  as_user(name).with_login(post_join(name, mailed_code(name, since), pen_name))
-}
-
-fn post_join(name: Str, code: Text?, pen_name: Str? = none) -> Reply {
-  anonymous()
-    .post_call(Server.account.join(pen_name else name, "{name}@example.com", "a-password", code))
-}
-
-// Returns the code in the newest mail to them, which starts with that or with a link that ends in
-// it.
-pub fn mailed_code(name: Str, since: Checkpoint, domain: Str = "example.com") -> Text {
-  to_them: Text = "MAIL {name.lower_ascii()}@{domain}"
-  expect becomes_true(20s, () => not since.outgoing_calls(to_them).is_empty())
-  line = copy last_as_reply(since.outgoing_calls(to_them)).body.lines()[0]
-  Text(line.cut('#').1 else line)
-}
-
-// The settings in `play` add a host, who is `signed_in("host")`.
-pub fn signed_in(name: Str) -> TestClient {
-  signing_in = Server.account.sign_in("{name}@example.com", "a-password")
-  as_user(name).with_login(anonymous().post_call(signing_in))
-}
-
-pub fn join_by_form(tab: BrowserTab, name: Str) {
-  tab.click("Create an account")
-  tab.type("Email", "{name}@example.com")
-  tab.type("Pen name", name)
-  tab.type("Password", "a-password")
-  since = checkpoint()
-  tab.click("Join")
-  tab.type("Code", mailed_code(name, since))
-  tab.click("Join")
-}
-
-pub fn sign_in_by_form(tab: BrowserTab, name: Str, password: Str) {
-  tab.type("Email", "{name}@example.com")
-  tab.type("Password", password)
-  tab.click("Sign in")
+import ./scene {
+  id_of, joined, mailed_code, name_of, post_join, race, rename_to, sign_in_by_form, signed_in,
 }
 
 test "signing in takes the right password, which its owner can change" with scenarios, test_tabs {
@@ -113,12 +61,6 @@ test "a member can't take another's pen name, and what they typed stays" with sc
     expect tab.is_visible("A member already has that name.") and tab.value("Pen name") == typed
   })
 }
-
-pub fn rename_to(member: TestClient, name: Name) {
-  _ = member.send(Server.account.rename(Edit.of(name_of(member), name)))
-}
-
-pub fn name_of(member: TestClient) -> Name { member.send(Server.account.me()).name }
 
 test "a name stays a member's own while they're removed, and is free once they change it"
     with scenarios {

@@ -2,18 +2,19 @@ import calls { Edit, Seen }
 import test_tabs { BrowserTab, css, open_blank_tab }
 import zone
 import server/scenarios { TestClient, anonymous, becomes_true, checkpoint, kill, move_clock, start }
-import ./account { mailed_code, newcomer, rename_to, sign_in_by_form, signed_in }
+import ./account
 import ./archive
-import ./flags { after_the_offer, flag }
 import ./hosting
 import ./main { play }
-import ./notebook { Idea, tagged }
-import ./notices { mailed }
-import ./people { account_of, id_of, invited }
+import ./notebook { Idea }
+import ./people
 import ./reset
 import ./person { HostAction, Person }
 import ./round { first_of_march, five_prompts, march }
-import ./scene { Circle, five_cards, month, race }
+import ./scene {
+  Circle, account_of, after_the_offer, five_cards, flag, id_of, invited, mailed, mailed_code, month,
+  newcomer, race, rename_to, sign_in_by_form, signed_in, tagged,
+}
 import ./state { circle_with }
 import ./steps
 import ./stories { Details }

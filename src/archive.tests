@@ -1,11 +1,10 @@
 import test_tabs { css }
 import server/scenarios { becomes_true, wait }
-import ./account { signed_in }
 import ./hosting
 import ./main { play }
 import ./notebook
 import ./round { Position }
-import ./scene { circle, five_cards }
+import ./scene { circle, five_cards, month, signed_in }
 import ./steps
 
 with scenarios, test_tabs

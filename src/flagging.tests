@@ -1,11 +1,9 @@
 // Flags, as each person sees them on the page.
 import test_tabs { BrowserTab, css }
 import server/scenarios { becomes_true }
-import ./flags { after_the_offer, flag }
 import ./main { play }
 import ./round { Position, stuck_message }
-import ./rounds { confirm }
-import ./scene { circle, five_cards }
+import ./scene { after_the_offer, circle, confirm, five_cards, flag }
 import ./steps
 import ./hosting
 

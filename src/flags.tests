@@ -1,33 +1,21 @@
 import test_tabs
 import server/scenarios { TestClient, anonymous, checkpoint, kill, move_clock, start, wait }
 import ../share/step { Step }
-import ./account { newcomer, signed_in }
+import ./account
 import ./hosting
 import ./main { play }
-import ./notebook { tagged }
-import ./notices { mailed, newest_mail }
-import ./people { id_of }
+import ./people
 import ./round { Flag, stuck_message }
 import ./rounds
-import ./scene { Circle, circle, five_cards, race }
+import ./scene {
+  Circle, after_the_offer, circle, five_cards, flag, id_of, mailed, newcomer, newest_mail, race,
+  signed_in, tagged,
+}
 import ./steps
 import ./themes
 import ./turns
 
 with scenarios
-
-// Di lists spiders and non-con. Ann has offered five that are tagged fluff, and Bo is to cut.
-pub fn after_the_offer() -> Circle {
-  c = circle()
-  c.di.send(Server.themes.add("spiders, non-con"))
-  c.start()
-  c.ann.send(Server.steps.offer(1, five_cards(), ""))
-  c
-}
-
-pub fn flag(member: TestClient, position: Position, named: Theme = "spiders", number: Int = 1) {
-  member.send(Server.flags.add(number, position, named))
-}
 
 fn flags_left(member: TestClient) -> Int? { member.send(Server.rounds.latest())?.flags_left }
 

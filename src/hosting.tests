@@ -1,10 +1,9 @@
 import test_tabs { css }
 import server/scenarios { becomes_true, move_clock, wait }
-import ./account { joined, newcomer, signed_in }
 import ./main { play }
-import ./people { id_of }
-import ./scene { circle, five_with, month, race }
+import ./people
 import ./rounds
+import ./scene { circle, five_with, id_of, joined, month, newcomer, race, signed_in }
 import ./steps
 import ./themes
 

@@ -1,11 +1,10 @@
 // What a flag does to the same prompt in the rounds that follow.
 import test_tabs { css }
 import server/scenarios
-import ./flags { flag }
 import ./hosting
 import ./main { play }
-import ./notebook { tagged }
-import ./scene { Circle, circle, five_cards, five_with }
+import ./notebook
+import ./scene { Circle, circle, five_cards, five_with, flag, tagged }
 import ./steps
 import ./themes
 

@@ -3,15 +3,14 @@
 import server/scenarios { TestClient, checkpoint, move_clock }
 import ../share/reading_time { ReadingTime }
 import ../share/step { Step }
-import ./account { joined, signed_in }
+import ./account
 import ./flags
 import ./hosting
 import ./main { play }
-import ./notebook { tagged }
-import ./people { Account, id_of }
+import ./people { Account }
 import ./round { Position }
 import ./rounds
-import ./scene { five_with }
+import ./scene { five_with, flag, id_of, joined, signed_in, tagged }
 import ./steps
 import ./theme
 import ./themes

@@ -3,16 +3,16 @@ import test_tabs { css }
 import server/backend { fake_user }
 import server/private_rows { Private }
 import server/scenarios { TestClient, anonymous, checkpoint, start }
-import ./account { joined, mailed_code, name_of, newcomer, rename_to, signed_in }
 import ./main { play }
-import ./people { id_of }
+import ./people
 import ./person { Person }
 import ./prompt { Prompt }
 import ./reset
 import ./round { first_of_march, march }
-import ./scene { race }
+import ./scene { id_of, joined, mailed_code, name_of, newcomer, race, rename_to, signed_in }
 import ./state { circle_with }
 import ./story { Story }
+import ./account
 
 test "whoever is let in with a name in use gets the lowest number that makes it free"
     with scenarios, test_tabs {

@@ -1,26 +1,11 @@
 import test_tabs { BrowserTab, css }
 import server/backend { fake_user }
 import server/scenarios
-import ./account { joined, signed_in }
 import ./main { play }
 import ./prompt { PromptText }
 import ./round { Round, march }
+import ./scene { joined, signed_in, tagged, write_prompt }
 import ./state { circle_with }
-
-pub fn tagged(text: Str, tag: Str = "fluff") -> Card {
-  Card { text: PromptText(text), themes: [tag] }
-}
-
-// Fills in the dialog that's open, and saves it.
-pub fn write_prompt(tab: BrowserTab, text: Str, tags: [Str]) {
-  tab.type("Prompt", text)
-  for tag in tags {
-    tab.type("Themes", tag)
-    tab.press_in("Themes", "enter")
-  }
-
-  tab.click("Save")
-}
 
 fn chips(tab: BrowserTab) -> List<Text> { tab.texts(css(".chip > :first-child")) }
 

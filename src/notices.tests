@@ -1,24 +1,13 @@
 import test_tabs
 import server/scenarios { Checkpoint, checkpoint, last_as_reply, wait }
 import ./main { play }
-import ./people { id_of }
+import ./people
 import ./person { Person }
 import ./round { first_of_march, march, offered, with_flags }
-import ./scene { circle, five_cards }
+import ./scene { circle, five_cards, id_of, mailed, newest_mail }
 import ./steps
 
 with scenarios
-
-// Returns who has been mailed, with a name for each mail.
-pub fn mailed(since: Checkpoint) -> List<Text> {
-  wait(1m)
-  everyone: List<Text> = ["host", "ann", "bo", "cy", "di"]
-  everyone.flat_map(name => since.outgoing_calls("MAIL {name}@example.com").map(_ => name))
-}
-
-pub fn newest_mail(since: Checkpoint, name: Str) -> Text {
-  copy last_as_reply(since.outgoing_calls("MAIL {name}@example.com")).body
-}
 
 test "each member is mailed when their step is due, and not before" {
   play(() => {

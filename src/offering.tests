@@ -3,11 +3,9 @@ import calls { Edit, Seen }
 import test_tabs { BrowserTab, css }
 import server/scenarios { TestClient, checkpoint, wait }
 import ./main { play }
-import ./notebook { Idea, tagged, write_prompt }
-import ./notices { mailed }
+import ./notebook { Idea }
 import ./prompt { Card, PromptText }
-import ./rounds { confirm }
-import ./scene { Circle, circle, five_cards }
+import ./scene { Circle, circle, confirm, five_cards, mailed, tagged, write_prompt }
 import ./steps
 import ./themes
 

@@ -2,11 +2,10 @@
 import test_tabs { css }
 import server/scenarios { TestClient, move_clock, wait }
 import ../share/step { Step }
-import ./account { joined }
 import ./hosting
 import ./main { play }
-import ./people { id_of }
-import ./scene { Circle, circle, five_cards, race }
+import ./people
+import ./scene { Circle, circle, five_cards, id_of, joined, race }
 import ./steps
 
 with scenarios

@@ -1,28 +1,14 @@
 import test_tabs { css, open_tab }
 import server/scenarios { TestClient, anonymous, becomes_true, checkpoint, wait }
-import ./account { join_by_form, joined, mailed_code, newcomer, signed_in }
+import ./account
 import ./main { play }
 import ./people
 import ./reset
-import ./scene { circle, race }
 import ./rounds
+import ./scene {
+  account_of, circle, id_of, invited, join_by_form, joined, mailed_code, newcomer, race, signed_in,
+}
 import ./turns
-
-// Returns someone whom the host has invited, and who has accepted.
-pub fn invited(name: Str) -> TestClient {
-  since = checkpoint()
-  signed_in("host").send(Server.people.invite(name, "{name}@example.com"))
-  anonymous().send(Server.reset.set_password(mailed_code(name, since), "a-password"))
-  signed_in(name)
-}
-
-pub fn id_of(host: TestClient, name: Str) -> Text { account_of(host, name).id }
-
-pub fn account_of(host: TestClient, name: Str) -> Account {
-  address: Text = "{name}@example.com"
-  everyone = host.send(Server.people.list())
-  copy (everyone.first_where(it => it.email == address) else panic("not listed"))
-}
 
 test "a newcomer waits until a host lets them in" with scenarios, test_tabs {
   play(() => {

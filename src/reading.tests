@@ -2,14 +2,14 @@
 import test_tabs { css }
 import server/scenarios { TestClient, becomes_true, checkpoint, kill, move_clock, start, wait }
 import ../share/reading_time { ReadingTime }
-import ./account { newcomer }
-import ./flags { flag }
+import ./account
+import ./flags
 import ./hosting
 import ./main { play }
-import ./notices { mailed, newest_mail }
-import ./people { id_of }
-import ./rounds { confirm }
-import ./scene { Circle, circle, five_cards, month, race }
+import ./people
+import ./scene {
+  Circle, circle, confirm, five_cards, flag, id_of, mailed, month, newcomer, newest_mail, race,
+}
 import ./steps
 import ./themes
 

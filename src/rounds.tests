@@ -2,8 +2,8 @@
 import test_tabs { BrowserTab, css }
 import server/scenarios { becomes_true, wait }
 import ./main { play }
-import ./notebook { tagged, write_prompt }
-import ./scene { circle, five_cards }
+import ./notebook
+import ./scene { circle, confirm, five_cards, tagged, write_prompt }
 import ./steps
 import ./themes
 
@@ -11,11 +11,6 @@ with scenarios, test_tabs
 
 fn column(tab: BrowserTab, step: Step) -> List<Text> {
   tab.texts(css(".stage-{step.name} .prompt > p"))
-}
-
-pub fn confirm(tab: BrowserTab, button: Str) {
-  tab.click(button)
-  tab.click("Yes, I'm sure")
 }
 
 test "the offerer chooses five from their notebook, but not one that's ruled out" {

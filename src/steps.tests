@@ -1,8 +1,7 @@
 import server/scenarios { anonymous, kill, start }
-import ./account { newcomer }
 import ./main { play }
-import ./notebook { tagged }
-import ./scene { circle, five_cards, five_with, race }
+import ./notebook
+import ./scene { circle, five_cards, five_with, newcomer, race, tagged }
 import ./themes
 
 with scenarios

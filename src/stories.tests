@@ -1,7 +1,7 @@
 import test_tabs { css }
 import server/scenarios
 import ./main { play }
-import ./scene { circle }
+import ./scene { circle, month }
 
 with scenarios
 

@@ -2,14 +2,13 @@ import test_tabs { BrowserTab, css }
 import server/backend { fake_user }
 import server/saved_state { fake_tx }
 import server/scenarios
-import ./account { joined, signed_in }
 import ./hosting
 import ./main { play }
-import ./notebook { tagged, write_prompt }
+import ./notebook
 import ./prompt { Card }
 import ./round { Offer, Round, first_of_march, five_prompts, march }
 import ./rounds
-import ./scene { circle, five_cards, five_with, race }
+import ./scene { circle, five_cards, five_with, joined, race, signed_in, tagged, write_prompt }
 import ./state { circle_with }
 import ./steps
 

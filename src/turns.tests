@@ -1,13 +1,12 @@
 import test_tabs { BrowserTab, css }
 import server/scenarios { TestClient, becomes_true, wait }
-import ./account { joined, newcomer, signed_in }
-import ./flags { after_the_offer, flag }
+import ./account
 import ./hosting
 import ./main { play }
-import ./people { id_of }
+import ./people
 import ./round { Position }
 import ./rounds
-import ./scene { circle, five_cards }
+import ./scene { after_the_offer, circle, five_cards, flag, id_of, joined, newcomer, signed_in }
 import ./steps
 
 with scenarios

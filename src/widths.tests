@@ -1,11 +1,10 @@
 // What has to be readable at any width from 320 pixels. These run in Chromium.
 import test_tabs { BrowserTab, css, in_row }
 import server/scenarios { anonymous, checkpoint, wait }
-import ./account { mailed_code, signed_in }
-import ./flags { flag }
+import ./account
 import ./main { play }
-import ./notebook { tagged }
-import ./scene { circle, five_cards }
+import ./notebook
+import ./scene { circle, five_cards, flag, mailed_code, signed_in, tagged }
 import ./steps
 import ./theme { Theme }
 import ./themes
