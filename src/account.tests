@@ -1,8 +1,6 @@
 import calls { Edit }
-import test_tabs { BrowserTab, open_tab }
-import server/scenarios {
-  Checkpoint, Reply, TestClient, anonymous, as_user, becomes_true, checkpoint, last_as_reply,
-}
+import test_tabs { open_tab }
+import server/scenarios { anonymous, checkpoint }
 import ./main { play }
 import ./people
 import ./person { Name }
@@ -27,8 +25,9 @@ test "signing in takes the right password, which its owner can change" with scen
 test "nobody joins without the code that was mailed to their address" with scenarios {
   play(() => {
     since = checkpoint()
-    _ = post_join("ann", none)
-    expect post_join("bo", mailed_code("ann", since)).contains("That code is wrong")
+    _ = post_join("ann", "ann@example.com", none)
+    expect post_join("bo", "bo@example.com", mailed_code("ann", since))
+      .contains("That code is wrong")
     expect anonymous().send(Server.account.sign_in("bo@example.com", "a-password")) fails _
   })
 }

@@ -12,8 +12,8 @@ import ./reset
 import ./person { HostAction, Person }
 import ./round { first_of_march, five_prompts, march }
 import ./scene {
-  Circle, account_of, after_the_offer, five_cards, flag, id_of, invited, mailed, mailed_code, month,
-  newcomer, race, rename_to, sign_in_by_form, signed_in, tagged,
+  Circle, account_of, after_the_offer, circle_of, five_cards, flag, id_of, invited, mailed,
+  mailed_code, month, newcomer, race, rename_to, sign_in_by_form, signed_in, tagged,
 }
 import ./state { circle_with }
 import ./steps
@@ -26,16 +26,14 @@ import ./rounds
 with scenarios
 
 // Everyone has just accepted their invitation, and at 09:00 on 1 March the host starts a round.
-pub fn round_at_nine() -> Circle {
-  host = signed_in("host")
-  host.send(Server.account.set_break(true))
-  c = Circle { host, ann: invited("ann"), bo: invited("bo"), cy: invited("cy"), di: invited("di") }
+fn round_at_nine() -> Circle {
+  c = circle_of(invited)
   c.start()
   c
 }
 
 // Sets the server's clock. Day 32 is 1 April.
-pub fn on_march(day: Int, time: Duration) {
+fn on_march(day: Int, time: Duration) {
   now = Moment.checked_from_ms(checkpoint().at) else never
   move_clock(first_of_march() + 24h * (day - 1) + time - now)
 }

@@ -4,7 +4,7 @@ import ./hosting
 import ./main { play }
 import ./notebook
 import ./round { Position }
-import ./scene { circle, five_cards, month, signed_in }
+import ./scene { add_to_notebook, circle, five_cards, month, signed_in }
 import ./steps
 
 with scenarios, test_tabs
@@ -69,7 +69,7 @@ test "a member saves a prompt that lost, for their own turn" {
 test "the offerer gets a prompt back from a round that was called off" {
   play(() => {
     c = circle()
-    for card in five_cards() { _ = c.ann.send(Server.notebook.add(card)) }
+    add_to_notebook(c.ann, five_cards())
     c.start()
     c.ann.send(Server.steps.offer(1, five_cards(), ""))
     c.host.send(Server.hosting.call_off(1, :cut))

@@ -3,13 +3,12 @@ import test_tabs { BrowserTab, css }
 import server/scenarios { becomes_true }
 import ./main { play }
 import ./round { Position, stuck_message }
-import ./scene { after_the_offer, circle, confirm, five_cards, flag }
+import ./scene { after_the_offer, circle, confirm, five_cards, flag, note_label }
 import ./steps
 import ./hosting
 
 with scenarios, test_tabs
 
-const note = "A note to the circle, if you like"
 const question = "Which ruled-out theme does it have?"
 
 fn begin_flag(tab: BrowserTab, text: Str, named: Str) {
@@ -103,7 +102,7 @@ test "a cutter whose ticked prompt is flagged is shown why he can't keep it, and
     c = after_the_offer()
     bo = c.bo.open_tab("/")
     for text in ["Snowed in", "Locked out", "Left behind"] { bo.click("Choose {text}") }
-    bo.type(note, "Hard choices.")
+    bo.type(note_label, "Hard choices.")
     flag(c.di, 2)
     why = "“Left behind” has been flagged, so you can't keep it. Untick it and choose another."
     expect becomes_true(15s, () => bo.is_visible(why)) and bo.is_disabled("Keep these three")
@@ -123,7 +122,7 @@ test "a picker who is confirming as her prompt is flagged is told why, and keeps
     c.bo.send(Server.steps.cut(1, [0, 1, 3], ""))
     cy = c.cy.open_tab("/")
     cy.click("Choose Snowed in")
-    cy.type(note, "It had to be.")
+    cy.type(note_label, "It had to be.")
     cy.click("Pick this one")
     flag(c.di, 0)
     if each(false, true) {
@@ -164,7 +163,7 @@ test "once all three are flagged, everyone sees that a host has to call the roun
     c = after_the_offer()
     c.bo.send(Server.steps.cut(1, [0, 1, 2], ""))
     (cy, ann, office) = (c.cy.open_tab("/"), c.ann.open_tab("/"), c.host.open_tab("/"))
-    cy.type(note, "Half a thought")
+    cy.type(note_label, "Half a thought")
     flag(c.di, 0)
     flag(c.di, 1)
     flag(c.bo, 2)
@@ -173,7 +172,7 @@ test "once all three are flagged, everyone sees that a host has to call the roun
     }
 
     expect choosable(cy).is_empty() and not cy.is_visible("Pass this time")
-    expect cy.is_disabled("Pick this one") and cy.value(note) == "Half a thought"
+    expect cy.is_disabled("Pick this one") and cy.value(note_label) == "Half a thought"
 
     office.click("Call off the round")
     office.click("Call it off")

@@ -4,7 +4,7 @@ import server/scenarios
 import ./hosting
 import ./main { play }
 import ./notebook
-import ./scene { Circle, circle, five_cards, five_with, flag, tagged }
+import ./scene { Circle, add_to_notebook, after_the_offer, five_cards, five_with, flag, tagged }
 import ./steps
 import ./themes
 
@@ -12,10 +12,7 @@ with scenarios
 
 // Di has flagged "Low tide" as spiders, and the host has called that round off.
 fn after_a_flag() -> Circle {
-  c = circle()
-  c.di.send(Server.themes.add("spiders, non-con"))
-  c.start()
-  c.ann.send(Server.steps.offer(1, five_with("fluff"), ""))
+  c = after_the_offer(cards: five_with("fluff"))
   flag(c.di, 4)
   c.host.send(Server.hosting.call_off(1, :cut))
   c
@@ -24,7 +21,7 @@ fn after_a_flag() -> Circle {
 test "a flagged prompt is marked and refused for as long as its theme is ruled out" with test_tabs {
   play(() => {
     (c, again) = (after_a_flag(), tagged("low  TIDE"))
-    for card in [copy again, tagged("High tide")] { _ = c.bo.send(Server.notebook.add(card)) }
+    add_to_notebook(c.bo, [copy again, tagged("High tide")])
     c.start()
     tab = c.bo.open_tab(each("/", "/notebook"))
     expect tab.texts(css(".barred small")) == ["Ruled out this round: spiders"]

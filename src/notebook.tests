@@ -2,7 +2,6 @@ import test_tabs { BrowserTab, css }
 import server/backend { fake_user }
 import server/scenarios
 import ./main { play }
-import ./prompt { PromptText }
 import ./round { Round, march }
 import ./scene { joined, signed_in, tagged, write_prompt }
 import ./state { circle_with }

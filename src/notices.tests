@@ -1,5 +1,5 @@
 import test_tabs
-import server/scenarios { Checkpoint, checkpoint, last_as_reply, wait }
+import server/scenarios { checkpoint, wait }
 import ./main { play }
 import ./people
 import ./person { Person }

@@ -5,23 +5,23 @@ import server/scenarios { TestClient, checkpoint, wait }
 import ./main { play }
 import ./notebook { Idea }
 import ./prompt { Card, PromptText }
-import ./scene { Circle, circle, confirm, five_cards, mailed, tagged, write_prompt }
+import ./scene {
+  Circle, add_to_notebook, circle, confirm, five_cards, mailed, note_label, tagged, write_prompt,
+}
 import ./steps
 import ./themes
 
 with scenarios
 
-const note = "A note to the circle, if you like"
-
 // Di lists spiders. Ann has the usual five and a sixth, and is asked if she's sure about the five.
 fn being_asked() -> (Circle, BrowserTab) {
   c = circle()
   c.di.send(Server.themes.add("spiders"))
-  for card in five_cards() + [tagged("For later")] { _ = c.ann.send(Server.notebook.add(card)) }
+  add_to_notebook(c.ann, five_cards() + [tagged("For later")])
   c.start()
   tab = c.ann.open_tab("/")
   for card in five_cards() { tab.click("Offer {card.text}") }
-  tab.type(note, "All wintry.")
+  tab.type(note_label, "All wintry.")
   tab.click("Offer these five")
   (c, tab)
 }
@@ -45,7 +45,7 @@ test "a card has a tick box on the first screen and Delete in the notebook, and 
     with test_tabs {
   play(() => {
     c = circle()
-    for card in five_cards() { _ = c.ann.send(Server.notebook.add(card)) }
+    add_to_notebook(c.ann, five_cards())
     c.start()
     (desk, notebook_tab) = (c.ann.open_tab("/"), c.ann.open_tab("/notebook"))
     for card in five_cards() {
@@ -64,7 +64,7 @@ test "a refusal names every prompt that has changed, in the order that they were
     with test_tabs {
   play(() => {
     c = circle()
-    for card in five_cards() { _ = c.ann.send(Server.notebook.add(card)) }
+    add_to_notebook(c.ann, five_cards())
     c.start()
     (desk, second) = (c.ann.open_tab("/"), c.ann.open_tab("/notebook"))
     for card in five_cards().reversed() { desk.click("Offer {card.text}") }
@@ -98,7 +98,7 @@ test "a prompt that gains a ruled-out tag in another tab isn't offered without i
     wait(10s)
 
     expect c.board().offered.is_empty() and mailed(since).is_empty()
-    expect refusal(tab).contains("“Snowed in”") and tab.value(note) == "All wintry."
+    expect refusal(tab).contains("“Snowed in”") and tab.value(note_label) == "All wintry."
     expect cards(c.ann)
       == [snowed_in(["fluff", "spiders"])] + five_cards()[1..] + [tagged("For later")]
     expect five_cards()[1..].all(card => tab.is_checked("Offer {card.text}"))
@@ -227,7 +227,7 @@ test "an offer from the page goes through just if the five are still as they wer
     }
 
     expect c.board().offered.is_empty() and cards(c.ann) == saved
-    expect tab.value(note) == "All wintry."
+    expect tab.value(note_label) == "All wintry."
     for card in five_cards() {
       expect refusal(tab).contains("“{card.text}”") == not saved.has(card)
       if saved.has(card) { expect tab.is_checked("Offer {card.text}") }

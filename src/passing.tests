@@ -1,19 +1,13 @@
 // What happens when a member can't take their step.
 import test_tabs { css }
-import server/scenarios { TestClient, move_clock, wait }
-import ../share/step { Step }
+import server/scenarios { move_clock, wait }
 import ./hosting
 import ./main { play }
 import ./people
-import ./scene { Circle, circle, five_cards, id_of, joined, race }
+import ./scene { circle, five_cards, id_of, joined, race }
 import ./steps
 
 with scenarios
-
-fn pass(c: Circle, caller: TestClient, step: Step) {
-  board = c.board()
-  caller.send(Server.steps.pass(board.number, step, board.turns[Int(step)].holder))
-}
 
 test "a member passes to the next in line, and everyone sees that" with test_tabs {
   play(() => {
@@ -36,10 +30,10 @@ test "a step isn't passed to someone who has a step, has passed one or is on a b
   play(() => {
     c = circle()
     c.start()
-    pass(c, c.ann, :offer)
-    expect pass(c, c.cy, :pick) fails e and e.message.starts_with("Nobody else is free")
+    c.pass(c.ann, :offer)
+    expect c.pass(c.cy, :pick) fails e and e.message.starts_with("Nobody else is free")
     _ = joined("ed")
-    pass(c, c.cy, :pick)
+    c.pass(c.cy, :pick)
     expect c.cast() == ["di", "bo", "ed"]
   })
 }
@@ -48,9 +42,9 @@ test "nobody passes another member's step, or one that's been taken" {
   play(() => {
     c = circle()
     c.start()
-    expect pass(c, c.di, :offer) fails e and e.message == "That isn't your step."
+    expect c.pass(c.di, :offer) fails e and e.message == "That isn't your step."
     c.ann.send(Server.steps.offer(1, five_cards(), ""))
-    expect pass(c, c.ann, :offer) fails e and e.message == "That step has already been taken."
+    expect c.pass(c.ann, :offer) fails e and e.message == "That step has already been taken."
   })
 }
 
@@ -61,17 +55,17 @@ test "a host passes for someone only after three days, and then has to wait agai
     wait(48h)
     c.ann.send(Server.steps.offer(1, five_cards(), ""))
     wait(71h + 59m)
-    expect pass(c, c.host, :cut) fails e and e.message.contains("three days")
+    expect c.pass(c.host, :cut) fails e and e.message.contains("three days")
     expect not c.board().turns.any(turn => turn.may_pass)
 
     wait(1m)
-    expect pass(c, c.host, :pick) fails e and e.message.contains("three days")
-    expect pass(c, c.di, :cut) fails e and e.kind is :forbidden
+    expect c.pass(c.host, :pick) fails e and e.message.contains("three days")
+    expect c.pass(c.di, :cut) fails e and e.kind is :forbidden
     office = c.host.open_tab("/")
     office.click("Pass for bo")
     office.click("Pass it on")
     expect office.texts(css(".passed")) == ["Host passed for bo"] and c.cast()[1] == "di"
-    expect pass(c, c.host, :cut) fails e and e.message.contains("three days")
+    expect c.pass(c.host, :cut) fails e and e.message.contains("three days")
   })
 }
 
@@ -80,9 +74,9 @@ test "a host passes at once for someone who has been removed, but not for one on
     c = circle()
     c.start()
     c.host.send(Server.people.set_break(id_of(c.host, "ann"), true))
-    expect pass(c, c.host, :offer) fails e and e.kind is :forbidden
+    expect c.pass(c.host, :offer) fails e and e.kind is :forbidden
     c.host.send(Server.people.remove(id_of(c.host, "cy")))
-    pass(c, c.host, :pick)
+    c.pass(c.host, :pick)
     expect c.cast() == ["ann", "bo", "di"]
     c.ann.send(Server.steps.offer(1, five_cards(), ""))
   })
@@ -134,7 +128,7 @@ test "a round that's called off takes no more steps, and leaves its month free" 
     expect office.is_visible("Called off: March 2027")
     expect c.bo.send(Server.steps.cut(1, [0, 1, 2], "")) fails e
       and e.message == "This round has been called off."
-    expect pass(c, c.bo, :cut) fails e and e.message == "This round is over."
+    expect c.pass(c.bo, :cut) fails e and e.message == "This round is over."
 
     // Ann's offer counts, and the others are where they were.
     office.click("Start March's round")

@@ -8,34 +8,21 @@ import ./hosting
 import ./main { play }
 import ./people
 import ./scene {
-  Circle, circle, confirm, five_cards, flag, id_of, mailed, month, newcomer, newest_mail, race,
+  Circle, after_the_offer, circle, confirm, five_cards, flag, id_of, mailed, month, newcomer,
+  newest_mail, note_label, race,
 }
 import ./steps
-import ./themes
 
 with scenarios
-
-// Ann offers just after 09:00 on 1 March.
-fn offered_with(reading: ReadingTime) -> Circle {
-  c = circle()
-  c.di.send(Server.themes.add("spiders"))
-  c.host.send(Server.hosting.start(month(3), reading: reading))
-  c.ann.send(Server.steps.offer(1, five_cards(), ""))
-  c
-}
 
 fn cut(c: Circle) { c.bo.send(Server.steps.cut(1, [0, 1, 2], "")) }
 
 fn pick(member: TestClient) { member.send(Server.steps.pick(1, 1, "")) }
 
-fn pass_the_pick(c: Circle, caller: TestClient) {
-  caller.send(Server.steps.pass(1, :pick, id_of(c.host, "cy")))
-}
-
 test "the pick is refused until the reading time is over, though the cut and flags aren't" {
   play(() => {
     (reading, length) = each((ReadingTime.one_day, 24h), (ReadingTime.two_days, 48h))
-    c = offered_with(reading)
+    c = after_the_offer(reading: reading)
     expect c.board().reading_ends == c.board().turns[0].taken.map(at => at + length)
     wait(1h)
     cut(c)
@@ -75,29 +62,29 @@ test "a round has no reading time if the host chose none, or didn't choose" {
 
 test "the picker's three days begin when she can pick" {
   play(() => {
-    c = offered_with(:one_day)
+    c = after_the_offer(reading: :one_day)
 
     // From 5 March at 09:00, or from 6 March at 12:00.
     (cut_after, overdue_after) = each((1h, 96h), (51h, 123h))
     move_clock(cut_after)
     cut(c)
     move_clock(overdue_after - cut_after - 1m)
-    expect pass_the_pick(c, c.host) fails e and e.message.contains("three days")
+    expect c.pass(c.host, :pick) fails e and e.message.contains("three days")
     move_clock(1m)
-    pass_the_pick(c, c.host)
+    c.pass(c.host, :pick)
     pick(c.di)
   })
 }
 
 test "the pick can be passed during the reading time, and its new holder waits too" {
   play(() => {
-    c = offered_with(:one_day)
+    c = after_the_offer(reading: :one_day)
     cut(c)
     if each(false, true) {
       c.host.send(Server.people.remove(id_of(c.host, "cy")))
-      pass_the_pick(c, c.host)
+      c.pass(c.host, :pick)
     } else {
-      pass_the_pick(c, c.cy)
+      c.pass(c.cy, :pick)
     }
 
     expect pick(c.di) fails e and e.message.contains("reading time")
@@ -140,7 +127,7 @@ test "as it begins, all but the offerer and the cutter are told how long they ha
 
 test "the picker is mailed once, when the reading time ends, even after a restart" {
   play(() => {
-    c = offered_with(:one_day)
+    c = after_the_offer(reading: :one_day)
     wait(1h)
     since = checkpoint()
     cut(c)
@@ -156,7 +143,7 @@ test "the picker is mailed once, when the reading time ends, even after a restar
 
 test "a reading time that ends while the server is down is noticed when it's back" {
   play(() => {
-    c = offered_with(:one_day)
+    c = after_the_offer(reading: :one_day)
     cut(c)
     wait(1m)
     since = checkpoint()
@@ -169,7 +156,7 @@ test "a reading time that ends while the server is down is noticed when it's bac
 
 test "if the cut comes after the reading time, the picker is mailed then, and can pick at once" {
   play(() => {
-    c = offered_with(:one_day)
+    c = after_the_offer(reading: :one_day)
     wait(1m)
     since = checkpoint()
     wait(51h)
@@ -182,7 +169,7 @@ test "if the cut comes after the reading time, the picker is mailed then, and ca
 
 test "a cut that comes just as the reading time ends gets the picker one mail" {
   play(() => {
-    c = offered_with(:one_day)
+    c = after_the_offer(reading: :one_day)
     wait(1m)
     since = checkpoint()
     move_clock(24h - 1m + each(-1s, -50ms, 0ms, 50ms))
@@ -197,13 +184,13 @@ test "a cut that comes just as the reading time ends gets the picker one mail" {
 
 test "the turn's mail goes to whoever holds the pick as the reading time ends, if they can pick" {
   play(() => {
-    c = offered_with(:one_day)
+    c = after_the_offer(reading: :one_day)
     cut(c)
     wait(1m)
     since = checkpoint()
     expected: List<Text> = match each("passed", "called off", "stuck") {
       "passed" => {
-        pass_the_pick(c, c.cy)
+        c.pass(c.cy, :pick)
         expect mailed(since).is_empty()
         ["di"]
       }
@@ -258,7 +245,7 @@ test "the page suggests 24 hours, and a host can choose otherwise" with test_tab
 
 test "everyone sees when it ends, and the picker's open screen then lets her pick" with test_tabs {
   play(() => {
-    c = offered_with(:one_day)
+    c = after_the_offer(reading: :one_day)
     cut(c)
     wait(24h - 1m)
     (cy, di) = (c.cy.open_tab("/"), c.di.open_tab("/"))
@@ -269,7 +256,7 @@ test "everyone sees when it ends, and the picker's open screen then lets her pic
     expect di.is_visible("cy can pick once the reading time is over.")
     expect cy.is_visible("You will pick one") and cy.is_visible("Pass this time")
     cy.click("Choose Locked out")
-    cy.type("A note to the circle, if you like", "Worth the wait.")
+    cy.type(note_label, "Worth the wait.")
     expect cy.is_disabled("Pick this one") and cy.is_visible("The reading time isn't over yet.")
 
     expect becomes_true(75s, () => cy.is_visible("Your turn to pick one"))

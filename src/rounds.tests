@@ -2,8 +2,7 @@
 import test_tabs { BrowserTab, css }
 import server/scenarios { becomes_true, wait }
 import ./main { play }
-import ./notebook
-import ./scene { circle, confirm, five_cards, tagged, write_prompt }
+import ./scene { add_to_notebook, circle, confirm, five_cards, note_label, tagged, write_prompt }
 import ./steps
 import ./themes
 
@@ -17,9 +16,7 @@ test "the offerer chooses five from their notebook, but not one that's ruled out
   play(() => {
     c = circle()
     c.di.send(Server.themes.add("zombies"))
-    for card in five_cards()[..4] + [tagged("Braaains", "Zombies"), tagged("Unused")] {
-      _ = c.ann.send(Server.notebook.add(card))
-    }
+    add_to_notebook(c.ann, five_cards()[..4] + [tagged("Braaains", "Zombies"), tagged("Unused")])
 
     c.start()
     (ann, di) = (c.ann.open_tab("/"), c.di.open_tab("/"))
@@ -33,7 +30,7 @@ test "the offerer chooses five from their notebook, but not one that's ruled out
 
     ann.click("New prompt")
     write_prompt(ann, "Fresh", ["heist"])
-    ann.type("A note to the circle, if you like", "Mostly doors.")
+    ann.type(note_label, "Mostly doors.")
     expect column(di, :offer).is_empty()
     confirm(ann, "Offer these five")
     expect becomes_true(15s, () => di.is_visible("We're waiting for bo to cut them to three."))
@@ -120,15 +117,15 @@ test "a pick from a second device doesn't replace the first, and says why" {
 test "a note can have 500 characters, and no more" {
   play(() => {
     c = circle()
-    for card in five_cards() { _ = c.ann.send(Server.notebook.add(card)) }
+    add_to_notebook(c.ann, five_cards())
     c.start()
     ann = c.ann.open_tab("/")
     for card in five_cards() { ann.click("Offer {card.text}") }
-    ann.type("A note to the circle, if you like", "é".repeat(501))
+    ann.type(note_label, "é".repeat(501))
     ann.click("Offer these five")
     expect ann.is_visible("Keep the note to 500 characters.") and c.board().offered.is_empty()
 
-    ann.type("A note to the circle, if you like", "é".repeat(500))
+    ann.type(note_label, "é".repeat(500))
     confirm(ann, "Offer these five")
     expect c.board().turns[0].note == "é".repeat(500)
   })

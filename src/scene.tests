@@ -10,9 +10,12 @@ import server/scenarios {
   Call, Checkpoint, Reply, TestClient, anonymous, as_user, becomes_true, checkpoint, last_as_reply,
   set_disk_fault, wait,
 }
+import ../share/reading_time { ReadingTime }
+import ../share/step { Step }
 import ./account
 import ./flags
 import ./hosting
+import ./notebook
 import ./people { Account }
 import ./person { Name }
 import ./prompt { Card, PromptText }
@@ -31,16 +34,16 @@ pub fn signed_in(name: Str) -> TestClient {
   as_user(name).with_login(anonymous().post_call(signing_in))
 }
 
-// Returns someone who has asked to join, and hasn't been let in.
-pub fn newcomer(name: Str, pen_name: Str? = none) -> TestClient {
-  since = checkpoint()
-  _ = post_join(name, none, pen_name)
-  as_user(name).with_login(post_join(name, mailed_code(name, since), pen_name))
+// Returns someone who has asked to join, and hasn't been let in. `name` is the first part of their
+// address, and also their pen name unless that's given.
+pub fn newcomer(name: Str, pen_name: Str? = none, domain: Str = "example.com") -> TestClient {
+  (since, email, shown) = (checkpoint(), Text("{name}@{domain}"), pen_name else name)
+  _ = post_join(shown, email, none)
+  as_user(name).with_login(post_join(shown, email, mailed_code(name, since, domain: domain)))
 }
 
-pub fn post_join(name: Str, code: Text?, pen_name: Str? = none) -> Reply {
-  anonymous()
-    .post_call(Server.account.join(pen_name else name, "{name}@example.com", "a-password", code))
+pub fn post_join(pen_name: Str, email: Str, code: Text?) -> Reply {
+  anonymous().post_call(Server.account.join(pen_name, email, "a-password", code))
 }
 
 // Returns someone who asked to join, and whom the host has let in.
@@ -86,6 +89,10 @@ pub fn five_cards() -> List<Card> {
 // The last of the five has this tag, and the others have "fluff".
 pub fn five_with(tag: Str) -> List<Card> { five_cards()[..4] + [tagged("Low tide", tag)] }
 
+pub fn add_to_notebook(member: TestClient, cards: [Card]) {
+  for card in cards { _ = member.send(Server.notebook.add(card)) }
+}
+
 // ## A circle and its rounds
 
 // The host joined first and is on a break, so the first round's steps go to Ann, Bo and Cy.
@@ -97,10 +104,13 @@ pub data Circle {
   di: TestClient,
 }
 
-pub fn circle() -> Circle {
+pub fn circle() -> Circle { circle_of(joined) }
+
+// `arrive` brings each member in, as `joined` and `invited` do.
+pub fn circle_of(arrive: fn(Str) -> TestClient fails calls.CallError) -> Circle {
   host = signed_in("host")
   host.send(Server.account.set_break(true))
-  Circle { host, ann: joined("ann"), bo: joined("bo"), cy: joined("cy"), di: joined("di") }
+  Circle { host, ann: arrive("ann"), bo: arrive("bo"), cy: arrive("cy"), di: arrive("di") }
 }
 
 // Scenes begin on 1 March 2027.
@@ -108,8 +118,8 @@ pub fn month(number: Int) -> YearMonth {
   YearMonth { year: 2027, month: 1 }.plus_months(number - 1) else never
 }
 
-pub fn Circle.start(self, month_number: Int = 3) {
-  @host.send(Server.hosting.start(month(month_number)))
+pub fn Circle.start(self, month_number: Int = 3, reading: ReadingTime = :no_wait) {
+  @host.send(Server.hosting.start(month(month_number), reading: reading))
 }
 
 pub fn Circle.board(self) -> Board { @host.send(Server.rounds.latest()) else panic("no round") }
@@ -126,6 +136,12 @@ pub fn Circle.finish(self, winner: Position = 0) {
   @named(cast[2]).send(Server.steps.pick(number, winner, ""))
 }
 
+// Has `caller` pass on a step of the latest round, whoever holds it.
+pub fn Circle.pass(self, caller: TestClient, step: Step) {
+  board = @board()
+  caller.send(Server.steps.pass(board.number, step, board.turns[Int(step)].holder))
+}
+
 fn Circle.named(self, name: Str) -> TestClient {
   match name {
     "ann" => @ann
@@ -136,12 +152,15 @@ fn Circle.named(self, name: Str) -> TestClient {
   }
 }
 
-// Di lists spiders and non-con. Ann has offered five that are tagged fluff, and Bo is to cut.
-pub fn after_the_offer() -> Circle {
+// Di lists spiders and non-con. Ann has offered just after 09:00 on 1 March, and Bo is to cut.
+pub fn after_the_offer(
+  cards: List<Card> = five_cards(),
+  reading: ReadingTime = :no_wait,
+) -> Circle {
   c = circle()
   c.di.send(Server.themes.add("spiders, non-con"))
-  c.start()
-  c.ann.send(Server.steps.offer(1, five_cards(), ""))
+  c.start(reading: reading)
+  c.ann.send(Server.steps.offer(1, cards, ""))
   c
 }
 
@@ -150,6 +169,8 @@ pub fn flag(member: TestClient, position: Position, named: Theme = "spiders", nu
 }
 
 // ## On the page
+
+pub const note_label = "A note to the circle, if you like"
 
 pub fn join_by_form(tab: BrowserTab, name: Str) {
   tab.click("Create an account")

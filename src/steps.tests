@@ -1,7 +1,7 @@
 import server/scenarios { anonymous, kill, start }
 import ./main { play }
 import ./notebook
-import ./scene { circle, five_cards, five_with, newcomer, race, tagged }
+import ./scene { add_to_notebook, circle, five_cards, five_with, newcomer, race, tagged }
 import ./themes
 
 with scenarios
@@ -96,7 +96,7 @@ test "prompts leave the notebook once they're offered, and not if the offer is r
     c = circle()
     c.start()
     cards = five_cards()
-    for card in cards + [tagged("For later")] { _ = c.ann.send(Server.notebook.add(card)) }
+    add_to_notebook(c.ann, cards + [tagged("For later")])
     expect c.ann.send(Server.steps.offer(1, cards[..4], "")) fails _
     expect c.ann.send(Server.notebook.list()).size == 6
     c.ann.send(Server.steps.offer(1, cards, ""))

@@ -1,10 +1,8 @@
 // What has to be readable at any width from 320 pixels. These run in Chromium.
 import test_tabs { BrowserTab, css, in_row }
-import server/scenarios { anonymous, checkpoint, wait }
-import ./account
+import server/scenarios { wait }
 import ./main { play }
-import ./notebook
-import ./scene { circle, five_cards, flag, mailed_code, signed_in, tagged }
+import ./scene { add_to_notebook, circle, five_cards, flag, newcomer, signed_in, tagged }
 import ./steps
 import ./theme { Theme }
 import ./themes
@@ -23,14 +21,6 @@ fn fit_across(tab: BrowserTab, parts: Str, width: Int) -> Bool {
   tab.bounding_boxes(css(parts)).all(box => box.x >= 0.0 and box.x + box.width <= F64(width))
 }
 
-fn ask_to_join(name: Str, email: Str) {
-  since = checkpoint()
-  _ = anonymous().post_call(Server.account.join(name, email, "a-password", none))
-  (mailbox, domain) = email.cut('@')
-  code = mailed_code(mailbox, since, domain: domain else never)
-  _ = anonymous().post_call(Server.account.join(name, email, "a-password", code))
-}
-
 test "on a phone, a host reads each newcomer's name and address in full, and answers them" {
   play(() => {
     asking: List<(Text, Text)> = [
@@ -38,7 +28,11 @@ test "on a phone, a host reads each newcomer's name and address in full, and ans
       ("Wren", "wren.harper@example.org"),
       ("w".repeat(40), "{"w".repeat(48)}@example.com"),
     ]
-    for (name, email) in asking { ask_to_join(name, email) }
+    for (name, email) in asking {
+      (mailbox, domain) = email.cut('@')
+      _ = newcomer(mailbox, pen_name: name, domain: domain else never)
+    }
+
     office = signed_in("host").open_tab("/people")
     office.resize(each(320, 390), 800)
     expect office.texts(css(".list small")).sorted() == asking.map(it => it.1)
@@ -79,7 +73,7 @@ test "long themes can be read at each step of a round, and cover nothing" {
       tagged("Left behind", "alternate universe - canon divergence"),
     ] + five_cards()[3..]
     c.di.send(Server.themes.add(avoided))
-    for card in cards { _ = c.ann.send(Server.notebook.add(card)) }
+    add_to_notebook(c.ann, cards)
     c.start()
     expect_themes_readable(c.di.open_tab("/themes"), widths)
     expect_themes_readable(c.ann.open_tab("/notebook"), widths)
@@ -128,12 +122,14 @@ test "any newcomer's name and address can be read, at any width" (
 ) {
   set_time_limit(5m)
   play(() => {
-    (name, email) = (letters.text(name_length), "{"w".repeat(mailbox_length)}@{"w".repeat(60)}.org")
-    ask_to_join(name, email)
+    (name, mailbox) = (letters.text(name_length), "w".repeat(mailbox_length))
+    domain: Text = "{"w".repeat(60)}.org"
+    _ = newcomer(mailbox, pen_name: name, domain: domain)
     office = signed_in("host").open_tab("/people")
     for pixels in [320, width] {
       office.resize(pixels, 800)
-      expect office.has_text(css(".list li > div"), name.trim()) and office.is_visible(email)
+      expect office.has_text(css(".list li > div"), name.trim())
+        and office.is_visible("{mailbox}@{domain}")
       expect_readable(office, ".list li > div, .list li button")
       expect not office.overflows_horizontally(css(".list, .list *"))
     }
@@ -177,7 +173,7 @@ fn expect_readable_everywhere(letters: Letters, width: Int) {
     c = circle()
     cards = five_cards().map(card => tagged(card.text, "{allowed}, war"))
     c.di.send(Server.themes.add(avoided))
-    for card in cards + [tagged("Low tide", avoided)] { _ = c.ann.send(Server.notebook.add(card)) }
+    add_to_notebook(c.ann, cards + [tagged("Low tide", avoided)])
     c.start()
 
     tab = c.di.open_tab("/themes")
