@@ -1,5 +1,5 @@
 # Starts the built server for a script, and calls it as the page does.
-import contextlib, http.cookiejar, json, os, shutil, subprocess, tempfile, time, urllib.error, urllib.request, uuid
+import contextlib, http.cookiejar, json, os, pathlib, re, shutil, subprocess, tempfile, time, urllib.error, urllib.request, uuid
 
 url = os.environ["URL"]
 password = "a-long-password"
@@ -24,6 +24,23 @@ class Client:
     def send(self, export, /, **arguments):
         return json.loads(self.expect(200, "", export, **arguments))
 
+    # Calls `expect`, and prints how long that took.
+    def timed(self, status, words, export, /, **arguments):
+        began = time.monotonic()
+        text = self.expect(status, words, export, **arguments)
+        seconds = time.monotonic() - began
+        print(f"{export}: {status} in {seconds:.3f} s")
+        return text, seconds
+
+    # A call should take milliseconds, so this leaves room for a slow machine.
+    def expect_quickly(self, status, words, export, /, **arguments):
+        text, seconds = self.timed(status, words, export, **arguments)
+        assert seconds < 3, f"{export} took {seconds:.1f} s"
+        return text
+
+    def send_quickly(self, export, /, **arguments):
+        return json.loads(self.expect_quickly(200, "", export, **arguments))
+
 
 def signed_in(name):
     client = Client()
@@ -38,6 +55,15 @@ def wait_for(what, find):
                 return found
         time.sleep(0.02)
     raise SystemExit(f"Gave up waiting for {what}.")
+
+
+# Waits until the log has this many invitations, and returns their codes in order.
+def invitation_codes(log, count):
+    def all_codes():
+        codes = re.findall(r"/reset#([\w.-]+)", pathlib.Path(log).read_text())
+        return codes if len(codes) == count else None
+
+    return wait_for(f"{count} invitations", all_codes)
 
 
 # Gives the path of the server's log, which has its mail too. The host is `signed_in("host")`.

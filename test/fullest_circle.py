@@ -2,8 +2,7 @@
 # Fills twelve members' lists and a notebook to their limits, with the themes that take longest to
 # compare, and checks that every query is still quick, and that the offerer can still offer. It then
 # adds a year of rounds in which all five prompts were flagged, and checks again.
-import pathlib, re, time
-from built_server import Client, password, running, signed_in, wait_for
+from built_server import Client, invitation_codes, password, running, signed_in
 
 
 # Matching spells this one character out as eighteen.
@@ -13,19 +12,9 @@ def theme(number):
 
 def invited(name, earlier_invitations):
     host.send("people/invite", name=name, email=f"{name}@example.com")
-    codes = lambda: re.findall(r"/reset#([\w.-]+)", pathlib.Path(log).read_text())[earlier_invitations:]
-    Client().send("reset/set_password", code=wait_for("an invitation", codes)[0], password=password)
+    code = invitation_codes(log, earlier_invitations + 1)[-1]
+    Client().send("reset/set_password", code=code, password=password)
     return signed_in(name)
-
-
-# A query should take milliseconds, so this leaves room for a slow machine.
-def quickly(query, client=None, /, **arguments):
-    began = time.monotonic()
-    reply = (client or host).send(query, **arguments)
-    seconds = time.monotonic() - began
-    print(f"{query}: {seconds:.3f} s")
-    assert seconds < 3, f"{query} took {seconds:.1f} s"
-    return reply
 
 
 def try_every_query():
@@ -33,9 +22,9 @@ def try_every_query():
         account/me archive/list archive/this_month notebook/list people/list rounds/latest rounds/next
         themes/known themes/mine turns/by_hosts turns/coming turns/mine turns/past
     """.split():
-        quickly(query)
+        host.send_quickly(query)
     for query in ["rounds/one", "stories/list"]:
-        quickly(query, number=1)
+        host.send_quickly(query, number=1)
 
 
 with running() as log:
@@ -55,7 +44,7 @@ with running() as log:
     host.expect(400, "won't write", "steps/offer", number=1, cards=cards[95:], note="")
     untagged = [{**card, "themes": card["themes"][:5]} for card in cards[:5]]
     host.expect(400, "left off", "steps/offer", number=1, cards=untagged, note="")
-    quickly("steps/offer", number=1, cards=cards[:5], note="", from_notebook=True)
+    host.send_quickly("steps/offer", number=1, cards=cards[:5], note="", from_notebook=True)
     try_every_query()
     host.send("hosting/call_off", number=1, due="cut")
     try_every_query()
@@ -68,12 +57,12 @@ with running() as log:
         host.send("hosting/start", month=host.send("rounds/next")["months"][0], reading="two_days")
         offerer = by_name[host.send("rounds/latest")["turns"][0]["name"]]
         five = [long_card(number * 5 + i) for i in range(5)]
-        quickly("steps/offer", offerer, number=number, cards=five, note="")
+        offerer.send_quickly("steps/offer", number=number, cards=five, note="")
         for position in range(5):
-            quickly("flags/add", members[position], number=number, position=position, named=theme(599))
+            members[position].send_quickly("flags/add", number=number, position=position, named=theme(599))
         host.send("hosting/call_off", number=number, due="cut")
 
     host.send("notebook/add", card=long_card(10))
-    quickly("hosting/start", month=host.send("rounds/next")["months"][0])
+    host.send_quickly("hosting/start", month=host.send("rounds/next")["months"][0])
     try_every_query()
     assert host.send("notebook/list")[0]["clashes"] == [theme(599)]
