@@ -1,3 +1,4 @@
+// What the server does with a flag in its own round, by direct calls.
 import test_tabs
 import server/scenarios { TestClient, anonymous, checkpoint, kill, move_clock, start, wait }
 import ../share/step { Step }

@@ -1,7 +1,7 @@
+// Offering, cutting and picking, by direct calls. rounds.tests takes the same steps on the page.
 import server/scenarios { anonymous, kill, start }
 import ./main { play }
-import ./notebook
-import ./scene { add_to_notebook, circle, five_cards, five_with, newcomer, race, tagged }
+import ./scene { circle, five_cards, five_with, newcomer, race, tagged }
 import ./themes
 
 with scenarios
@@ -88,19 +88,6 @@ test "a tag that's sent with commas is offered as several, and each can rule it 
       and e.message == "“Low tide” has a theme that someone won't write: non-con."
     c.ann.send(Server.steps.offer(1, five_with("angst, fluff"), ""))
     expect c.board().offered[4].themes == ["angst", "fluff"]
-  })
-}
-
-test "prompts leave the notebook once they're offered, and not if the offer is refused" {
-  play(() => {
-    c = circle()
-    c.start()
-    cards = five_cards()
-    add_to_notebook(c.ann, cards + [tagged("For later")])
-    expect c.ann.send(Server.steps.offer(1, cards[..4], "")) fails _
-    expect c.ann.send(Server.notebook.list()).size == 6
-    c.ann.send(Server.steps.offer(1, cards, ""))
-    expect c.ann.send(Server.notebook.list()).map(it => it.idea.card) == [tagged("For later")]
   })
 }
 

@@ -1,4 +1,4 @@
-// An offer, and the notebook that it comes from.
+// How an offer is checked against the offerer's notebook, and what it takes out of that.
 import calls { Edit, Seen }
 import test_tabs { BrowserTab, css }
 import server/scenarios { TestClient, checkpoint, wait }
@@ -138,6 +138,19 @@ test "rewording or deleting one of the five stops the offer, and editing a sixth
     } else {
       expect c.board().offered.is_empty() and refusal(tab).contains("“Snowed in”")
     }
+  })
+}
+
+test "prompts leave the notebook once they're offered, and not if the offer is refused" {
+  play(() => {
+    c = circle()
+    c.start()
+    cards = five_cards()
+    add_to_notebook(c.ann, cards + [tagged("For later")])
+    expect c.ann.send(Server.steps.offer(1, cards[..4], "")) fails _
+    expect c.ann.send(Server.notebook.list()).size == 6
+    c.ann.send(Server.steps.offer(1, cards, ""))
+    expect c.ann.send(Server.notebook.list()).map(it => it.idea.card) == [tagged("For later")]
   })
 }
 
