@@ -10,6 +10,10 @@ import ./theme { Theme, ThemeSet }
 
 const max_ideas = 100
 
+// A prompt in a notebook, as it's saved.
+data Entry { id: Text, prompt: Prompt }
+
+// The same, as the page sees it.
 pub data Idea { key id: Text, card: Card }
 
 // `clashes` has the themes that rule it out of the round that's open, if one is.
@@ -17,19 +21,19 @@ pub data ListedIdea { idea: Idea, clashes: List<Theme> }
 
 // The newest comes first.
 export query list(user: User, db: State) -> List<ListedIdea> {
-  newest_first = ideas_of(db, access.member(db, user)).reversed()
+  newest_first = entries_of(db, access.member(db, user)).reversed()
   ruled_out = ThemeSet.of(history.open_round(db)?.ruled_out else [])
   flagged = history.flagged(db)
-  newest_first.map(idea => ListedIdea {
-    idea,
-    clashes: idea.card.tidied().clashes(ruled_out, flagged),
+  newest_first.map(entry => ListedIdea {
+    idea: Idea { id: entry.id, card: entry.prompt.card() },
+    clashes: entry.prompt.clashes(ruled_out, flagged),
   })
 }
 
 export mutation add(user: User, edit db: State, edit tx: Tx, card: Card) -> Text {
-  (ideas, prompt) = (ideas_of(db, access.member(db, user)), card.tidied())
-  check_is_new(ideas, prompt)
-  if ideas.size >= max_ideas {
+  (entries, prompt) = (entries_of(db, access.member(db, user)), card.tidied())
+  check_is_new(entries, prompt)
+  if entries.size >= max_ideas {
     fail calls.invalid("A notebook can have {max_ideas} prompts. Delete one to make room.")
   }
 
@@ -43,7 +47,7 @@ export mutation update(user: User, edit db: State, id: Text, change: Edit<Card>)
   saved = access.own_idea(db, member, id)
     else fail calls.not_found("That prompt is no longer in your notebook.")
   prompt = change.over(saved.card()).tidied()
-  check_is_new(ideas_of(db, member).filter(idea => idea.id != id), prompt)
+  check_is_new(entries_of(db, member).filter(entry => entry.id != id), prompt)
   db.ideas.put((user.id, id), Private(user.id, prompt))
   prompt.card()
 }
@@ -55,9 +59,50 @@ export mutation delete(user: User, edit db: State, seen: Seen<Idea>) {
   db.ideas.remove((user.id, id))
 }
 
-// Refuses an offer unless each of these is in the notebook, exactly as it was shown.
-pub fn check_unchanged(db: State, member: Member, shown: [Card]) {
-  saved = ideas_of(db, member).map(idea => idea.card)
+// The oldest comes first.
+fn entries_of(db: State, member: Member) -> List<Entry> {
+  claim every kept: Prompt {
+    (any entry in result { entry.prompt == kept }) == is_in_notebook(db, member.id, kept)
+  }
+
+  rows = db.ideas.all().under(member.id).to_list()
+  prove every row in db.ideas.entries() { rows.has(row) == (row.0.0 == member.id) }
+  prove every row in rows { db.ideas.entries().has(row) }
+  rows.filter_map((((_, id), stored)) => Entry { id, prompt: try access.own(member, stored) })
+}
+
+spec fn is_in_notebook(db: State, id: Text, kept: Prompt) -> Bool {
+  any ((owner, _), stored) in db.ideas.entries() {
+    owner == id and stored.read(private_rows.read_as(id)) == kept
+  }
+}
+
+fn check_is_new(entries: [Entry], prompt: Prompt) {
+  if entries.any(entry => entry.prompt.is_same(prompt)) {
+    fail calls.invalid("That prompt is already in your notebook.")
+  }
+}
+
+// ## Offering
+
+// Takes the offered prompts out of the notebook, if they're in it. It refuses the offer if one of
+// the cards that were `shown` is no longer there as it was, or if a prompt would lose a tag.
+pub fn take_out(edit db: State, member: Member, offered: [Prompt], shown: [Card]) {
+  claim if succeeds { keeps_tags(old db, member.id, offered) }
+  claim if shown.is_empty() and keeps_tags(old db, member.id, offered) { succeeds }
+
+  entries = entries_of(db, member)
+  check_unchanged(entries, shown)
+  check_tags(entries, offered)
+  for entry in entries {
+    if offered.any(prompt => prompt.is_same(entry.prompt)) {
+      db.ideas.remove((member.id, entry.id))
+    }
+  }
+}
+
+fn check_unchanged(entries: [Entry], shown: [Card]) {
+  saved = entries.map(entry => entry.prompt.card())
   changed = shown.filter(card => not saved.has(card)).map(card => "“{card.text}”")
   if changed.is_empty() { return }
   fail calls.invalid(
@@ -65,21 +110,10 @@ pub fn check_unchanged(db: State, member: Member, shown: [Card]) {
   )
 }
 
-// Refuses an offer that leaves a tag off a prompt in the notebook.
-pub fn check_tags(db: State, member: Member, offered: [Prompt]) {
-  claim succeeds == keeps_tags(db, member.id, offered)
+fn check_tags(entries: [Entry], offered: [Prompt]) {
+  claim succeeds == every entry in entries { keeps_tags_of(entry.prompt, offered) }
 
-  rows = db.ideas.all().under(member.id).values()
-  prove every ((owner, _), stored) in db.ideas.entries() { owner != member.id or rows.has(stored) }
-  for at, stored in rows {
-    invariant every earlier in rows[..at] {
-      if earlier.read(private_rows.read_as(member.id)) is some(kept) {
-        keeps_tags_of(kept, offered)
-      }
-    }
-
-    check_tags_of(access.own(member, stored) else continue, offered)
-  }
+  for entry in entries { check_tags_of(entry.prompt, offered) }
 }
 
 fn check_tags_of(kept: Prompt, offered: [Prompt]) {
@@ -91,14 +125,6 @@ fn check_tags_of(kept: Prompt, offered: [Prompt]) {
     if kept.themes.first_where(tag => not sent.has(tag)) is some(tag) {
       fail calls.invalid("“{prompt.text}” has a tag in your notebook that was left off: {tag}.")
     }
-  }
-}
-
-// Removes those of the prompts that are in the notebook, once they've been offered.
-pub fn take_out(edit db: State, member: Member, offered: [Prompt]) {
-  for idea in ideas_of(db, member) {
-    kept = idea.card.tidied()
-    if offered.any(prompt => prompt.is_same(kept)) { db.ideas.remove((member.id, idea.id)) }
   }
 }
 
@@ -114,17 +140,5 @@ pub spec fn keeps_tags(db: State, id: Text, prompts: [Prompt]) -> Bool {
 spec fn keeps_tags_of(kept: Prompt, prompts: [Prompt]) -> Bool {
   every prompt in prompts {
     if prompt.is_same(kept) { theme.has_all(prompt.themes, kept.themes) }
-  }
-}
-
-fn ideas_of(db: State, member: Member) -> List<Idea> {
-  db.ideas.all().under(member.id).keys().filter_map(((_, id)) => {
-    Idea { id, card: (try access.own_idea(db, member, id)).card() }
-  })
-}
-
-fn check_is_new(ideas: [Idea], prompt: Prompt) {
-  if ideas.any(idea => idea.card.tidied().is_same(prompt)) {
-    fail calls.invalid("That prompt is already in your notebook.")
   }
 }

@@ -48,7 +48,10 @@ pub fn Prompt.clashes(self, ruled_out: ThemeSet, flagged: [Flagged]) -> List<The
 
   own_wording = wording(@text)
   flags = flagged.filter(it => it.wording == own_wording and ruled_out.has(it.theme))
-  theme.extended(@themes.filter(tag => ruled_out.has(tag)), flags.map(it => it.theme))
+
+  // An earlier release may have saved two spellings of one tag, such as "trauma" and "trauma™".
+  tags = theme.merged(@themes.filter(tag => ruled_out.has(tag)))
+  theme.extended(tags, flags.map(it => it.theme))
 }
 
 // Two prompts are the same if their words are, whatever their tags.

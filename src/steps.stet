@@ -41,9 +41,7 @@ export mutation offer(
   round = access.own_turn(db, member, number, :offer)
     .with_offer(prompts, note, tx.now, flagged: history.flagged(db))
   prove terms.respects_flags(db, round.ruled_out, prompts)
-  if from_notebook { notebook.check_unchanged(db, member, cards) }
-  notebook.check_tags(db, member, prompts)
-  notebook.take_out(edit db, member, prompts)
+  notebook.take_out(edit db, member, prompts, if from_notebook { cards } else { [] })
   if round.is_reading(tx.now) { notices.add_reading(db, edit tx, number, round) }
   notices.add_turn(edit db, edit tx, number, round)
   db.rounds.put(number, round)
