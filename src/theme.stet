@@ -4,21 +4,24 @@ part proofs/theme
 import calls
 import text_search
 import unicode
-import ../share/commas
+import ../share/separators
 
-// A theme has no comma, since two themes that were saved as one would match neither.
+// A theme has no comma, since two themes that were saved as one would match neither. Nor does a
+// saved one have a line break, since `parse` splits at those. But this type allows one: it was
+// saved before they separated themes, and a saved type can't be narrowed. So where a direct call
+// names one theme, to flag or remove it, a line break is just a gap in its spelling.
 pub type Theme = Text
-  where not it.is_blank() and it.char_count() <= 40 and commas.split(it).size == 1,
+  where not it.is_blank() and it.char_count() <= 40 and separators.split_at_commas(it).size == 1,
     "Enter a theme of up to 40 characters."
 
 // Returns the themes on a line that someone entered, tidied and in the order that they were typed.
 pub fn parse(line: Str) -> List<Theme> {
   claim if succeeds { has_words_of(result, line) }
   claim if succeeds {
-    every part in split(line) { part.is_blank() or result.has(tidy(part)) }
+    every part in separators.split(line) { part.is_blank() or result.has(tidy(part)) }
   }
 
-  all_parts = split(line)
+  all_parts = separators.split(line)
   parts = all_parts.filter(part => not part.is_blank())
   if parts.is_empty() { fail calls.invalid("Enter at least one theme.") }
   themes = parts.map(
@@ -38,30 +41,6 @@ pub fn parse(line: Str) -> List<Theme> {
   themes
 }
 
-// Splits at commas and line breaks, and keeps empty parts.
-fn split(line: Str) -> List<Str> {
-  claim if line.bytes.is_ascii() {
-    every part in parts_of(line) {
-      any found in result { found.bytes == part }
-    }
-  }
-
-  split_at_commas(line)
-    .flat_map(part => part.split('\n').list())
-    .flat_map(part => part.split('\r').list())
-}
-
-fn split_at_commas(line: Str) -> List<Str> {
-  claim if line.bytes.is_ascii() {
-    every part in line.bytes.parts(',') {
-      any found in result { found.bytes == part }
-    }
-  }
-
-  // Both ways split ASCII alike, and the proof can only follow the first.
-  if line.bytes.is_ascii() { line.split(',').list() } else { commas.split(line) }
-}
-
 // Whether every theme on the line is among the themes, in some spelling.
 pub spec fn keeps_line(themes: [Theme], line: Str) -> Bool {
   has_words_of(themes, line) and if parse(line) returns parsed { has_all(themes, parsed) }
@@ -69,14 +48,9 @@ pub spec fn keeps_line(themes: [Theme], line: Str) -> Bool {
 
 // Whether each word of a line of ASCII is among the themes, in some spelling.
 spec fn has_words_of(themes: [Theme], line: [u8]) -> Bool {
-  not line.is_ascii() or every word in parts_of(line) {
+  not line.is_ascii() or every word in separators.parts_of(line) {
     if is_plain_word(word) { has_key(themes, letters_of(word)) }
   }
-}
-
-// What's between the commas and line breaks.
-spec fn parts_of(line: [u8]) -> [[u8]] {
-  line.parts(',').flat_map(part => part.parts('\n')).flat_map(part => part.parts('\r'))
 }
 
 // Whether each of `wanted` is among the themes, in some spelling.

@@ -65,8 +65,9 @@ test "a trademark sign is punctuation, so it only counts in a theme that has not
 test "ASCII is split and folded as all other text is" (codes: List<u8>) {
   drawn = codes.map(code => "{Char(code % 128)}").join("")
   every_character = List.filled_by(128, code => "{Char(u8(code))}").join("")
-  for line in [copy drawn, copy every_character, ",{drawn},,"] {
-    expect fold(line) == line.lower_ascii() and split_at_commas(line) == commas.split(line)
+  for typed in [copy drawn, copy every_character, ",{drawn},,"] {
+    expect fold(typed) == typed.lower_ascii()
+    expect separators.split(typed) + ["é"] == separators.split("{typed},é")
   }
 }
 

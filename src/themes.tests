@@ -185,6 +185,27 @@ test "a pasted list has a theme for each line, once it's added" with scenarios, 
   })
 }
 
+test "lines that are pasted in the middle of a field leave the caret after them"
+    with scenarios, test_tabs {
+  play(() => {
+    tab = joined("ann").open_tab("/themes")
+    tab.type("Theme", "gore, ar")
+    for _ in 0..2 { tab.press("arrowleft") }
+    tab.paste("Theme", "needles\nsp")
+    tab.press("e")
+    expect tab.value("Theme") == "gore, needles, spear"
+
+    tab.visit("/notebook")
+    tab.click("New prompt")
+    tab.type("Themes", "gore, ar")
+    for _ in 0..2 { tab.press("arrowleft") }
+    tab.paste("Themes", "needles\nsp")
+    tab.press("e")
+    expect tab.texts(css(".chip > :first-child")) == ["gore", "needles"]
+    expect tab.value("Themes") == " spear"
+  })
+}
+
 test "a line break separates a prompt's themes, pasted or sent directly" with scenarios, test_tabs {
   play(() => {
     c = circle()

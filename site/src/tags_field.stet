@@ -2,7 +2,7 @@
 import editing { Draft }
 import unicode
 import widgets/combobox
-import ../../share/commas
+import ../../share/separators
 import ../../src/theme { Theme }
 import ./pasting
 import ./words { suggestions }
@@ -23,6 +23,10 @@ pub view TagsField(edit tags: Draft<List<Text>>, known: List<Theme>) {
     mode: if @typed.is_empty() { :suggest } else { :auto_highlight },
     on.pick: show(@chips + [value], ""),
   )
+  live pasted = pasting.several_lines("tags", @in_field, has_chips: true, on.paste: {
+    enter(value)
+    @list.close()
+  })
 
   fn show(take done: List<Text>, take unfinished: Text) {
     @tags.set(
@@ -33,18 +37,11 @@ pub view TagsField(edit tags: Draft<List<Text>>, known: List<Theme>) {
     @text = unfinished
   }
 
-  fn enter(line: Str) {
-    var parts = commas.split(line).map(part => Text(part))
+  fn enter(input: Str) {
+    var parts = separators.split(input).map(part => Text(part))
     unfinished = parts.pop() else never
     show(@chips + parts, unfinished)
     @list.start_over()
-  }
-
-  fn insert_lines(event: TextEvent) {
-    pasted = pasting.with_lines(event, @in_field) else return
-    enter(pasted.before + pasted.after)
-    @list.close()
-    Window.place_caret("tags", commas.split(pasted.before).last() else never)
   }
 
   fn others(tag: Str) -> List<Text> { @chips.filter(it => it != tag) }
@@ -98,8 +95,8 @@ pub view TagsField(edit tags: Draft<List<Text>>, known: List<Theme>) {
       aria-controls={@list.id}
       aria-activedescendant={@list.active_id}
       value={@in_field}
-      on.paste={insert_lines(event)}
-      on.beforeinput={insert_lines(event)}
+      on.paste={@pasted.take_over(event)}
+      on.beforeinput={@pasted.take_over(event)}
       on.input={enter(value)}
       on.keydown={press(event)}
       on.click={@list.open()}

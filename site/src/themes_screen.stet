@@ -43,12 +43,7 @@ view ThemesScreen() at "/themes" in Shell {
 
 view AddForm(offered: List<Theme>) {
   var typed = ""
-
-  fn insert_lines(event: TextEvent) {
-    pasted = pasting.with_lines(event, @typed) else return
-    @typed = pasted.before + pasted.after
-    Window.place_caret("theme", pasted.before)
-  }
+  live pasted = pasting.several_lines("theme", @typed, on.paste: @typed = value)
 
   // allow(unchecked-edit): it only adds, and its field never shows a saved theme.
   <form
@@ -70,8 +65,8 @@ view AddForm(offered: List<Theme>) {
         text={@typed}
         options={suggestions(offered, @typed)}
         on.input={@typed = value}
-        on.paste={insert_lines(event)}
-        on.beforeinput={insert_lines(event)}
+        on.paste={@pasted.take_over(event)}
+        on.beforeinput={@pasted.take_over(event)}
         on.pick={@typed = value}
       >
         view row(option) { "{option}" }
