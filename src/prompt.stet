@@ -21,11 +21,11 @@ pub fn Card.tidied(self) -> Prompt {
   claim if succeeds { result.has_tags_of(self) }
 
   text = PromptText.of(unicode.trim(@text)) else panic("trimming leaves the words")
-  sent = @themes.flat_map(line => theme.parse(line))
+  sent = @themes.flat_map(input => theme.parse(input))
   themes = Tags.of(theme.merged(sent))
     else fail calls.invalid("Tag it with one to six themes.", field: "themes")
-  prove every line in @themes { theme.keeps_line(themes, line) } by {
-    prove theme.has_all(themes, theme.parse(line))
+  prove every input in @themes { theme.keeps_input(themes, input) } by {
+    prove theme.has_all(themes, theme.parse(input))
   }
 
   Prompt { text, themes }
@@ -33,7 +33,7 @@ pub fn Card.tidied(self) -> Prompt {
 
 // Whether the prompt has every tag that the card was sent with.
 pub spec fn Prompt.has_tags_of(self, card: Card) -> Bool {
-  every line in card.themes { theme.keeps_line(@themes, line) }
+  every input in card.themes { theme.keeps_input(@themes, input) }
 }
 
 // Any prompt with this `wording` counts as also tagged with the theme, since one was flagged as it.

@@ -1,5 +1,5 @@
 // A theme is a few words that tag a prompt, or that a member won't write. This file reads themes
-// from what someone typed, and its parts compare them.
+// from what someone entered, and its parts compare them.
 part theme/matching, theme/lists, theme/specs, theme/lemmas
 
 import calls
@@ -15,14 +15,14 @@ pub type Theme = Text
   where not it.is_blank() and it.char_count() <= 40 and separators.split_at_commas(it).size == 1,
     "Enter a theme of up to 40 characters."
 
-// Returns the themes on a line that someone entered, tidied and in the order that they were typed.
-pub fn parse(line: Str) -> List<Theme> {
-  claim if succeeds { has_words_of(result, line) }
+// Returns the themes in what someone entered, tidied and in the order that they came.
+pub fn parse(input: Str) -> List<Theme> {
+  claim if succeeds { has_words_of(result, input) }
   claim if succeeds {
-    every part in separators.split(line) { part.is_blank() or result.has(tidy(part)) }
+    every part in separators.split(input) { part.is_blank() or result.has(tidy(part)) }
   }
 
-  all_parts = separators.split(line)
+  all_parts = separators.split(input)
   parts = all_parts.filter(part => not part.is_blank())
   if parts.is_empty() { fail calls.invalid("Enter at least one theme.") }
   themes = parts.map(

@@ -30,17 +30,17 @@ export query known(user: User, db: State) -> List<Theme> {
 export mutation add(user: User, edit db: State, typed: Text) {
   spec before = (old db).themes_of(user.id)
 
-  // The list keeps what it had, and gains every theme on the line and nothing else.
+  // The list keeps what it had, and gains every theme that was typed, and nothing else.
   claim if succeeds {
     every listed in before { db.themes_of(user.id).has(listed) }
   }
 
-  claim if succeeds { theme.keeps_line(db.themes_of(user.id), typed) }
+  claim if succeeds { theme.keeps_input(db.themes_of(user.id), typed) }
   claim if succeeds {
     every kept in db.themes_of(user.id) { before.has(kept) or theme.parse(typed).has(kept) }
   }
 
-  // A member's line is accepted if there's room for it.
+  // A member's input is accepted if there's room for it.
   claim if (old db).is_in_circle(user.id) and theme.parse(typed) returns parsed {
     succeeds or before.size + parsed.size > 50
   }

@@ -236,7 +236,7 @@ test "a line break alone is no theme, and a semicolon or a tab doesn't separate"
   })
 }
 
-// There are few of these, so that a line often has a repeat, or another spelling of a theme.
+// There are few of these, so that an input often has a repeat, or another spelling of a theme.
 table Part    | typed: Str {
   spiders     | "spiders"
   shouted     | " SPIDERS "
@@ -260,29 +260,31 @@ table Separator   | typed: Str {
   windows         | "\r\n"
 }
 
-data Line { first: Part, rest: List<(Separator, Part)> } where rest.size <= 5
+data Input { first: Part, rest: List<(Separator, Part)> } where rest.size <= 5
 
-fn Line.typed(self) -> Text {
+fn Input.typed(self) -> Text {
   @first.typed + @rest.map(((separator, part)) => "{separator.typed}{part.typed}").join("")
 }
 
 // A line break can be pasted, but not typed.
-fn Line.with_commas(self) -> Text { @typed().replace("\n", ",").replace("\r", ",") }
+fn Input.with_commas(self) -> Text { @typed().replace("\n", ",").replace("\r", ",") }
 
 // The parts that aren't blank.
-fn Line.themes(self) -> List<Text> {
+fn Input.themes(self) -> List<Text> {
   ([@first] + @rest.map(it => it.1)).map(part => Text(part.typed)).filter(it => not it.is_blank())
 }
 
-test "a line leaves a list as adding its themes one at a time would" (earlier: Line, later: Line)
-    with scenarios {
+test "an input leaves a list as adding its themes one at a time would" (
+  earlier: Input,
+  later: Input,
+) with scenarios {
   set_time_limit(5m)
   play(() => {
     (ann, bo) = (joined("ann"), joined("bo"))
-    for line in [copy earlier, copy later] {
-      is_refused = ann.send(Server.themes.add(line.typed())) fails _
-      for one in line.themes() { bo.send(Server.themes.add(one)) }
-      expect is_refused == line.themes().is_empty()
+    for input in [copy earlier, copy later] {
+      is_refused = ann.send(Server.themes.add(input.typed())) fails _
+      for one in input.themes() { bo.send(Server.themes.add(one)) }
+      expect is_refused == input.themes().is_empty()
       expect ann.send(Server.themes.mine()) == bo.send(Server.themes.mine())
     }
   })
@@ -301,36 +303,36 @@ test "a theme with a semicolon rules out a prompt that's tagged with it on the p
   })
 }
 
-test "a prompt's field makes the same themes of a line as a list does" (line: Line)
+test "a prompt's field makes the same themes of an input as a list does" (input: Input)
     with scenarios, test_tabs {
   set_time_limit(5m)
-  if line.themes().is_empty() { return }
+  if input.themes().is_empty() { return }
   play(() => {
     ann = joined("ann")
-    ann.send(Server.themes.add(line.typed()))
+    ann.send(Server.themes.add(input.typed()))
     listed = ann.send(Server.themes.mine())
 
     tab = ann.open_tab("/notebook")
     tab.click("New prompt")
-    write_prompt(tab, "Snowed in", [line.with_commas()])
+    write_prompt(tab, "Snowed in", [input.with_commas()])
     tags = tab.texts(css(".prompt .badge"))
     expect tags.size == listed.size and tags.all(tag => theme.is_among(tag, listed))
   })
 }
 
 test "pasting a list, in any two pieces, is like adding its themes one at a time" (
-  line: Line,
+  input: Input,
   cut: u8,
 ) with scenarios, test_tabs {
   set_time_limit(5m)
-  if line.themes().is_empty() { return }
-  whole = line.typed()
+  if input.themes().is_empty() { return }
+  whole = input.typed()
   first = whole.first_bytes(cut)
   pieces = [Text(first), Text(whole[first.size..])].filter(it => not it.is_empty())
   play(() => {
     (ann, bo) = (joined("ann"), joined("bo"))
-    for one in line.themes() { bo.send(Server.themes.add(one)) }
-    _ = bo.send(Server.notebook.add(Card { text: "Snowed in", themes: line.themes() }))
+    for one in input.themes() { bo.send(Server.themes.add(one)) }
+    _ = bo.send(Server.notebook.add(Card { text: "Snowed in", themes: input.themes() }))
 
     tab = ann.open_tab("/themes")
     for piece in pieces { tab.paste("Theme", piece) }

@@ -20,7 +20,7 @@ pub fn merged(themes: [Theme]) -> List<Theme> {
   without_repeats(themes.sorted())
 }
 
-// Keeps the first spelling of each theme. A line can have any number, so they aren't compared in
+// Keeps the first spelling of each theme. An input can have any number, so they aren't compared in
 // pairs.
 fn without_repeats(themes: [Theme]) -> List<Theme> {
   claim has_all(result, themes)

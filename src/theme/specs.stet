@@ -34,14 +34,14 @@ pub spec fn has_all(themes: [Theme], wanted: [Theme]) -> Bool {
   every theme in wanted { has_key(themes, key_of(theme)) }
 }
 
-// Whether every theme on the line is among the themes, in some spelling.
-pub spec fn keeps_line(themes: [Theme], line: Str) -> Bool {
-  has_words_of(themes, line) and if parse(line) returns parsed { has_all(themes, parsed) }
+// Whether every theme in the input is among the themes, in some spelling.
+pub spec fn keeps_input(themes: [Theme], input: Str) -> Bool {
+  has_words_of(themes, input) and if parse(input) returns parsed { has_all(themes, parsed) }
 }
 
-// Whether each word of a line of ASCII is among the themes, in some spelling.
-spec fn has_words_of(themes: [Theme], line: [u8]) -> Bool {
-  not line.is_ascii() or every word in separators.parts_of(line) {
+// Whether each word of an input in ASCII is among the themes, in some spelling.
+spec fn has_words_of(themes: [Theme], input: [u8]) -> Bool {
+  not input.is_ascii() or every word in separators.parts_of(input) {
     if is_plain_word(word) { has_key(themes, letters_of(word)) }
   }
 }

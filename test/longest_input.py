@@ -1,5 +1,5 @@
 #!/usr/bin/env python3
-# Only a request's 2 MB limits a line of themes. This sends the longest lines to the built server,
+# Only a request's 2 MB limits how many themes are sent at once. This sends the most to the built server,
 # whose other callers wait meanwhile, and checks that each gets its proper answer.
 from built_server import running, signed_in
 
