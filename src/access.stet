@@ -4,9 +4,10 @@ import calls
 import server/backend { Tx, User }
 import server/private_rows { Private }
 import ../share/step { Step }
+import ../share/stuck { stuck_message }
 import ./prompt { Prompt }
 import ./roles
-import ./round { Round, stuck_message }
+import ./round { Round }
 import ./state { State }
 import ./terms
 import ./theme { Theme }

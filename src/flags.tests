@@ -2,11 +2,12 @@
 import test_tabs
 import server/scenarios { TestClient, anonymous, checkpoint, kill, move_clock, start, wait }
 import ../share/step { Step }
+import ../share/stuck { stuck_message }
 import ./account
 import ./hosting
 import ./main { play }
 import ./people
-import ./round { Flag, stuck_message }
+import ./round { Flag }
 import ./rounds
 import ./scene {
   Circle, after_the_offer, circle, five_cards, flag, id_of, mailed, newcomer, newest_mail, race,

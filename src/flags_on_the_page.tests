@@ -1,8 +1,9 @@
 // Flags, as each person sees them on the page.
 import test_tabs { BrowserTab, css }
 import server/scenarios { becomes_true }
+import ../share/stuck { stuck_message }
 import ./main { play }
-import ./round { Position, stuck_message }
+import ./round { Position }
 import ./scene { after_the_offer, circle, confirm, five_cards, flag, note_label }
 import ./steps
 import ./hosting

@@ -7,9 +7,10 @@ import zone
 import server/jobs
 import server/mail
 import server/saved_state { Tx }
+import ../share/stuck { stuck_message }
 import ./access
 import ./mail_settings { Mailer }
-import ./round { Round, stuck_message }
+import ./round { Round }
 import ./state { database, State }
 
 type Kind = your_turn | winner | stuck | reading

@@ -131,9 +131,6 @@ pub fn Round.unflagged(self) -> List<Position> {
 // A round in which every prompt in the running is flagged can only be called off.
 pub fn Round.is_stuck(self) -> Bool { not @in_running().is_empty() and @unflagged().is_empty() }
 
-pub const stuck_message =
-  "Every prompt in the running has been flagged, so a host has to call the round off."
-
 // `flagged` has the prompts that were flagged in earlier rounds.
 pub fn Round.with_offer(
   self,

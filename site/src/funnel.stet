@@ -9,6 +9,7 @@ import ../../src/rounds { Board }
 import ../../src/steps
 import ./choosing { CardTick, StepForm }
 import ./flagging { FlagButton }
+import ./phase { phase_of }
 import ./prompt_card { PromptCard }
 import ./turn_header { TurnHeader }
 
@@ -74,13 +75,14 @@ fn may_choose(board: Board, position: Position) -> Bool {
 
 // Why the server would refuse these, if it would for anything but their number.
 fn obstacle(board: Board, chosen: [Position]) -> Text? {
-  if board.is_stuck { return "There's nothing left to choose from." }
+  phase = phase_of(board)
+  if phase is :stuck { return "There's nothing left to choose from." }
   if chosen.first_where(it => not may_choose(board, it)) is some(flagged) {
     remedy = if board.due == :cut { "keep it. Untick it and choose" } else { "pick it. Choose" }
     return "“{board.offered[flagged].text}” has been flagged, so you can't {remedy} another."
   }
 
-  if board.due == :pick and board.is_reading { return "The reading time isn't over yet." }
+  if phase is :reading { return "The reading time isn't over yet." }
   if chosen.size < 3 or chosen.all(it => board.unflagged.has(it)) { return none }
   left_out = try board.unflagged.first_where(it => not chosen.has(it))
   "“{board.offered[left_out].text}” isn't flagged, so you have to keep it before one that is."
@@ -159,5 +161,5 @@ fn left_after(board: Board, step: Step) -> List<Position> {
 // off.
 fn is_dropped(board: Board, step: Step, position: Position) -> Bool {
   left = left_after(board, following(step) else return false)
-  (board.is_called_off or not left.is_empty()) and not left.has(position)
+  (phase_of(board) is :called_off or not left.is_empty()) and not left.has(position)
 }

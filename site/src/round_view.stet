@@ -3,6 +3,7 @@ import icons { Icon }
 import locale
 import widgets/dialog
 import ../../share/step { Step }
+import ../../share/stuck { stuck_message }
 import ../../src/hosting
 import ../../src/notebook
 import ../../src/prompt { Card }
@@ -12,6 +13,7 @@ import ./flagging { FlagDialog, FlagsLeft }
 import ./funnel { Funnel }
 import ./layout { Logo }
 import ./offer_desk { OfferDesk }
+import ./phase { phase_of }
 import ./prompt_card { Tags }
 import ./story_list { StoryList }
 import ./words { month_and_year }
@@ -20,6 +22,7 @@ import ./words { month_and_year }
 pub view RoundView(board: Board, children: view()) {
   // The funnel starts over at each step, so a dialog in it would vanish without a word.
   var flagging: Position? = none
+  live phase = phase_of(board)
 
   if board.winner is some(winner) {
     <Winner board={board} card={board.offered[winner]}/>
@@ -32,10 +35,10 @@ pub view RoundView(board: Board, children: view()) {
     <header>
       <hgroup>
         <h1>
-          if board.is_called_off { "Called off: " } else { "Choosing for " }
+          if @phase is :called_off { "Called off: " } else { "Choosing for " }
           {month_and_year(board.month)}
         </h1>
-        <p class.danger={board.is_stuck}>{progress(board)}</p>
+        <p class.danger={@phase is :stuck}>{progress(board)}</p>
       </hgroup>
       if board.may_call_off and board.due is some(due) {
         <button class="small" on.click={call_off(board.number, due)}>"Call off the round"</button>
@@ -53,25 +56,29 @@ pub view RoundView(board: Board, children: view()) {
 }
 
 fn progress(board: Board) -> Text {
-  turn = board.turns.first_where(it => board.due == it.step)
-    else return "A host called this round off before it had a winner."
-  if board.is_stuck {
-    return "Every prompt in the running has been flagged, so a host has to call the round off."
+  match phase_of(board) {
+    :taking(step) if board.is_my_turn => instructions(step, board.unflagged.size)
+    :taking(step) => "We're waiting for {holder_name(board, step)} to {step.task}."
+    :reading if board.is_my_turn => "You can pick once the reading time is over."
+    :reading => "{holder_name(board, :pick)} can pick once the reading time is over."
+    :stuck => stuck_message
+    :called_off => "A host called this round off before it had a winner."
+    :won => panic("the winner is shown instead")
   }
+}
 
-  match (turn.is_mine, turn.step) {
-    (true, :offer) => "The circle is waiting for your five."
-    (true, :cut) if board.unflagged.size < 3 => "It's your turn. Tick every prompt that isn't flagged, and make up the three with flagged ones, which can't be picked."
-    (true, :cut) if board.unflagged.size < 5 =>
+fn holder_name(board: Board, step: Step) -> Text { board.turns[Int(step)].name }
+
+fn instructions(step: Step, unflagged: Int) -> Str {
+  match step {
+    :offer => "The circle is waiting for your five."
+    :cut if unflagged < 3 => "It's your turn. Tick every prompt that isn't flagged, and make up the three with flagged ones, which can't be picked."
+    :cut if unflagged < 5 =>
       "It's your turn. Tick the three that you'd keep, of those that aren't flagged."
-    (true, :cut) => "It's your turn. Tick the three that you'd keep."
-    (true, :pick) if board.is_reading => "You can pick once the reading time is over."
-    (true, :pick) if board.unflagged.size < 3 =>
+    :cut => "It's your turn. Tick the three that you'd keep."
+    :pick if unflagged < 3 =>
       "It's your turn. Tick the one that we'll all write. A flagged prompt can't be picked."
-    (true, :pick) =>
-      "It's your turn. Of the three that are left, tick the one that we'll all write."
-    (false, :pick) if board.is_reading => "{turn.name} can pick once the reading time is over."
-    (false, step) => "We're waiting for {turn.name} to {step.task}."
+    :pick => "It's your turn. Of the three that are left, tick the one that we'll all write."
   }
 }
 

@@ -5,29 +5,23 @@ import widgets/relative_time { RelativeTime }
 import ../../share/step { Step }
 import ../../src/rounds { Board, Passed, Turn }
 import ../../src/steps
+import ./phase { Phase, phase_of }
 
 pub view TurnHeader(board: Board, turn: Turn) {
-  live is_due = can_be_taken(board, turn.step)
+  live phase = phase_of(board)
+  live is_due = @phase == :taking(turn.step)
 
   <header class.due={@is_due} class.idle={turn.taken is none and not @is_due}>
     <b aria-hidden="true">"{turn.step.leaves}"</b>
     <div>
-      <h2>{headline(board, turn)}</h2>
+      <h2>{headline(@phase, turn)}</h2>
       <small class="muted">
         if turn.taken is some(at) {
           <RelativeTime at={at} is_past={true}/>
         } else if @is_due {
           <span class="status primary">"Now"</span>
         } else {
-          <span>
-            if board.is_called_off {
-              "Called off"
-            } else if board.is_stuck {
-              "Can't go on"
-            } else {
-              "Still to come"
-            }
-          </span>
+          <span>{why_untaken(@phase)}</span>
         }
         if turn.may_pass {
           <button class="link" on.click={pass(board.number, turn)}>
@@ -41,16 +35,18 @@ pub view TurnHeader(board: Board, turn: Turn) {
   </header>
 }
 
-fn can_be_taken(board: Board, step: Step) -> Bool {
-  board.due == step and not board.is_stuck and not (step is :pick and board.is_reading)
+table why_untaken(phase: Phase) -> Str {
+  :called_off => "Called off"
+  :stuck      => "Can't go on"
+  else        => "Still to come"
 }
 
-fn headline(board: Board, turn: Turn) -> Text {
+fn headline(phase: Phase, turn: Turn) -> Text {
   who: Str = if turn.is_mine { "You" } else { turn.name }
   (bare, ongoing, past) = verbs(turn.step)
   if turn.taken is not none { return "{who} {past}" }
-  if board.is_called_off or board.is_stuck { return "{who} would have {past}" }
-  if not can_be_taken(board, turn.step) { return "{who} will {bare}" }
+  if phase is :called_off | :stuck { return "{who} would have {past}" }
+  if phase != :taking(turn.step) { return "{who} will {bare}" }
   if turn.is_mine { "Your turn to {bare}" } else { "{who} is {ongoing}" }
 }
 
