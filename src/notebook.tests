@@ -1,6 +1,6 @@
 import test_tabs { BrowserTab, css }
 import server/backend { fake_user }
-import server/scenarios
+import server/scenarios { wait }
 import ./main { play }
 import ./round { Round, march }
 import ./scene { joined, signed_in, tagged, write_prompt }
@@ -23,6 +23,24 @@ test "a member writes, edits and deletes a prompt" with scenarios, test_tabs {
     tab.click("Delete Snowed in again")
     tab.click("Delete")
     expect tab.count(css(".prompt")) == 0
+  })
+}
+
+test "a prompt that changes behind the question isn't deleted until she's asked again"
+    with scenarios, test_tabs {
+  play(() => {
+    ann = joined("ann")
+    id = ann.send(Server.notebook.add(tagged("First")))
+    tab = ann.open_tab("/notebook")
+    tab.click("Delete First")
+    _ = ann.send(Server.notebook.update(id, Edit.of(tagged("First"), tagged("Second"))))
+    wait(5s)
+    tab.click("Delete")
+    expect tab.texts(css(".prompt > p")) == ["Second"]
+
+    tab.click("Delete Second")
+    tab.click("Delete")
+    expect ann.send(Server.notebook.list()).is_empty()
   })
 }
 

@@ -3,10 +3,9 @@ import calls
 import icons { Icon }
 import widgets/dialog
 import ../../src/notebook { Idea }
-import ../../src/theme { Theme }
+import ./idea_card { IdeaCard }
 import ./layout { Shell }
-import ./prompt_card { Clashes, PromptCard }
-import ./prompt_editor { EditPromptDialog, NewPromptDialog }
+import ./prompt_editor { NewPromptDialog }
 
 view NotebookScreen() at "/notebook" in Shell {
   live ideas = await Server.notebook.list()
@@ -28,43 +27,29 @@ view NotebookScreen() at "/notebook" in Shell {
   }
   <ul class="prompt-grid" tabindex="-1">
     for listed in @ideas key listed.idea.id {
-      <IdeaCard idea={listed.idea} clashes={listed.clashes}/>
+      <IdeaCard listed={listed}><DeleteButton idea={listed.idea}/></IdeaCard>
     }
   </ul>
   if @is_adding { <NewPromptDialog on.close={@is_adding = false}/> }
 }
 
-view IdeaCard(idea: Idea, clashes: List<Theme>) {
+view DeleteButton(idea: Idea) {
   live decision = calls.deciding_on(idea)
-  var is_editing = false
 
-  <PromptCard card={idea.card} class.barred={not clashes.is_empty()}>
-    <button
-      class="ghost icon small"
-      aria-label="Edit {idea.card.text}"
-      on.click={@is_editing = true}
-    >
-      <Icon name={icons.pencil}/>
-    </button>
-    <button
-      class="ghost icon small"
-      aria-label="Delete {idea.card.text}"
-      on.click={
-        if await dialog.confirm(
-          "Delete this prompt?",
-          idea.card.text,
-          accept: "Delete",
-          is_destructive: true,
-        ) {
-          await Server.notebook.delete(@decision.seen)
-        }
+  <button
+    class="ghost icon small"
+    aria-label="Delete {idea.card.text}"
+    on.click={
+      if await dialog.confirm(
+        "Delete this prompt?",
+        idea.card.text,
+        accept: "Delete",
+        is_destructive: true,
+      ) {
+        await Server.notebook.delete(@decision.seen)
       }
-    >
-      <Icon name={icons.trash}/>
-    </button>
-    if not clashes.is_empty() { <Clashes themes={clashes}/> }
-    if @is_editing {
-      <EditPromptDialog idea={idea} on.close={@is_editing = false}/>
     }
-  </PromptCard>
+  >
+    <Icon name={icons.trash}/>
+  </button>
 }

@@ -3,8 +3,8 @@ import icons { Icon }
 import ../../src/notebook { ListedIdea }
 import ../../src/steps
 import ./choosing { CardTick, StepForm }
-import ./prompt_card { Clashes, PromptCard }
-import ./prompt_editor { EditPromptDialog, NewPromptDialog }
+import ./idea_card { IdeaCard }
+import ./prompt_editor { NewPromptDialog }
 
 pub view OfferDesk(number: Int, ideas: List<ListedIdea>) {
   var ticked: List<Text> = []
@@ -34,11 +34,15 @@ pub view OfferDesk(number: Int, ideas: List<ListedIdea>) {
     }
     <ul class="prompt-grid">
       for listed in ideas key listed.idea.id {
-        <Choice
-          listed={listed}
-          is_chosen={@chosen.has(listed.idea)}
-          on.choose={set_ticked(listed.idea.id, value)}
-        />
+        <IdeaCard listed={listed}>
+          if listed.clashes.is_empty() {
+            <CardTick
+              aria-label="Offer {listed.idea.card.text}"
+              checked={@chosen.has(listed.idea)}
+              on.change={set_ticked(listed.idea.id, checked)}
+            />
+          }
+        </IdeaCard>
       }
     </ul>
     <StepForm
@@ -53,31 +57,4 @@ pub view OfferDesk(number: Int, ideas: List<ListedIdea>) {
       on.close={@is_adding = false}
     />
   }
-}
-
-view Choice(listed: ListedIdea, is_chosen: Bool, on.choose: Bool) {
-  live idea = listed.idea
-  var is_editing = false
-
-  <PromptCard card={@idea.card} class.barred={not listed.clashes.is_empty()}>
-    <button
-      class="ghost icon small"
-      aria-label="Edit {@idea.card.text}"
-      on.click={@is_editing = true}
-    >
-      <Icon name={icons.pencil}/>
-    </button>
-    if listed.clashes.is_empty() {
-      <CardTick
-        aria-label="Offer {@idea.card.text}"
-        checked={is_chosen}
-        on.change={on.choose(checked)}
-      />
-    } else {
-      <Clashes themes={listed.clashes}/>
-    }
-    if @is_editing {
-      <EditPromptDialog idea={@idea} on.close={@is_editing = false}/>
-    }
-  </PromptCard>
 }
