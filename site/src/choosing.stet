@@ -6,20 +6,23 @@ import ../../src/round { Note }
 // A tick box that covers the whole of the card that it's in.
 pub view CardTick(...input) {<label class="card-tick"><input type="checkbox" .../></label>}
 
-// `obstacle` is why the chosen prompts can't be sent. `on.confirm` is given those that were chosen
-// when the button was pressed, since they may change behind the question.
+// These are the prompts that were chosen when the button was pressed, since they may change behind
+// the question.
+pub data Confirmed<T> { chosen: List<T>, note: Note }
+
+// `obstacle` is why the chosen prompts can't be sent.
 pub view StepForm<T: Copy + Equal + Owned>(
   step: Step,
   chosen: List<T>,
   obstacle: Text? = none,
-  on.confirm: (List<T>, Note),
+  on.confirm: Confirmed<T>,
 ) {
   action submit(shown: List<T>, note: Note) {
     skip if running
 
     detail = "Everyone will see it at once, and it can't be changed."
     if await dialog.confirm("{button_label(step)}?", detail, accept: "Yes, I'm sure") {
-      await on.confirm((shown, note))
+      await on.confirm(Confirmed { chosen: shown, note })
     }
   }
 

@@ -40,7 +40,7 @@ pub view Funnel(board: Board, on.flag: Position) {
             ticked={
               if @choosing is some(step) and following(turn.step) == step { @chosen } else { none }
             }
-            on.tick={choose(value.0, value.1)}
+            on.tick={choose(value.position, value.is_ticked)}
             on.flag={on.flag(value)}
           />
           if is_mine_now {
@@ -48,7 +48,7 @@ pub view Funnel(board: Board, on.flag: Position) {
               step={turn.step}
               chosen={@chosen}
               obstacle={obstacle(board, @chosen)}
-              on.confirm={await send(board, value.0, value.1)}
+              on.confirm={await send(board, value.chosen, value.note)}
             />
           }
           if not turn.note.is_blank() {
@@ -88,13 +88,15 @@ fn obstacle(board: Board, chosen: [Position]) -> Text? {
   "“{board.offered[left_out].text}” isn't flagged, so you have to keep it before one that is."
 }
 
+data Tick { position: Position, is_ticked: Bool }
+
 // The cards have tick boxes if `ticked` is given.
 view Cards(
   board: Board,
   step: Step,
   positions: List<Position>,
   ticked: List<Position>?,
-  on.tick: (Position, Bool),
+  on.tick: Tick,
   on.flag: Position,
 ) {
   <ul>
@@ -115,7 +117,7 @@ view Cards(
           <CardTick
             aria-label="Choose {card.text}"
             checked={so_far.has(position)}
-            on.change={on.tick((position, checked))}
+            on.change={on.tick(Tick { position, is_ticked: checked })}
           />
         }
         if flag is some(shown) {

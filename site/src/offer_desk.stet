@@ -48,7 +48,7 @@ pub view OfferDesk(number: Int, ideas: List<ListedIdea>) {
     <StepForm
       step={:offer}
       chosen={@chosen.map(it => it.card)}
-      on.confirm={await Server.steps.offer(number, value.0, value.1, from_notebook: true)}
+      on.confirm={await Server.steps.offer(number, value.chosen, value.note, from_notebook: true)}
     />
   </div>
   if @is_adding {

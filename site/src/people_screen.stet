@@ -93,7 +93,7 @@ view AccountTable(accounts: List<Account>) {
           :not_yet => <span class="muted">"Not yet"</span>
           :at(time) => "{locale.date_time(time)}"
         }
-        else => if not account.is_me { <AccountMenu account={account}/> }
+        else => if not account.is_me { <ManageMenu account={account}/> }
       }
     }
   </data_table.Table>
@@ -108,7 +108,7 @@ table standing_label(standing: Standing) -> Str {
   :removed  => "Removed"
 }
 
-view AccountMenu(account: Account) {
+view ManageMenu(account: Account) {
   <menus.Menu class="ghost icon small" aria-label="Manage {account.name}">
     view label() { <Icon name={icons.ellipsis}/> }
     match account.standing {
