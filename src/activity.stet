@@ -2,7 +2,7 @@
 import fields
 import server/saved_state { Tx }
 import ../share/step { Step }
-import ./names
+import ./membership
 import ./round { Round }
 import ./state { State }
 import ./terms
@@ -47,9 +47,10 @@ pub fn of_everyone(db: State) -> Map<Text, LastActive> {
 
   claim every (id, _) in db.people.entries() { result.has(id) }
 
-  (done, with_a_past) = (all_acts(db), Set.of(names.with_an_open_past(db)))
+  // `membership.is_or_was_in` would give away who has a list or a notebook.
+  (done, with_a_trace) = (all_acts(db), Set.of(membership.with_a_public_trace(db)))
   Map.of(db.people.all().keys(), id => {
-    without_a_time: LastActive = if db.is_in_circle(id) or with_a_past.has(id) {
+    without_a_time: LastActive = if db.is_in_circle(id) or with_a_trace.has(id) {
       :not_yet
     } else {
       :never_in

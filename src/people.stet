@@ -12,6 +12,7 @@ import server/password_reset
 import ./access
 import ./account_mail
 import ./activity { LastActive }
+import ./membership
 import ./names
 import ./person { HostAction, Name, Person, Standing }
 import ./roles { Role }
@@ -113,7 +114,7 @@ export mutation let_in(host: Staff, edit db: State, edit tx: Tx, id: Text) {
 
   name = names.on_arrival(db, id, saved.name)
   save_openly(edit db, tx, id, Person { ..saved, name, standing: :active, joined: tx.now })
-  prove names.is_member(old db, id) or not names.is_in_use(db, id, db.name_of(id))
+  prove membership.is_or_was_in(old db, id) or not names.is_in_use(db, id, db.name_of(id))
 }
 
 // The page doesn't ask before this, so it mustn't remove someone whom another host has just let in.
@@ -121,7 +122,7 @@ export mutation turn_away(host: Staff, edit db: State, edit tx: Tx, id: Text) {
   access.check_host(db, tx.user_id)
   saved = find(db, id)
   if saved.standing is not :waiting { fail calls.invalid("{saved.name} is no longer waiting.") }
-  if names.has_a_past(db, id) { panic("a newcomer has never been in the circle") }
+  if membership.has_left_a_trace(db, id) { panic("a newcomer has never been in the circle") }
   members.disable(edit tx, id, members.as_staff(host), database)
   db.people.put(id, Person { ..saved, standing: :removed })
 }
@@ -169,7 +170,7 @@ export mutation set_break(_: Staff, edit db: State, edit tx: Tx, id: Text, is_on
 fn save_openly(edit db: State, tx: Tx, id: Str, changed: Person) {
   claim if succeeds {
     every other: Text {
-      other == id or names.is_member(db, other) == names.is_member(old db, other)
+      other == id or membership.is_or_was_in(db, other) == membership.is_or_was_in(old db, other)
     }
   }
 

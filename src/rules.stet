@@ -10,6 +10,7 @@ import server/store
 import ../share/step { Step }
 import ./access
 import ./history
+import ./membership
 import ./names
 import ./person { Standing }
 import ./roles

@@ -151,10 +151,10 @@ fn only_own_details(before: State, after: State, tx: Tx) -> Bool {
 // on sharing it.
 fn names_stay_apart(before: State, after: State) -> Bool {
   after.people.all_changes(before.people, (id, was, now) => {
-    if not names.is_member(after, id) { return not before.is_in_circle(id) }
+    if not membership.is_or_was_in(after, id) { return not before.is_in_circle(id) }
     later = now else return false
     had_it = was is some(earlier)
-      and names.is_member(before, id)
+      and membership.is_or_was_in(before, id)
       and names.is_same(earlier.name, later.name)
     had_it or not names.is_in_use(after, id, later.name)
   })
