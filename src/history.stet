@@ -1,10 +1,11 @@
 // What follows from the rounds so far. There are only a dozen a year, so nothing here is cached.
 import time { YearMonth }
 import ../share/step { Step }
-import ./prompt { Flagged, wording }
+import ./prompt { Flagged }
 import ./rotation { Writer }
 import ./round { Round }
 import ./state { State }
+import ./wording
 
 // Rounds are numbered from 1 with no gaps, so this is 0 before the first.
 pub fn latest_number(db: State) -> Size { db.rounds.size() }
@@ -25,7 +26,7 @@ pub fn flagged(db: State) -> List<Flagged> {
     if round.offer is some(offer) {
       every flag in round.flags {
         result.has(Flagged {
-          wording: wording(offer.prompts[flag.position].text),
+          wording: wording.of(offer.prompts[flag.position].text),
           theme: flag.theme,
         })
       }

@@ -1,11 +1,11 @@
-// Pen names. They're compared as prompts are, and belong to members, present or removed.
+// Pen names. They're compared by their wording, and belong to members, present or removed.
 import calls
 import ./membership
 import ./person { Name }
-import ./prompt { wording }
 import ./state { State }
+import ./wording
 
-pub fn is_same(a: Str, b: Str) -> Bool { wording(a) == wording(b) }
+pub fn is_same(a: Str, b: Str) -> Bool { wording.of(a) == wording.of(b) }
 
 // Whether a member other than `id` has the name.
 pub fn is_in_use(db: State, id: Str, name: Str) -> Bool {

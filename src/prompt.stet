@@ -2,6 +2,7 @@
 import calls
 import unicode
 import ./theme { Theme, ThemeSet }
+import ./wording
 
 pub type PromptText = Text
   where not it.is_blank() and it.char_count() <= 280, "Write a prompt of up to 280 characters."
@@ -43,10 +44,10 @@ pub data Flagged { wording: Text, theme: Theme }
 pub fn Prompt.clashes(self, ruled_out: ThemeSet, flagged: [Flagged]) -> List<Theme> {
   claim result.is_empty()
     == ((every tag in @themes { not ruled_out.has(tag) }) and every earlier in flagged {
-      earlier.wording != wording(@text) or not ruled_out.has(earlier.theme)
+      earlier.wording != wording.of(@text) or not ruled_out.has(earlier.theme)
     })
 
-  own_wording = wording(@text)
+  own_wording = wording.of(@text)
   flags = flagged.filter(it => it.wording == own_wording and ruled_out.has(it.theme))
 
   // An earlier release may have saved two spellings of one tag, such as "trauma" and "trauma™".
@@ -58,11 +59,5 @@ pub fn Prompt.clashes(self, ruled_out: ThemeSet, flagged: [Flagged]) -> List<The
 pub fn Prompt.is_same(self, other: Prompt) -> Bool {
   claim if @text == other.text { result }
 
-  wording(@text) == wording(other.text)
-}
-
-// Leaves out capitals, and whatever a page wouldn't show, such as a second space.
-pub fn wording(text: Str) -> Text {
-  visible = unicode.split_where(text, unicode.is_default_ignorable).join("")
-  unicode.name_key(unicode.words(visible).join(" "))
+  wording.of(@text) == wording.of(other.text)
 }

@@ -3,10 +3,11 @@ import calls
 import time { YearMonth }
 import ../share/reading_time { ReadingTime }
 import ../share/step { Step }
-import ./prompt { Flagged, Prompt, wording }
+import ./prompt { Flagged, Prompt }
 import ./rotation { Cast }
 import ./terms
 import ./theme { Theme, ThemeSet }
+import ./wording
 
 // A few words to the circle from whoever took a step. It may be empty.
 pub type Note = Text where it.char_count() <= 500, "Keep the note to 500 characters."
@@ -113,7 +114,7 @@ pub fn Round.is_flagged(self, position: Position) -> Bool {
 pub fn Round.flagged(self) -> List<Flagged> {
   offer = @offer else return []
   @flags.map(flag => Flagged {
-    wording: wording(offer.prompts[flag.position].text),
+    wording: wording.of(offer.prompts[flag.position].text),
     theme: flag.theme,
   })
 }
@@ -155,7 +156,7 @@ pub fn Round.with_offer(
         every avoided in @ruled_out { theme.key_of(tag) != theme.key_of(avoided) }
       }
         and every earlier in flagged {
-          earlier.wording != wording(prompt.text)
+          earlier.wording != wording.of(prompt.text)
             or every avoided in @ruled_out { theme.key_of(earlier.theme) != theme.key_of(avoided) }
         }
     })
