@@ -4,10 +4,7 @@
 //   set it to log. `stet run` does that by itself if none of these is set.
 // - SMTP_LOGIN: user:password@HOST, if the relay needs a login.
 // - MAIL_FROM: the sender's address.
-// - SITE_URL: where links lead, if a mail has any, such as https://app.example.com. To use it in
-//   place of HOSTS as well, pass it as `public_url` in `http.Config`.
-//
-// To have the server refuse to start without them, call `mailer` in main too.
+// - SITE_URL: where a mail's links lead, such as https://app.example.com.
 import error
 import settings
 import smtp

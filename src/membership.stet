@@ -1,6 +1,6 @@
-// Who was once a member. A standing can't say, since a newcomer who is turned away is `removed` too.
-// A member's removal is on the record, unless it's older than that. Then all that tells them from a
-// newcomer is the traces that they left.
+// Who was once a member. A standing can't say, since a newcomer who is turned away is `removed`
+// too. A member's removal is on the record, unless it's older than that. Then all that tells them
+// from a newcomer is the traces that they left.
 //
 // There are two answers, which have to differ. Keeping a member's name for them goes by any trace,
 // even a list of themes or a notebook. The hosts' "Last active" column goes by public traces alone,
@@ -10,7 +10,8 @@ import ./state { State }
 
 // Whether they're in the circle, or once were.
 pub fn is_or_was_in(db: State, id: Str) -> Bool {
-  db.is_in_circle(id) or (db.people.get(id)?.standing == some(:removed) and has_left_a_trace(db, id))
+  db.is_in_circle(id)
+    or (db.people.get(id)?.standing == some(:removed) and has_left_a_trace(db, id))
 }
 
 // This counts private rows too.

@@ -140,7 +140,7 @@ pub fn Round.with_offer(
   at: Moment,
   flagged: [Flagged] = [],
 ) -> Round {
-  // The brief's main promise, in words that share no code with `clashes`.
+  // SPEC.md's main promise, in words that share no code with `clashes`.
   claim if succeeds {
     every prompt in prompts {
       every tag in prompt.themes {
@@ -184,7 +184,7 @@ pub fn has_repeats(prompts: [Prompt]) -> Bool {
 pub fn Round.with_cut(self, kept: List<Position>, note: Note, at: Moment) -> Round {
   require @due() == :cut
 
-  // The ticket's words. Three different prompts keep as few flagged as they can.
+  // A cut is accepted just if its three prompts differ, and have as few flagged as they can.
   spec unflagged = [0, 1, 2, 3, 4].count(position => not terms.has_flag(self, position))
   claim succeeds
     == (kept is [a, b, c]

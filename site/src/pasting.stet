@@ -3,7 +3,7 @@
 import ../../share/separators
 
 // This is for the field that has this id, and holds `text`. `on.paste` is given the field's new
-// text, with a comma for each line break. A field that `has_chips` only keeps the last theme of that.
+// text, with a comma for each line break. A field that `has_chips` only keeps the last theme.
 pub helper several_lines(id: Str, text: Str, has_chips: Bool = false, on.paste: Text) {
   // Call this from `on.paste`, and also from `on.beforeinput`, which hears of text that's dragged
   // in, or that a phone's keyboard pastes. It leaves an edit with no line break to the browser.
@@ -13,6 +13,9 @@ pub helper several_lines(id: Str, text: Str, has_chips: Bool = false, on.paste: 
     event.prevent_default()
     before: Text = "{text[..start]}{inserted}"
     on.paste(before + text[end..])
-    Window.place_caret(id, if has_chips { separators.split(before).last() else never } else { before })
+    Window.place_caret(
+      id,
+      if has_chips { separators.split(before).last() else never } else { before },
+    )
   }
 }
