@@ -35,6 +35,7 @@ There are none.
 
 ## Rounds
 **Always**
+- Only a host starts a round or calls it off.
 - Only one round is open at a time, and a month gets at most one winning prompt.
 - Exactly five different prompts are offered, exactly three of those five are kept, and the winner is one of those three.
 - Only the member whose step it is can take it. A host can't take it for them.
